@@ -1,0 +1,14 @@
+# Notes
+
+## Open questions about the spec
+- **Which faces does glass hide?** The spec only says "allowing for glass". Here a face is hidden by an opaque block, or by glass of its own material. So stone shows through a window and a pond has no walls inside it, but where water meets a window both faces are drawn.
+- **Is a chunk that only touches along an edge or at a corner a neighbor?** Here it is, because its blocks darken corners. So one edit can mark up to eight chunks.
+- **What lies beyond the loaded chunks?** Here it's air, so the world's outer faces are drawn.
+
+## Rules that must always hold
+1. There are no holes and nothing is drawn twice: every exposed face is covered by exactly one rectangle.
+2. Nothing is drawn that can't be seen: no rectangle covers a hidden face, or a face of a neighbor's block.
+3. Merging never changes how the world looks: each face under a rectangle has that rectangle's material and corner shading.
+4. Rectangles are few and large: no two of them could be joined into one.
+5. A rectangle is one 64-bit word, and reads back just as it was packed.
+6. No mesh goes stale: an edit marks every chunk whose mesh it could change, including the neighbors of a block on a border.
