@@ -1,0 +1,76 @@
+// A rectangle of merged faces, packed into one word.
+import ./block { Block }
+
+// The number of blocks along each edge of a chunk. With a neighbor's block at each end, a column
+// fills a 64-bit word.
+pub const chunk_size = 62
+
+// A block's position along one axis of its chunk.
+pub type Coordinate = Int where 0 <= it < chunk_size
+
+// The number of faces along one edge of a rectangle.
+pub type Length = Int where 1 <= it <= chunk_size
+
+// The way that a face looks. Each has a step out of the face, and the steps along a rectangle's
+// width and height. If y is up, a wall's height is always upright.
+pub table Direction | normal: (Int, Int, Int) | across: (Int, Int, Int) | along: (Int, Int, Int) {
+  plus_x            | (1, 0, 0)               | (0, 0, 1)               | (0, 1, 0)
+  minus_x           | (-1, 0, 0)              | (0, 0, 1)               | (0, 1, 0)
+  plus_y            | (0, 1, 0)               | (1, 0, 0)               | (0, 0, 1)
+  minus_y           | (0, -1, 0)              | (1, 0, 0)               | (0, 0, 1)
+  plus_z            | (0, 0, 1)               | (1, 0, 0)               | (0, 1, 0)
+  minus_z           | (0, 0, -1)              | (1, 0, 0)               | (0, 1, 0)
+}
+
+// Bit 0 is set at the far end of a rectangle's width, and bit 1 at the far end of its height.
+pub type Corner = Int where 0 <= it < 4
+
+// 0 is a corner in the open, and 3 is one in a nook.
+pub type Darkness = Int where 0 <= it <= 3
+
+// The word's layout is in README.md, for shaders to rely on. No field crosses from one 32-bit half
+// to the other, since many shaders have no wider numbers.
+pub type Quad { pub readonly word: u64 }
+
+pub Quad is Equal
+
+// x, y and z are those of the rectangle's lowest block. `shading` has two bits for each Corner.
+internal inline fn Quad.new(
+  x: Coordinate,
+  y: Coordinate,
+  z: Coordinate,
+  width: Length,
+  height: Length,
+  direction: Direction,
+  block: Block,
+  shading: u8,
+) -> Quad {
+  claim result.x() == x and result.y() == y and result.z() == z
+  claim result.width() == width and result.height() == height
+  claim result.direction() == direction
+  claim result.block() == block
+  claim result.shading() == shading
+
+  low = u64(x) | (u64(y) << 6) | (u64(z) << 12) | (u64(width) << 18) | (u64(height) << 24)
+  high = u64(block.bits) | (u64(shading) << 16) | (u64(Int(direction)) << 24)
+  Quad { word: low | (high << 32) }
+}
+
+pub fn Quad.x(self) -> Int { Int(@word & 63) }
+
+pub fn Quad.y(self) -> Int { Int((@word >> 6) & 63) }
+
+pub fn Quad.z(self) -> Int { Int((@word >> 12) & 63) }
+
+pub fn Quad.width(self) -> Int { Int((@word >> 18) & 63) }
+
+pub fn Quad.height(self) -> Int { Int((@word >> 24) & 63) }
+
+pub fn Quad.block(self) -> Block { Block { bits: u16.wrap(@word >> 32) } }
+
+// Returns the darkness of all four corners, with corner 0 in the lowest two bits.
+pub fn Quad.shading(self) -> u8 { u8.wrap(@word >> 48) }
+
+pub fn Quad.darkness(self, corner: Corner) -> Darkness { Int((@shading() >> (2 * corner)) & 3) }
+
+pub fn Quad.direction(self) -> Direction { Direction.all[Int(@word >> 56)] }
