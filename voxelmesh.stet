@@ -4,6 +4,7 @@
 pub module
 
 import ./src/block
+import ./src/chunk
 import ./src/quad
 
 pub const chunk_size = quad.chunk_size
@@ -14,3 +15,5 @@ pub type Direction = quad.Direction
 pub type Corner = quad.Corner
 pub type Darkness = quad.Darkness
 pub type Quad = quad.Quad
+pub type Padded = chunk.Padded
+pub type Chunk = chunk.Chunk
