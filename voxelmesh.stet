@@ -5,6 +5,7 @@ pub module
 
 import ./src/block
 import ./src/chunk
+import ./src/mesher
 import ./src/quad
 
 pub const chunk_size = quad.chunk_size
@@ -17,3 +18,4 @@ pub type Darkness = quad.Darkness
 pub type Quad = quad.Quad
 pub type Padded = chunk.Padded
 pub type Chunk = chunk.Chunk
+pub type Mesher = mesher.Mesher

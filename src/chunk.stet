@@ -1,20 +1,16 @@
 // A chunk's blocks, with a border of its neighbors' blocks, and the same again as columns of bits.
 import masks
 import ./block { Block }
+import ./columns { Cell, Grid }
 import ./quad { chunk_size }
 
 // A position along one axis of a chunk or its border. -1 and chunk_size are in the border.
 pub type Padded = Int where -1 <= it <= chunk_size
 
-// A Padded position plus one, which is how blocks and bits are stored.
-internal type Cell = Int where 0 <= it < 64
-
-// One fact about each block of a horizontal layer. Bit x of word z is about the block at (x, z).
-internal type Grid = [u64; 64]
-
-// All that the mesher needs in order to find and merge a layer's faces, so that it only has to read
-// one block for each rectangle. A `differs` bit says that the next block along that axis isn't the
-// same as this one, and is 0 where there's no next block.
+// All that the mesher needs in order to find and merge the faces of one horizontal layer, so that
+// it only has to read one block for each rectangle. Bit x of word z is about the block at (x, z). A
+// `differs` bit says that the next block along that axis isn't the same as this one, and is 0 where
+// there's no next block.
 internal data Layer {
   filled: Grid = [0; 64],
   opaque: Grid = [0; 64],

@@ -1,0 +1,97 @@
+// Work on columns of 64 blocks, each of which is one word with a bit for each block.
+
+// A position along one axis of a chunk, counting from 0 in its border.
+internal type Cell = Int where 0 <= it < 64
+
+// A Cell that isn't in the border.
+internal type Inner = Int where 1 <= it <= 62
+
+const inner_bits: u64 = 0x7fff_ffff_ffff_fffe
+
+// A square of 64 by 64 bits.
+internal type Grid = [u64; 64]
+
+// Returns the blocks that show a face to the column in front of them. `differs` compares the two
+// columns. Blocks that are the same hide each other, which is all that glass needs.
+internal inline fn exposed(filled: u64, differs: u64, opaque_in_front: u64) -> u64 {
+  claim every i in 0..64 {
+    has(result, i)
+      == (1 <= i <= 62 and has(filled, i) and has(differs, i) and not has(opaque_in_front, i))
+  } by bits
+
+  filled & differs & ~opaque_in_front & inner_bits
+}
+
+// Returns the blocks that show a face to the next block of their own column.
+internal inline fn exposed_to_next(filled: u64, differs: u64, opaque: u64) -> u64 {
+  claim every i in 0..64 {
+    has(result, i)
+      == (1 <= i <= 62 and has(filled, i) and has(differs, i) and not has(opaque, i + 1))
+  } by bits
+
+  exposed(filled, differs, opaque >> 1)
+}
+
+// Returns the blocks that show a face to the previous block of their own column.
+internal inline fn exposed_to_previous(filled: u64, differs: u64, opaque: u64) -> u64 {
+  claim every i in 0..64 {
+    has(result, i)
+      == (1 <= i <= 62 and has(filled, i) and has(differs, i - 1) and not has(opaque, i - 1))
+  } by bits
+
+  exposed(filled, differs <<% 1, opaque <<% 1)
+}
+
+// Visits the bits that are set, lowest first. Those of the border have to be clear.
+internal inline fn each_bit(column: u64, visit: fn(Inner)) {
+  var remaining = column
+  while remaining != 0 {
+    decreases remaining
+
+    visit(remaining.trailing_zeros())
+    remaining &= remaining - 1
+  }
+}
+
+// Exchanges bit i of word j with bit j of word i, by swapping ever smaller squares.
+internal simd fn transpose(edit grid: Grid) {
+  swap_squares<32>(edit grid, 0x0000_0000_ffff_ffff)
+  swap_squares<16>(edit grid, 0x0000_ffff_0000_ffff)
+  swap_squares<8>(edit grid, 0x00ff_00ff_00ff_00ff)
+  swap_squares<4>(edit grid, 0x0f0f_0f0f_0f0f_0f0f)
+
+  // The last two rounds pair words that are in the same vector, so they use shuffles.
+  for group in 0..16 {
+    var words = [u64(0); 4]
+    for k in 0..4 { words[k] = grid[4 * group + k] }
+    swap_lanes<2>(edit words, 0x3333_3333_3333_3333)
+    swap_lanes<1>(edit words, 0x5555_5555_5555_5555)
+    for k in 0..4 { grid[4 * group + k] = words[k] }
+  }
+}
+
+// In each square of 2n by 2n bits, swaps the two quarters that are off the diagonal.
+inline fn swap_squares<n>(edit grid: Grid, low_halves: u64) {
+  for square in 0..32 / n {
+    for k in 0..n {
+      at = 2 * n * square + k
+      change = ((grid[at] >> n) ^ grid[at + n]) & low_halves
+      grid[at] ^= change <<% n
+      grid[at + n] ^= change
+    }
+  }
+}
+
+inline fn swap_lanes<n>(edit words: [u64; 4], low_halves: u64) {
+  var partners = [u64(0); 4]
+  for k in 0..4 { partners[k] = words[k ^ n] }
+  for k in 0..4 {
+    words[k] = if k & n == 0 {
+      (words[k] & low_halves) | ((partners[k] & low_halves) <<% n)
+    } else {
+      (words[k] & ~low_halves) | ((partners[k] >> n) & low_halves)
+    }
+  }
+}
+
+internal spec fn has(column: u64, at: Int) -> Bool { 0 <= at < 64 and (column >> at) & 1 == 1 }

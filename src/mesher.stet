@@ -1,0 +1,138 @@
+// Finds a chunk's exposed faces, and hands them on a plane at a time.
+//
+// A plane is all the faces that have one direction and one position along it. Each of its rows has
+// to be one word. Columns run along x, so that's already so for the faces that look along y or z.
+// For those that look along x, the layers that have any are first turned to exchange x and z.
+import ./chunk { Chunk, Layer }
+import ./columns { Grid, Inner, each_bit, exposed, exposed_to_next, exposed_to_previous, transpose }
+import ./quad { Direction, Quad }
+
+// The working memory for meshing. Keep one for each thread, and use it for every chunk.
+pub type Mesher { turned: List<Layer>, quads: List<Quad> } where turned.size == 64
+
+pub fn Mesher.new() -> Mesher { Mesher { turned: List.filled(64, Layer {}), quads: [] } }
+
+// Returns the rectangles that cover a chunk's exposed faces, grouped by direction in the order of
+// Direction.all.
+pub fn Mesher.mesh(edit self, chunk: Chunk) -> List<Quad> {
+  rows = rows_with_faces(chunk.layers)
+  turn_layers(chunk.layers, rows, edit @turned)
+  @quads.clear()
+  add_quads(chunk, @turned, rows, edit @quads)
+
+  // The list that grew is kept, so the caller's takes one allocation of the right size.
+  copy @quads
+}
+
+// For each direction, a word for each plane, with a bit for each row that has an exposed face. Most
+// of a chunk is usually rock or sky, and this lets the rest of the work skip it.
+type RowSets = [Grid; 6]
+
+simd fn rows_with_faces(layers: [Layer]) -> RowSets {
+  require layers.size == 64
+
+  var rows = [[u64(0); 64]; 6]
+  for y in 1..63 {
+    layer = layers[y]
+    var plus_x: u64 = 0, minus_x: u64 = 0, plus_y: u64 = 0, minus_y: u64 = 0
+    var plus_z: u64 = 0, minus_z: u64 = 0
+    for z in 1..63 {
+      plus_x |= exposed_to_next(layer.filled[z], layer.differs_x[z], layer.opaque[z])
+      minus_x |= exposed_to_previous(layer.filled[z], layer.differs_x[z], layer.opaque[z])
+      plus_y |= u64(Int(floor_faces(layers, y, z, y + 1) != 0)) << z
+      minus_y |= u64(Int(floor_faces(layers, y, z, y - 1) != 0)) << z
+      plus_z |= u64(Int(wall_faces(layer, z, z + 1) != 0)) << z
+      minus_z |= u64(Int(wall_faces(layer, z, z - 1) != 0)) << z
+    }
+
+    for direction, found in [plus_x, minus_x, plus_y, minus_y, plus_z, minus_z] {
+      rows[direction][y] = found
+    }
+  }
+
+  // A layer is one plane of floors, but it has a row in every plane of walls.
+  for direction in [Direction.plus_x, :minus_x, :plus_z, :minus_z] {
+    transpose(edit rows[Int(direction)])
+  }
+
+  rows
+}
+
+// Exchanges x and z in the layers that have faces that look along x. The other layers of `turned`
+// are left over from earlier chunks, and are never read.
+fn turn_layers(layers: [Layer], rows: RowSets, edit turned: [Layer]) {
+  require layers.size == 64, turned.size == 64
+
+  var with_faces: u64 = 0
+  for x in 0..64 {
+    with_faces |= rows[Int(Direction.plus_x)][x] | rows[Int(Direction.minus_x)][x]
+  }
+
+  each_bit(with_faces, y => {
+    turn(layers[y].filled, edit turned[y].filled)
+    turn(layers[y].opaque, edit turned[y].opaque)
+    turn(layers[y].differs_x, edit turned[y].differs_z)
+  })
+}
+
+inline fn turn(from: Grid, edit to: Grid) {
+  to = from
+  transpose(edit to)
+}
+
+simd fn add_quads(chunk: Chunk, turned: [Layer], rows: RowSets, edit quads: List<Quad>) {
+  require turned.size == 64
+
+  add_planes(chunk, turned, rows, :plus_x, edit quads)
+  add_planes(chunk, turned, rows, :minus_x, edit quads)
+  add_planes(chunk, chunk.layers, rows, :plus_y, edit quads)
+  add_planes(chunk, chunk.layers, rows, :minus_y, edit quads)
+  add_planes(chunk, chunk.layers, rows, :plus_z, edit quads)
+  add_planes(chunk, chunk.layers, rows, :minus_z, edit quads)
+}
+
+// This is inlined so that each direction gets its own code, with no tests of the direction in it.
+inline fn add_planes(
+  chunk: Chunk,
+  layers: [Layer],
+  rows: RowSets,
+  direction: Direction,
+  edit quads: List<Quad>,
+) {
+  require layers.size == 64
+
+  for plane in 1..63 {
+    front = if direction is :plus_x | :plus_y | :plus_z { plane + 1 } else { plane - 1 }
+    each_bit(rows[Int(direction)][plane], row => {
+      faces = if direction is :plus_y | :minus_y {
+        floor_faces(layers, plane, row, front)
+      } else {
+        wall_faces(layers[row], plane, front)
+      }
+
+      each_bit(faces, bit => {
+        (x, y, z) = match direction {
+          :plus_x | :minus_x => (plane, row, bit)
+          :plus_y | :minus_y => (bit, plane, row)
+          :plus_z | :minus_z => (bit, row, plane)
+        }
+
+        quads.push(Quad.new(x - 1, y - 1, z - 1, 1, 1, direction, chunk.cell(x, y, z), 0))
+      })
+    })
+  }
+}
+
+// The faces that the column at (y, z) shows to the one above or below it, in the layer `front`.
+inline fn floor_faces(layers: [Layer], y: Inner, z: Inner, front: Int) -> u64 {
+  require layers.size == 64, front == y - 1 or front == y + 1
+
+  exposed(layers[y].filled[z], layers[min(y, front)].differs_y[z], layers[front].opaque[z])
+}
+
+// The faces that column z of a layer shows to the column `front` beside it.
+inline fn wall_faces(layer: Layer, z: Inner, front: Int) -> u64 {
+  require front == z - 1 or front == z + 1
+
+  exposed(layer.filled[z], layer.differs_z[min(z, front)], layer.opaque[front])
+}
