@@ -1,10 +1,11 @@
-// Finds a chunk's exposed faces, and hands them on a plane at a time.
+// Finds a chunk's exposed faces, and merges them a plane at a time.
 //
 // A plane is all the faces that have one direction and one position along it. Each of its rows has
 // to be one word. Columns run along x, so that's already so for the faces that look along y or z.
 // For those that look along x, the layers that have any are first turned to exchange x and z.
 import ./chunk { Chunk, Layer }
 import ./columns { Grid, Inner, each_bit, exposed, exposed_to_next, exposed_to_previous, transpose }
+import ./merge { Openings, Row, merge_plane }
 import ./quad { Direction, Quad }
 
 // The working memory for meshing. Keep one for each thread, and use it for every chunk.
@@ -72,6 +73,8 @@ fn turn_layers(layers: [Layer], rows: RowSets, edit turned: [Layer]) {
     turn(layers[y].filled, edit turned[y].filled)
     turn(layers[y].opaque, edit turned[y].opaque)
     turn(layers[y].differs_x, edit turned[y].differs_z)
+    turn(layers[y].differs_y, edit turned[y].differs_y)
+    turn(layers[y].differs_z, edit turned[y].differs_x)
   })
 }
 
@@ -101,25 +104,50 @@ inline fn add_planes(
 ) {
   require layers.size == 64
 
+  var openings = Openings {}
   for plane in 1..63 {
     front = if direction is :plus_x | :plus_y | :plus_z { plane + 1 } else { plane - 1 }
-    each_bit(rows[Int(direction)][plane], row => {
-      faces = if direction is :plus_y | :minus_y {
-        floor_faces(layers, plane, row, front)
+    merge_plane(
+      rows[Int(direction)][plane],
+      edit openings,
+      edit quads,
+      at => if direction is :plus_y | :minus_y {
+        floor_row(layers, plane, at, front)
       } else {
-        wall_faces(layers[row], plane, front)
-      }
-
-      each_bit(faces, bit => {
+        wall_row(layers, at, plane, front)
+      },
+      (at, start, width) => {
         (x, y, z) = match direction {
-          :plus_x | :minus_x => (plane, row, bit)
-          :plus_y | :minus_y => (bit, plane, row)
-          :plus_z | :minus_z => (bit, row, plane)
+          :plus_x | :minus_x => (plane, at, start)
+          :plus_y | :minus_y => (start, plane, at)
+          :plus_z | :minus_z => (start, at, plane)
         }
 
-        quads.push(Quad.new(x - 1, y - 1, z - 1, 1, 1, direction, chunk.cell(x, y, z), 0))
-      })
-    })
+        Quad.new(x - 1, y - 1, z - 1, width, 1, direction, chunk.cell(x, y, z), 0)
+      },
+    )
+  }
+}
+
+// The rows of a floor or a ceiling follow one another along z.
+inline fn floor_row(layers: [Layer], y: Inner, z: Inner, front: Int) -> Row {
+  require layers.size == 64, front == y - 1 or front == y + 1
+
+  Row {
+    faces: floor_faces(layers, y, z, front),
+    differs_across: layers[y].differs_x[z],
+    differs_along: layers[y].differs_z[z],
+  }
+}
+
+// The rows of a wall follow one another along y.
+inline fn wall_row(layers: [Layer], y: Inner, z: Inner, front: Int) -> Row {
+  require layers.size == 64, front == z - 1 or front == z + 1
+
+  Row {
+    faces: wall_faces(layers[y], z, front),
+    differs_across: layers[y].differs_x[z],
+    differs_along: layers[y].differs_y[z],
   }
 }
 

@@ -16,12 +16,24 @@ fn chunk_with(blocks: [(Int, Int, Int, Kind)]) -> Chunk {
 
 fn face_count(chunk: Chunk) -> Int { mesh_of(chunk).sum(quad => quad.width() * quad.height()) }
 
-// Crosses off each covered face, so that one that's hidden or is covered twice isn't found.
+fn sorted_words(quads: [Quad]) -> List<u64> { quads.map(quad => quad.word).sorted() }
+
+// The x, z, width and height of each rectangle that faces up.
+fn tops(chunk: Chunk) -> List<(Int, Int, Int, Int)> {
+  upward = mesh_of(chunk).filter(quad => quad.direction() is :plus_y)
+  upward.map(quad => (quad.x(), quad.z(), quad.width(), quad.height()))
+}
+
 fn expect_rules_hold(chunk: Chunk, quads: [Quad]) {
-  var uncovered = plain.exposed_faces(chunk)
+  faces = plain.exposed_faces(chunk)
+
+  // Each covered face is crossed off, so one that's hidden or is covered twice isn't found.
+  var uncovered = copy faces
   for (face, look) in plain.covered_faces(quads) { expect uncovered.swap_remove(face) == look }
   expect uncovered.keys().first() is none
   expect quads.map(quad => Int(quad.direction())).is_sorted()
+  expect not plain.has_joinable_pair(quads)
+  expect sorted_words(quads) == sorted_words(plain.greedy_mesh(faces))
 }
 
 test "air has no faces, and nor does buried rock" {
@@ -55,7 +67,39 @@ test "a neighbor's block hides a face, and isn't drawn itself" {
   expect face_count(chunk_with([(5, 5, 61, :stone), (5, 5, 62, :water)])) == 6
 }
 
-// The blocks between two corners. Beams reach right across a chunk, and stay cheap to check.
+test "a full chunk in the open is six rectangles" {
+  block = block_of(each(Kind.stone, Kind.water))
+  quads = mesh_of(Chunk.filled_by((x, y, z) => {
+    if 0 <= x < 62 and 0 <= y < 62 and 0 <= z < 62 { block } else { Block.air() }
+  }))
+
+  expect quads.map(quad => (quad.width(), quad.height())) == List.filled(6, (62, 62))
+}
+
+test "a rectangle goes on through a wider row" {
+  chunk = chunk_with([(1, 0, 0, :stone), (0, 0, 1, :stone), (1, 0, 1, :stone), (2, 0, 1, :stone)])
+  expect tops(chunk) == [(1, 0, 1, 2), (0, 1, 1, 1), (2, 1, 1, 1)]
+}
+
+test "a rectangle doesn't jump over an empty row" {
+  expect tops(chunk_with([(0, 0, 0, :stone), (0, 0, 2, :stone)])) == [(0, 0, 1, 1), (0, 2, 1, 1)]
+}
+
+test "one block of another material stops a rectangle, however far along it is" {
+  odd = each(1, 2, 3, 5, 9, 17, 33, 60)
+  chunk = Chunk.filled_by((x, y, z) => {
+    if y > 0 {
+      Block.air()
+    } else {
+      block_of(if (x, z) == (odd, 61) { :dirt } else { :stone })
+    }
+  })
+
+  expect tops(chunk)
+    == [(0, 0, 62, 61), (0, 61, odd, 1), (odd, 61, 1, 1), (odd + 1, 61, 61 - odd, 1)]
+}
+
+// A small box of one kind of block. With `beam`, it's drawn out to the edge of the chunk.
 data Cuboid { from: (Spot, Spot, Spot), size: (Small, Small, Small), beam: Direction?, kind: Kind }
 type Small = Int where 1 <= it <= 4
 

@@ -44,15 +44,58 @@ pub fn exposed_faces(chunk: Chunk) -> Map<Face, Look> {
 pub fn covered_faces(quads: [Quad]) -> List<(Face, Look)> {
   var covered = List<(Face, Look)>()
   for quad in quads {
-    direction = quad.direction()
     for row in 0..quad.height() {
-      row_start = moved((quad.x(), quad.y(), quad.z()), direction.along, row)
       for column in 0..quad.width() {
-        face = Face { at: moved(row_start, direction.across, column), direction }
-        covered.push((face, Look { block: quad.block() }))
+        covered.push((face_from(first_face(quad), column, row), look_of(quad)))
       }
     }
   }
 
   covered
 }
+
+// The textbook greedy mesher. From the first face that's left, it makes a rectangle as wide as it
+// can, and then as tall as it can.
+pub fn greedy_mesh(faces: Map<Face, Look>) -> List<Quad> {
+  var left = copy faces, quads = List<Quad>()
+  for first, look in faces {
+    if not left.has(first) { continue }
+    var width = 1, height = 1
+    while left.get(face_from(first, width, 0)) == look { width += 1 }
+    while is_row_left(left, face_from(first, 0, height), width, look) { height += 1 }
+    for row in 0..height {
+      for column in 0..width { _ = left.swap_remove(face_from(first, column, row)) }
+    }
+
+    (x, y, z) = first.at
+    quads.push(Quad.new(x, y, z, width, height, first.direction, look.block, 0))
+  }
+
+  quads
+}
+
+fn is_row_left(left: Map<Face, Look>, first: Face, width: Int, look: Look) -> Bool {
+  every column in 0..width { left.get(face_from(first, column, 0)) == look }
+}
+
+fn face_from(first: Face, columns: Int, rows: Int) -> Face {
+  direction = first.direction
+  Face { at: moved(moved(first.at, direction.across, columns), direction.along, rows), direction }
+}
+
+// Whether two rectangles that look the same share the whole of an edge.
+pub fn has_joinable_pair(quads: [Quad]) -> Bool {
+  by_first_face = Map.of(quads, quad => (first_face(quad), quad))
+  quads.any(quad => {
+    beside = by_first_face.get(face_from(first_face(quad), quad.width(), 0))
+    beyond = by_first_face.get(face_from(first_face(quad), 0, quad.height()))
+    (beside is some(next) and look_of(next) == look_of(quad) and next.height() == quad.height())
+      or (beyond is some(next) and look_of(next) == look_of(quad) and next.width() == quad.width())
+  })
+}
+
+fn first_face(quad: Quad) -> Face {
+  Face { at: (quad.x(), quad.y(), quad.z()), direction: quad.direction() }
+}
+
+fn look_of(quad: Quad) -> Look { Look { block: quad.block() } }

@@ -28,6 +28,8 @@ pub type Corner = Int where 0 <= it < 4
 // 0 is a corner in the open, and 3 is one in a nook.
 pub type Darkness = Int where 0 <= it <= 3
 
+const height_bits: u64 = 63 << 24
+
 // The word's layout is in README.md, for shaders to rely on. No field crosses from one 32-bit half
 // to the other, since many shaders have no wider numbers.
 pub type Quad { pub readonly word: u64 }
@@ -54,6 +56,13 @@ internal inline fn Quad.new(
   low = u64(x) | (u64(y) << 6) | (u64(z) << 12) | (u64(width) << 18) | (u64(height) << 24)
   high = u64(block.bits) | (u64(shading) << 16) | (u64(Int(direction)) << 24)
   Quad { word: low | (high << 32) }
+}
+
+internal inline fn Quad.set_height(edit self, height: Length) {
+  claim @height() == height
+  claim (@word ^ old @word) & ~height_bits == 0
+
+  @word = (@word & ~height_bits) | (u64(height) << 24)
 }
 
 pub fn Quad.x(self) -> Int { Int(@word & 63) }
