@@ -7,6 +7,7 @@ import ./chunk { Chunk, Layer }
 import ./columns { Grid, Inner, each_bit, exposed, exposed_to_next, exposed_to_previous, transpose }
 import ./merge { Openings, Row, merge_plane }
 import ./quad { Direction, Quad }
+import ./shading { Shading }
 
 // The working memory for meshing. Keep one for each thread, and use it for every chunk.
 pub type Mesher { turned: List<Layer>, quads: List<Quad> } where turned.size == 64
@@ -59,8 +60,8 @@ simd fn rows_with_faces(layers: [Layer]) -> RowSets {
   rows
 }
 
-// Exchanges x and z in the layers that have faces that look along x. The other layers of `turned`
-// are left over from earlier chunks, and are never read.
+// Exchanges x and z in the layers that have faces that look along x. The rest of `turned` is
+// left over from earlier chunks, and is never read.
 fn turn_layers(layers: [Layer], rows: RowSets, edit turned: [Layer]) {
   require layers.size == 64, turned.size == 64
 
@@ -71,11 +72,16 @@ fn turn_layers(layers: [Layer], rows: RowSets, edit turned: [Layer]) {
 
   each_bit(with_faces, y => {
     turn(layers[y].filled, edit turned[y].filled)
-    turn(layers[y].opaque, edit turned[y].opaque)
     turn(layers[y].differs_x, edit turned[y].differs_z)
     turn(layers[y].differs_y, edit turned[y].differs_y)
     turn(layers[y].differs_z, edit turned[y].differs_x)
   })
+
+  // Corners are darkened by the layers above and below too, which may be in the border.
+  shading_layers = with_faces | (with_faces <<% 1) | (with_faces >> 1)
+  for y in 0..64 {
+    if (shading_layers >> y) & 1 == 1 { turn(layers[y].opaque, edit turned[y].opaque) }
+  }
 }
 
 inline fn turn(from: Grid, edit to: Grid) {
@@ -116,14 +122,14 @@ inline fn add_planes(
       } else {
         wall_row(layers, at, plane, front)
       },
-      (at, start, width) => {
+      (at, start, width, shading) => {
         (x, y, z) = match direction {
           :plus_x | :minus_x => (plane, at, start)
           :plus_y | :minus_y => (start, plane, at)
           :plus_z | :minus_z => (start, at, plane)
         }
 
-        Quad.new(x - 1, y - 1, z - 1, width, 1, direction, chunk.cell(x, y, z), 0)
+        Quad.new(x - 1, y - 1, z - 1, width, 1, direction, chunk.cell(x, y, z), shading)
       },
     )
   }
@@ -133,10 +139,12 @@ inline fn add_planes(
 inline fn floor_row(layers: [Layer], y: Inner, z: Inner, front: Int) -> Row {
   require layers.size == 64, front == y - 1 or front == y + 1
 
+  opaque = layers[front].opaque
   Row {
     faces: floor_faces(layers, y, z, front),
     differs_across: layers[y].differs_x[z],
     differs_along: layers[y].differs_z[z],
+    shading: Shading.new(opaque[z - 1], opaque[z], opaque[z + 1]),
   }
 }
 
@@ -148,6 +156,11 @@ inline fn wall_row(layers: [Layer], y: Inner, z: Inner, front: Int) -> Row {
     faces: wall_faces(layers[y], z, front),
     differs_across: layers[y].differs_x[z],
     differs_along: layers[y].differs_y[z],
+    shading: Shading.new(
+      layers[y - 1].opaque[front],
+      layers[y].opaque[front],
+      layers[y + 1].opaque[front],
+    ),
   }
 }
 

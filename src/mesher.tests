@@ -24,6 +24,13 @@ fn tops(chunk: Chunk) -> List<(Int, Int, Int, Int)> {
   upward.map(quad => (quad.x(), quad.z(), quad.width(), quad.height()))
 }
 
+// A renderer blends between a rectangle's corners, so a shadow that should fade within one block
+// would be smeared if the rectangle were longer that way.
+fn keeps_its_shading_when_stretched(quad: Quad) -> Bool {
+  (a, b, c, d) = (quad.darkness(0), quad.darkness(1), quad.darkness(2), quad.darkness(3))
+  (quad.width() == 1 or (a, c) == (b, d)) and (quad.height() == 1 or (a, b) == (c, d))
+}
+
 fn expect_rules_hold(chunk: Chunk, quads: [Quad]) {
   faces = plain.exposed_faces(chunk)
 
@@ -32,6 +39,7 @@ fn expect_rules_hold(chunk: Chunk, quads: [Quad]) {
   for (face, look) in plain.covered_faces(quads) { expect uncovered.swap_remove(face) == look }
   expect uncovered.keys().first() is none
   expect quads.map(quad => Int(quad.direction())).is_sorted()
+  expect quads.all(keeps_its_shading_when_stretched)
   expect not plain.has_joinable_pair(quads)
   expect sorted_words(quads) == sorted_words(plain.greedy_mesh(faces))
 }
@@ -97,6 +105,32 @@ test "one block of another material stops a rectangle, however far along it is" 
 
   expect tops(chunk)
     == [(0, 0, 62, 61), (0, 61, odd, 1), (odd, 61, 1, 1), (odd + 1, 61, 61 - odd, 1)]
+}
+
+// The darkness of the corners on top of a block at (0, 0, 0), with others a layer higher.
+fn top_corners(others: [(Int, Int)], kind: Kind) -> List<Int> {
+  var chunk = chunk_with([(0, 0, 0, :stone)])
+  for (x, z) in others { chunk.set(x, 1, z, block_of(kind)) }
+  quads = mesh_of(chunk)
+  top = quads.first_where(quad => quad.direction() is :plus_y and quad.y() == 0)
+    else panic("no top")
+  [0, 1, 2, 3].map(corner => top.darkness(corner))
+}
+
+test top_corners {
+  [], :stone               => [0, 0, 0, 0]
+  [(1, 1)], :stone         => [0, 0, 0, 1]
+  [(1, 0)], :stone         => [0, 1, 0, 1]
+  [(1, 0), (1, 1)], :stone => [0, 1, 0, 2]
+  [(1, 0), (0, 1)], :stone => [0, 1, 1, 3]
+  [(-1, -1)], :stone       => [1, 0, 0, 0]
+  [(1, 0), (0, 1)], :ice   => [0, 0, 0, 0]
+}
+
+test "the shadow along a wall is one strip, apart from the open floor" {
+  chunk =
+    Chunk.filled_by((x, y, _) => if y <= 0 or x == -1 { block_of(:stone) } else { Block.air() })
+  expect tops(chunk) == [(0, 0, 1, 62), (1, 0, 61, 62)]
 }
 
 // A small box of one kind of block. With `beam`, it's drawn out to the edge of the chunk.

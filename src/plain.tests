@@ -1,5 +1,6 @@
 // The spec's rules, a face at a time. This looks only at a chunk's blocks, and never at its
 // columns.
+import arrays
 import ./block { Block }
 import ./chunk { Chunk }
 import ./quad { Direction, Quad }
@@ -8,7 +9,7 @@ pub type Point = (Int, Int, Int)
 
 pub data Face { at: Point, direction: Direction }
 
-pub data Look { block: Block }
+pub data Look { block: Block, darkness: [Int; 4] }
 
 pub fn moved(from: Point, step: Point, times: Int = 1) -> Point {
   (from.0 + times * step.0, from.1 + times * step.1, from.2 + times * step.2)
@@ -21,6 +22,21 @@ fn hides(in_front: Block, block: Block) -> Bool {
     or (in_front.is_glass() and block.is_glass() and in_front.material() == block.material())
 }
 
+const corners = [0, 1, 2, 3]
+
+fn darkness(chunk: Chunk, face: Face, corner: Int) -> Int {
+  columns = if corner % 2 == 0 { -1 } else { 1 }
+  rows = if corner < 2 { -1 } else { 1 }
+  side = is_opaque_in_front(chunk, face_from(face, columns, 0))
+  other_side = is_opaque_in_front(chunk, face_from(face, 0, rows))
+  between = is_opaque_in_front(chunk, face_from(face, columns, rows))
+  if side and other_side { 3 } else { Int(side) + Int(other_side) + Int(between) }
+}
+
+fn is_opaque_in_front(chunk: Chunk, face: Face) -> Bool {
+  block_at(chunk, moved(face.at, face.direction.normal)).is_opaque()
+}
+
 // Returns the exposed faces in order of y, then z, then x.
 pub fn exposed_faces(chunk: Chunk) -> Map<Face, Look> {
   var faces = Map<Face, Look>()
@@ -31,7 +47,11 @@ pub fn exposed_faces(chunk: Chunk) -> Map<Face, Look> {
         if block.is_air() { continue }
         for direction in Direction.all {
           if hides(block_at(chunk, moved((x, y, z), direction.normal)), block) { continue }
-          faces[Face { at: (x, y, z), direction }] = Look { block }
+          face = Face { at: (x, y, z), direction }
+          faces[face] = Look {
+            block,
+            darkness: arrays.map(corners, at => darkness(chunk, face, at)),
+          }
         }
       }
     }
@@ -68,7 +88,8 @@ pub fn greedy_mesh(faces: Map<Face, Look>) -> List<Quad> {
     }
 
     (x, y, z) = first.at
-    quads.push(Quad.new(x, y, z, width, height, first.direction, look.block, 0))
+    shading = corners.sum(corner => look.darkness[corner] * 4.pow(corner))
+    quads.push(Quad.new(x, y, z, width, height, first.direction, look.block, u8(shading)))
   }
 
   quads
@@ -98,4 +119,6 @@ fn first_face(quad: Quad) -> Face {
   Face { at: (quad.x(), quad.y(), quad.z()), direction: quad.direction() }
 }
 
-fn look_of(quad: Quad) -> Look { Look { block: quad.block() } }
+fn look_of(quad: Quad) -> Look {
+  Look { block: quad.block(), darkness: arrays.map(corners, corner => quad.darkness(corner)) }
+}
