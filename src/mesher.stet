@@ -36,20 +36,18 @@ simd fn rows_with_faces(layers: [Layer]) -> RowSets {
   var rows = [[u64(0); 64]; 6]
   for y in 1..63 {
     layer = layers[y]
-    var plus_x: u64 = 0, minus_x: u64 = 0, plus_y: u64 = 0, minus_y: u64 = 0
-    var plus_z: u64 = 0, minus_z: u64 = 0
+    var plus_x: u64 = 0, minus_x: u64 = 0
     for z in 1..63 {
       plus_x |= exposed_to_next(layer.filled[z], layer.differs_x[z], layer.opaque[z])
       minus_x |= exposed_to_previous(layer.filled[z], layer.differs_x[z], layer.opaque[z])
-      plus_y |= u64(Int(floor_faces(layers, y, z, y + 1) != 0)) << z
-      minus_y |= u64(Int(floor_faces(layers, y, z, y - 1) != 0)) << z
-      plus_z |= u64(Int(wall_faces(layer, z, z + 1) != 0)) << z
-      minus_z |= u64(Int(wall_faces(layer, z, z - 1) != 0)) << z
     }
 
-    for direction, found in [plus_x, minus_x, plus_y, minus_y, plus_z, minus_z] {
-      rows[direction][y] = found
-    }
+    rows[Int(Direction.plus_x)][y] = plus_x
+    rows[Int(Direction.minus_x)][y] = minus_x
+    rows[Int(Direction.plus_y)][y] = nonempty_columns(z => floor_faces(layers, y, z, y + 1))
+    rows[Int(Direction.minus_y)][y] = nonempty_columns(z => floor_faces(layers, y, z, y - 1))
+    rows[Int(Direction.plus_z)][y] = nonempty_columns(z => wall_faces(layer, z, z + 1))
+    rows[Int(Direction.minus_z)][y] = nonempty_columns(z => wall_faces(layer, z, z - 1))
   }
 
   // A layer is one plane of floors, but it has a row in every plane of walls.
@@ -58,6 +56,15 @@ simd fn rows_with_faces(layers: [Layer]) -> RowSets {
   }
 
   rows
+}
+
+inline fn nonempty_columns(column_at: fn(Inner) -> u64) -> u64 {
+  var found: u64 = 0
+  for z in 1..63 {
+    found |= if column_at(z) != 0 { u64(1) << z } else { 0 }
+  }
+
+  found
 }
 
 // Exchanges x and z in the layers that have faces that look along x. The rest of `turned` is
