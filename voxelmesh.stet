@@ -16,6 +16,7 @@ pub type Direction = quad.Direction
 pub type Corner = quad.Corner
 pub type Darkness = quad.Darkness
 pub type Quad = quad.Quad
+pub type Vertex = quad.Vertex
 pub type Padded = chunk.Padded
 pub type Chunk = chunk.Chunk
 pub type Mesher = mesher.Mesher

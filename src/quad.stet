@@ -1,4 +1,5 @@
 // A rectangle of merged faces, packed into one word.
+import arrays
 import ./block { Block }
 
 // The number of blocks along each edge of a chunk. With a neighbor's block at each end, a column
@@ -83,3 +84,29 @@ pub fn Quad.shading(self) -> u8 { u8.wrap(@word >> 48) }
 pub fn Quad.darkness(self, corner: Corner) -> Darkness { Int((@shading() >> (2 * corner)) & 3) }
 
 pub fn Quad.direction(self) -> Direction { Direction.all[Int(@word >> 56)] }
+
+// A corner of a rectangle. Block (x, y, z) fills the space from there to (x + 1, y + 1, z + 1).
+pub data Vertex { x: Int, y: Int, z: Int, darkness: Darkness }
+
+// Returns the corners counterclockwise as seen from outside, with right-handed axes. Draw them as
+// the triangles 0, 1, 2 and 0, 2, 3. Those share the lighter diagonal, so that a dark corner looks
+// the same whichever corner it is.
+pub fn Quad.vertices(self) -> [Vertex; 4] {
+  is_mirrored = @direction() is :plus_x | :plus_y | :minus_z
+  ring: [Corner; 4] = if is_mirrored { [0, 2, 3, 1] } else { [0, 1, 3, 2] }
+  first = Int(@darkness(0) + @darkness(3) > @darkness(1) + @darkness(2))
+  arrays.filled_by(at => @vertex(ring[(first + at) % 4]))
+}
+
+fn Quad.vertex(self, corner: Corner) -> Vertex {
+  direction = @direction()
+  (normal, across, along) = (direction.normal, direction.across, direction.along)
+  width = if corner & 1 == 0 { 0 } else { @width() }
+  height = if corner & 2 == 0 { 0 } else { @height() }
+  Vertex {
+    x: @x() + max(normal.0, 0) + width * across.0 + height * along.0,
+    y: @y() + max(normal.1, 0) + width * across.1 + height * along.1,
+    z: @z() + max(normal.2, 0) + width * across.2 + height * along.2,
+    darkness: @darkness(corner),
+  }
+}

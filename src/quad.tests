@@ -11,3 +11,28 @@ test "the largest value of each field stays out of the others" {
   expect (quad.x(), quad.y(), quad.z(), quad.width(), quad.height()) == (61, 61, 61, 62, 62)
   expect (quad.direction(), quad.block(), quad.shading()) == (direction, Block.glass(0x7fff), 0xff)
 }
+
+test "the vertices lie on the block's outside, each with its own darkness" {
+  top = Quad.new(1, 2, 3, 4, 5, :plus_y, Block.opaque(1), 0b11_10_01_00)
+  expect top.vertices().map(vertex => (vertex.x, vertex.y, vertex.z, vertex.darkness))
+    == [(1, 3, 3, 0), (1, 3, 8, 2), (5, 3, 8, 3), (5, 3, 3, 1)]
+
+  wall = Quad.new(1, 2, 3, 4, 5, :minus_x, Block.opaque(1), 0b11_10_01_00)
+  expect wall.vertices().map(vertex => (vertex.x, vertex.y, vertex.z, vertex.darkness))
+    == [(1, 2, 3, 0), (1, 2, 7, 1), (1, 7, 7, 3), (1, 7, 3, 2)]
+}
+
+fn cross_product(a: Vertex, b: Vertex, c: Vertex) -> (Int, Int, Int) {
+  (x1, y1, z1, x2, y2, z2) = (b.x - a.x, b.y - a.y, b.z - a.z, c.x - a.x, c.y - a.y, c.z - a.z)
+  (y1 * z2 - z1 * y2, z1 * x2 - x1 * z2, x1 * y2 - y1 * x2)
+}
+
+test "both triangles face outward, and share the lighter diagonal" {
+  direction = each(Direction.all)
+  (x, y, z) = direction.normal
+  for shading in 0..256 {
+    [a, b, c, d] = Quad.new(1, 2, 3, 4, 5, direction, Block.opaque(1), u8(shading)).vertices()
+    expect cross_product(a, b, c) == cross_product(a, c, d) == (20 * x, 20 * y, 20 * z)
+    expect a.darkness + c.darkness <= b.darkness + d.darkness
+  }
+}
