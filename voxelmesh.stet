@@ -18,5 +18,6 @@ pub type Darkness = quad.Darkness
 pub type Quad = quad.Quad
 pub type Vertex = quad.Vertex
 pub type Padded = chunk.Padded
+pub type Offset = chunk.Offset
 pub type Chunk = chunk.Chunk
 pub type Mesher = mesher.Mesher

@@ -7,6 +7,9 @@ import ./quad { chunk_size }
 // A position along one axis of a chunk or its border. -1 and chunk_size are in the border.
 pub type Padded = Int where -1 <= it <= chunk_size
 
+// Where a neighboring chunk lies along one axis.
+pub type Offset = Int where -1 <= it <= 1
+
 // All that the mesher needs in order to find and merge the faces of one horizontal layer, so that
 // it only has to read one block for each rectangle. Bit x of word z is about the block at (x, z). A
 // `differs` bit says that the next block along that axis isn't the same as this one, and is 0 where
@@ -53,12 +56,58 @@ pub fn Chunk.set(edit self, x: Padded, y: Padded, z: Padded, block: Block) {
   @set_cell(x + 1, y + 1, z + 1, block)
 }
 
+// Copies into the border those of a neighbor's blocks that touch this chunk, and returns whether
+// that changed anything. There are 26 neighbors, since those at the edges and corners darken
+// corners too.
+pub fn Chunk.copy_border(edit self, neighbor: Chunk, dx: Offset, dy: Offset, dz: Offset) -> Bool {
+  require (dx, dy, dz) != (0, 0, 0)
+
+  @fill_border(dx, dy, dz, (x, y, z) => {
+    neighbor.get(x - dx * chunk_size, y - dy * chunk_size, z - dz * chunk_size)
+  })
+}
+
+// Fills one neighbor's part of the border with air, and returns whether that changed anything.
+pub fn Chunk.clear_border(edit self, dx: Offset, dy: Offset, dz: Offset) -> Bool {
+  require (dx, dy, dz) != (0, 0, 0)
+
+  @fill_border(dx, dy, dz, (_, _, _) => Block.air())
+}
+
+inline fn Chunk.fill_border(
+  edit self,
+  dx: Offset,
+  dy: Offset,
+  dz: Offset,
+  block_at: fn(Padded, Padded, Padded) -> Block,
+) -> Bool {
+  var has_changed = false
+  for y in span(dy).first..=span(dy).last {
+    for z in span(dz).first..=span(dz).last {
+      for x in span(dx).first..=span(dx).last {
+        block = block_at(x, y, z)
+        if @get(x, y, z) == block { continue }
+        @set(x, y, z, block)
+        has_changed = true
+      }
+    }
+  }
+
+  has_changed
+}
+
+data Span { first: Padded, last: Padded }
+
+// The positions along one axis that belong to the chunk at an offset.
+inline fn span(offset: Offset) -> Span {
+  Span { first: max(offset * chunk_size, -1), last: min((offset + 1) * chunk_size - 1, chunk_size) }
+}
+
 internal inline fn Chunk.cell(self, x: Cell, y: Cell, z: Cell) -> Block {
   @blocks[index_of(x, y, z)]
 }
 
 fn Chunk.set_cell(edit self, x: Cell, y: Cell, z: Cell, block: Block) {
-  if @cell(x, y, z) == block { return }
   @blocks[index_of(x, y, z)] = block
 
   put_bit(edit @layers[y].filled[z], x, not block.is_air())

@@ -6,7 +6,7 @@ test "a new chunk is all air" {
 }
 
 test "each block is found where it was put" {
-  chunk = Chunk.filled_by((x, y, z) => Block.opaque(1000 + x + 10 * y + 100 * z))
+  chunk = Chunk.filled_by(numbered)
   expect chunk.get(-1, -1, -1).material() == 889
   expect chunk.get(1, 2, 3).material() == 1321
   expect chunk.get(62, 62, 62).material() == 7882
@@ -45,3 +45,20 @@ test "overwriting every block leaves nothing of the old ones" {
 
   expect chunk == wanted
 }
+
+test "a border takes the blocks that touch it, and the rest of the chunk is left alone" {
+  (dx, dy, dz) = each((1, 0, 0), (0, -1, 0), (0, 0, 1), (-1, 1, 0), (1, -1, -1))
+  neighbor = Chunk.filled_by(numbered)
+  var chunk = Chunk.new()
+  expect chunk.copy_border(neighbor, dx, dy, dz)
+  expect chunk == Chunk.filled_by((x, y, z) => {
+    is_neighbors = (x.floor_div(62), y.floor_div(62), z.floor_div(62)) == (dx, dy, dz)
+    if is_neighbors { numbered(x - 62 * dx, y - 62 * dy, z - 62 * dz) } else { Block.air() }
+  })
+
+  expect not chunk.copy_border(neighbor, dx, dy, dz)
+  expect chunk.clear_border(dx, dy, dz)
+  expect chunk == Chunk.new()
+}
+
+fn numbered(x: Int, y: Int, z: Int) -> Block { Block.opaque(1000 + x + 10 * y + 100 * z) }
