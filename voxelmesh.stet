@@ -7,6 +7,7 @@ import ./src/block
 import ./src/chunk
 import ./src/mesher
 import ./src/quad
+import ./src/world
 
 pub const chunk_size = quad.chunk_size
 
@@ -21,3 +22,5 @@ pub type Padded = chunk.Padded
 pub type Offset = chunk.Offset
 pub type Chunk = chunk.Chunk
 pub type Mesher = mesher.Mesher
+pub type ChunkPosition = world.ChunkPosition
+pub type World = world.World

@@ -1,0 +1,124 @@
+// Many chunks, with their borders kept up to date, and a note of which ones need rebuilding.
+import ./block { Block }
+import ./chunk { Chunk, Offset, Padded }
+import ./mesher { Mesher }
+import ./quad { Coordinate, Quad, chunk_size }
+
+// A chunk's place, counted in chunks. Its first block is at chunk_size times this.
+pub data ChunkPosition { x: Int, y: Int, z: Int }
+
+pub fn ChunkPosition.of_block(x: Int, y: Int, z: Int) -> ChunkPosition {
+  ChunkPosition {
+    x: x.floor_div(chunk_size),
+    y: y.floor_div(chunk_size),
+    z: z.floor_div(chunk_size),
+  }
+}
+
+// Wherever there's no chunk, the world is air.
+pub type World { chunks: Map<ChunkPosition, Chunk>, marked: Set<ChunkPosition>, mesher: Mesher }
+
+pub fn World.new() -> World { World { chunks: Map(), marked: Set(), mesher: Mesher.new() } }
+
+pub fn World.chunk(self, position: ChunkPosition) -> read Chunk? { @chunks.get(position) }
+
+pub fn World.get(self, x: Int, y: Int, z: Int) -> Block {
+  chunk = @chunks.get(ChunkPosition.of_block(x, y, z)) else return Block.air()
+  chunk.get(local(x), local(y), local(z))
+}
+
+// Changes a block, and marks its chunk and each neighbor that has it in its border. If the block
+// has no chunk, it gets one of air.
+pub fn World.set(edit self, x: Int, y: Int, z: Int, block: Block) {
+  if @get(x, y, z) == block { return }
+  home = ChunkPosition.of_block(x, y, z)
+  if not @chunks.has(home) { @load(home, Chunk.new()) }
+
+  for (chunk_x, at_x) in holders(x) {
+    for (chunk_y, at_y) in holders(y) {
+      for (chunk_z, at_z) in holders(z) {
+        position = ChunkPosition { x: chunk_x, y: chunk_y, z: chunk_z }
+        edit chunk = @chunks.get(position) else continue
+        chunk.set(at_x, at_y, at_z, block)
+        @marked.add(position)
+      }
+    }
+  }
+}
+
+// Puts a chunk in the world, in place of any that was there, and gives it its neighbors' borders.
+// It's marked, and so is each neighbor whose border that changes.
+pub fn World.load(edit self, position: ChunkPosition, take chunk: Chunk) {
+  for (dx, dy, dz) in neighbor_offsets {
+    if position.beside(dx, dy, dz) is some(beside) and edit @chunks.get(beside) is some(neighbor) {
+      _ = chunk.copy_border(neighbor, dx, dy, dz)
+      if neighbor.copy_border(chunk, -dx, -dy, -dz) { @marked.add(beside) }
+    } else {
+      _ = chunk.clear_border(dx, dy, dz)
+    }
+  }
+
+  @chunks[position] = chunk
+  @marked.add(position)
+}
+
+// Takes a chunk out of the world, and marks each neighbor whose border that changes. Its own place
+// is marked too, and rebuilds as no rectangles, so that its old mesh isn't left on the screen.
+pub fn World.unload(edit self, position: ChunkPosition) -> Chunk? {
+  chunk = try @chunks.swap_remove(position)
+  @marked.add(position)
+  for (dx, dy, dz) in neighbor_offsets {
+    if position.beside(dx, dy, dz) is some(beside) and edit @chunks.get(beside) is some(neighbor) {
+      if neighbor.clear_border(-dx, -dy, -dz) { @marked.add(beside) }
+    }
+  }
+
+  chunk
+}
+
+// Returns the places that need rebuilding, in no particular order. Each stays marked until it's
+// rebuilt, so a game can do the nearest first and leave the rest for a later frame.
+pub fn World.marked_chunks(self) -> List<ChunkPosition> { @marked.keys() }
+
+// Returns a chunk's rectangles, and clears its mark.
+pub fn World.rebuild(edit self, position: ChunkPosition) -> List<Quad> {
+  _ = @marked.swap_remove(position)
+  if @chunks.get(position) is some(chunk) { @mesher.mesh(chunk) } else { [] }
+}
+
+fn local(at: Int) -> Coordinate { at.floor_mod(chunk_size) }
+
+// Along one axis, returns each chunk that has a block inside it or in its border, with the block's
+// position there.
+fn holders(at: Int) -> List<(Int, Padded)> {
+  claim every chunk: Int {
+    result.any(holder => holder.0 == chunk) == (-1 <= at - chunk * chunk_size <= chunk_size)
+  }
+
+  claim every holder in result { holder.0 * chunk_size + holder.1 == at }
+
+  home = at.floor_div(chunk_size)
+  if local(at) == 0 { return [(home, 0), (home - 1, chunk_size)] }
+  if local(at) == chunk_size - 1 { return [(home, chunk_size - 1), (home + 1, -1)] }
+  [(home, local(at))]
+}
+
+const neighbor_offsets: List<(Offset, Offset, Offset)> = all_neighbor_offsets()
+
+fn all_neighbor_offsets() -> List<(Offset, Offset, Offset)> {
+  var offsets = List<(Offset, Offset, Offset)>()
+  for dx in -1..=1 {
+    for dy in -1..=1 {
+      for dz in -1..=1 {
+        if (dx, dy, dz) != (0, 0, 0) { offsets.push((dx, dy, dz)) }
+      }
+    }
+  }
+
+  offsets
+}
+
+// This is none only beyond the largest or the smallest Int, where there can be no chunk.
+fn ChunkPosition.beside(self, dx: Offset, dy: Offset, dz: Offset) -> ChunkPosition? {
+  ChunkPosition { x: try @x.checked_add(dx), y: try @y.checked_add(dy), z: try @z.checked_add(dz) }
+}

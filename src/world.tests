@@ -1,0 +1,138 @@
+import ./samples { Kind, block_of }
+
+fn place(x: Int, y: Int, z: Int) -> ChunkPosition { ChunkPosition { x, y, z } }
+
+fn rebuild_all(edit world: World) {
+  for position in world.marked_chunks() { _ = world.rebuild(position) }
+}
+
+// Sets a block in a world of 27 clean chunks, and returns those that are marked.
+fn marked_by_edit(x: Int, y: Int, z: Int, kind: Kind) -> List<(Int, Int, Int)> {
+  var world = World.new()
+  for n in 0..27 {
+    world.load(place(n % 3 - 1, n / 3 % 3 - 1, n / 9 - 1), Chunk.new())
+  }
+
+  rebuild_all(edit world)
+  world.set(x, y, z, block_of(kind))
+  world.marked_chunks().map(position => (position.x, position.y, position.z)).sorted()
+}
+
+test marked_by_edit {
+  1, 60, 30, :stone  => [(0, 0, 0)]
+  0, 30, 30, :stone  => [(-1, 0, 0), (0, 0, 0)]
+  30, 61, 30, :water => [(0, 0, 0), (0, 1, 0)]
+  30, 30, -1, :stone => [(0, 0, -1), (0, 0, 0)]
+  61, 30, 0, :stone  => [(0, 0, -1), (0, 0, 0), (1, 0, -1), (1, 0, 0)]
+  0, 0, 0, :air      => []
+}
+
+expect marked_by_edit(0, 61, 0, :stone).size == 8
+
+test "digging at a border uncovers the neighbor's face, and so does unloading" {
+  var world = World.new()
+  world.set(61, 5, 5, block_of(:stone))
+  world.set(62, 5, 5, block_of(:stone))
+  expect world.rebuild(place(0, 0, 0)).size == 5 and world.rebuild(place(1, 0, 0)).size == 5
+
+  if each(true, false) {
+    world.set(62, 5, 5, Block.air())
+  } else {
+    expect world.unload(place(1, 0, 0))?.get(0, 5, 5) == block_of(:stone)
+  }
+
+  expect world.marked_chunks().size == 2
+  expect world.rebuild(place(0, 0, 0)).size == 6 and world.rebuild(place(1, 0, 0)).is_empty()
+  expect world.marked_chunks().is_empty()
+}
+
+test "an edit makes a chunk only for its own block, and only if that isn't air" {
+  var world = World.new()
+  world.set(-1, 0, 0, Block.air())
+  expect world.chunks.is_empty()
+  world.set(-1, 0, 0, block_of(:dirt))
+  expect world.chunks.keys() == [place(-1, 0, 0)]
+  expect world.chunk(place(-1, 0, 0))?.get(61, 0, 0) == block_of(:dirt)
+}
+
+test "the world reaches as far as an Int does" {
+  far = each(Int.min_value(), Int.max_value())
+  var world = World.new()
+  world.set(far, far, far, block_of(:stone))
+  expect world.get(far, far, far) == block_of(:stone)
+  expect world.rebuild(ChunkPosition.of_block(far, far, far)).size == 6
+  world.load(place(far, far, far), Chunk.new())
+  expect world.unload(place(far, far, far)) is not none
+}
+
+// The blocks around the point where eight chunks meet, and those chunks.
+type Near = Int where -2 <= it <= 1
+type Half = Int where -1 <= it <= 0
+
+type Step =
+  | set(Near, Near, Near, Kind)
+  | load(Half, Half, Half, Kind)
+  | unload(Half, Half, Half)
+  | rebuild(Half, Half, Half)
+  | rebuild_all
+
+type Blocks = Map<(Int, Int, Int), Block>
+
+fn is_in(at: (Int, Int, Int), position: ChunkPosition) -> Bool {
+  place(at.0.floor_div(62), at.1.floor_div(62), at.2.floor_div(62)) == position
+}
+
+// Builds the chunk at a place, and its border, from scratch.
+fn fresh_chunk(blocks: Blocks, position: ChunkPosition) -> Chunk {
+  var chunk = Chunk.new()
+  for (x, y, z), block in blocks {
+    at = [x - 62 * position.x, y - 62 * position.y, z - 62 * position.z]
+    if at.all(n => -1 <= n <= 62) { chunk.set(at[0], at[1], at[2], block) }
+  }
+
+  chunk
+}
+
+fn cube_of(kind: Kind) -> Blocks {
+  Map.of_pairs(List.filled_by(64, n => ((n % 4 - 2, n / 4 % 4 - 2, n / 16 - 2), block_of(kind))))
+}
+
+test "a game that rebuilds what's marked never shows a stale mesh" (steps: List<Step>) {
+  set_time_limit(120s)
+
+  var world = World.new(), mesher = Mesher.new()
+  var blocks = Blocks(), shown = Map<ChunkPosition, List<Quad>>()
+  for step in steps {
+    match step {
+      :set(x, y, z, kind) => {
+        world.set(x, y, z, block_of(kind))
+        blocks[(x, y, z)] = block_of(kind)
+      }
+      :load(x, y, z, kind) => {
+        // The chunk comes with a border that may be wrong, which the world has to replace.
+        world.load(place(x, y, z), fresh_chunk(cube_of(kind), place(x, y, z)))
+        for at, block in cube_of(kind) {
+          if is_in(at, place(x, y, z)) { blocks[at] = block }
+        }
+      }
+      :unload(x, y, z) => {
+        _ = world.unload(place(x, y, z))
+        blocks.retain((at, _) => not is_in(at, place(x, y, z)))
+      }
+      :rebuild(x, y, z) => shown[place(x, y, z)] = world.rebuild(place(x, y, z))
+      :rebuild_all => for position in world.marked_chunks() {
+        shown[position] = world.rebuild(position)
+      }
+    }
+  }
+
+  for position in world.marked_chunks() { shown[position] = world.rebuild(position) }
+  for n in 0..8 {
+    position = place(n % 2 - 1, n / 2 % 2 - 1, n / 4 - 1)
+    expect (shown.get(position) else []) == mesher.mesh(fresh_chunk(blocks, position))
+  }
+
+  for (x, y, z), _ in cube_of(:air) {
+    expect world.get(x, y, z) == (blocks.get((x, y, z)) else Block.air())
+  }
+}
