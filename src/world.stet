@@ -30,13 +30,27 @@ pub fn World.get(self, x: Int, y: Int, z: Int) -> Block {
 // Changes a block, and marks its chunk and each neighbor that has it in its border. If the block
 // has no chunk, it gets one of air.
 pub fn World.set(edit self, x: Int, y: Int, z: Int, block: Block) {
+  claim every position: ChunkPosition {
+    if (old self).get(x, y, z) != block and @chunks.has(position) and position.holds(x, y, z) {
+      @marked.has(position)
+    }
+  }
+
   if @get(x, y, z) == block { return }
   home = ChunkPosition.of_block(x, y, z)
   if not @chunks.has(home) { @load(home, Chunk.new()) }
 
-  for (chunk_x, at_x) in holders(x) {
-    for (chunk_y, at_y) in holders(y) {
-      for (chunk_z, at_z) in holders(z) {
+  (xs, ys, zs) = (holders(x), holders(y), holders(z))
+  for i, (chunk_x, at_x) in xs {
+    invariant @has_marked(xs[..i], ys, zs)
+
+    for j, (chunk_y, at_y) in ys {
+      invariant @has_marked(xs[..i], ys, zs) and @has_marked([xs[i]], ys[..j], zs)
+
+      for k, (chunk_z, at_z) in zs {
+        invariant @has_marked(xs[..i], ys, zs) and @has_marked([xs[i]], ys[..j], zs)
+        invariant @has_marked([xs[i]], [ys[j]], zs[..k])
+
         position = ChunkPosition { x: chunk_x, y: chunk_y, z: chunk_z }
         edit chunk = @chunks.get(position) else continue
         chunk.set(at_x, at_y, at_z, block)
@@ -88,9 +102,11 @@ pub fn World.rebuild(edit self, position: ChunkPosition) -> List<Quad> {
 
 fn local(at: Int) -> Coordinate { at.floor_mod(chunk_size) }
 
-// Along one axis, returns each chunk that has a block inside it or in its border, with the block's
-// position there.
-fn holders(at: Int) -> List<(Int, Padded)> {
+// Along one axis, a chunk that has a block inside it or in its border, and the block's position
+// there.
+type Holder = (Int, Padded)
+
+fn holders(at: Int) -> List<Holder> {
   claim every chunk: Int {
     result.any(holder => holder.0 == chunk) == (-1 <= at - chunk * chunk_size <= chunk_size)
   }
@@ -121,4 +137,20 @@ fn all_neighbor_offsets() -> List<(Offset, Offset, Offset)> {
 // This is none only beyond the largest or the smallest Int, where there can be no chunk.
 fn ChunkPosition.beside(self, dx: Offset, dy: Offset, dz: Offset) -> ChunkPosition? {
   ChunkPosition { x: try @x.checked_add(dx), y: try @y.checked_add(dy), z: try @z.checked_add(dz) }
+}
+
+// Whether a block is in the chunk at this place, or touches it at a face, an edge or a corner.
+spec fn ChunkPosition.holds(self, x: Int, y: Int, z: Int) -> Bool {
+  -1 <= x - 62 * @x <= 62 and -1 <= y - 62 * @y <= 62 and -1 <= z - 62 * @z <= 62
+}
+
+spec fn World.has_marked(self, xs: [Holder], ys: [Holder], zs: [Holder]) -> Bool {
+  every position: ChunkPosition {
+    if @chunks.has(position)
+        and xs.any(holder => holder.0 == position.x)
+        and ys.any(holder => holder.0 == position.y)
+        and zs.any(holder => holder.0 == position.z) {
+      @marked.has(position)
+    }
+  }
 }
