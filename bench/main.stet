@@ -1,6 +1,6 @@
 // Times the mesher on chunks from the easiest to the hardest.
 import random
-import voxelmesh { Block, Chunk, Mesher, chunk_size }
+import voxelmesh { Block, Chunk, ChunkPosition, Mesher, World, chunk_size }
 
 const stone = Block.opaque(1)
 const dirt = Block.opaque(2)
@@ -57,6 +57,29 @@ fn report_meshing(name: Str, chunks: [Chunk]) {
   report("mesh {name}", n => mesher.mesh(chunks[n]).size)
 }
 
+fn rebuild_marked(edit world: World) -> Int {
+  var quads = 0
+  for position in world.marked_chunks() { quads += world.rebuild(position).size }
+  quads
+}
+
+fn report_world(chunks: [Chunk]) {
+  var world = World.new(), rng = random.new(2)
+  report("unload and load hills", n => {
+    _ = world.unload(ChunkPosition { x: n, y: 0, z: 0 })
+    world.load(ChunkPosition { x: n, y: 0, z: 0 }, chunks[n])
+    0
+  })
+
+  _ = rebuild_marked(edit world)
+  report("edit and rebuild hills", n => {
+    (x, y, z) =
+      (n * chunk_size + rng.below(chunk_size), rng.below(chunk_size), rng.below(chunk_size))
+    world.set(x, y, z, stone_if(world.get(x, y, z).is_air()))
+    rebuild_marked(edit world)
+  })
+}
+
 fn main() {
   var rng = random.new(1)
   landscape = chunks_of(hills)
@@ -72,4 +95,6 @@ fn main() {
   report("fill and mesh hills", n => {
     mesher.mesh(Chunk.filled_by((x, y, z) => landscape[n].get(x, y, z))).size
   })
+
+  report_world(landscape)
 }
