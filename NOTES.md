@@ -12,3 +12,11 @@
 4. Rectangles are few and large: no two of them could be joined into one.
 5. A rectangle is one 64-bit word, and reads back just as it was packed.
 6. No mesh goes stale: an edit marks every chunk whose mesh it could change, including the neighbors of a block on a border.
+
+## Other rules
+- Setting a block to what it already is marks nothing.
+- Setting a block where there's no chunk makes a chunk of air for it. A later `load` there replaces that chunk, edits included.
+- `load` replaces the border that a chunk came with by its loaded neighbors' blocks, or by air. It marks the chunk, and each neighbor whose border changes.
+- An unloaded chunk's place is marked, and rebuilds as no rectangles.
+- Glass and an opaque block with the same material number are different blocks, and never merge.
+- Faces of glass have their corners darkened like any others.

@@ -1,0 +1,20 @@
+// Meshes the chunk that has the most rectangles, as a program that imports the package would.
+import voxelmesh { Block, Chunk, Mesher, chunk_size }
+
+// Two kinds of glass in a checkerboard expose every face, and no two faces can merge.
+fn checkerboard(x: Int, y: Int, z: Int) -> Block { Block.glass(1 + ((x + y + z) & 1)) }
+
+fn main() {
+  var mesher = Mesher.new()
+  var is_covered = List.filled(6 * chunk_size.pow(3), false)
+  for quad in mesher.mesh(Chunk.filled_by(checkerboard)) {
+    (x, y, z) = (quad.x(), quad.y(), quad.z())
+    if (quad.width(), quad.height(), quad.shading()) != (1, 1, 0) { panic("a face is misshapen") }
+    if quad.block() != checkerboard(x, y, z) { panic("a face has the wrong material") }
+    face = ((x * chunk_size + y) * chunk_size + z) * 6 + Int(quad.direction())
+    if is_covered[face] { panic("a face is covered twice") }
+    is_covered[face] = true
+  }
+
+  if is_covered.has(false) { panic("a face isn't covered") }
+}
