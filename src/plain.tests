@@ -1,6 +1,5 @@
 // The spec's rules, a face at a time. This looks only at a chunk's blocks, and never at its
 // columns.
-import arrays
 import ./block { Block }
 import ./chunk { Chunk }
 import ./quad { Direction, Quad }
@@ -9,7 +8,7 @@ pub type Point = (Int, Int, Int)
 
 pub data Face { at: Point, direction: Direction }
 
-pub data Look { block: Block, darkness: [Int; 4] }
+pub data Look { block: Block, darkness: List<Int> }
 
 pub fn moved(from: Point, step: Point, times: Int = 1) -> Point {
   (from.0 + times * step.0, from.1 + times * step.1, from.2 + times * step.2)
@@ -48,10 +47,7 @@ pub fn exposed_faces(chunk: Chunk) -> Map<Face, Look> {
         for direction in Direction.all {
           if hides(block_at(chunk, moved((x, y, z), direction.normal)), block) { continue }
           face = Face { at: (x, y, z), direction }
-          faces[face] = Look {
-            block,
-            darkness: arrays.map(corners, at => darkness(chunk, face, at)),
-          }
+          faces[face] = Look { block, darkness: corners.map(at => darkness(chunk, face, at)) }
         }
       }
     }
@@ -120,5 +116,5 @@ fn first_face(quad: Quad) -> Face {
 }
 
 fn look_of(quad: Quad) -> Look {
-  Look { block: quad.block(), darkness: arrays.map(corners, corner => quad.darkness(corner)) }
+  Look { block: quad.block(), darkness: corners.map(corner => quad.darkness(corner)) }
 }

@@ -1,5 +1,4 @@
 // A rectangle of merged faces, packed into one word.
-import arrays
 import ./block { Block }
 
 // The number of blocks along each edge of a chunk. With a neighbor's block at each end, a column
@@ -93,9 +92,9 @@ pub data Vertex { x: Int, y: Int, z: Int, darkness: Darkness }
 // the same whichever corner it is.
 pub fn Quad.vertices(self) -> [Vertex; 4] {
   is_mirrored = @direction() is :plus_x | :plus_y | :minus_z
-  ring: [Corner; 4] = if is_mirrored { [0, 2, 3, 1] } else { [0, 1, 3, 2] }
-  first = Int(@darkness(0) + @darkness(3) > @darkness(1) + @darkness(2))
-  arrays.filled_by(at => @vertex(ring[(first + at) % 4]))
+  (a, c) = (@vertex(0), @vertex(3))
+  (b, d) = if is_mirrored { (@vertex(2), @vertex(1)) } else { (@vertex(1), @vertex(2)) }
+  if a.darkness + c.darkness <= b.darkness + d.darkness { [a, b, c, d] } else { [b, c, d, a] }
 }
 
 fn Quad.vertex(self, corner: Corner) -> Vertex {
