@@ -63,7 +63,7 @@ These are from bench/main.stet, on one core of a Xeon server with AVX-512.
 ## What's proved and what's tested
 **Proved,** for calls that return:
 - A rectangle's position, size, direction, block and shading read back from its word as they were packed.
-- An edit that changes a block marks each loaded chunk that the block is in or touches, even only at a corner.
+- An edit that changes a block marks each loaded chunk that the block is in or touches, even only at a corner. Storing the block and reading it back are only tested.
 - Given the right columns of bits, the shifts and masks pick out exactly the exposed faces, give each corner its darkness, and tell where the shading changes. Keeping those columns and choosing the right ones is only tested.
 
 **Only tested,** against plain versions that work a block at a time:
