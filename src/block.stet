@@ -3,7 +3,7 @@
 // Your own number for a kind of block. It has 15 bits, and 0 stands for air.
 pub type Material = Int where 1 <= it <= 0x7fff
 
-const glass_bit: u16 = 0x8000
+internal const glass_bit: u16 = 0x8000
 
 // Air, an opaque block or glass. A block says for itself whether it's glass, so that a whole row
 // can be sorted into kinds without a lookup for each.

@@ -12,26 +12,18 @@ test "each block is found where it was put" {
   expect chunk.get(62, 62, 62).material() == 7882
 }
 
-test "a column has a bit for each block" {
-  var chunk = Chunk.new()
-  chunk.set(0, 4, 6, block_of(:stone))
-  chunk.set(1, 4, 6, block_of(:stone))
-  chunk.set(2, 4, 6, block_of(:ice))
-  layer = chunk.layers[5]
-  expect (layer.filled[7], layer.opaque[7], layer.differs_x[7]) == (0b1110, 0b0110, 0b1101)
-  expect (layer.differs_z[6], layer.differs_z[7], layer.differs_z[8]) == (0b1110, 0b1110, 0)
-  expect (chunk.layers[4].differs_y[7], layer.differs_y[7]) == (0b1110, 0b1110)
-}
-
-test "edits leave the same columns as building afresh" (edits: List<(Spot, Spot, Spot, Kind)>) {
-  var chunk = Chunk.new()
+test "edits leave the same chunk as building afresh" (edits: List<(Spot, Spot, Spot, Kind)>) {
+  var chunk = Chunk.new(), blocks = List.filled(64 * 64 * 64, Block.air())
   for (x, y, z, kind) in edits {
     chunk.set(spots[x], spots[y], spots[z], block_of(kind))
+    blocks[index_of(spots[x], spots[y], spots[z])] = block_of(kind)
     expect chunk.get(spots[x], spots[y], spots[z]) == block_of(kind)
   }
 
-  expect chunk.layers == layers_of(chunk.blocks)
+  expect chunk == Chunk.filled_by((x, y, z) => blocks[index_of(x, y, z)])
 }
+
+fn index_of(x: Int, y: Int, z: Int) -> Int { ((y + 1) * 64 + z + 1) * 64 + x + 1 }
 
 test "overwriting every block leaves nothing of the old ones" {
   var rng = random.new(1)

@@ -3,38 +3,64 @@
 // A plane is all the faces that have one direction and one position along it. Each of its rows has
 // to be one word. Columns run along x, so that's already so for the faces that look along y or z.
 // For those that look along x, the layers that have any are first turned to exchange x and z.
-import ./chunk { Chunk, Layer }
+import ./chunk { Chunk }
 import ./columns { Grid, Inner, each_bit, exposed, exposed_to_next, exposed_to_previous, transpose }
+import ./layer { Layer, Masks }
 import ./merge { Openings, Row, merge_plane }
 import ./quad { Direction, Quad }
 import ./shading { Shading }
 
 // The working memory for meshing. Keep one for each thread, and use it for every chunk.
-pub type Mesher { turned: List<Layer>, quads: List<Quad> } where turned.size == 64
+pub type Mesher { flat: List<Masks>, turned: List<Masks>, quads: List<Quad> }
+  where flat.size == 64 and turned.size == 64
 
-pub fn Mesher.new() -> Mesher { Mesher { turned: List.filled(64, Layer {}), quads: [] } }
+pub fn Mesher.new() -> Mesher {
+  Mesher { flat: List.filled(64, Masks {}), turned: List.filled(64, Masks {}), quads: [] }
+}
 
 // Returns the rectangles that cover a chunk's exposed faces, grouped by direction in the order of
 // Direction.all.
 pub fn Mesher.mesh(edit self, chunk: Chunk) -> List<Quad> {
-  rows = rows_with_faces(chunk.layers)
-  turn_layers(chunk.layers, rows, edit @turned)
+  busy = layers_with_faces(chunk.layers)
+  needed = busy | (busy <<% 1) | (busy >> 1)
+  for y in 0..64 {
+    if (needed >> y) & 1 == 1 {
+      chunk.layers[y].find_masks(chunk.layers[min(y + 1, 63)], edit @flat[y])
+    }
+  }
+
+  rows = rows_with_faces(@flat, busy)
+  turn_layers(@flat, rows, edit @turned)
   @quads.clear()
-  add_quads(chunk, @turned, rows, edit @quads)
+  add_quads(chunk, @flat, @turned, rows, edit @quads)
 
   // The list that grew is kept, so the caller's takes one allocation of the right size.
   copy @quads
+}
+
+// Returns the layers that could have exposed faces, which is all but air and buried rock or water.
+fn layers_with_faces(layers: [Layer]) -> u64 {
+  require layers.size == 64
+
+  var found: u64 = 0
+  for y in 1..63 {
+    is_hidden = layers[y].only_block() is some(block)
+      and (block.is_air() or (layers[y - 1].only_block() == block == layers[y + 1].only_block()))
+    found |= u64(Int(not is_hidden)) << y
+  }
+
+  found
 }
 
 // For each direction, a word for each plane, with a bit for each row that has an exposed face. Most
 // of a chunk is usually rock or sky, and this lets the rest of the work skip it.
 type RowSets = [Grid; 6]
 
-simd fn rows_with_faces(layers: [Layer]) -> RowSets {
+simd fn rows_with_faces(layers: [Masks], busy: u64) -> RowSets {
   require layers.size == 64
 
   var rows = [[u64(0); 64]; 6]
-  for y in 1..63 {
+  each_bit(busy, y => {
     layer = layers[y]
     var plus_x: u64 = 0, minus_x: u64 = 0
     for z in 1..63 {
@@ -48,7 +74,7 @@ simd fn rows_with_faces(layers: [Layer]) -> RowSets {
     rows[Int(Direction.minus_y)][y] = nonempty_columns(z => floor_faces(layers, y, z, y - 1))
     rows[Int(Direction.plus_z)][y] = nonempty_columns(z => wall_faces(layer, z, z + 1))
     rows[Int(Direction.minus_z)][y] = nonempty_columns(z => wall_faces(layer, z, z - 1))
-  }
+  })
 
   // A layer is one plane of floors, but it has a row in every plane of walls.
   for direction in [Direction.plus_x, :minus_x, :plus_z, :minus_z] {
@@ -69,7 +95,7 @@ inline fn nonempty_columns(column_at: fn(Inner) -> u64) -> u64 {
 
 // Exchanges x and z in the layers that have faces that look along x. The rest of `turned` is
 // left over from earlier chunks, and is never read.
-fn turn_layers(layers: [Layer], rows: RowSets, edit turned: [Layer]) {
+fn turn_layers(layers: [Masks], rows: RowSets, edit turned: [Masks]) {
   require layers.size == 64, turned.size == 64
 
   var with_faces: u64 = 0
@@ -96,21 +122,27 @@ inline fn turn(from: Grid, edit to: Grid) {
   transpose(edit to)
 }
 
-simd fn add_quads(chunk: Chunk, turned: [Layer], rows: RowSets, edit quads: List<Quad>) {
-  require turned.size == 64
+simd fn add_quads(
+  chunk: Chunk,
+  flat: [Masks],
+  turned: [Masks],
+  rows: RowSets,
+  edit quads: List<Quad>,
+) {
+  require flat.size == 64, turned.size == 64
 
   add_planes(chunk, turned, rows, :plus_x, edit quads)
   add_planes(chunk, turned, rows, :minus_x, edit quads)
-  add_planes(chunk, chunk.layers, rows, :plus_y, edit quads)
-  add_planes(chunk, chunk.layers, rows, :minus_y, edit quads)
-  add_planes(chunk, chunk.layers, rows, :plus_z, edit quads)
-  add_planes(chunk, chunk.layers, rows, :minus_z, edit quads)
+  add_planes(chunk, flat, rows, :plus_y, edit quads)
+  add_planes(chunk, flat, rows, :minus_y, edit quads)
+  add_planes(chunk, flat, rows, :plus_z, edit quads)
+  add_planes(chunk, flat, rows, :minus_z, edit quads)
 }
 
 // This is inlined so that each direction gets its own code, with no tests of the direction in it.
 inline fn add_planes(
   chunk: Chunk,
-  layers: [Layer],
+  layers: [Masks],
   rows: RowSets,
   direction: Direction,
   edit quads: List<Quad>,
@@ -136,14 +168,14 @@ inline fn add_planes(
           :plus_z | :minus_z => (start, at, plane)
         }
 
-        Quad.new(x - 1, y - 1, z - 1, width, 1, direction, chunk.cell(x, y, z), shading)
+        Quad.new(x - 1, y - 1, z - 1, width, 1, direction, chunk.layers[y].get(x, z), shading)
       },
     )
   }
 }
 
 // The rows of a floor or a ceiling follow one another along z.
-inline fn floor_row(layers: [Layer], y: Inner, z: Inner, front: Int) -> Row {
+inline fn floor_row(layers: [Masks], y: Inner, z: Inner, front: Int) -> Row {
   require layers.size == 64, front == y - 1 or front == y + 1
 
   opaque = layers[front].opaque
@@ -156,7 +188,7 @@ inline fn floor_row(layers: [Layer], y: Inner, z: Inner, front: Int) -> Row {
 }
 
 // The rows of a wall follow one another along y.
-inline fn wall_row(layers: [Layer], y: Inner, z: Inner, front: Int) -> Row {
+inline fn wall_row(layers: [Masks], y: Inner, z: Inner, front: Int) -> Row {
   require layers.size == 64, front == z - 1 or front == z + 1
 
   Row {
@@ -172,14 +204,14 @@ inline fn wall_row(layers: [Layer], y: Inner, z: Inner, front: Int) -> Row {
 }
 
 // The faces that the column at (y, z) shows to the one above or below it, in the layer `front`.
-inline fn floor_faces(layers: [Layer], y: Inner, z: Inner, front: Int) -> u64 {
+inline fn floor_faces(layers: [Masks], y: Inner, z: Inner, front: Int) -> u64 {
   require layers.size == 64, front == y - 1 or front == y + 1
 
   exposed(layers[y].filled[z], layers[min(y, front)].differs_y[z], layers[front].opaque[z])
 }
 
 // The faces that column z of a layer shows to the column `front` beside it.
-inline fn wall_faces(layer: Layer, z: Inner, front: Int) -> u64 {
+inline fn wall_faces(layer: Masks, z: Inner, front: Int) -> u64 {
   require front == z - 1 or front == z + 1
 
   exposed(layer.filled[z], layer.differs_z[min(z, front)], layer.opaque[front])

@@ -1,0 +1,144 @@
+// One horizontal layer of a chunk and its border, 64 blocks each way.
+//
+// A layer is stored a bit at a time: for each of a block's 16 bits, there's a grid that says which
+// blocks have it. A bit that's the same in every block needs no grid. So solid rock or sky takes no
+// room, and rock with caves takes one bit for each block.
+import masks
+import ./block { Block, glass_bit }
+import ./columns { Cell, Grid }
+
+internal const layer_area = 64 * 64
+
+// `common` has the bits that every block has, and `varying` those that only some have. Each of the
+// latter has a grid, lowest first, in which bit x of word z is about the block at (x, z). No grid
+// is ever all 0s or all 1s, so layers are equal exactly when their blocks are.
+internal type Layer { common: u16, varying: u16, grids: List<Grid> }
+
+pub Layer is Equal
+
+// All that the mesher needs in order to find and merge the faces of one layer, so that it only has
+// to read one block for each rectangle. A `differs` bit says that the next block along that axis
+// isn't the same as this one, and means nothing where there's no next block.
+internal data Masks {
+  filled: Grid = [0; 64],
+  opaque: Grid = [0; 64],
+  differs_x: Grid = [0; 64],
+  differs_y: Grid = [0; 64],
+  differs_z: Grid = [0; 64],
+}
+
+const all_ones = u64.max_value()
+
+// The grids of a bit that no block has, and of one that every block has.
+const uniform_grids: [Grid; 2] = [[0; 64], [all_ones; 64]]
+
+internal fn Layer.air() -> Layer { Layer { common: 0, varying: 0, grids: [] } }
+
+// Takes the blocks a row at a time, with x changing fastest.
+internal simd fn Layer.of(blocks: [Block; layer_area]) -> Layer {
+  var common = u16.max_value(), present: u16 = 0
+  for block in blocks {
+    common &= block.bits
+    present |= block.bits
+  }
+
+  var layer = Layer { common, varying: present & ~common, grids: [] }
+  layer.grids.reserve_exact(layer.varying.count_ones())
+  each_flag(layer.varying, flag => {
+    var grid = [u64(0); 64]
+    for z in 0..64 {
+      grid[z] = masks.bitmask_x64(x => blocks[64 * z + x].bits & flag == flag)
+    }
+
+    layer.grids.push(grid)
+  })
+
+  layer
+}
+
+// Returns the block that fills the layer, if only one does.
+internal inline fn Layer.only_block(self) -> Block? {
+  if @varying == 0 { Block { bits: @common } } else { none }
+}
+
+internal inline fn Layer.get(self, x: Cell, z: Cell) -> Block {
+  var bits = @common, flags = @varying
+  for grid in @grids {
+    rest = flags & (flags -% 1)
+    bits |= (flags ^ rest) * u16((grid[z] >> x) & 1)
+    flags = rest
+  }
+
+  Block { bits }
+}
+
+internal inline fn Layer.set(edit self, x: Cell, z: Cell, block: Block) {
+  each_flag(@get(x, z).bits ^ block.bits, flag => {
+    if @varying & flag == 0 { @add_grid(flag) }
+    edit column = @grids[@index_of(flag)][z]
+    column ^= u64(1) << x
+    if column == 0 or column == all_ones { @drop_grid_if_uniform(flag) }
+  })
+}
+
+// Works out this layer's masks, which compare it with the layer above too.
+internal simd fn Layer.find_masks(self, above: Layer, edit out: Masks) {
+  out = Masks { filled: uniform_grids[Int(@common != 0)] }
+  for grid in @grids {
+    for z in 0..64 { out.filled[z] |= grid[z] }
+    for z in 0..64 { out.differs_x[z] |= grid[z] ^ (grid[z] >> 1) }
+    for z in 0..63 { out.differs_z[z] |= grid[z] ^ grid[z + 1] }
+  }
+
+  glass = @grid(glass_bit)
+  for z in 0..64 { out.opaque[z] = out.filled[z] & ~glass[z] }
+  each_flag(@may_differ_from(above), flag => {
+    (own, other) = (@grid(flag), above.grid(flag))
+    for z in 0..64 { out.differs_y[z] |= own[z] ^ other[z] }
+  })
+}
+
+// Returns the bits in which a block of this layer could differ from one of the other.
+inline fn Layer.may_differ_from(self, other: Layer) -> u16 {
+  @varying | other.varying | (@common ^ other.common)
+}
+
+// A flag is one of a block's bits, as a mask.
+inline fn each_flag(bits: u16, visit: fn(u16)) {
+  var remaining = bits
+  while remaining != 0 {
+    decreases remaining
+
+    rest = remaining & (remaining - 1)
+    visit(remaining ^ rest)
+    remaining = rest
+  }
+}
+
+inline fn Layer.index_of(self, flag: u16) -> Int { (@varying & (flag - 1)).count_ones() }
+
+inline fn Layer.grid(self, flag: u16) -> read Grid {
+  if @varying & flag == 0 {
+    uniform_grids[Int(@common & flag != 0)]
+  } else {
+    @grids[@index_of(flag)]
+  }
+}
+
+// Gives a bit a grid, which the caller then has to change.
+fn Layer.add_grid(edit self, flag: u16) {
+  @grids.reserve_exact(1)
+  @grids.insert(@index_of(flag), uniform_grids[Int(@common & flag != 0)])
+  @common &= ~flag
+  @varying |= flag
+}
+
+fn Layer.drop_grid_if_uniform(edit self, flag: u16) {
+  at = @index_of(flag)
+  first = @grids[at][0]
+  if (first != 0 and first != all_ones) or @grids[at].any(column => column != first) { return }
+  @grids.remove(at)
+  @grids.shrink_to_fit()
+  @varying &= ~flag
+  if first != 0 { @common |= flag }
+}
