@@ -5,6 +5,7 @@ pub module
 
 import ./src/block
 import ./src/chunk
+import ./src/columns
 import ./src/mesher
 import ./src/quad
 import ./src/world
@@ -19,7 +20,7 @@ pub type Darkness = quad.Darkness
 pub type Quad = quad.Quad
 pub type Vertex = quad.Vertex
 pub type Padded = chunk.Padded
-pub type Offset = chunk.Offset
+pub type Offset = columns.Offset
 pub type Chunk = chunk.Chunk
 pub type Mesher = mesher.Mesher
 pub type ChunkPosition = world.ChunkPosition

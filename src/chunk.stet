@@ -1,13 +1,11 @@
 // A chunk's blocks, with a border of its neighbors' blocks.
 import ./block { Block }
+import ./columns { Offset }
 import ./layer { Layer, layer_area }
 import ./quad { chunk_size }
 
 // A position along one axis of a chunk or its border. -1 and chunk_size are in the border.
 pub type Padded = Int where -1 <= it <= chunk_size
-
-// Where a neighboring chunk lies along one axis.
-pub type Offset = Int where -1 <= it <= 1
 
 // A cube of chunk_size blocks each way, inside a border one block thick. The border is never drawn,
 // but it hides faces and darkens corners.
@@ -48,43 +46,30 @@ pub fn Chunk.set(edit self, x: Padded, y: Padded, z: Padded, block: Block) {
 pub fn Chunk.copy_border(edit self, neighbor: Chunk, dx: Offset, dy: Offset, dz: Offset) -> Bool {
   require (dx, dy, dz) != (0, 0, 0)
 
-  @fill_border(dx, dy, dz, (x, y, z) => {
-    neighbor.get(x - dx * chunk_size, y - dy * chunk_size, z - dz * chunk_size)
-  })
+  @fill_border(neighbor, dx, dy, dz) != 0
 }
 
 // Fills one neighbor's part of the border with air, and returns whether that changed anything.
 pub fn Chunk.clear_border(edit self, dx: Offset, dy: Offset, dz: Offset) -> Bool {
   require (dx, dy, dz) != (0, 0, 0)
 
-  @fill_border(dx, dy, dz, (_, _, _) => Block.air())
+  @fill_border(air, dx, dy, dz) != 0
 }
 
-inline fn Chunk.fill_border(
+internal const air = Chunk.new()
+
+// Does the work of `copy_border`, and returns a bit for each layer that changed.
+internal simd fn Chunk.fill_border(
   edit self,
+  neighbor: Chunk,
   dx: Offset,
   dy: Offset,
   dz: Offset,
-  block_at: fn(Padded, Padded, Padded) -> Block,
-) -> Bool {
-  var has_changed = false
-  for y in span(dy).first..=span(dy).last {
-    for z in span(dz).first..=span(dz).last {
-      for x in span(dx).first..=span(dx).last {
-        block = block_at(x, y, z)
-        if @get(x, y, z) == block { continue }
-        @set(x, y, z, block)
-        has_changed = true
-      }
-    }
+) -> u64 {
+  var changed: u64 = 0
+  for y in max(62 * dy + 1, 0)..min(62 * dy + 63, 64) {
+    if @layers[y].copy_overlap(neighbor.layers[y - 62 * dy], dx, dz) { changed |= u64(1) << y }
   }
 
-  has_changed
-}
-
-data Span { first: Padded, last: Padded }
-
-// The positions along one axis that belong to the chunk at an offset.
-inline fn span(offset: Offset) -> Span {
-  Span { first: max(offset * chunk_size, -1), last: min((offset + 1) * chunk_size - 1, chunk_size) }
+  changed
 }

@@ -53,4 +53,44 @@ test "a border takes the blocks that touch it, and the rest of the chunk is left
   expect chunk == Chunk.new()
 }
 
+test "a border is copied as it would be a block at a time, from each of the 26 neighbors" {
+  set_time_limit(120s)
+
+  var rng = random.new(3)
+  var chunk = Chunk.filled_by((_, y, _) => strata(y, edit rng))
+  var wanted = copy chunk
+  neighbor = Chunk.filled_by((_, y, _) => strata(y / 2, edit rng))
+  for n in 0..27 {
+    (dx, dy, dz) = (n % 3 - 1, n / 3 % 3 - 1, n / 9 - 1)
+    if (dx, dy, dz) == (0, 0, 0) { continue }
+    expect chunk.copy_border(neighbor, dx, dy, dz)
+      == plain_copy_border(edit wanted, neighbor, dx, dy, dz)
+    expect chunk == wanted
+  }
+}
+
+// Some layers are all of one kind, and the rest are of any.
+fn strata(y: Int, edit rng: random.Rng) -> Block {
+  block_of(Kind.all[if y % 3 == 0 { y % 5 } else { rng.below(5) }])
+}
+
+fn plain_copy_border(edit chunk: Chunk, neighbor: Chunk, dx: Int, dy: Int, dz: Int) -> Bool {
+  var has_changed = false
+  for y in positions_of(dy) {
+    for z in positions_of(dz) {
+      for x in positions_of(dx) {
+        block = neighbor.get(x - 62 * dx, y - 62 * dy, z - 62 * dz)
+        if chunk.get(x, y, z) != block { has_changed = true }
+        chunk.set(x, y, z, block)
+      }
+    }
+  }
+
+  has_changed
+}
+
+fn positions_of(offset: Int) -> List<Int> {
+  List.filled_by(64, n => n - 1).filter(at => at.floor_div(62) == offset)
+}
+
 fn numbered(x: Int, y: Int, z: Int) -> Block { Block.opaque(1000 + x + 10 * y + 100 * z) }

@@ -8,6 +8,14 @@ internal type Inner = Int where 1 <= it <= 62
 
 const inner_bits: u64 = 0x7fff_ffff_ffff_fffe
 
+// Where a neighboring chunk lies along one axis.
+pub type Offset = Int where -1 <= it <= 1
+
+// Returns the cells along one axis that belong to the chunk at an offset.
+internal inline fn overlap(offset: Offset) -> u64 {
+  if offset < 0 { 1 } else if offset > 0 { 1 << 63 } else { inner_bits }
+}
+
 // A square of 64 by 64 bits.
 internal type Grid = [u64; 64]
 

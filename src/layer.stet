@@ -5,7 +5,7 @@
 // room, and rock with caves takes one bit for each block.
 import masks
 import ./block { Block, glass_bit }
-import ./columns { Cell, Grid }
+import ./columns { Cell, Grid, Offset, overlap }
 
 internal const layer_area = 64 * 64
 
@@ -79,6 +79,39 @@ internal inline fn Layer.set(edit self, x: Cell, z: Cell, block: Block) {
     column ^= u64(1) << x
     if column == 0 or column == all_ones { @drop_grid_if_uniform(flag) }
   })
+}
+
+// Copies the blocks that lie in this layer's square from a layer that's `dx` and `dz` chunks away,
+// leaving out that one's border. Returns whether that changed anything.
+internal inline fn Layer.copy_overlap(edit self, source: Layer, dx: Offset, dz: Offset) -> Bool {
+  (xs, turn) = (overlap(dx), (62 * dx) & 63)
+  var has_changed = false
+  each_flag(@may_differ_from(source), flag => {
+    from = source.grid(flag)
+    var changes: u64 = 0
+    each_overlapping_row(dz, (z, from_z) => {
+      changes |= @grid(flag)[z] ^ from[from_z].rotate_left(turn)
+    })
+
+    if changes & xs == 0 { return }
+    if @varying & flag == 0 { @add_grid(flag) }
+    edit to = @grids[@index_of(flag)]
+    each_overlapping_row(dz, (z, from_z) => to[z] ^= (to[z] ^ from[from_z].rotate_left(turn)) & xs)
+    @drop_grid_if_uniform(flag)
+    has_changed = true
+  })
+
+  has_changed
+}
+
+inline fn each_overlapping_row(dz: Offset, visit: fn(Cell, Cell)) {
+  if dz < 0 {
+    visit(0, 62)
+  } else if dz > 0 {
+    visit(63, 1)
+  } else {
+    for z in 1..63 { visit(z, z) }
+  }
 }
 
 // Works out this layer's masks, which compare it with the layer above too.

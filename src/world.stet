@@ -1,6 +1,7 @@
 // Many chunks, with their borders kept up to date, and a note of which ones need rebuilding.
 import ./block { Block }
-import ./chunk { Chunk, Offset, Padded }
+import ./chunk { Chunk, Padded }
+import ./columns { Offset }
 import ./mesher { Mesher }
 import ./quad { Coordinate, Quad, chunk_size }
 
