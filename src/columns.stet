@@ -6,7 +6,7 @@ internal type Cell = Int where 0 <= it < 64
 // A Cell that isn't in the border.
 internal type Inner = Int where 1 <= it <= 62
 
-const inner_bits: u64 = 0x7fff_ffff_ffff_fffe
+internal const inner_bits: u64 = 0x7fff_ffff_ffff_fffe
 
 // Where a neighboring chunk lies along one axis.
 pub type Offset = Int where -1 <= it <= 1

@@ -3,6 +3,7 @@
 // A plane is all the faces that have one direction and one position along it. Each of its rows has
 // to be one word. Columns run along x, so that's already so for the faces that look along y or z.
 // For those that look along x, the layers that have any are first turned to exchange x and z.
+import ./changes { Changes }
 import ./chunk { Chunk }
 import ./columns { Grid, Inner, each_bit, exposed, exposed_to_next, exposed_to_previous, transpose }
 import ./layer { Layer, Masks }
@@ -18,9 +19,22 @@ pub fn Mesher.new() -> Mesher {
   Mesher { flat: List.filled(64, Masks {}), turned: List.filled(64, Masks {}), quads: [] }
 }
 
+// A chunk's rectangles, kept so that the next mesh only has to redo what has changed. Those of
+// plane p in direction d begin at starts[62 * d + p - 1], and one more item has the end.
+internal data Mesh { quads: List<Quad> = [], starts: List<u32> = [] }
+
+const plane_count = 6 * 62
+
 // Returns the rectangles that cover a chunk's exposed faces, grouped by direction in the order of
 // Direction.all.
 pub fn Mesher.mesh(edit self, chunk: Chunk) -> List<Quad> {
+  var mesh = Mesh {}
+  @update(edit mesh, chunk, Changes {})
+  mesh.quads
+}
+
+// Brings a mesh up to date. It has to be a new one, or that of the chunk before its `changes`.
+internal fn Mesher.update(edit self, edit mesh: Mesh, chunk: Chunk, changes: Changes) {
   busy = layers_with_faces(chunk.layers)
   needed = busy | (busy <<% 1) | (busy >> 1)
   for y in 0..64 {
@@ -32,10 +46,12 @@ pub fn Mesher.mesh(edit self, chunk: Chunk) -> List<Quad> {
   rows = rows_with_faces(@flat, busy)
   turn_layers(@flat, rows, edit @turned)
   @quads.clear()
-  add_quads(chunk, @flat, @turned, rows, edit @quads)
+  var starts = List.filled(plane_count + 1, u32(0))
+  add_quads(chunk, @flat, @turned, rows, mesh, changes, edit @quads, edit starts)
+  starts[plane_count] = u32(@quads.size)
 
-  // The list that grew is kept, so the caller's takes one allocation of the right size.
-  copy @quads
+  // The list that grew is kept, so the mesh's takes one allocation of the right size.
+  mesh = if @quads.is_empty() { Mesh {} } else { Mesh { quads: copy @quads, starts } }
 }
 
 // Returns the layers that could have exposed faces, which is all but air and buried rock or water.
@@ -127,16 +143,19 @@ simd fn add_quads(
   flat: [Masks],
   turned: [Masks],
   rows: RowSets,
+  earlier: Mesh,
+  changes: Changes,
   edit quads: List<Quad>,
+  edit starts: [u32],
 ) {
   require flat.size == 64, turned.size == 64
 
-  add_planes(chunk, turned, rows, :plus_x, edit quads)
-  add_planes(chunk, turned, rows, :minus_x, edit quads)
-  add_planes(chunk, flat, rows, :plus_y, edit quads)
-  add_planes(chunk, flat, rows, :minus_y, edit quads)
-  add_planes(chunk, flat, rows, :plus_z, edit quads)
-  add_planes(chunk, flat, rows, :minus_z, edit quads)
+  add_planes(chunk, turned, rows, :plus_x, earlier, changes, edit quads, edit starts)
+  add_planes(chunk, turned, rows, :minus_x, earlier, changes, edit quads, edit starts)
+  add_planes(chunk, flat, rows, :plus_y, earlier, changes, edit quads, edit starts)
+  add_planes(chunk, flat, rows, :minus_y, earlier, changes, edit quads, edit starts)
+  add_planes(chunk, flat, rows, :plus_z, earlier, changes, edit quads, edit starts)
+  add_planes(chunk, flat, rows, :minus_z, earlier, changes, edit quads, edit starts)
 }
 
 // This is inlined so that each direction gets its own code, with no tests of the direction in it.
@@ -145,12 +164,23 @@ inline fn add_planes(
   layers: [Masks],
   rows: RowSets,
   direction: Direction,
+  earlier: Mesh,
+  changes: Changes,
   edit quads: List<Quad>,
+  edit starts: [u32],
 ) {
   require layers.size == 64
 
   var openings = Openings {}
+  stale = changes.stale_planes(direction)
   for plane in 1..63 {
+    index = 62 * Int(direction) + plane - 1
+    starts[index] = u32(quads.size)
+    if not earlier.starts.is_empty() and (stale >> plane) & 1 == 0 {
+      quads.extend(earlier.quads[earlier.starts[index]..earlier.starts[index + 1]])
+      continue
+    }
+
     front = if direction is :plus_x | :plus_y | :plus_z { plane + 1 } else { plane - 1 }
     merge_plane(
       rows[Int(direction)][plane],

@@ -1,8 +1,9 @@
 // Many chunks, with their borders kept up to date, and a note of which ones need rebuilding.
 import ./block { Block }
-import ./chunk { Chunk, Padded }
+import ./changes { Changes }
+import ./chunk { Chunk, Padded, air }
 import ./columns { Offset }
-import ./mesher { Mesher }
+import ./mesher { Mesh, Mesher }
 import ./quad { Coordinate, Quad, chunk_size }
 
 // A chunk's place, counted in chunks. Its first block is at chunk_size times this.
@@ -16,15 +17,33 @@ pub fn ChunkPosition.of_block(x: Int, y: Int, z: Int) -> ChunkPosition {
   }
 }
 
+// A loaded chunk, with its latest mesh and what has changed since then.
+type Entry { chunk: Chunk, mesh: Mesh = Mesh {}, changes: Changes = Changes {} }
+
+fn Entry.set(edit self, x: Padded, y: Padded, z: Padded, block: Block) {
+  @chunk.set(x, y, z, block)
+  @changes.add_edit(x + 1, y + 1, z + 1)
+}
+
+// Returns whether that changed anything.
+fn Entry.copy_border(edit self, neighbor: Chunk, dx: Offset, dy: Offset, dz: Offset) -> Bool {
+  layers = @chunk.fill_border(neighbor, dx, dy, dz)
+  if layers != 0 { @changes.add_border(dx, dz, layers) }
+  layers != 0
+}
+
 // Wherever there's no chunk, the world is air.
-pub type World { chunks: Map<ChunkPosition, Chunk>, marked: Set<ChunkPosition>, mesher: Mesher }
+pub type World { chunks: Map<ChunkPosition, Entry>, marked: Set<ChunkPosition>, mesher: Mesher }
 
 pub fn World.new() -> World { World { chunks: Map(), marked: Set(), mesher: Mesher.new() } }
 
-pub fn World.chunk(self, position: ChunkPosition) -> read Chunk? { @chunks.get(position) }
+pub fn World.chunk(self, position: ChunkPosition) -> read Chunk? {
+  entry = try @chunks.get(position)
+  entry.chunk
+}
 
 pub fn World.get(self, x: Int, y: Int, z: Int) -> Block {
-  chunk = @chunks.get(ChunkPosition.of_block(x, y, z)) else return Block.air()
+  chunk = @chunk(ChunkPosition.of_block(x, y, z)) else return Block.air()
   chunk.get(local(x), local(y), local(z))
 }
 
@@ -53,8 +72,8 @@ pub fn World.set(edit self, x: Int, y: Int, z: Int, block: Block) {
         invariant @has_marked([xs[i]], [ys[j]], zs[..k])
 
         position = ChunkPosition { x: chunk_x, y: chunk_y, z: chunk_z }
-        edit chunk = @chunks.get(position) else continue
-        chunk.set(at_x, at_y, at_z, block)
+        edit entry = @chunks.get(position) else continue
+        entry.set(at_x, at_y, at_z, block)
         @marked.add(position)
       }
     }
@@ -66,29 +85,29 @@ pub fn World.set(edit self, x: Int, y: Int, z: Int, block: Block) {
 pub fn World.load(edit self, position: ChunkPosition, take chunk: Chunk) {
   for (dx, dy, dz) in neighbor_offsets {
     if position.beside(dx, dy, dz) is some(beside) and edit @chunks.get(beside) is some(neighbor) {
-      _ = chunk.copy_border(neighbor, dx, dy, dz)
+      _ = chunk.copy_border(neighbor.chunk, dx, dy, dz)
       if neighbor.copy_border(chunk, -dx, -dy, -dz) { @marked.add(beside) }
     } else {
       _ = chunk.clear_border(dx, dy, dz)
     }
   }
 
-  @chunks[position] = chunk
+  @chunks[position] = Entry { chunk }
   @marked.add(position)
 }
 
 // Takes a chunk out of the world, and marks each neighbor whose border that changes. Its own place
 // is marked too, and rebuilds as no rectangles, so that its old mesh isn't left on the screen.
 pub fn World.unload(edit self, position: ChunkPosition) -> Chunk? {
-  chunk = try @chunks.swap_remove(position)
+  entry = try @chunks.swap_remove(position)
   @marked.add(position)
   for (dx, dy, dz) in neighbor_offsets {
     if position.beside(dx, dy, dz) is some(beside) and edit @chunks.get(beside) is some(neighbor) {
-      if neighbor.clear_border(-dx, -dy, -dz) { @marked.add(beside) }
+      if neighbor.copy_border(air, -dx, -dy, -dz) { @marked.add(beside) }
     }
   }
 
-  chunk
+  entry.chunk
 }
 
 // Returns the places that need rebuilding, in no particular order. Each stays marked until it's
@@ -98,7 +117,10 @@ pub fn World.marked_chunks(self) -> List<ChunkPosition> { @marked.keys() }
 // Returns a chunk's rectangles, and clears its mark.
 pub fn World.rebuild(edit self, position: ChunkPosition) -> List<Quad> {
   _ = @marked.swap_remove(position)
-  if @chunks.get(position) is some(chunk) { @mesher.mesh(chunk) } else { [] }
+  edit entry = @chunks.get(position) else return []
+  @mesher.update(edit entry.mesh, entry.chunk, entry.changes)
+  entry.changes = Changes {}
+  entry.mesh.quads
 }
 
 fn local(at: Int) -> Coordinate { at.floor_mod(chunk_size) }

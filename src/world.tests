@@ -1,3 +1,4 @@
+import random
 import ./samples { Kind, block_of }
 
 fn place(x: Int, y: Int, z: Int) -> ChunkPosition { ChunkPosition { x, y, z } }
@@ -134,5 +135,61 @@ test "a game that rebuilds what's marked never shows a stale mesh" (steps: List<
 
   for (x, y, z), _ in cube_of(:air) {
     expect world.get(x, y, z) == (blocks.get((x, y, z)) else Block.air())
+  }
+}
+
+// Rolling ground of two materials, with ponds, overhangs and a pane of ice, so that rectangles of
+// every size cross the places that change.
+fn landscape(x: Int, y: Int, z: Int) -> Block {
+  ground = 58 + (x * x / 40 + z / 3 + x * z / 50).floor_mod(9)
+  if z == 3 and 50 < y < 75 { return block_of(:ice) }
+  if (x / 3 + y / 4 + z / 5) % 7 == 0 and 45 < y < 70 and x.abs() < 9 { return Block.air() }
+  if y < ground {
+    return block_of(if y < ground - 2 { :stone } else { :dirt })
+  }
+
+  if y < 61 { block_of(:water) } else { Block.air() }
+}
+
+fn load_landscape(edit world: World, at: ChunkPosition) {
+  world.load(
+    at,
+    Chunk.filled_by((x, y, z) => landscape(62 * at.x + x, 62 * at.y + y, 62 * at.z + z)),
+  )
+}
+
+// Fills a box that's near the point where the eight chunks meet, or at the far side of one.
+fn fill_any_box(edit world: World, edit rng: random.Rng) {
+  block = block_of(Kind.all[rng.below(5)])
+  corner = List.filled_by(3, _ => rng.below(16) - 8 + if rng.chance(0.1) { 50 } else { 0 })
+  size = List.filled_by(3, _ => 1 + rng.below(if rng.chance(0.3) { 6 } else { 1 }))
+  for x in 0..size[0] {
+    for y in 0..size[1] {
+      for z in 0..size[2] {
+        world.set(corner[0] + x, 62 + corner[1] + y, corner[2] + z, block)
+      }
+    }
+  }
+}
+
+test "a rebuild gives the very rectangles that meshing afresh does" (seed: u32) {
+  set_time_limit(120s)
+
+  var world = World.new(), mesher = Mesher.new(), rng = random.new(seed)
+  places = List.filled_by(8, n => place(n % 2 - 1, n / 2 % 2, n / 4 - 1))
+  for position in places { load_landscape(edit world, position) }
+  for _ in 0..40 {
+    match rng.below(12) {
+      0 => _ = world.unload(places[rng.below(8)])
+      1 => load_landscape(edit world, places[rng.below(8)])
+      else => fill_any_box(edit world, edit rng)
+    }
+
+    // Some are left for later, so that changes of several kinds pile up.
+    for position in world.marked_chunks() {
+      if rng.chance(0.3) { continue }
+      quads = world.rebuild(position)
+      expect quads == mesher.mesh(world.chunk(position) else Chunk.new())
+    }
   }
 }
