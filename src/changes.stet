@@ -1,11 +1,14 @@
 // Notes where a chunk has changed since it was last meshed, and works out which faces that could
 // have affected.
-import ./columns { Cell, Offset, inner_bits, overlap }
+import ./columns { Cell, Grid, Offset, each_bit, inner_bits, overlap, widened }
 import ./quad { Direction }
+import ./survey { RowSets }
 
 // The cells whose x, y and z are each in a set, with a bit for each Cell. That can be more cells
 // than were put in, which only costs time.
 internal data Region { xs: u64 = 0, ys: u64 = 0, zs: u64 = 0 }
+
+internal const whole_chunk = Region { xs: inner_bits, ys: inner_bits, zs: inner_bits }
 
 // A change to the border is wide and thin, so there's a region for each axis that it can face
 // along. One region for two sides would cover the whole chunk.
@@ -27,20 +30,56 @@ inline fn Region.add(edit self, xs: u64, ys: u64, zs: u64) {
   @zs |= zs
 }
 
-// Returns the planes that could look different now. A face depends on its own block, and on the
-// nine in front of it.
-internal fn Changes.stale_planes(self, direction: Direction) -> u64 {
-  var found: u64 = 0
-  for region in [@edits, @borders[0], @borders[1], @borders[2]] {
-    depths = match direction {
-      :plus_x | :minus_x => region.xs
-      :plus_y | :minus_y => region.ys
-      :plus_z | :minus_z => region.zs
-    }
-
-    found |= depths
-      | if direction is :plus_x | :plus_y | :plus_z { depths >> 1 } else { depths <<% 1 }
+// Returns the rows in which a face could have come, gone or changed its look. A face depends on its
+// own block and the one in front of it, and its shading on the eight around that one.
+internal inline fn Changes.stale_rows(self, rows_with_faces: fn(Region) -> RowSets) -> RowSets {
+  var stale = [[u64(0); 64]; 6]
+  for direction in Direction.all {
+    (planes, rows, _) = @edits.seen_from(direction)
+    add_rows(edit stale[Int(direction)], planes, rows)
+    add_rows(edit stale[Int(direction)], behind(planes, direction), widened(rows))
   }
 
-  found & inner_bits
+  // A side of the border is beside nearly every row, but it only shades the faces that touch it.
+  for border in @borders {
+    if border.ys == 0 { continue }
+    touching = rows_with_faces(border.widened())
+    for direction in Direction.all {
+      (planes, rows, across) = border.seen_from(direction)
+      fronted = behind(planes, direction)
+      edit found = stale[Int(direction)]
+      if across & inner_bits != 0 { add_rows(edit found, fronted, rows) }
+      for plane in 0..64 {
+        found[plane] |= if (fronted >> plane) & 1 == 1 {
+          touching[Int(direction)][plane]
+        } else {
+          0
+        }
+      }
+    }
+  }
+
+  stale
+}
+
+inline fn add_rows(edit found: Grid, planes: u64, rows: u64) {
+  each_bit(planes & inner_bits, plane => found[plane] |= rows & inner_bits)
+}
+
+// Returns the planes whose faces look straight at the cells of some others.
+inline fn behind(planes: u64, direction: Direction) -> u64 {
+  if direction is :plus_x | :plus_y | :plus_z { planes >> 1 } else { planes <<% 1 }
+}
+
+// Returns the planes that a region is in, their rows, and the bits of those rows.
+inline fn Region.seen_from(self, direction: Direction) -> (u64, u64, u64) {
+  match direction {
+    :plus_x | :minus_x => (@xs, @ys, @zs)
+    :plus_y | :minus_y => (@ys, @zs, @xs)
+    :plus_z | :minus_z => (@zs, @ys, @xs)
+  }
+}
+
+inline fn Region.widened(self) -> Region {
+  Region { xs: widened(@xs), ys: widened(@ys), zs: widened(@zs) }
 }

@@ -73,3 +73,15 @@ internal simd fn Chunk.fill_border(
 
   changed
 }
+
+// Returns the layers that could have exposed faces, which is all but air and buried rock or water.
+internal fn Chunk.layers_with_faces(self) -> u64 {
+  var found: u64 = 0
+  for y in 1..63 {
+    is_hidden = @layers[y].only_block() is some(block)
+      and (block.is_air() or (@layers[y - 1].only_block() == block == @layers[y + 1].only_block()))
+    found |= u64(Int(not is_hidden)) << y
+  }
+
+  found
+}

@@ -50,8 +50,11 @@ internal inline fn exposed_to_previous(filled: u64, differs: u64, opaque: u64) -
   exposed(filled, differs <<% 1, opaque <<% 1)
 }
 
-// Visits the bits that are set, lowest first. Those of the border have to be clear.
-internal inline fn each_bit(column: u64, visit: fn(Inner)) {
+// Returns the cells of a column together with those on either side of them.
+internal inline fn widened(column: u64) -> u64 { column | (column <<% 1) | (column >> 1) }
+
+// Visits the bits that are set, lowest first.
+internal inline fn each_cell(column: u64, visit: fn(Cell)) {
   var remaining = column
   while remaining != 0 {
     decreases remaining
@@ -60,6 +63,9 @@ internal inline fn each_bit(column: u64, visit: fn(Inner)) {
     remaining &= remaining - 1
   }
 }
+
+// The same, for a column whose bits in the border are clear.
+internal inline fn each_bit(column: u64, visit: fn(Inner)) { each_cell(column, at => visit(at)) }
 
 // Exchanges bit i of word j with bit j of word i, by swapping ever smaller squares.
 internal simd fn transpose(edit grid: Grid) {

@@ -6,6 +6,7 @@
 //
 // A set of runs of faces is two words. `starts` has the first bit of each run, and `links` has all
 // of its bits but the last.
+import masks
 import ./columns { Inner, each_bit }
 import ./quad { Length, Quad }
 import ./shading { Shading }
@@ -18,9 +19,13 @@ internal data Row { faces: u64, differs_across: u64, differs_along: u64, shading
 // large to clear for each plane.
 internal data Openings { index: [Size; 64] = [0; 64], row: [Inner; 64] = [1; 64] }
 
-// Adds a plane's rectangles to `quads`. `rows` has a bit for each row that has any faces.
-// `new_quad` makes a rectangle one row high, from its row, its first bit, its width and its
-// shading.
+// The rectangles in the row before `end`. `tall` has the starts of those that began earlier, whose
+// heights are yet to be written.
+data Sweep { starts: u64 = 0, links: u64 = 0, tall: u64 = 0, can_grow: u64 = 0, end: Int = 0 }
+
+// Adds a plane's rectangles to `quads`, in order of their first rows and then their first bits.
+// `rows` has a bit for each row that has any faces. `new_quad` makes a rectangle one row high, from
+// its row, its first bit, its width and its shading.
 internal inline fn merge_plane(
   rows: u64,
   edit openings: Openings,
@@ -28,36 +33,114 @@ internal inline fn merge_plane(
   row_at: fn(Inner) -> Row,
   new_quad: fn(Inner, Inner, Length, u8) -> Quad,
 ) {
-  // These describe the rectangles in the row before `end`. `tall` has the starts of those that
-  // began earlier, whose heights are yet to be written.
-  var starts: u64 = 0, links: u64 = 0, tall: u64 = 0, can_grow: u64 = 0, end = 0
-  each_bit(rows, at => {
-    row = row_at(at)
-    level = row.faces & ~row.shading.slopes_along()
-    matching = if at == end { can_grow & level } else { 0 }
-    growing = if matching == 0 { 0 } else { runs_within(starts, links, matching) }
-    write_heights(tall & ~growing, end, openings, edit quads)
+  var sweep = Sweep {}
+  each_bit(rows, at => sweep.add_row(at, row_at(at), edit openings, edit quads, new_quad))
+  write_heights(sweep.tall, sweep.end, openings, edit quads)
+}
 
-    carried = faces_of_runs(growing, links)
-    fresh = row.faces & ~carried
-    fresh_links = fresh & (fresh >> 1) & ~(row.differs_across | row.shading.differs_across())
-    fresh_starts = fresh & ~(fresh_links <<% 1)
-    each_bit(fresh_starts, start => {
+// Adds the same rectangles as `merge_plane`, given the plane's `earlier` ones, and the rows that
+// may have changed since then. `place_of` returns a rectangle's first row and bit.
+//
+// The sweep starts at a stale row, with the rectangles that reach the row before it. Once it has
+// split an unchanged row just as the earlier sweep did, it would go on just as that did, so the
+// earlier rectangles are kept up to the next stale row.
+internal inline fn mend_plane(
+  stale: u64,
+  earlier: [Quad],
+  edit openings: Openings,
+  edit quads: List<Quad>,
+  row_at: fn(Inner) -> Row,
+  new_quad: fn(Inner, Inner, Length, u8) -> Quad,
+  place_of: fn(Quad) -> (Inner, Inner),
+) {
+  // For each bit, the row just after the latest of the earlier rectangles that started there.
+  var ends = [u8(0); 64], next = 0, pending = stale
+  while pending != 0 {
+    var at = pending.trailing_zeros()
+    while next < earlier.size {
+      (row, start) = place_of(earlier[next])
+      if row >= at { break }
+      ends[start] = u8(row + earlier[next].height())
       openings.index[start] = quads.size
-      openings.row[start] = at
-      width = (~(fresh_links >> start)).trailing_zeros() + 1
-      quads.push(new_quad(at, start, width, row.shading.of_face(start)))
-    })
+      openings.row[start] = row
+      quads.push(earlier[next])
+      next += 1
+    }
 
-    starts = growing | fresh_starts
-    links = (links & carried) | fresh_links
-    tall = growing
-    can_grow = level & ~row.differs_along
-    end = at + 1
+    reaching = masks.bitmask_x64(start => ends[start] >= u8(at))
+    var sweep = if reaching == 0 { Sweep {} } else { Sweep.after(at - 1, row_at(at - 1), reaching) }
+    loop {
+      sweep.add_row(at, row_at(at), edit openings, edit quads, new_quad)
+      while next < earlier.size {
+        (row, start) = place_of(earlier[next])
+        if row > at { break }
+        ends[start] = u8(row + earlier[next].height())
+        next += 1
+      }
+
+      is_stale = (pending >> at) & 1 == 1
+      pending &= ~(u64(1) << at)
+      if at == 62 {
+        write_heights(sweep.tall, sweep.end, openings, edit quads)
+        break
+      }
+
+      at += 1
+      if (pending >> at) & 1 == 1 or (is_stale and sweep.starts != 0) { continue }
+      if sweep.starts == masks.bitmask_x64(start => ends[start] >= u8(at)) {
+        each_bit(sweep.starts, start => {
+          quads[openings.index[start]].set_height(Int(ends[start]) - openings.row[start])
+        })
+
+        break
+      }
+    }
+  }
+
+  quads.extend(earlier[next..])
+}
+
+// Returns the sweep as it was after a row, whose rectangles have these starts.
+inline fn Sweep.after(at: Inner, row: Row, starts: u64) -> Sweep {
+  links = row.faces & ((row.faces & ~starts) >> 1)
+  Sweep { starts, links, tall: starts, can_grow: row.level() & ~row.differs_along, end: at + 1 }
+}
+
+// Grows the rectangles that can take in a row, ends the others, and starts new ones for the faces
+// that are left.
+inline fn Sweep.add_row(
+  edit self,
+  at: Inner,
+  row: Row,
+  edit openings: Openings,
+  edit quads: List<Quad>,
+  new_quad: fn(Inner, Inner, Length, u8) -> Quad,
+) {
+  level = row.level()
+  matching = if at == @end { @can_grow & level } else { 0 }
+  growing = if matching == 0 { 0 } else { runs_within(@starts, @links, matching) }
+  write_heights(@tall & ~growing, @end, openings, edit quads)
+
+  carried = faces_of_runs(growing, @links)
+  fresh = row.faces & ~carried
+  fresh_links = fresh & (fresh >> 1) & ~(row.differs_across | row.shading.differs_across())
+  fresh_starts = fresh & ~(fresh_links <<% 1)
+  each_bit(fresh_starts, start => {
+    openings.index[start] = quads.size
+    openings.row[start] = at
+    width = (~(fresh_links >> start)).trailing_zeros() + 1
+    quads.push(new_quad(at, start, width, row.shading.of_face(start)))
   })
 
-  write_heights(tall, end, openings, edit quads)
+  @starts = growing | fresh_starts
+  @links = (@links & carried) | fresh_links
+  @tall = growing
+  @can_grow = level & ~row.differs_along
+  @end = at + 1
 }
+
+// Returns the faces whose shading lets them merge with the rows before and after.
+inline fn Row.level(self) -> u64 { @faces & ~@shading.slopes_along() }
 
 inline fn write_heights(starts: u64, end: Int, openings: Openings, edit quads: List<Quad>) {
   each_bit(starts, start => quads[openings.index[start]].set_height(end - openings.row[start]))
