@@ -7,17 +7,21 @@ internal const glass_bit: u16 = 0x8000
 
 // Air, an opaque block or glass. A block says for itself whether it's glass, so that a whole row
 // can be sorted into kinds without a lookup for each.
-pub type Block { internal bits: u16 }
+//
+// It's a number and not a record, because the compiler then folds a caller's constant blocks into
+// its code. That lets it vectorize a simple generator in `Chunk.filled_by`, for ten times the
+// speed.
+pub type Block = distinct u16
 
-pub Block is Equal
+internal inline fn Block.bits(self) -> u16 { u16(self) }
 
-pub fn Block.air() -> Block { Block { bits: 0 } }
+pub fn Block.air() -> Block { Block(0) }
 
 // A block that hides the faces that it touches, and darkens the corners beside it.
 pub fn Block.opaque(material: Material) -> Block {
   claim result.is_opaque() and result.material() == material
 
-  Block { bits: u16(material) }
+  Block(u16(material))
 }
 
 // A block that can be seen through, such as a window or water. It hides only the faces of the same
@@ -25,17 +29,17 @@ pub fn Block.opaque(material: Material) -> Block {
 pub fn Block.glass(material: Material) -> Block {
   claim result.is_glass() and result.material() == material
 
-  Block { bits: glass_bit | u16(material) }
+  Block(glass_bit | u16(material))
 }
 
-pub fn Block.is_air(self) -> Bool { @bits == 0 }
+pub fn Block.is_air(self) -> Bool { @bits() == 0 }
 
-pub fn Block.is_opaque(self) -> Bool { 0 < @bits < glass_bit }
+pub fn Block.is_opaque(self) -> Bool { 0 < @bits() < glass_bit }
 
-pub fn Block.is_glass(self) -> Bool { @bits >= glass_bit }
+pub fn Block.is_glass(self) -> Bool { @bits() >= glass_bit }
 
 // Returns the block's material, or 0 for air.
-pub fn Block.material(self) -> Int { @bits & ~glass_bit }
+pub fn Block.material(self) -> Int { @bits() & ~glass_bit }
 
 claim every block: Block {
   Int(block.is_air()) + Int(block.is_opaque()) + Int(block.is_glass()) == 1

@@ -38,8 +38,8 @@ internal fn Layer.air() -> Layer { Layer { common: 0, varying: 0, grids: [] } }
 internal simd fn Layer.of(blocks: [Block; layer_area]) -> Layer {
   var common = u16.max_value(), present: u16 = 0
   for block in blocks {
-    common &= block.bits
-    present |= block.bits
+    common &= block.bits()
+    present |= block.bits()
   }
 
   var layer = Layer { common, varying: present & ~common, grids: [] }
@@ -47,7 +47,7 @@ internal simd fn Layer.of(blocks: [Block; layer_area]) -> Layer {
   each_flag(layer.varying, flag => {
     var grid = [u64(0); 64]
     for z in 0..64 {
-      grid[z] = masks.bitmask_x64(x => blocks[64 * z + x].bits & flag == flag)
+      grid[z] = masks.bitmask_x64(x => blocks[64 * z + x].bits() & flag == flag)
     }
 
     layer.grids.push(grid)
@@ -58,7 +58,7 @@ internal simd fn Layer.of(blocks: [Block; layer_area]) -> Layer {
 
 // Returns the block that fills the layer, if only one does.
 internal inline fn Layer.only_block(self) -> Block? {
-  if @varying == 0 { Block { bits: @common } } else { none }
+  if @varying == 0 { Block(@common) } else { none }
 }
 
 internal inline fn Layer.get(self, x: Cell, z: Cell) -> Block {
@@ -69,11 +69,11 @@ internal inline fn Layer.get(self, x: Cell, z: Cell) -> Block {
     flags = rest
   }
 
-  Block { bits }
+  Block(bits)
 }
 
 internal inline fn Layer.set(edit self, x: Cell, z: Cell, block: Block) {
-  each_flag(@get(x, z).bits ^ block.bits, flag => {
+  each_flag(@get(x, z).bits() ^ block.bits(), flag => {
     if @varying & flag == 0 { @add_grid(flag) }
     edit column = @grids[@index_of(flag)][z]
     column ^= u64(1) << x

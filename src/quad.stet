@@ -54,7 +54,7 @@ internal inline fn Quad.new(
   claim result.shading() == shading
 
   low = u64(x) | (u64(y) << 6) | (u64(z) << 12) | (u64(width) << 18) | (u64(height) << 24)
-  high = u64(block.bits) | (u64(shading) << 16) | (u64(Int(direction)) << 24)
+  high = u64(block.bits()) | (u64(shading) << 16) | (u64(Int(direction)) << 24)
   Quad { word: low | (high << 32) }
 }
 
@@ -75,7 +75,7 @@ pub fn Quad.width(self) -> Int { Int((@word >> 18) & 63) }
 
 pub fn Quad.height(self) -> Int { Int((@word >> 24) & 63) }
 
-pub fn Quad.block(self) -> Block { Block { bits: u16.wrap(@word >> 32) } }
+pub fn Quad.block(self) -> Block { Block(u16.wrap(@word >> 32)) }
 
 // Returns the darkness of all four corners, with corner 0 in the lowest two bits.
 pub fn Quad.shading(self) -> u8 { u8.wrap(@word >> 48) }
