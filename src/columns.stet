@@ -67,45 +67,51 @@ internal inline fn each_cell(column: u64, visit: fn(Cell)) {
 // The same, for a column whose bits in the border are clear.
 internal inline fn each_bit(column: u64, visit: fn(Inner)) { each_cell(column, at => visit(at)) }
 
+// A grid as eight vectors.
+type Vectors = [[u64; 8]; 8]
+
 // Exchanges bit i of word j with bit j of word i, by swapping ever smaller squares.
-internal simd fn transpose(edit grid: Grid) {
-  swap_squares<32>(edit grid, 0x0000_0000_ffff_ffff)
-  swap_squares<16>(edit grid, 0x0000_ffff_0000_ffff)
-  swap_squares<8>(edit grid, 0x00ff_00ff_00ff_00ff)
-  swap_squares<4>(edit grid, 0x0f0f_0f0f_0f0f_0f0f)
+internal simd fn transpose(from: Grid, edit to: Grid) {
+  var vectors = [[u64(0); 8]; 8]
+  for v in 0..8 {
+    for k in 0..8 { vectors[v][k] = from[8 * v + k] }
+  }
 
-  // The last two rounds pair words that are in the same vector, so they use shuffles.
-  for group in 0..16 {
-    var words = [u64(0); 4]
-    for k in 0..4 { words[k] = grid[4 * group + k] }
-    swap_lanes<2>(edit words, 0x3333_3333_3333_3333)
-    swap_lanes<1>(edit words, 0x5555_5555_5555_5555)
-    for k in 0..4 { grid[4 * group + k] = words[k] }
+  swap_vectors<4>(edit vectors, 0x0000_0000_ffff_ffff)
+  swap_vectors<2>(edit vectors, 0x0000_ffff_0000_ffff)
+  swap_vectors<1>(edit vectors, 0x00ff_00ff_00ff_00ff)
+
+  // The last three rounds pair words that are in the same vector, so they use shuffles.
+  for v in 0..8 {
+    swap_lanes<4>(edit vectors[v], 0x0f0f_0f0f_0f0f_0f0f)
+    swap_lanes<2>(edit vectors[v], 0x3333_3333_3333_3333)
+    swap_lanes<1>(edit vectors[v], 0x5555_5555_5555_5555)
+    for k in 0..8 { to[8 * v + k] = vectors[v][k] }
   }
 }
 
-// In each square of 2n by 2n bits, swaps the two quarters that are off the diagonal.
-inline fn swap_squares<n>(edit grid: Grid, low_halves: u64) {
-  for square in 0..32 / n {
-    for k in 0..n {
-      at = 2 * n * square + k
-      change = ((grid[at] >> n) ^ grid[at + n]) & low_halves
-      grid[at] ^= change <<% n
-      grid[at + n] ^= change
+// In each square of 16n by 16n bits, swaps the two quarters that are off the diagonal.
+inline fn swap_vectors<n>(edit vectors: Vectors, low_halves: u64) {
+  for pair in 0..4 {
+    v = pair / n * 2 * n + pair % n
+    for k in 0..8 {
+      (first, second) = (vectors[v][k], vectors[v + n][k])
+      vectors[v][k] = blend(low_halves, first, second <<% (8 * n))
+      vectors[v + n][k] = blend(low_halves, first >> (8 * n), second)
     }
   }
 }
 
-inline fn swap_lanes<n>(edit words: [u64; 4], low_halves: u64) {
-  var partners = [u64(0); 4]
-  for k in 0..4 { partners[k] = words[k ^ n] }
-  for k in 0..4 {
-    words[k] = if k & n == 0 {
-      (words[k] & low_halves) | ((partners[k] & low_halves) <<% n)
-    } else {
-      (words[k] & ~low_halves) | ((partners[k] >> n) & low_halves)
-    }
+// The same for squares of 2n by 2n bits.
+inline fn swap_lanes<n>(edit words: [u64; 8], low_halves: u64) {
+  var partners = [u64(0); 8]
+  for k in 0..8 { partners[k] = words[k ^ n] }
+  for k in 0..8 {
+    kept = if k & n == 0 { low_halves } else { ~low_halves }
+    words[k] = blend(kept, words[k], partners[k].rotate_left(if k & n == 0 { n } else { 64 - n }))
   }
 }
+
+inline fn blend(mask: u64, inside: u64, outside: u64) -> u64 { (inside & mask) | (outside & ~mask) }
 
 internal spec fn has(column: u64, at: Int) -> Bool { 0 <= at < 64 and (column >> at) & 1 == 1 }

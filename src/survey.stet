@@ -63,20 +63,18 @@ fn Survey.turn_layers(edit self, chunk: Chunk, ys: u64) {
   hint.no_inline()
   @find_masks(chunk, widened(ys))
   each_cell(ys, y => {
-    turn(@flat[y].filled, edit @turned[y].filled)
-    turn(@flat[y].differs_x, edit @turned[y].differs_z)
-    turn(@flat[y].differs_y, edit @turned[y].differs_y)
-    turn(@flat[y].differs_z, edit @turned[y].differs_x)
+    transpose(@flat[y].filled, edit @turned[y].filled)
+    transpose(@flat[y].differs_x, edit @turned[y].differs_z)
+    transpose(@flat[y].differs_y, edit @turned[y].differs_y)
+    transpose(@flat[y].differs_z, edit @turned[y].differs_x)
   })
 
-  each_cell(widened(ys) & ~@has_turned_opaque, y => turn(@flat[y].opaque, edit @turned[y].opaque))
+  each_cell(
+    widened(ys) & ~@has_turned_opaque,
+    y => transpose(@flat[y].opaque, edit @turned[y].opaque),
+  )
   @has_turned |= ys
   @has_turned_opaque |= widened(ys)
-}
-
-inline fn turn(from: Grid, edit to: Grid) {
-  to = from
-  transpose(edit to)
 }
 
 // For each direction, a word for each plane, with a bit for each of its rows.
@@ -111,7 +109,8 @@ internal simd fn Survey.rows_with_faces(edit self, chunk: Chunk, within: Region)
 
   // A layer is one plane of floors, but it has a row in every plane of walls.
   for direction in [Direction.plus_x, :minus_x, :plus_z, :minus_z] {
-    transpose(edit rows[Int(direction)])
+    by_layer = rows[Int(direction)]
+    transpose(by_layer, edit rows[Int(direction)])
   }
 
   rows
