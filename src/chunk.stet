@@ -37,6 +37,11 @@ pub fn Chunk.get(self, x: Padded, y: Padded, z: Padded) -> Block {
 }
 
 pub fn Chunk.set(edit self, x: Padded, y: Padded, z: Padded, block: Block) {
+  _ = @change(x, y, z, block)
+}
+
+// Sets a block, and returns whether it was a different one before.
+internal inline fn Chunk.change(edit self, x: Padded, y: Padded, z: Padded, block: Block) -> Bool {
   @layers[y + 1].set(x + 1, z + 1, block)
 }
 

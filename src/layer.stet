@@ -72,13 +72,17 @@ internal inline fn Layer.get(self, x: Cell, z: Cell) -> Block {
   Block(bits)
 }
 
-internal inline fn Layer.set(edit self, x: Cell, z: Cell, block: Block) {
-  each_flag(@get(x, z).bits() ^ block.bits(), flag => {
+// Returns whether that changed anything.
+internal inline fn Layer.set(edit self, x: Cell, z: Cell, block: Block) -> ignorable Bool {
+  flipped = @get(x, z).bits() ^ block.bits()
+  each_flag(flipped, flag => {
     if @varying & flag == 0 { @add_grid(flag) }
     edit column = @grids[@index_of(flag)][z]
     column ^= u64(1) << x
     if column == 0 or column == all_ones { @drop_grid_if_uniform(flag) }
   })
+
+  flipped != 0
 }
 
 // Copies the blocks that lie in this layer's square from a layer that's `dx` and `dz` chunks away,

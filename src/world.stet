@@ -20,9 +20,11 @@ pub fn ChunkPosition.of_block(x: Int, y: Int, z: Int) -> ChunkPosition {
 // A loaded chunk, with its latest mesh and what has changed since then.
 type Entry { chunk: Chunk, mesh: Mesh = Mesh {}, changes: Changes = Changes {} }
 
-fn Entry.set(edit self, x: Padded, y: Padded, z: Padded, block: Block) {
-  @chunk.set(x, y, z, block)
-  @changes.add_edit(x + 1, y + 1, z + 1)
+// Returns whether that changed anything.
+inline fn Entry.set(edit self, x: Padded, y: Padded, z: Padded, block: Block) -> Bool {
+  has_changed = @chunk.change(x, y, z, block)
+  if has_changed { @changes.add_edit(x + 1, y + 1, z + 1) }
+  has_changed
 }
 
 // Returns whether that changed anything.
@@ -33,7 +35,13 @@ fn Entry.copy_border(edit self, neighbor: Chunk, dx: Offset, dy: Offset, dz: Off
 }
 
 // Wherever there's no chunk, the world is air.
-pub type World { chunks: Map<ChunkPosition, Entry>, marked: Set<ChunkPosition>, mesher: Mesher }
+pub type World {
+  chunks: Map<ChunkPosition, Entry>,
+  marked: Set<ChunkPosition>,
+  mesher: Mesher,
+  // Edits come in runs, so this guess at the next one's place in `chunks` saves most lookups.
+  last_edited: Size = 0,
+}
 
 pub fn World.new() -> World { World { chunks: Map(), marked: Set(), mesher: Mesher.new() } }
 
@@ -43,22 +51,47 @@ pub fn World.chunk(self, position: ChunkPosition) -> read Chunk? {
 }
 
 pub fn World.get(self, x: Int, y: Int, z: Int) -> Block {
-  chunk = @chunk(ChunkPosition.of_block(x, y, z)) else return Block.air()
-  chunk.get(local(x), local(y), local(z))
+  slot = @slot_of(ChunkPosition.of_block(x, y, z)) else return Block.air()
+  @chunks.value_at(slot).chunk.get(local(x), local(y), local(z))
+}
+
+inline fn World.slot_of(self, position: ChunkPosition) -> Int? {
+  is_guessed = @last_edited < @chunks.size and @chunks.key_at(@last_edited) == position
+  if is_guessed { @last_edited } else { @chunks.position(position) }
 }
 
 // Changes a block, and marks its chunk and each neighbor that has it in its border. If the block
 // has no chunk, it gets one of air.
-pub fn World.set(edit self, x: Int, y: Int, z: Int, block: Block) {
-  claim every position: ChunkPosition {
+pub simd fn World.set(edit self, x: Int, y: Int, z: Int, block: Block) {
+  tested claim every position: ChunkPosition {
     if (old self).get(x, y, z) != block and @chunks.has(position) and position.holds(x, y, z) {
       @marked.has(position)
     }
   }
 
-  if @get(x, y, z) == block { return }
   home = ChunkPosition.of_block(x, y, z)
-  if not @chunks.has(home) { @load(home, Chunk.new()) }
+  slot = @slot_of(home) else {
+    if block.is_air() { return }
+    @load(home, Chunk.new())
+    @chunks.size - 1
+  }
+
+  @last_edited = slot
+  if not @chunks.value_at(slot).set(local(x), local(y), local(z), block) { return }
+  if is_at_edge(x) or is_at_edge(y) or is_at_edge(z) {
+    @set_in_holders(x, y, z, block)
+  } else if @marked.is_empty() or @marked.key_at(@marked.size - 1) != home {
+    @marked.add(home)
+  }
+}
+
+inline fn is_at_edge(at: Int) -> Bool { local(at) == 0 or local(at) == chunk_size - 1 }
+
+// Sets a block in every chunk that has it inside or in its border, and marks them.
+fn World.set_in_holders(edit self, x: Int, y: Int, z: Int, block: Block) {
+  claim every position: ChunkPosition {
+    if @chunks.has(position) and position.holds(x, y, z) { @marked.has(position) }
+  }
 
   (xs, ys, zs) = (holders(x), holders(y), holders(z))
   for i, (chunk_x, at_x) in xs {
@@ -73,7 +106,7 @@ pub fn World.set(edit self, x: Int, y: Int, z: Int, block: Block) {
 
         position = ChunkPosition { x: chunk_x, y: chunk_y, z: chunk_z }
         edit entry = @chunks.get(position) else continue
-        entry.set(at_x, at_y, at_z, block)
+        _ = entry.set(at_x, at_y, at_z, block)
         @marked.add(position)
       }
     }
