@@ -5,6 +5,7 @@ import ./changes { Changes, Region, whole_chunk }
 import ./chunk { Chunk }
 import ./columns { Inner, each_bit }
 import ./merge { Openings, mend_plane, merge_plane }
+import ./mesh { Ends, Mesh, Side }
 import ./quad { Direction, Length, Quad }
 import ./survey { RowSets, Survey }
 
@@ -13,54 +14,60 @@ pub type Mesher { survey: Survey, quads: List<Quad> }
 
 pub fn Mesher.new() -> Mesher { Mesher { survey: Survey.new(), quads: [] } }
 
-// A chunk's rectangles, and where each plane's begin, so that the mesh can be mended. `starts` has
-// one more item for the end, or else is empty if there are no rectangles.
-internal data Mesh { quads: List<Quad> = [], starts: List<u32> = [] }
-
-const plane_count = 6 * 62
-
-inline fn index_of(direction: Direction, plane: Inner) -> Int { 62 * Int(direction) + plane - 1 }
-
 // Returns the rectangles that cover a chunk's exposed faces, grouped by direction in the order of
 // Direction.all.
-pub fn Mesher.mesh(edit self, chunk: Chunk) -> List<Quad> { @mesh_afresh(chunk).quads }
+pub fn Mesher.mesh(edit self, chunk: Chunk) -> List<Quad> {
+  _ = @merge_all(chunk)
+
+  // The list that grew is kept, so the caller's takes one allocation of the right size.
+  copy @quads
+}
 
 // Brings a mesh up to date. It has to be a new one, or that of the chunk before its `changes`.
 internal fn Mesher.update(edit self, edit mesh: Mesh, chunk: Chunk, changes: Changes) {
-  if mesh.quads.is_empty() { mesh = @mesh_afresh(chunk) } else { @mend(edit mesh, chunk, changes) }
+  if not mesh.sides.is_empty() { return @mend(edit mesh, chunk, changes) }
+  all_ends = @merge_all(chunk)
+  if @quads.is_empty() { return }
+  mesh.sides.reserve_exact(6)
+  var start = 0
+  for ends in all_ends {
+    mesh.sides.push(Side.new(@quads[start..start + ends[62]], ends))
+    start += ends[62]
+  }
 }
 
-simd fn Mesher.mesh_afresh(edit self, chunk: Chunk) -> Mesh {
-  if chunk.layers_with_faces() == 0 { return Mesh {} }
-  @survey.reset()
+// Puts all of a chunk's rectangles in `quads`, and returns where each plane ends in its side.
+simd fn Mesher.merge_all(edit self, chunk: Chunk) -> [Ends; 6] {
   @quads.clear()
+  var ends = [[u32(0); 64]; 6]
+  if chunk.layers_with_faces() == 0 { return ends }
+  @survey.reset()
   rows = @survey.rows_with_faces(chunk, whole_chunk)
-  var starts = List.filled(plane_count + 1, u32(0))
-  @add_planes(chunk, rows, :plus_x, edit starts)
-  @add_planes(chunk, rows, :minus_x, edit starts)
-  @add_planes(chunk, rows, :plus_y, edit starts)
-  @add_planes(chunk, rows, :minus_y, edit starts)
-  @add_planes(chunk, rows, :plus_z, edit starts)
-  @add_planes(chunk, rows, :minus_z, edit starts)
-
-  // The list that grew is kept, so the mesh's takes one allocation of the right size.
-  if @quads.is_empty() { Mesh {} } else { Mesh { quads: copy @quads, starts } }
+  @merge_side(chunk, rows, :plus_x, edit ends)
+  @merge_side(chunk, rows, :minus_x, edit ends)
+  @merge_side(chunk, rows, :plus_y, edit ends)
+  @merge_side(chunk, rows, :minus_y, edit ends)
+  @merge_side(chunk, rows, :plus_z, edit ends)
+  @merge_side(chunk, rows, :minus_z, edit ends)
+  ends
 }
 
 // This is inlined so that each direction gets its own code, with no tests of the direction in it.
-inline fn Mesher.add_planes(
+inline fn Mesher.merge_side(
   edit self,
   chunk: Chunk,
-  rows: RowSets,
+  with_faces: RowSets,
   direction: Direction,
-  edit starts: [u32],
+  edit ends: [Ends; 6],
 ) {
   var openings = Openings {}
+  first = @quads.size
   for plane in 1..63 {
-    if rows[Int(direction)][plane] != 0 {
-      @survey.prepare(chunk, direction, plane, rows[Int(direction)][plane])
+    rows = with_faces[Int(direction)][plane]
+    if rows != 0 {
+      @survey.prepare(chunk, direction, plane, rows)
       merge_plane(
-        rows[Int(direction)][plane],
+        rows,
         edit openings,
         edit @quads,
         at => @survey.row(direction, plane, at),
@@ -68,63 +75,43 @@ inline fn Mesher.add_planes(
       )
     }
 
-    starts[index_of(direction, plane) + 1] = u32(@quads.size)
+    ends[Int(direction)][plane] = u32(@quads.size - first)
   }
-}
-
-// A mesh that's being copied from an earlier one. All the planes before `next_plane` are done, and
-// `copied` of the earlier rectangles were in those.
-data Mending { quads: List<Quad>, next_plane: Int = 0, copied: Int = 0 }
-
-// Copies the planes before `end` that are yet to be done, and moves their starts and the next one.
-inline fn Mending.keep_planes(edit self, edit mesh: Mesh, end: Int) {
-  until = Int(mesh.starts[end])
-  shift = u32.wrap(@quads.size - @copied)
-  @quads.extend(mesh.quads[@copied..until])
-  for edit start in mesh.starts[@next_plane..end + 1] { start = start +% shift }
-  (@next_plane, @copied) = (end + 1, until)
 }
 
 simd fn Mesher.mend(edit self, edit mesh: Mesh, chunk: Chunk, changes: Changes) {
   @survey.reset()
   stale = changes.stale_rows(region => @survey.rows_with_faces(chunk, region))
-  var mending = Mending { quads: @quads.take() }
-  mending.quads.clear()
-  @mend_planes(edit mesh, edit mending, chunk, stale, :plus_x)
-  @mend_planes(edit mesh, edit mending, chunk, stale, :minus_x)
-  @mend_planes(edit mesh, edit mending, chunk, stale, :plus_y)
-  @mend_planes(edit mesh, edit mending, chunk, stale, :minus_y)
-  @mend_planes(edit mesh, edit mending, chunk, stale, :plus_z)
-  @mend_planes(edit mesh, edit mending, chunk, stale, :minus_z)
-  if mending.next_plane > 0 {
-    mending.keep_planes(edit mesh, plane_count)
-    mesh.quads.clear()
-    mesh.quads.reserve_exact(mending.quads.size)
-    mesh.quads.extend(mending.quads)
-  }
-
-  @quads = mending.quads
+  @mend_side(edit mesh, chunk, stale, :plus_x)
+  @mend_side(edit mesh, chunk, stale, :minus_x)
+  @mend_side(edit mesh, chunk, stale, :plus_y)
+  @mend_side(edit mesh, chunk, stale, :minus_y)
+  @mend_side(edit mesh, chunk, stale, :plus_z)
+  @mend_side(edit mesh, chunk, stale, :minus_z)
 }
 
-inline fn Mesher.mend_planes(
+// Replaces all the planes from the first stale one to the last.
+inline fn Mesher.mend_side(
   edit self,
   edit mesh: Mesh,
-  edit mending: Mending,
   chunk: Chunk,
   stale: RowSets,
   direction: Direction,
 ) {
-  var openings = Openings {}
   rows = stale[Int(direction)]
-  each_bit(masks.bitmask_x64(plane => rows[plane] != 0), plane => {
-    index = index_of(direction, plane)
-    mending.keep_planes(edit mesh, index)
-    end = Int(mesh.starts[index + 1])
+  planes = masks.bitmask_x64(plane => rows[plane] != 0)
+  if planes == 0 { return }
+
+  edit side = mesh.sides[Int(direction)]
+  var openings = Openings {}, ends = [u32(0); 64]
+  (first, last) = (planes.trailing_zeros(), planes.bit_width() - 1)
+  @quads.clear()
+  for plane in first..=last {
     mend_plane(
       rows[plane],
-      mesh.quads[mending.copied..end],
+      side.plane(plane),
       edit openings,
-      edit mending.quads,
+      edit @quads,
       at => {
         @survey.prepare(chunk, direction, plane, u64(1) << at)
         @survey.row(direction, plane, at)
@@ -133,8 +120,10 @@ inline fn Mesher.mend_planes(
       quad => place_of(quad, direction),
     )
 
-    mending.copied = end
-  })
+    ends[plane] = u32(@quads.size)
+  }
+
+  side.replace_planes(first, last, @quads, ends)
 }
 
 // Returns a rectangle that's one row high.

@@ -3,7 +3,8 @@ import ./block { Block }
 import ./changes { Changes }
 import ./chunk { Chunk, Padded, air }
 import ./columns { Offset }
-import ./mesher { Mesh, Mesher }
+import ./mesh { Mesh }
+import ./mesher { Mesher }
 import ./quad { Coordinate, Quad, chunk_size }
 
 // A chunk's place, counted in chunks. Its first block is at chunk_size times this.
@@ -153,7 +154,7 @@ pub fn World.rebuild(edit self, position: ChunkPosition) -> List<Quad> {
   edit entry = @chunks.get(position) else return []
   @mesher.update(edit entry.mesh, entry.chunk, entry.changes)
   entry.changes = Changes {}
-  entry.mesh.quads
+  entry.mesh.quads()
 }
 
 fn local(at: Int) -> Coordinate { at.floor_mod(chunk_size) }
