@@ -120,15 +120,25 @@ inline fn each_overlapping_row(dz: Offset, visit: fn(Cell, Cell)) {
 
 // Works out this layer's masks, which compare it with the layer above too.
 internal simd fn Layer.find_masks(self, above: Layer, edit out: Masks) {
-  out = Masks { filled: uniform_grids[Int(@common != 0)] }
-  for grid in @grids {
-    for z in 0..64 { out.filled[z] |= grid[z] }
-    for z in 0..64 { out.differs_x[z] |= grid[z] ^ (grid[z] >> 1) }
-    for z in 0..63 { out.differs_z[z] |= grid[z] ^ grid[z + 1] }
+  (base, glass) = (if @common == 0 { u64(0) } else { all_ones }, @grid(glass_bit))
+
+  // A quarter of the columns at a time, so that the totals stay in registers.
+  for quarter in 0..4 {
+    at = 16 * quarter
+    var filled = [base; 16], differs_x = [u64(0); 16], differs_z = [u64(0); 16]
+    for grid in @grids {
+      for k in 0..16 { filled[k] |= grid[at + k] }
+      for k in 0..16 { differs_x[k] |= grid[at + k] ^ (grid[at + k] >> 1) }
+      for k in 0..16 { differs_z[k] |= grid[at + k] ^ grid[(at + k + 1) % 64] }
+    }
+
+    for k in 0..16 { out.filled[at + k] = filled[k] }
+    for k in 0..16 { out.opaque[at + k] = filled[k] & ~glass[at + k] }
+    for k in 0..16 { out.differs_x[at + k] = differs_x[k] }
+    for k in 0..16 { out.differs_z[at + k] = differs_z[k] }
   }
 
-  glass = @grid(glass_bit)
-  for z in 0..64 { out.opaque[z] = out.filled[z] & ~glass[z] }
+  out.differs_y = [0; 64]
   each_flag(@may_differ_from(above), flag => {
     (own, other) = (@grid(flag), above.grid(flag))
     for z in 0..64 { out.differs_y[z] |= own[z] ^ other[z] }

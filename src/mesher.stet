@@ -112,10 +112,7 @@ inline fn Mesher.mend_side(
       side.plane(plane),
       edit openings,
       edit @quads,
-      at => {
-        @survey.prepare(chunk, direction, plane, u64(1) << at)
-        @survey.row(direction, plane, at)
-      },
+      at => @survey.lone_row(chunk, direction, plane, at),
       (at, start, width, shading) => new_quad(chunk, direction, plane, at, start, width, shading),
       quad => place_of(quad, direction),
     )

@@ -7,7 +7,7 @@ import hint
 import ./changes { Region }
 import ./chunk { Chunk }
 import ./columns {
-  Grid, Inner, each_bit, each_cell, exposed, exposed_to_next, exposed_to_previous, inner_bits,
+  Cell, Grid, Inner, each_bit, each_cell, exposed, exposed_to_next, exposed_to_previous, inner_bits,
   transpose, widened,
 }
 import ./layer { Masks }
@@ -24,6 +24,7 @@ internal type Survey {
   has_flat: u64 = 0,
   has_turned: u64 = 0,
   has_turned_opaque: u64 = 0,
+  rows_picked: [u8; 64] = [0; 64],
 } where flat.size == 64 and turned.size == 64
 
 internal fn Survey.new() -> Survey {
@@ -31,7 +32,9 @@ internal fn Survey.new() -> Survey {
 }
 
 // Forgets the last chunk.
-internal fn Survey.reset(edit self) { (@has_flat, @has_turned, @has_turned_opaque) = (0, 0, 0) }
+internal fn Survey.reset(edit self) {
+  (@has_flat, @has_turned, @has_turned_opaque, @rows_picked) = (0, 0, 0, [0; 64])
+}
 
 // Gets ready for `row` to be called for some rows of a plane.
 internal inline fn Survey.prepare(
@@ -80,31 +83,26 @@ fn Survey.turn_layers(edit self, chunk: Chunk, ys: u64) {
 // For each direction, a word for each plane, with a bit for each of its rows.
 internal type RowSets = [Grid; 6]
 
-// Returns the rows that have an exposed face within a region. Most of a chunk is usually rock or
-// sky, and this lets the rest of the work skip it.
+// Returns the rows that have an exposed face within a region, and perhaps some that have one
+// elsewhere. Most of a chunk is usually rock or sky, and this lets the rest of the work skip it.
 internal simd fn Survey.rows_with_faces(edit self, chunk: Chunk, within: Region) -> RowSets {
   ys = within.ys & chunk.layers_with_faces()
   @find_masks(chunk, widened(ys))
 
   var rows = [[u64(0); 64]; 6]
-  (layers, xs, zs) = (@flat[..], within.xs, within.zs)
+  (layers, xs, zs) = (@flat[..], within.xs, within.zs & inner_bits)
   each_bit(ys, y => {
     layer = layers[y]
-    var plus_x: u64 = 0, minus_x: u64 = 0
-    for z in 1..63 {
-      filled = if (zs >> z) & 1 == 1 { layer.filled[z] } else { 0 }
-      plus_x |= exposed_to_next(filled, layer.differs_x[z], layer.opaque[z])
-      minus_x |= exposed_to_previous(filled, layer.differs_x[z], layer.opaque[z])
-    }
-
-    rows[Int(Direction.plus_x)][y] = plus_x & xs
-    rows[Int(Direction.minus_x)][y] = minus_x & xs
+    rows[Int(Direction.plus_x)][y] =
+      xs & union_of(zs, z => exposed_to_next(layer.filled[z], layer.differs_x[z], layer.opaque[z]))
+    rows[Int(Direction.minus_x)][y] = xs
+      & union_of(zs, z => exposed_to_previous(layer.filled[z], layer.differs_x[z], layer.opaque[z]))
     rows[Int(Direction.plus_y)][y] =
-      zs & nonempty_columns(z => xs & floor_faces(layers, y, z, y + 1))
+      nonempty_columns(zs, z => xs & floor_faces(layers, y, z, y + 1))
     rows[Int(Direction.minus_y)][y] =
-      zs & nonempty_columns(z => xs & floor_faces(layers, y, z, y - 1))
-    rows[Int(Direction.plus_z)][y] = zs & nonempty_columns(z => xs & wall_faces(layer, z, z + 1))
-    rows[Int(Direction.minus_z)][y] = zs & nonempty_columns(z => xs & wall_faces(layer, z, z - 1))
+      nonempty_columns(zs, z => xs & floor_faces(layers, y, z, y - 1))
+    rows[Int(Direction.plus_z)][y] = nonempty_columns(zs, z => xs & wall_faces(layer, z, z + 1))
+    rows[Int(Direction.minus_z)][y] = nonempty_columns(zs, z => xs & wall_faces(layer, z, z - 1))
   })
 
   // A layer is one plane of floors, but it has a row in every plane of walls.
@@ -116,12 +114,16 @@ internal simd fn Survey.rows_with_faces(edit self, chunk: Chunk, within: Region)
   rows
 }
 
-inline fn nonempty_columns(column_at: fn(Inner) -> u64) -> u64 {
-  var found: u64 = 0
-  for z in 1..63 {
-    found |= if column_at(z) != 0 { u64(1) << z } else { 0 }
-  }
+inline fn nonempty_columns(zs: u64, column_at: fn(Inner) -> u64) -> u64 {
+  zs & union_of(zs, z => if column_at(z) != 0 { u64(1) << z } else { 0 })
+}
 
+// Returns the bits of the words at `zs`, and perhaps of others. Beside a border there's often only
+// one, and otherwise it's quickest to work them all out, in vectors.
+inline fn union_of(zs: u64, word_at: fn(Inner) -> u64) -> u64 {
+  if zs.is_power_of_two() { return word_at(zs.trailing_zeros()) }
+  var found: u64 = 0
+  for z in 1..63 { found |= word_at(z) }
   found
 }
 
@@ -133,6 +135,67 @@ internal inline fn Survey.row(self, direction: Direction, plane: Inner, at: Inne
     :plus_y | :minus_y => floor_row(@flat, plane, at, front)
     :plus_z | :minus_z => wall_row(@flat, at, plane, front)
   }
+}
+
+// Turning a layer takes about as long as picking this many rows out of it.
+const rows_per_turn = 6
+
+// Returns any row, and prepares no more than is worthwhile for it.
+internal inline fn Survey.lone_row(
+  edit self,
+  chunk: Chunk,
+  direction: Direction,
+  plane: Inner,
+  at: Inner,
+) -> Row {
+  if direction is :plus_x | :minus_x and @rows_picked[at] < rows_per_turn {
+    @rows_picked[at] += 1
+    @prepare(chunk, :plus_z, plane, u64(1) << at)
+    return picked_row(@flat, at, plane, direction is :plus_x)
+  }
+
+  @prepare(chunk, direction, plane, u64(1) << at)
+  @row(direction, plane, at)
+}
+
+// Returns a row of faces that look along x from layers that aren't turned, by picking a bit out of
+// each of their columns.
+simd fn picked_row(layers: [Masks], y: Inner, x: Inner, is_plus: Bool) -> Row {
+  require layers.size == 64
+
+  hint.no_inline()
+  layer = layers[y]
+  front = if is_plus { x + 1 } else { x - 1 }
+  middle = pick(layer.opaque, front)
+  faces = exposed(pick(layer.filled, x), pick(layer.differs_x, min(x, front)), middle)
+  if faces == 0 {
+    return Row { faces, differs_across: 0, differs_along: 0, shading: Shading.new(0, 0, 0) }
+  }
+
+  Row {
+    faces,
+    differs_across: pick(layer.differs_z, x),
+    differs_along: pick(layer.differs_y, x),
+    shading: Shading.new(
+      pick(layers[y - 1].opaque, front),
+      middle,
+      pick(layers[y + 1].opaque, front),
+    ),
+  }
+}
+
+// Returns bit x of each word of a grid.
+inline fn pick(grid: Grid, x: Cell) -> u64 {
+  var bytes = [u64(0); 8]
+  for v in 0..8 {
+    for k in 0..8 {
+      bytes[k] |= if grid[8 * v + k] & (u64(1) << x) != 0 { u64(1) << (8 * v + k) } else { 0 }
+    }
+  }
+
+  var found: u64 = 0
+  for k in 0..8 { found |= bytes[k] }
+  found
 }
 
 // The rows of a floor or a ceiling follow one another along z.
