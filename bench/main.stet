@@ -34,6 +34,11 @@ fn caves(x: Int, y: Int, z: Int) -> Block {
   stone_if((F64(x) / 7.0).sin() + (F64(y) / 5.0 + F64(z) / 13.0).sin() + (F64(z) / 6.0).cos() < 0.9)
 }
 
+fn any_block(edit rng: random.Rng) -> Block {
+  material = 1 + rng.below(0x7fff)
+  if rng.chance(0.5) { Block.glass(material) } else { Block.opaque(material) }
+}
+
 fn chunks_of(block_at: fn(Int, Int, Int) -> Block) -> List<Chunk> {
   List.filled_by(chunk_count, n => Chunk.filled_by((x, y, z) => block_at(n * chunk_size + x, y, z)))
 }
@@ -88,12 +93,32 @@ fn main() {
   report_meshing("caves", chunks_of(caves))
   report_meshing("random noise", chunks_of((_, _, _) => stone_if(rng.chance(0.5))))
 
+  // Every bit of a block varies in every layer, so no chunk takes more room.
+  report_meshing("any block anywhere", chunks_of((_, _, _) => any_block(edit rng)))
+
   // Every face of every block is exposed and none can merge, so no chunk has more rectangles.
   report_meshing("two kinds of glass", chunks_of((x, y, z) => Block.glass(1 + ((x + y + z) & 1))))
 
   var mesher = Mesher.new()
   report("fill and mesh hills", n => {
     mesher.mesh(Chunk.filled_by((x, y, z) => landscape[n].get(x, y, z))).size
+  })
+
+  report("set every block of hills", n => {
+    var chunk = Chunk.new()
+    for y in 0..chunk_size {
+      for z in 0..chunk_size {
+        for x in 0..chunk_size { chunk.set(x, y, z, landscape[n].get(x, y, z)) }
+      }
+    }
+
+    mesher.mesh(chunk).size
+  })
+
+  report("a world of one block", n => {
+    var world = World.new()
+    world.set(n, n, n, stone)
+    rebuild_marked(edit world)
   })
 
   report_world(landscape)

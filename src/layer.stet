@@ -91,12 +91,9 @@ internal inline fn Layer.copy_overlap(edit self, source: Layer, dx: Offset, dz: 
   (xs, turn) = (overlap(dx), (62 * dx) & 63)
   var has_changed = false
   each_flag(@may_differ_from(source), flag => {
-    from = source.grid(flag)
+    (own, from) = (@grid(flag), source.grid(flag))
     var changes: u64 = 0
-    each_overlapping_row(dz, (z, from_z) => {
-      changes |= @grid(flag)[z] ^ from[from_z].rotate_left(turn)
-    })
-
+    each_overlapping_row(dz, (z, from_z) => changes |= own[z] ^ from[from_z].rotate_left(turn))
     if changes & xs == 0 { return }
     if @varying & flag == 0 { @add_grid(flag) }
     edit to = @grids[@index_of(flag)]
@@ -188,4 +185,8 @@ fn Layer.drop_grid_if_uniform(edit self, flag: u16) {
   @grids.shrink_to_fit()
   @varying &= ~flag
   if first != 0 { @common |= flag }
+}
+
+internal inline fn Layer.prefetch(self) {
+  for at in 0..@grids.size { @grids.prefetch(at) }
 }

@@ -55,3 +55,9 @@ internal fn Mesh.quads(self) -> List<Quad> {
   for side in @sides { quads.extend(side.quads) }
   quads
 }
+
+// Asks for the first few cache lines of a plane.
+internal inline fn Side.prefetch(self, plane: Inner) {
+  at = Int(@ends[plane - 1])
+  for line in 0..4 { @quads.prefetch(at + 8 * line) }
+}

@@ -3,7 +3,7 @@ import masks
 import ./block { Block }
 import ./changes { Changes, Region, whole_chunk }
 import ./chunk { Chunk }
-import ./columns { Inner, each_bit }
+import ./columns { Grid, Inner, each_cell, widened }
 import ./merge { Openings, mend_plane, merge_plane }
 import ./mesh { Ends, Mesh, Side }
 import ./quad { Direction, Length, Quad }
@@ -82,6 +82,14 @@ inline fn Mesher.merge_side(
 simd fn Mesher.mend(edit self, edit mesh: Mesh, chunk: Chunk, changes: Changes) {
   @survey.reset()
   stale = changes.stale_rows(region => @survey.rows_with_faces(chunk, region))
+
+  // An edit's chunk is seldom in the cache, and it's quicker to ask for all its parts at once.
+  for direction, side in mesh.sides {
+    planes = planes_of(stale[direction])
+    if planes != 0 { side.prefetch(planes.trailing_zeros()) }
+  }
+
+  each_cell(widened(widened(changes.edits.ys)), y => chunk.layers[y].prefetch())
   @mend_side(edit mesh, chunk, stale, :plus_x)
   @mend_side(edit mesh, chunk, stale, :minus_x)
   @mend_side(edit mesh, chunk, stale, :plus_y)
@@ -99,7 +107,7 @@ inline fn Mesher.mend_side(
   direction: Direction,
 ) {
   rows = stale[Int(direction)]
-  planes = masks.bitmask_x64(plane => rows[plane] != 0)
+  planes = planes_of(rows)
   if planes == 0 { return }
 
   edit side = mesh.sides[Int(direction)]
@@ -122,6 +130,9 @@ inline fn Mesher.mend_side(
 
   side.replace_planes(first, last, @quads, ends)
 }
+
+// Returns the planes that have any rows in a set.
+inline fn planes_of(rows: Grid) -> u64 { masks.bitmask_x64(plane => rows[plane] != 0) }
 
 // Returns a rectangle that's one row high.
 inline fn new_quad(
