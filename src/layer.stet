@@ -56,6 +56,23 @@ internal simd fn Layer.of(blocks: [Block; layer_area]) -> Layer {
   layer
 }
 
+// Adds the layer's blocks to a list, in the order that `Layer.of` takes them.
+internal simd fn Layer.unpack(self, edit blocks: List<Block>) {
+  var cells = [@common; layer_area]
+  each_flag(@varying, flag => {
+    for z, column in @grid(flag) {
+      for quarter in 0..4 {
+        bits = u16.wrap(column >> (16 * quarter))
+        for k in 0..16 {
+          cells[64 * z + 16 * quarter + k] |= if bits & (u16(1) << k) != 0 { flag } else { 0 }
+        }
+      }
+    }
+  })
+
+  for bits in cells { blocks.push(Block(bits)) }
+}
+
 // Returns the block that fills the layer, if only one does.
 internal inline fn Layer.only_block(self) -> Block? {
   if @varying == 0 { Block(@common) } else { none }

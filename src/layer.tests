@@ -50,3 +50,10 @@ test "edits leave the same layer as building afresh" (
   expect layer == Layer.of(blocks)
   expect every n in 0..layer_area { layer.get(n % 64, n / 64) == blocks[n] }
 }
+
+test "unpacking gives back the blocks" {
+  layer = layer_with((x, z) => Block.glass(0x4000 + x * z))
+  var blocks = List<Block>()
+  layer.unpack(edit blocks)
+  expect blocks == List.filled_by(layer_area, n => Block.glass(0x4000 + n % 64 * (n / 64)))
+}

@@ -10,7 +10,16 @@ import ./quad { Direction, Length, Quad }
 import ./survey { RowSets, Survey }
 
 // The working memory for meshing. Keep one for each thread, and use it for every chunk.
-pub type Mesher { survey: Survey, quads: List<Quad> }
+pub type Mesher {
+  survey: Survey,
+  quads: List<Quad>,
+  // All the blocks of the chunk that's being meshed, if it's crowded.
+  unpacked: List<Block> = [],
+}
+
+// Reading a block takes a step for each of its layer's grids. Once a chunk has this many
+// rectangles, it's likely to be quicker to unpack them all.
+const crowded_count = 20_000
 
 pub fn Mesher.new() -> Mesher { Mesher { survey: Survey.new(), quads: [] } }
 
@@ -42,6 +51,7 @@ simd fn Mesher.merge_all(edit self, chunk: Chunk) -> [Ends; 6] {
   var ends = [[u32(0); 64]; 6]
   if chunk.layers_with_faces() == 0 { return ends }
   @survey.reset()
+  @unpacked.clear()
   rows = @survey.rows_with_faces(chunk, whole_chunk)
   @merge_side(chunk, rows, :plus_x, edit ends)
   @merge_side(chunk, rows, :minus_x, edit ends)
@@ -65,13 +75,19 @@ inline fn Mesher.merge_side(
   for plane in 1..63 {
     rows = with_faces[Int(direction)][plane]
     if rows != 0 {
+      if @quads.size > crowded_count and @unpacked.is_empty() {
+        for layer in chunk.layers { layer.unpack(edit @unpacked) }
+      }
+
       @survey.prepare(chunk, direction, plane, rows)
       merge_plane(
         rows,
         edit openings,
         edit @quads,
         at => @survey.row(direction, plane, at),
-        (at, start, width, shading) => new_quad(chunk, direction, plane, at, start, width, shading),
+        (at, start, width, shading) => new_quad(
+          chunk, @unpacked, direction, plane, at, start, width, shading,
+        ),
       )
     }
 
@@ -121,7 +137,16 @@ inline fn Mesher.mend_side(
       edit openings,
       edit @quads,
       at => @survey.lone_row(chunk, direction, plane, at),
-      (at, start, width, shading) => new_quad(chunk, direction, plane, at, start, width, shading),
+      (at, start, width, shading) => new_quad(
+        chunk,
+        [],
+        direction,
+        plane,
+        at,
+        start,
+        width,
+        shading,
+      ),
       quad => place_of(quad, direction),
     )
 
@@ -137,6 +162,7 @@ inline fn planes_of(rows: Grid) -> u64 { masks.bitmask_x64(plane => rows[plane] 
 // Returns a rectangle that's one row high.
 inline fn new_quad(
   chunk: Chunk,
+  unpacked: [Block],
   direction: Direction,
   plane: Inner,
   at: Inner,
@@ -150,7 +176,13 @@ inline fn new_quad(
     :plus_z | :minus_z => (start, at, plane)
   }
 
-  Quad.new(x - 1, y - 1, z - 1, width, 1, direction, chunk.layers[y].get(x, z), shading)
+  block = if unpacked.is_empty() {
+    chunk.layers[y].get(x, z)
+  } else {
+    unpacked[(y * 64 + z) * 64 + x]
+  }
+
+  Quad.new(x - 1, y - 1, z - 1, width, 1, direction, block, shading)
 }
 
 // Returns a rectangle's first row, and its first bit in that row.

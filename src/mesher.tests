@@ -176,3 +176,18 @@ test "the rules hold for whole chunks, from solid to scattered" {
 
   expect_rules_hold(chunk, mesh_of(chunk))
 }
+
+test "a crowded chunk leaves none of its blocks in the next mesh" {
+  var mesher = Mesher.new()
+  for first in [1, 300] {
+    chunk = Chunk.filled_by((x, y, z) => if y < 2 {
+      Block.glass(first + ((x + y + z) & 1))
+    } else {
+      Block.air()
+    })
+
+    quads = mesher.mesh(chunk)
+    expect quads.size > 2 * crowded_count
+    expect quads.all(quad => quad.block() == chunk.get(quad.x(), quad.y(), quad.z()))
+  }
+}
