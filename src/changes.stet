@@ -48,13 +48,11 @@ internal inline fn Changes.stale_rows(self, rows_with_faces: fn(Region) -> RowSe
       (planes, rows, across) = border.seen_from(direction)
       fronted = behind(planes, direction)
       edit found = stale[Int(direction)]
+
+      // Only the faces that look straight at the border can come or go.
       if across & inner_bits != 0 { add_rows(edit found, fronted, rows) }
-      for plane in 0..64 {
-        found[plane] |= if (fronted >> plane) & 1 == 1 {
-          touching[Int(direction)][plane]
-        } else {
-          0
-        }
+      for plane, shaded in touching[Int(direction)] {
+        found[plane] |= if (fronted >> plane) & 1 == 1 { shaded } else { 0 }
       }
     }
   }

@@ -91,6 +91,8 @@ internal inline fn Layer.get(self, x: Cell, z: Cell) -> Block {
 
 // Returns whether that changed anything.
 internal inline fn Layer.set(edit self, x: Cell, z: Cell, block: Block) -> ignorable Bool {
+  claim result == ((old self).get(x, z) != block)
+
   flipped = @get(x, z).bits() ^ block.bits()
   each_flag(flipped, flag => {
     if @varying & flag == 0 { @add_grid(flag) }

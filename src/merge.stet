@@ -15,6 +15,9 @@ import ./shading { Shading }
 // with the one in the next row.
 internal data Row { faces: u64, differs_across: u64, differs_along: u64, shading: Shading }
 
+// Faces in one row that begin a rectangle.
+internal data Run { row: Inner, start: Inner, width: Length, shading: u8 }
+
 // For each bit, the latest rectangle that started there. It's only scratch space, but it's too
 // large to clear for each plane.
 internal data Openings { index: [Size; 64] = [0; 64], row: [Inner; 64] = [1; 64] }
@@ -24,14 +27,13 @@ internal data Openings { index: [Size; 64] = [0; 64], row: [Inner; 64] = [1; 64]
 data Sweep { starts: u64 = 0, links: u64 = 0, tall: u64 = 0, can_grow: u64 = 0, end: Int = 0 }
 
 // Adds a plane's rectangles to `quads`, in order of their first rows and then their first bits.
-// `rows` has a bit for each row that has any faces. `new_quad` makes a rectangle one row high, from
-// its row, its first bit, its width and its shading.
+// `rows` has a bit for each row that has any faces. `new_quad` makes a rectangle one row high.
 internal inline fn merge_plane(
   rows: u64,
   edit openings: Openings,
   edit quads: List<Quad>,
   row_at: fn(Inner) -> Row,
-  new_quad: fn(Inner, Inner, Length, u8) -> Quad,
+  new_quad: fn(Run) -> Quad,
 ) {
   var sweep = Sweep {}
   each_bit(rows, at => sweep.add_row(at, row_at(at), edit openings, edit quads, new_quad))
@@ -50,12 +52,14 @@ internal inline fn mend_plane(
   edit openings: Openings,
   edit quads: List<Quad>,
   row_at: fn(Inner) -> Row,
-  new_quad: fn(Inner, Inner, Length, u8) -> Quad,
+  new_quad: fn(Run) -> Quad,
   place_of: fn(Quad) -> (Inner, Inner),
 ) {
   // For each bit, the row just after the latest of the earlier rectangles that started there.
   var ends = [u8(0); 64], next = 0, pending = stale
   while pending != 0 {
+    decreases pending
+
     var at = pending.trailing_zeros()
     while next < earlier.size {
       (row, start) = place_of(earlier[next])
@@ -70,6 +74,8 @@ internal inline fn mend_plane(
     reaching = masks.bitmask_x64(start => ends[start] >= u8(at))
     var sweep = if reaching == 0 { Sweep {} } else { Sweep.after(at - 1, row_at(at - 1), reaching) }
     loop {
+      decreases 63 - at
+
       sweep.add_row(at, row_at(at), edit openings, edit quads, new_quad)
       while next < earlier.size {
         (row, start) = place_of(earlier[next])
@@ -85,6 +91,7 @@ internal inline fn mend_plane(
         break
       }
 
+      // A stale row may split as before and yet look different, unless it has no faces.
       at += 1
       if (pending >> at) & 1 == 1 or (is_stale and sweep.starts != 0) { continue }
       if sweep.starts == masks.bitmask_x64(start => ends[start] >= u8(at)) {
@@ -114,7 +121,7 @@ inline fn Sweep.add_row(
   row: Row,
   edit openings: Openings,
   edit quads: List<Quad>,
-  new_quad: fn(Inner, Inner, Length, u8) -> Quad,
+  new_quad: fn(Run) -> Quad,
 ) {
   level = row.level()
   matching = if at == @end { @can_grow & level } else { 0 }
@@ -129,7 +136,7 @@ inline fn Sweep.add_row(
     openings.index[start] = quads.size
     openings.row[start] = at
     width = (~(fresh_links >> start)).trailing_zeros() + 1
-    quads.push(new_quad(at, start, width, row.shading.of_face(start)))
+    quads.push(new_quad(Run { row: at, start, width, shading: row.shading.of_face(start) }))
   })
 
   @starts = growing | fresh_starts

@@ -39,14 +39,14 @@ internal inline fn Side.replace_planes(
   size = old_size + end - old_end
   if size > old_size {
     @quads.reserve_exact(size.round_up(growth_step) - old_size)
-    @quads.extend(quads[..size - old_size])
+    @quads.extend(quads[..size - old_size])  // These only make room, and are overwritten.
   }
 
   if end != old_end { @quads.copy_items(old_end, end, old_size - old_end) }
   @quads.truncate(size)
   @quads[start..end].copy_from(quads)
   for plane in first..=last { @ends[plane] = ends[plane] + u32(start) }
-  for plane in last + 1..63 { @ends[plane] = @ends[plane] -% u32(old_end) +% u32(end) }
+  for plane in last + 1..63 { @ends[plane] = @ends[plane] - u32(old_end) + u32(end) }
 }
 
 internal fn Mesh.quads(self) -> List<Quad> {

@@ -1,12 +1,12 @@
 // Meshes a chunk a plane at a time, either afresh or by mending its last mesh.
 import masks
 import ./block { Block }
-import ./changes { Changes, Region, whole_chunk }
+import ./changes { Changes, whole_chunk }
 import ./chunk { Chunk }
 import ./columns { Grid, Inner, each_cell, widened }
-import ./merge { Openings, mend_plane, merge_plane }
+import ./merge { Openings, Run, mend_plane, merge_plane }
 import ./mesh { Ends, Mesh, Side }
-import ./quad { Direction, Length, Quad }
+import ./quad { Direction, Quad }
 import ./survey { RowSets, Survey }
 
 // The working memory for meshing. Keep one for each thread, and use it for every chunk.
@@ -85,9 +85,13 @@ inline fn Mesher.merge_side(
         edit openings,
         edit @quads,
         at => @survey.row(direction, plane, at),
-        (at, start, width, shading) => new_quad(
-          chunk, @unpacked, direction, plane, at, start, width, shading,
-        ),
+        run => new_quad(run, direction, plane, (x, y, z) => {
+          if @unpacked.is_empty() {
+            chunk.layers[y].get(x, z)
+          } else {
+            @unpacked[(y * 64 + z) * 64 + x]
+          }
+        }),
       )
     }
 
@@ -137,16 +141,7 @@ inline fn Mesher.mend_side(
       edit openings,
       edit @quads,
       at => @survey.lone_row(chunk, direction, plane, at),
-      (at, start, width, shading) => new_quad(
-        chunk,
-        [],
-        direction,
-        plane,
-        at,
-        start,
-        width,
-        shading,
-      ),
+      run => new_quad(run, direction, plane, (x, y, z) => chunk.layers[y].get(x, z)),
       quad => place_of(quad, direction),
     )
 
@@ -161,28 +156,18 @@ inline fn planes_of(rows: Grid) -> u64 { masks.bitmask_x64(plane => rows[plane] 
 
 // Returns a rectangle that's one row high.
 inline fn new_quad(
-  chunk: Chunk,
-  unpacked: [Block],
+  run: Run,
   direction: Direction,
   plane: Inner,
-  at: Inner,
-  start: Inner,
-  width: Length,
-  shading: u8,
+  block_at: fn(Inner, Inner, Inner) -> Block,
 ) -> Quad {
   (x, y, z) = match direction {
-    :plus_x | :minus_x => (plane, at, start)
-    :plus_y | :minus_y => (start, plane, at)
-    :plus_z | :minus_z => (start, at, plane)
+    :plus_x | :minus_x => (plane, run.row, run.start)
+    :plus_y | :minus_y => (run.start, plane, run.row)
+    :plus_z | :minus_z => (run.start, run.row, plane)
   }
 
-  block = if unpacked.is_empty() {
-    chunk.layers[y].get(x, z)
-  } else {
-    unpacked[(y * 64 + z) * 64 + x]
-  }
-
-  Quad.new(x - 1, y - 1, z - 1, width, 1, direction, block, shading)
+  Quad.new(x - 1, y - 1, z - 1, run.width, 1, direction, block_at(x, y, z), run.shading)
 }
 
 // Returns a rectangle's first row, and its first bit in that row.

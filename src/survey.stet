@@ -24,6 +24,7 @@ internal type Survey {
   has_flat: u64 = 0,
   has_turned: u64 = 0,
   has_turned_opaque: u64 = 0,
+  // How many rows `lone_row` has picked out of each layer.
   rows_picked: [u8; 64] = [0; 64],
 } where flat.size == 64 and turned.size == 64
 
@@ -186,15 +187,15 @@ simd fn picked_row(layers: [Masks], y: Inner, x: Inner, is_plus: Bool) -> Row {
 
 // Returns bit x of each word of a grid.
 inline fn pick(grid: Grid, x: Cell) -> u64 {
-  var bytes = [u64(0); 8]
+  var lanes = [u64(0); 8]
   for v in 0..8 {
     for k in 0..8 {
-      bytes[k] |= if grid[8 * v + k] & (u64(1) << x) != 0 { u64(1) << (8 * v + k) } else { 0 }
+      lanes[k] |= if grid[8 * v + k] & (u64(1) << x) != 0 { u64(1) << (8 * v + k) } else { 0 }
     }
   }
 
   var found: u64 = 0
-  for k in 0..8 { found |= bytes[k] }
+  for k in 0..8 { found |= lanes[k] }
   found
 }
 

@@ -64,7 +64,7 @@ inline fn World.slot_of(self, position: ChunkPosition) -> Int? {
 // Changes a block, and marks its chunk and each neighbor that has it in its border. If the block
 // has no chunk, it gets one of air.
 pub simd fn World.set(edit self, x: Int, y: Int, z: Int, block: Block) {
-  tested claim every position: ChunkPosition {
+  claim every position: ChunkPosition {
     if (old self).get(x, y, z) != block and @chunks.has(position) and position.holds(x, y, z) {
       @marked.has(position)
     }
@@ -74,7 +74,7 @@ pub simd fn World.set(edit self, x: Int, y: Int, z: Int, block: Block) {
   slot = @slot_of(home) else {
     if block.is_air() { return }
     @load(home, Chunk.new())
-    @chunks.size - 1
+    return @set_in_holders(x, y, z, block)
   }
 
   @last_edited = slot
@@ -82,6 +82,7 @@ pub simd fn World.set(edit self, x: Int, y: Int, z: Int, block: Block) {
   if is_at_edge(x) or is_at_edge(y) or is_at_edge(z) {
     @set_in_holders(x, y, z, block)
   } else if @marked.is_empty() or @marked.key_at(@marked.size - 1) != home {
+    // A run of edits finds its chunk at the end of the marks, with no need to hash it.
     @marked.add(home)
   }
 }
