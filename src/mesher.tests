@@ -191,3 +191,38 @@ test "a crowded chunk leaves none of its blocks in the next mesh" {
     expect quads.all(quad => quad.block() == chunk.get(quad.x(), quad.y(), quad.z()))
   }
 }
+
+// Boxes of a few blocks, or beams, crowded around one of the chunk's corners or its middle.
+fn scatter(
+  edit chunk: Chunk,
+  edit changes: Changes,
+  center: Int,
+  count: Int,
+  edit rng: random.Rng,
+) {
+  for _ in 0..count {
+    block = block_of(Kind.all[rng.below(5)])
+    from = List.filled_by(3, _ => center - 5 + rng.below(9))
+    to = from.map(at => min(at + 1 + rng.below(if rng.chance(0.1) { 20 } else { 4 }), 63))
+    for x in max(from[0], -1)..to[0] {
+      for y in max(from[1], -1)..to[1] {
+        for z in max(from[2], -1)..to[2] {
+          if chunk.change(x, y, z, block) { changes.add_edit(x + 1, y + 1, z + 1) }
+        }
+      }
+    }
+  }
+}
+
+test "a mended mesh is the plain version's" (seed: u32) {
+  var rng = random.new(seed), mesher = Mesher.new(), mesh = Mesh {}, chunk = Chunk.new()
+  center = [2, 30, 59][rng.below(3)]
+  for count in [20, 1, 1, 1, 2, 1, 5, 1] {
+    var changes = Changes {}
+    scatter(edit chunk, edit changes, center, count, edit rng)
+    mesher.update(edit mesh, chunk, changes)
+    expect mesh.quads() == mesher.mesh(chunk)
+  }
+
+  expect_rules_hold(chunk, mesh.quads())
+}

@@ -151,12 +151,16 @@ fn landscape(x: Int, y: Int, z: Int) -> Block {
   if y < 61 { block_of(:water) } else { Block.air() }
 }
 
-fn load_landscape(edit world: World, at: ChunkPosition) {
-  world.load(
-    at,
-    Chunk.filled_by((x, y, z) => landscape(62 * at.x + x, 62 * at.y + y, 62 * at.z + z)),
-  )
+// The eight chunks around the point (0, 62, 0). They're made once, as the test is built.
+const landscape_chunks = List.filled_by(8, n => landscape_chunk(landscape_place(n)))
+
+fn landscape_place(n: Int) -> ChunkPosition { place(n % 2 - 1, n / 2 % 2, n / 4 - 1) }
+
+fn landscape_chunk(at: ChunkPosition) -> Chunk {
+  Chunk.filled_by((x, y, z) => landscape(62 * at.x + x, 62 * at.y + y, 62 * at.z + z))
 }
+
+fn load_landscape(edit world: World, n: Int) { world.load(landscape_place(n), landscape_chunks[n]) }
 
 // Fills a box that's near the point where the eight chunks meet, or at the far side of one.
 fn fill_any_box(edit world: World, edit rng: random.Rng) {
@@ -176,12 +180,11 @@ test "a rebuild gives the very rectangles that meshing afresh does" (seed: u32) 
   set_time_limit(120s)
 
   var world = World.new(), mesher = Mesher.new(), rng = random.new(seed)
-  places = List.filled_by(8, n => place(n % 2 - 1, n / 2 % 2, n / 4 - 1))
-  for position in places { load_landscape(edit world, position) }
+  for n in 0..8 { load_landscape(edit world, n) }
   for _ in 0..40 {
     match rng.below(12) {
-      0 => _ = world.unload(places[rng.below(8)])
-      1 => load_landscape(edit world, places[rng.below(8)])
+      0 => _ = world.unload(landscape_place(rng.below(8)))
+      1 => load_landscape(edit world, rng.below(8))
       else => fill_any_box(edit world, edit rng)
     }
 
