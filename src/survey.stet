@@ -3,7 +3,6 @@
 // A plane is all the faces that have one direction and one position along it. Each of its rows has
 // to be one word. Columns run along x, so that's already so for the faces that look along y or z.
 // For those that look along x, a layer is first turned to exchange x and z.
-import hint
 import ./changes { Region }
 import ./chunk { Chunk }
 import ./columns {
@@ -55,7 +54,6 @@ internal inline fn Survey.prepare(
 }
 
 fn Survey.find_masks(edit self, chunk: Chunk, ys: u64) {
-  hint.no_inline()
   each_cell(ys & ~@has_flat, y => {
     chunk.layers[y].find_masks(chunk.layers[min(y + 1, 63)], edit @flat[y])
   })
@@ -64,7 +62,6 @@ fn Survey.find_masks(edit self, chunk: Chunk, ys: u64) {
 }
 
 fn Survey.turn_layers(edit self, chunk: Chunk, ys: u64) {
-  hint.no_inline()
   @find_masks(chunk, widened(ys))
   each_cell(ys, y => {
     transpose(@flat[y].filled, edit @turned[y].filled)
@@ -164,7 +161,6 @@ internal inline fn Survey.lone_row(
 simd fn picked_row(layers: [Masks], y: Inner, x: Inner, is_plus: Bool) -> Row {
   require layers.size == 64
 
-  hint.no_inline()
   layer = layers[y]
   front = if is_plus { x + 1 } else { x - 1 }
   middle = pick(layer.opaque, front)
