@@ -12,6 +12,8 @@
 4. Rectangles are few and large: no two of them could be joined into one.
 5. A rectangle is one 64-bit word, and reads back just as it was packed.
 6. No mesh goes stale: an edit marks every chunk whose mesh it could change, including the neighbors of a block on a border.
+7. A mesh depends only on a chunk's blocks and border: one that a World has mended is the same, in order, as one made afresh.
+8. Two chunks are equal exactly when their blocks and borders are, however each was made.
 
 ## Other rules
 - Setting a block to what it already is marks nothing.
@@ -20,3 +22,4 @@
 - An unloaded chunk's place is marked, and rebuilds as no rectangles.
 - Glass and an opaque block with the same material number are different blocks, and never merge.
 - Faces of glass have their corners darkened like any others.
+- `Chunk.filled_by` calls its closure once for each position, on the caller's thread, with x changing fastest and y slowest.

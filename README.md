@@ -1,5 +1,5 @@
 # voxelmesh
-A binary greedy mesher for block worlds. It finds a chunk's exposed faces 64 blocks at a time, and merges those with the same material and corner shading into rectangles of one word each. Rebuilding a chunk of hilly ground after an edit takes about a tenth of a millisecond.
+A binary greedy mesher for block worlds. It finds a chunk's exposed faces 64 blocks at a time, and merges those with the same material and corner shading into rectangles of one word each. A World mends a mesh only where it has changed, so rebuilding a chunk of hilly ground after an edit takes about 10 microseconds.
 
 Add it with `stet add DIR local/voxelmesh`, where DIR is this folder.
 
@@ -21,13 +21,13 @@ fn main() {
 demo/main.stet builds an island, edits it, and prints a model that Blender or MeshLab can open: `stet build demo/main.stet -o tmp/demo && tmp/demo > tmp/island.obj`.
 
 ## The calls
-A chunk is 62 blocks each way, so that a column and a neighbor's block at each end fill 64 bits. It takes 672 KiB.
+A chunk is 62 blocks each way, so that a column and a neighbor's block at each end fill 64 bits. It takes 2 KiB, and 512 bytes for each bit that varies among the blocks of each horizontal layer. That's nothing for sky or solid rock, 32 KiB for caves, about 70 KiB for hills of ten materials, and 512 KiB at most. So number your materials from 1 with no gaps, which is quicker too. A World also keeps each chunk's latest mesh, at 8 bytes a rectangle.
 
 | Call | What it does |
 |-|-|
-| `Block.air()`, `Block.opaque(material)`, `Block.glass(material)` | Makes a block. A material is your own number, from 1 to 32,767. Glass is anything that can be seen through. |
+| `Block.air()`, `Block.opaque(material)`, `Block.glass(material)` | Makes a block. A material is your own number, from 1 to 32,767. Glass is anything that can be seen through. A Block is a `distinct u16`, with the bits that it has in the word below. |
 | `world.get(x, y, z)`, `world.set(x, y, z, block)` | Reads or edits a block anywhere. An edit marks its chunk, and each loaded neighbor that the block touches. |
-| `Chunk.filled_by((x, y, z) => block)` | Makes a whole chunk at once. Positions run from -1 to 62, and those two are the neighbors' border. |
+| `Chunk.filled_by((x, y, z) => block)` | Makes a whole chunk at once. Positions run from -1 to 62, and those two are the neighbors' border. It's fastest if the closure only chooses among `const` blocks by comparing numbers, since that's vectorized. |
 | `world.load(position, chunk)`, `world.unload(position)` | Adds or removes a chunk, and updates the borders on both sides. Where there's no chunk, there's air. |
 | `world.marked_chunks()`, `world.rebuild(position)` | Lists the chunks whose meshes are out of date, and returns a new mesh for one. |
 | `mesher.mesh(chunk)` | Meshes a chunk without a World, for your own storage or threads. Keep a `Mesher.new()` for each thread, and keep borders up to date with `chunk.set` or `chunk.copy_border`. |
@@ -50,26 +50,40 @@ Upload each `quad.word` as it is and unpack it in a shader, or read it by the me
 The other bits are 0.
 
 ## Speed
-These are from bench/main.stet, on one core of a Xeon server with AVX-512.
+These are from one core of a shared Xeon server with AVX-512, where times vary by a fifth from run to run. With only AVX2, the session takes about a tenth longer.
+
+bench/session.stet plays a game's session in one World, which takes about 1.9 s and 63 MiB. A third of that time is spent making the terrain, which this table leaves out.
+
+| Part | Rebuilds | Time |
+|-|-:|-:|
+| Load and mesh 1,024 chunks | 1,024 | 0.11 s |
+| Walk 32 chunks, unloading and loading 512 columns | 15,808 | 0.5 s |
+| Make 30,000 edits, rebuilding after each | 31,837 | 0.4 s |
+| Dig 1,000 holes of radius 8, rebuilding after each | 1,600 | 0.18 s |
+
+bench/main.stet meshes single chunks afresh.
 
 | Chunk | Rectangles | Time to mesh |
 |-|-:|-:|
-| Flat ground | 1 | 0.01 ms |
+| Flat ground | 1 | 0.001 ms |
 | Hills and lakes | 5,225 | 0.11 ms |
 | Caves throughout | 18,351 | 0.3 ms |
-| Random noise | 354,457 | 2.4 ms |
-| Two kinds of glass in a checkerboard, the most possible | 1,429,968 | 7 ms |
+| Random noise | 354,457 | 2.5 ms |
+| A random material in every cell | 714,764 | 5 ms |
+| Two kinds of glass in a checkerboard, the most possible | 1,429,968 | 8 ms |
 
 ## What's proved and what's tested
 **Proved,** for calls that return:
 - A rectangle's position, size, direction, block and shading read back from its word as they were packed.
 - An edit that changes a block marks each loaded chunk that the block is in or touches, even only at a corner. Storing the block and reading it back are only tested.
-- Given the right columns of bits, the shifts and masks pick out exactly the exposed faces, give each corner its darkness, and tell where the shading changes. Keeping those columns and choosing the right ones is only tested.
+- Given the right columns of bits, the shifts and masks pick out exactly the exposed faces, give each corner its darkness, and tell where the shading changes. Working those columns out from the blocks, and choosing the right ones, is only tested.
 
 **Only tested,** against plain versions that work a block at a time:
 - Every exposed face is covered by exactly one rectangle, with its own material and shading, and no hidden face is covered.
 - The rectangles are those of the textbook greedy method, and no two could be joined into one. That isn't always the fewest possible.
 - After any edits, loads and unloads, rebuilding the marked chunks leaves no stale mesh.
+- A mended mesh has the very rectangles of a fresh one, in the same order.
+- A border gets just the neighbor's blocks that touch it.
 
 Examples also test the word's layout, the vertices, and that an edit leaves distant chunks unmarked.
 
