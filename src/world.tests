@@ -141,6 +141,8 @@ test "a game that rebuilds what's marked never shows a stale mesh" (steps: List<
 // Rolling ground of two materials, with ponds, overhangs and a pane of ice, so that rectangles of
 // every size cross the places that change.
 fn landscape(x: Int, y: Int, z: Int) -> Block {
+  if y <= 45 { return block_of(:stone) }
+  if y >= 75 { return Block.air() }
   ground = 58 + (x * x / 40 + z / 3 + x * z / 50).floor_mod(9)
   if z == 3 and 50 < y < 75 { return block_of(:ice) }
   if (x / 3 + y / 4 + z / 5) % 7 == 0 and 45 < y < 70 and x.abs() < 9 { return Block.air() }
@@ -151,16 +153,12 @@ fn landscape(x: Int, y: Int, z: Int) -> Block {
   if y < 61 { block_of(:water) } else { Block.air() }
 }
 
-// The eight chunks around the point (0, 62, 0). They're made once, as the test is built.
-const landscape_chunks = List.filled_by(8, n => landscape_chunk(landscape_place(n)))
-
+// The eight chunks around the point (0, 62, 0).
 fn landscape_place(n: Int) -> ChunkPosition { place(n % 2 - 1, n / 2 % 2, n / 4 - 1) }
 
 fn landscape_chunk(at: ChunkPosition) -> Chunk {
   Chunk.filled_by((x, y, z) => landscape(62 * at.x + x, 62 * at.y + y, 62 * at.z + z))
 }
-
-fn load_landscape(edit world: World, n: Int) { world.load(landscape_place(n), landscape_chunks[n]) }
 
 // Fills a box that's near the point where the eight chunks meet, or at the far side of one.
 fn fill_any_box(edit world: World, edit rng: random.Rng) {
@@ -180,11 +178,15 @@ test "a rebuild gives the very rectangles that meshing afresh does" (seed: u32) 
   set_time_limit(120s)
 
   var world = World.new(), mesher = Mesher.new(), rng = random.new(seed)
-  for n in 0..8 { load_landscape(edit world, n) }
+  chunks = List.filled_by(8, n => landscape_chunk(landscape_place(n)))
+  for n, chunk in chunks { world.load(landscape_place(n), chunk) }
   for _ in 0..40 {
     match rng.below(12) {
       0 => _ = world.unload(landscape_place(rng.below(8)))
-      1 => load_landscape(edit world, rng.below(8))
+      1 => {
+        n = rng.below(8)
+        world.load(landscape_place(n), chunks[n])
+      }
       else => fill_any_box(edit world, edit rng)
     }
 
