@@ -14,6 +14,7 @@
 6. No mesh goes stale: an edit marks every chunk whose mesh it could change, including the neighbors of a block on a border.
 7. A mesh depends only on a chunk's blocks and border: one that a World has mended is the same, in order, as one made afresh.
 8. Two chunks are equal exactly when their blocks and borders are, however each was made.
+9. Every block is air, or has a material from 1 to 32,767.
 
 ## Other rules
 - Setting a block to what it already is marks nothing.

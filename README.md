@@ -25,7 +25,7 @@ A chunk is 62 blocks each way, so that a column and a neighbor's block at each e
 
 | Call | What it does |
 |-|-|
-| `Block.air()`, `Block.opaque(material)`, `Block.glass(material)` | Makes a block. A material is your own number, from 1 to 32,767. Glass is anything that can be seen through. A Block is a `distinct u16`, with the bits that it has in the word below. |
+| `Block.air()`, `Block.opaque(material)`, `Block.glass(material)` | Makes a block. A material is your own number, from 1 to 32,767. Glass is anything that can be seen through. A Block is a `distinct u16`, with the bits that it has in the word below. So `Block(n)` and arithmetic work on those bits and not on a material: `Block(40000)` is `Block.glass(7232)`. |
 | `world.get(x, y, z)`, `world.set(x, y, z, block)` | Reads or edits a block anywhere. An edit marks its chunk, and each loaded neighbor that the block touches. |
 | `Chunk.filled_by((x, y, z) => block)` | Makes a whole chunk at once. Positions run from -1 to 62, and those two are the neighbors' border. It's fastest if the closure only chooses among `const` blocks by comparing numbers, since that's vectorized. |
 | `world.load(position, chunk)`, `world.unload(position)` | Adds or removes a chunk, and updates the borders on both sides. Where there's no chunk, there's air. |
@@ -87,4 +87,4 @@ bench/main.stet meshes single chunks afresh.
 
 Examples also test the word's layout, the vertices, and that an edit leaves distant chunks unmarked.
 
-**Checked at run time:** a material, or a position within a chunk, that's out of range panics.
+**Checked at run time:** `Block.opaque` and `Block.glass` panic on a material that's out of range, and so does any other way of making glass of material 0. A position within a chunk that's out of range panics too.

@@ -10,8 +10,9 @@ internal const glass_bit: u16 = 0x8000
 //
 // It's a number and not a record, because the compiler then folds a caller's constant blocks into
 // its code. That lets it vectorize a simple generator in `Chunk.filled_by`, for ten times the
-// speed.
-pub type Block = distinct u16
+// speed. So a caller can make one from any 16 bits, and the `where` refuses the only ones that
+// aren't a block, which are glass with no material.
+pub type Block = distinct u16 where u16(it) != glass_bit
 
 internal inline fn Block.bits(self) -> u16 { u16(self) }
 
@@ -43,4 +44,16 @@ pub fn Block.material(self) -> Int { @bits() & ~glass_bit }
 
 claim every block: Block {
   Int(block.is_air()) + Int(block.is_opaque()) + Int(block.is_glass()) == 1
+}
+
+// However a block was made, it's air or has a material.
+claim every block: Block {
+  if block.is_air() { block.material() == 0 } else { 1 <= block.material() <= 32_767 }
+}
+
+// There's only one way to write each block, so comparing their bits compares the blocks.
+claim every a: Block {
+  every b: Block {
+    (a == b) == (a.material() == b.material() and a.is_glass() == b.is_glass())
+  }
 }

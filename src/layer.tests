@@ -16,11 +16,11 @@ test "only the bits that vary take any room" {
 }
 
 test "a layer can hold a different block in every cell" {
-  layer = layer_with((x, z) => Block(u16(x * 1024 + z * 16 + (x + z) % 16)))
+  layer = layer_with((x, z) => Block(u16(x * 1024 + z * 16 + (x + z + 1) % 16)))
   expect layer.grids.size == 16
   for x in 0..64 {
     for z in 0..64 {
-      expect layer.get(x, z).bits() == x * 1024 + z * 16 + (x + z) % 16
+      expect layer.get(x, z).bits() == x * 1024 + z * 16 + (x + z + 1) % 16
     }
   }
 }
