@@ -1,5 +1,5 @@
 import random
-import ./samples { Kind, Spot, block_of, spots }
+import ./samples { Bit, Kind, Palette, Spot, block_of, spots }
 
 test "a new chunk is all air" {
   expect Chunk.new() == Chunk.filled_by((_, _, _) => Block.air())
@@ -12,12 +12,15 @@ test "each block is found where it was put" {
   expect chunk.get(62, 62, 62).material() == 7882
 }
 
-test "edits leave the same chunk as building afresh" (edits: List<(Spot, Spot, Spot, Kind)>) {
+test "edits leave the same chunk as building afresh" (
+  palette: Palette,
+  edits: List<(Spot, Spot, Spot, Kind)>,
+) {
   var chunk = Chunk.new(), blocks = List.filled(64 * 64 * 64, Block.air())
   for (x, y, z, kind) in edits {
-    chunk.set(spots[x], spots[y], spots[z], block_of(kind))
-    blocks[index_of(spots[x], spots[y], spots[z])] = block_of(kind)
-    expect chunk.get(spots[x], spots[y], spots[z]) == block_of(kind)
+    chunk.set(spots[x], spots[y], spots[z], palette.block(kind))
+    blocks[index_of(spots[x], spots[y], spots[z])] = palette.block(kind)
+    expect chunk.get(spots[x], spots[y], spots[z]) == palette.block(kind)
   }
 
   expect chunk == Chunk.filled_by((x, y, z) => blocks[index_of(x, y, z)])
@@ -56,10 +59,21 @@ test "a border takes the blocks that touch it, and the rest of the chunk is left
 test "a border is copied as it would be a block at a time, from each of the 26 neighbors" {
   set_time_limit(120s)
 
+  expect_borders_are_copied(:distant)
+}
+
+test "a border is copied whichever one bit its materials differ in" {
+  set_time_limit(120s)
+
+  bit: Bit = each(0..15)
+  expect_borders_are_copied(:close(0x2aaa, bit, bit))
+}
+
+fn expect_borders_are_copied(palette: Palette) {
   var rng = random.new(3)
-  var chunk = Chunk.filled_by((_, y, _) => strata(y, edit rng))
+  var chunk = Chunk.filled_by((_, y, _) => strata(palette, y, edit rng))
   var wanted = copy chunk
-  neighbor = Chunk.filled_by((_, y, _) => strata(y / 2, edit rng))
+  neighbor = Chunk.filled_by((_, y, _) => strata(palette, y / 2, edit rng))
   for n in 0..27 {
     (dx, dy, dz) = (n % 3 - 1, n / 3 % 3 - 1, n / 9 - 1)
     if (dx, dy, dz) == (0, 0, 0) { continue }
@@ -70,8 +84,8 @@ test "a border is copied as it would be a block at a time, from each of the 26 n
 }
 
 // Some layers are all of one kind, and the rest are of any.
-fn strata(y: Int, edit rng: random.Rng) -> Block {
-  block_of(Kind.all[if y % 3 == 0 { y % 5 } else { rng.below(5) }])
+fn strata(palette: Palette, y: Int, edit rng: random.Rng) -> Block {
+  palette.block(Kind.all[if y % 3 == 0 { y % 5 } else { rng.below(5) }])
 }
 
 fn plain_copy_border(edit chunk: Chunk, neighbor: Chunk, dx: Int, dy: Int, dz: Int) -> Bool {

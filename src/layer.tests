@@ -1,4 +1,4 @@
-import ./samples { Kind, Spot, block_of, spots }
+import ./samples { Kind, Palette, Spot, block_of, spots }
 
 fn layer_with(block_at: fn(Cell, Cell) -> Block) -> Layer {
   var blocks = [Block.air(); layer_area]
@@ -38,13 +38,15 @@ test "a column has a bit for each block" {
 }
 
 test "edits leave the same layer as building afresh" (
+  palette: Palette,
   first: Kind,
   edits: List<(Spot, Spot, Kind)>,
 ) {
-  var layer = layer_with((_, _) => block_of(first)), blocks = [block_of(first); layer_area]
+  var layer = layer_with((_, _) => palette.block(first))
+  var blocks = [palette.block(first); layer_area]
   for (x, z, kind) in edits {
-    layer.set(spots[x] + 1, spots[z] + 1, block_of(kind))
-    blocks[64 * (spots[z] + 1) + spots[x] + 1] = block_of(kind)
+    layer.set(spots[x] + 1, spots[z] + 1, palette.block(kind))
+    blocks[64 * (spots[z] + 1) + spots[x] + 1] = palette.block(kind)
   }
 
   expect layer == Layer.of(blocks)

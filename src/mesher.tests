@@ -1,7 +1,7 @@
 import random
 import ./block { Block }
 import ./plain
-import ./samples { Kind, Spot, block_of, spots }
+import ./samples { Kind, Palette, Spot, block_of, spots }
 
 fn mesh_of(chunk: Chunk) -> List<Quad> {
   var mesher = Mesher.new()
@@ -137,14 +137,14 @@ test "the shadow along a wall is one strip, apart from the open floor" {
 data Cuboid { from: (Spot, Spot, Spot), size: (Small, Small, Small), beam: Direction?, kind: Kind }
 type Small = Int where 1 <= it <= 4
 
-fn fill(edit chunk: Chunk, cuboid: Cuboid) {
+fn fill(edit chunk: Chunk, palette: Palette, cuboid: Cuboid) {
   (x0, y0, z0) = (spots[cuboid.from.0], spots[cuboid.from.1], spots[cuboid.from.2])
   for step in 0..if cuboid.beam is none { 1 } else { 64 } {
     (x1, y1, z1) = plain.moved((x0, y0, z0), cuboid.beam?.normal else (0, 0, 0), step)
     for x in max(x1, -1)..min(x1 + cuboid.size.0, 63) {
       for y in max(y1, -1)..min(y1 + cuboid.size.1, 63) {
         for z in max(z1, -1)..min(z1 + cuboid.size.2, 63) {
-          chunk.set(x, y, z, block_of(cuboid.kind))
+          chunk.set(x, y, z, palette.block(cuboid.kind))
         }
       }
     }
@@ -152,12 +152,13 @@ fn fill(edit chunk: Chunk, cuboid: Cuboid) {
 }
 
 test "the rules hold for buildings, whatever the mesher did before" (
+  palette: Palette,
   earlier: List<Cuboid>,
   cuboids: List<Cuboid>,
 ) {
   var mesher = Mesher.new(), other = Chunk.new(), chunk = Chunk.new()
-  for cuboid in earlier { fill(edit other, cuboid) }
-  for cuboid in cuboids { fill(edit chunk, cuboid) }
+  for cuboid in earlier { fill(edit other, palette, cuboid) }
+  for cuboid in cuboids { fill(edit chunk, palette, cuboid) }
   _ = mesher.mesh(other)
   expect_rules_hold(chunk, mesher.mesh(chunk))
 }
@@ -192,16 +193,34 @@ test "a crowded chunk leaves none of its blocks in the next mesh" {
   }
 }
 
+test "materials that differ in one bit never merge, and as glass they don't hide each other" {
+  bit = each(0..15)
+  palette = Palette.close(0x2aaa, bit, bit)
+  (dx, dy, dz) = each(Direction.all).normal
+  (first, second, faces) = each((Kind.stone, Kind.dirt, 10), (Kind.ice, Kind.water, 12))
+  var mesher = Mesher.new(), mesh = Mesh {}, chunk = Chunk.new(), changes = Changes {}
+  chunk.set(9, 9, 9, palette.block(first))
+  chunk.set(9 + dx, 9 + dy, 9 + dz, palette.block(first))
+  mesher.update(edit mesh, chunk, changes)
+  expect mesh.quads().size == 6
+
+  chunk.set(9, 9, 9, palette.block(second))
+  changes.add_edit(10, 10, 10)
+  mesher.update(edit mesh, chunk, changes)
+  expect mesh.quads().size == faces and mesh.quads() == mesher.mesh(chunk)
+}
+
 // Boxes of a few blocks, or beams, crowded around one of the chunk's corners or its middle.
 fn scatter(
   edit chunk: Chunk,
   edit changes: Changes,
+  palette: Palette,
   center: Int,
   count: Int,
   edit rng: random.Rng,
 ) {
   for _ in 0..count {
-    block = block_of(Kind.all[rng.below(5)])
+    block = palette.any_block(edit rng)
     from = List.filled_by(3, _ => center - 5 + rng.below(9))
     to = from.map(at => min(at + 1 + rng.below(if rng.chance(0.1) { 20 } else { 4 }), 63))
     for x in max(from[0], -1)..to[0] {
@@ -214,12 +233,12 @@ fn scatter(
   }
 }
 
-test "a mended mesh is the plain version's" (seed: u32) {
+test "a mended mesh is the plain version's" (palette: Palette, seed: u32) {
   var rng = random.new(seed), mesher = Mesher.new(), mesh = Mesh {}, chunk = Chunk.new()
   center = [2, 30, 59][rng.below(3)]
   for count in [20, 1, 1, 1, 2, 1, 5, 1] {
     var changes = Changes {}
-    scatter(edit chunk, edit changes, center, count, edit rng)
+    scatter(edit chunk, edit changes, palette, center, count, edit rng)
     mesher.update(edit mesh, chunk, changes)
     expect mesh.quads() == mesher.mesh(chunk)
   }

@@ -1,5 +1,5 @@
 import random
-import ./samples { Kind, block_of }
+import ./samples { Kind, Palette, block_of }
 
 fn place(x: Int, y: Int, z: Int) -> ChunkPosition { ChunkPosition { x, y, z } }
 
@@ -94,11 +94,14 @@ fn fresh_chunk(blocks: Blocks, position: ChunkPosition) -> Chunk {
   chunk
 }
 
-fn cube_of(kind: Kind) -> Blocks {
-  Map.of_pairs(List.filled_by(64, n => ((n % 4 - 2, n / 4 % 4 - 2, n / 16 - 2), block_of(kind))))
+fn cube_of(block: Block) -> Blocks {
+  Map.of_pairs(List.filled_by(64, n => ((n % 4 - 2, n / 4 % 4 - 2, n / 16 - 2), block)))
 }
 
-test "a game that rebuilds what's marked never shows a stale mesh" (steps: List<Step>) {
+test "a game that rebuilds what's marked never shows a stale mesh" (
+  palette: Palette,
+  steps: List<Step>,
+) {
   set_time_limit(120s)
 
   var world = World.new(), mesher = Mesher.new()
@@ -106,13 +109,13 @@ test "a game that rebuilds what's marked never shows a stale mesh" (steps: List<
   for step in steps {
     match step {
       :set(x, y, z, kind) => {
-        world.set(x, y, z, block_of(kind))
-        blocks[(x, y, z)] = block_of(kind)
+        world.set(x, y, z, palette.block(kind))
+        blocks[(x, y, z)] = palette.block(kind)
       }
       :load(x, y, z, kind) => {
         // The chunk comes with a border that may be wrong, which the world has to replace.
-        world.load(place(x, y, z), fresh_chunk(cube_of(kind), place(x, y, z)))
-        for at, block in cube_of(kind) {
+        world.load(place(x, y, z), fresh_chunk(cube_of(palette.block(kind)), place(x, y, z)))
+        for at, block in cube_of(palette.block(kind)) {
           if is_in(at, place(x, y, z)) { blocks[at] = block }
         }
       }
@@ -133,36 +136,37 @@ test "a game that rebuilds what's marked never shows a stale mesh" (steps: List<
     expect (shown.get(position) else []) == mesher.mesh(fresh_chunk(blocks, position))
   }
 
-  for (x, y, z), _ in cube_of(:air) {
+  for (x, y, z), _ in cube_of(Block.air()) {
     expect world.get(x, y, z) == (blocks.get((x, y, z)) else Block.air())
   }
 }
 
 // Rolling ground of two materials, with ponds, overhangs and a pane of ice, so that rectangles of
 // every size cross the places that change.
-fn landscape(x: Int, y: Int, z: Int) -> Block {
-  if y <= 45 { return block_of(:stone) }
-  if y >= 75 { return Block.air() }
+fn landscape(x: Int, y: Int, z: Int) -> Kind {
+  if y <= 45 { return :stone }
+  if y >= 75 { return :air }
   ground = 58 + (x * x / 40 + z / 3 + x * z / 50).floor_mod(9)
-  if z == 3 and 50 < y < 75 { return block_of(:ice) }
-  if (x / 3 + y / 4 + z / 5) % 7 == 0 and 45 < y < 70 and x.abs() < 9 { return Block.air() }
+  if z == 3 and 50 < y < 75 { return :ice }
+  if (x / 3 + y / 4 + z / 5) % 7 == 0 and 45 < y < 70 and x.abs() < 9 { return :air }
   if y < ground {
-    return block_of(if y < ground - 2 { :stone } else { :dirt })
+    return if y < ground - 2 { :stone } else { :dirt }
   }
 
-  if y < 61 { block_of(:water) } else { Block.air() }
+  if y < 61 { :water } else { :air }
 }
 
 // The eight chunks around the point (0, 62, 0).
 fn landscape_place(n: Int) -> ChunkPosition { place(n % 2 - 1, n / 2 % 2, n / 4 - 1) }
 
-fn landscape_chunk(at: ChunkPosition) -> Chunk {
-  Chunk.filled_by((x, y, z) => landscape(62 * at.x + x, 62 * at.y + y, 62 * at.z + z))
+fn landscape_chunk(palette: Palette, at: ChunkPosition) -> Chunk {
+  blocks = Kind.all.map(kind => palette.block(kind))
+  Chunk.filled_by((x, y, z) => blocks[Int(landscape(62 * at.x + x, 62 * at.y + y, 62 * at.z + z))])
 }
 
 // Fills a box that's near the point where the eight chunks meet, or at the far side of one.
-fn fill_any_box(edit world: World, edit rng: random.Rng) {
-  block = block_of(Kind.all[rng.below(5)])
+fn fill_any_box(edit world: World, palette: Palette, edit rng: random.Rng) {
+  block = palette.any_block(edit rng)
   corner = List.filled_by(3, _ => rng.below(16) - 8 + if rng.chance(0.1) { 50 } else { 0 })
   size = List.filled_by(3, _ => 1 + rng.below(if rng.chance(0.3) { 6 } else { 1 }))
   for x in 0..size[0] {
@@ -174,11 +178,11 @@ fn fill_any_box(edit world: World, edit rng: random.Rng) {
   }
 }
 
-test "a rebuild gives the very rectangles that meshing afresh does" (seed: u32) {
+test "a rebuild gives the very rectangles that meshing afresh does" (palette: Palette, seed: u32) {
   set_time_limit(120s)
 
   var world = World.new(), mesher = Mesher.new(), rng = random.new(seed)
-  chunks = List.filled_by(8, n => landscape_chunk(landscape_place(n)))
+  chunks = List.filled_by(8, n => landscape_chunk(palette, landscape_place(n)))
   for n, chunk in chunks { world.load(landscape_place(n), chunk) }
   for _ in 0..40 {
     match rng.below(12) {
@@ -187,7 +191,7 @@ test "a rebuild gives the very rectangles that meshing afresh does" (seed: u32) 
         n = rng.below(8)
         world.load(landscape_place(n), chunks[n])
       }
-      else => fill_any_box(edit world, edit rng)
+      else => fill_any_box(edit world, palette, edit rng)
     }
 
     // Some are left for later, so that changes of several kinds pile up.
