@@ -3,7 +3,7 @@ import masks
 import ./block { Block }
 import ./changes { Changes, whole_chunk }
 import ./chunk { Chunk }
-import ./columns { Grid, Inner, each_cell, widened }
+import ./columns { Grid, Inner, each_bit, widened }
 import ./merge { Openings, Run, mend_plane, merge_plane }
 import ./mesh { Ends, Mesh, Side }
 import ./quad { Direction, Quad }
@@ -109,7 +109,7 @@ simd fn Mesher.mend(edit self, edit mesh: Mesh, chunk: Chunk, changes: Changes) 
     if planes != 0 { side.prefetch(planes.trailing_zeros()) }
   }
 
-  each_cell(widened(widened(changes.edits.ys)), y => chunk.layers[y].prefetch())
+  each_bit(widened(widened(changes.edits.ys)), y => chunk.layers[y].prefetch())
   @mend_side(edit mesh, chunk, stale, :plus_x)
   @mend_side(edit mesh, chunk, stale, :minus_x)
   @mend_side(edit mesh, chunk, stale, :plus_y)

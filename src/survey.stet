@@ -6,8 +6,8 @@
 import ./changes { Region }
 import ./chunk { Chunk }
 import ./columns {
-  Cell, Grid, Inner, each_bit, each_cell, exposed, exposed_to_next, exposed_to_previous, inner_bits,
-  transpose, widened,
+  Cell, Grid, Inner, each_bit, exposed, exposed_to_next, exposed_to_previous, inner_bits, transpose,
+  widened,
 }
 import ./layer { Masks }
 import ./merge { Row }
@@ -54,7 +54,7 @@ internal inline fn Survey.prepare(
 }
 
 fn Survey.find_masks(edit self, chunk: Chunk, ys: u64) {
-  each_cell(ys & ~@has_flat, y => {
+  each_bit(ys & ~@has_flat, y => {
     chunk.layers[y].find_masks(chunk.layers[min(y + 1, 63)], edit @flat[y])
   })
 
@@ -63,14 +63,14 @@ fn Survey.find_masks(edit self, chunk: Chunk, ys: u64) {
 
 fn Survey.turn_layers(edit self, chunk: Chunk, ys: u64) {
   @find_masks(chunk, widened(ys))
-  each_cell(ys, y => {
+  each_bit(ys, y => {
     transpose(@flat[y].filled, edit @turned[y].filled)
     transpose(@flat[y].differs_x, edit @turned[y].differs_z)
     transpose(@flat[y].differs_y, edit @turned[y].differs_y)
     transpose(@flat[y].differs_z, edit @turned[y].differs_x)
   })
 
-  each_cell(
+  each_bit(
     widened(ys) & ~@has_turned_opaque,
     y => transpose(@flat[y].opaque, edit @turned[y].opaque),
   )
