@@ -3,9 +3,13 @@
 // A layer is stored a bit at a time: for each of a block's 16 bits, there's a grid that says which
 // blocks have it. A bit that's the same in every block needs no grid. So solid rock or sky takes no
 // room, and rock with caves takes one bit for each block.
+part proofs/layer
+
 import masks
-import ./block { Block, glass_bit }
-import ./columns { Cell, Grid, Offset, overlap }
+import ./block { Block }
+import ./columns {
+  Cell, Grid, Offset, blend, each_bit, has, next_bit, overlap, overlaps, same_block_bits,
+}
 
 internal const layer_area = 64 * 64
 
@@ -13,6 +17,8 @@ internal const layer_area = 64 * 64
 // latter has a grid, lowest first, in which bit x of word z is about the block at (x, z). No grid
 // is ever all 0s or all 1s, so layers are equal exactly when their blocks are.
 internal type Layer { common: u16, varying: u16, grids: List<Grid> }
+  claim @common & @varying == 0
+  claim @grids.size == @varying.count_ones()
 
 pub Layer is Equal
 
@@ -27,116 +33,382 @@ internal data Masks {
   differs_z: Grid = [0; 64],
 }
 
+// One of a block's bits, counting from the lowest.
+type Bit = Int where 0 <= it < 16
+
 const all_ones = u64.max_value()
 
 // The grids of a bit that no block has, and of one that every block has.
 const uniform_grids: [Grid; 2] = [[0; 64], [all_ones; 64]]
 
-internal fn Layer.air() -> Layer { Layer { common: 0, varying: 0, grids: [] } }
+internal fn Layer.air() -> Layer {
+  claim result.is_compact()
+  claim every z in 0..64 {
+    every x in 0..64 { result.bits_at(x, z) == 0 }
+  }
+
+  Layer { common: 0, varying: 0, grids: [] }
+}
 
 // Takes the blocks a row at a time, with x changing fastest.
 internal simd fn Layer.of(blocks: [Block; layer_area]) -> Layer {
+  claim result.is_compact()
+  claim every z in 0..64 {
+    every x in 0..64 { result.bits_at(x, z) == blocks[64 * z + x].bits() }
+  }
+
   var common = u16.max_value(), present: u16 = 0
-  for block in blocks {
+  for at, block in blocks {
+    invariant every bit in 0..16 {
+      has(common, bit) == every n in 0..at { has(blocks[n].bits(), bit) }
+    }
+
+    invariant every bit in 0..16 {
+      has(present, bit) == any n in 0..at { has(blocks[n].bits(), bit) }
+    }
+
     common &= block.bits()
     present |= block.bits()
   }
 
-  var layer = Layer { common, varying: present & ~common, grids: [] }
-  layer.grids.reserve_exact(layer.varying.count_ones())
-  each_flag(layer.varying, flag => {
-    var grid = [u64(0); 64]
-    for z in 0..64 {
-      grid[z] = masks.bitmask_x64(x => blocks[64 * z + x].bits() & flag == flag)
+  varying = present & ~common
+  var grids = List<Grid>()
+  grids.reserve_exact(varying.count_ones())
+  proof rank_of_next(varying, 0)
+  each_bit(varying, bit => {
+    invariant grids.size == rank(varying, bit)
+    invariant every done in 0..min(bit, 16) {
+      if has(varying, done) {
+        rank(varying, done) < grids.size and is_grid_of(blocks, done, grids[rank(varying, done)])
+      }
     }
 
-    layer.grids.push(grid)
+    proof rank_of_next(varying, bit + 1)
+    grids.push(grid_of_bit(blocks, bit))
   })
 
+  layer = Layer { common, varying, grids }
+  prove every bit in 0..16 {
+    if has(varying, bit) {
+      layer.grid_of(bit) == layer.grids[rank(varying, bit)]
+        and is_grid_of(blocks, bit, layer.grids[rank(varying, bit)])
+    }
+  }
+
+  proof holds_blocks(layer, blocks)
   layer
+}
+
+inline fn grid_of_bit(blocks: [Block; layer_area], bit: Bit) -> Grid {
+  claim is_grid_of(blocks, bit, result)
+
+  flag = flag_of(bit)
+  var grid = [u64(0); 64]
+  for z in 0..64 {
+    invariant every row in 0..z {
+      every x in 0..64 { has(grid[row], x) == has(blocks[64 * row + x].bits(), bit) }
+    }
+
+    grid[z] = masks.bitmask_x64(x => blocks[64 * z + x].bits() & flag == flag)
+  }
+
+  grid
 }
 
 // Adds the layer's blocks to a list, in the order that `Layer.of` takes them.
 internal simd fn Layer.unpack(self, edit blocks: List<Block>) {
+  claim blocks.size == old blocks.size + layer_area
+  claim every n in 0..old blocks.size { blocks[n] == (old blocks)[n] }
+  claim every n in 0..layer_area {
+    blocks[old blocks.size + n].bits() == @bits_at(n % 64, n / 64)
+  }
+
   var cells = [@common; layer_area]
-  each_flag(@varying, flag => {
-    for z, column in @grid(flag) {
-      for quarter in 0..4 {
-        bits = u16.wrap(column >> (16 * quarter))
-        for k in 0..16 {
-          cells[64 * z + 16 * quarter + k] |= if bits & (u16(1) << k) != 0 { flag } else { 0 }
-        }
+  each_bit(@varying, bit => {
+    invariant every n in 0..layer_area {
+      every b in 0..16 {
+        has(cells[n], b) == if b < bit { has(@grid_of(b)[n / 64], n % 64) } else { has(@common, b) }
       }
     }
+
+    add_bit(edit cells, @grid(bit), bit)
   })
 
-  for bits in cells { blocks.push(Block(bits)) }
+  prove every n in 0..layer_area { cells[n] == @bits_at(n % 64, n / 64) } by {
+    same_block_bits(cells[n], @bits_at(n % 64, n / 64))
+  }
+
+  for at, bits in cells {
+    invariant blocks.size == old blocks.size + at
+    invariant every n in 0..old blocks.size { blocks[n] == (old blocks)[n] }
+    invariant every n in 0..at { blocks[old blocks.size + n].bits() == cells[n] }
+
+    blocks.push(Block(bits))
+  }
+}
+
+// Gives a bit to the cells that a grid has.
+inline fn add_bit(edit cells: [u16; layer_area], grid: Grid, bit: Bit) {
+  claim has_added(old cells, cells, grid, bit, layer_area)
+
+  flag = flag_of(bit)
+  for z, column in grid {
+    invariant has_added(old cells, cells, grid, bit, 64 * z)
+
+    for quarter in 0..4 {
+      invariant has_added(old cells, cells, grid, bit, 64 * z + 16 * quarter)
+
+      bits = u16.wrap(column >> (16 * quarter))
+      for k in 0..16 {
+        invariant has_added(old cells, cells, grid, bit, 64 * z + 16 * quarter + k)
+
+        prove (bits & (u16(1) << k) != 0) == has(column, 16 * quarter + k) by bits
+        cells[64 * z + 16 * quarter + k] |= if bits & (u16(1) << k) != 0 { flag } else { 0 }
+      }
+    }
+  }
 }
 
 // Returns the block that fills the layer, if only one does.
 internal inline fn Layer.only_block(self) -> Block? {
+  claim if result is some(block) {
+    every z in 0..64 {
+      every x in 0..64 { @bits_at(x, z) == block.bits() }
+    }
+  }
+
+  prove if @varying == 0 {
+    every z in 0..64 {
+      every x in 0..64 { @bits_at(x, z) == @common }
+    }
+  } by {
+    prove every z in 0..64 {
+      every x in 0..64 { @bits_at(x, z) == @common }
+    } by {
+      same_block_bits(@bits_at(x, z), @common)
+    }
+  }
+
   if @varying == 0 { Block(@common) } else { none }
 }
 
 internal inline fn Layer.get(self, x: Cell, z: Cell) -> Block {
+  claim result.bits() == @bits_at(x, z)
+
   var bits = @common, flags = @varying
-  for grid in @grids {
+  spec var bit = next_bit(@varying, 0)
+  proof rank_of_next(@varying, 0)
+  prove is_rest(@varying, flags, 0)
+  proof lowest_flag(@varying, flags, 0)
+  for at, grid in @grids {
+    invariant 0 <= bit <= 64 and (bit == 64 or has(@varying, bit))
+    invariant at == rank(@varying, bit) and is_rest(@varying, flags, bit)
+    invariant every b in 0..16 {
+      has(bits, b) == if b < bit { has(@grid_of(b)[z], x) } else { has(@common, b) }
+    }
+
+    proof take_flag(@varying, flags, bit, bits, grid[z], x)
     rest = flags & (flags -% 1)
     bits |= (flags ^ rest) * u16((grid[z] >> x) & 1)
     flags = rest
+    proof rank_of_next(@varying, bit + 1)
+    proof lowest_flag(@varying, flags, bit + 1)
+    spec bit = next_bit(@varying, bit + 1)
   }
 
+  proof same_block_bits(bits, @bits_at(x, z))
   Block(bits)
 }
 
 // Returns whether that changed anything.
 internal inline fn Layer.set(edit self, x: Cell, z: Cell, block: Block) -> ignorable Bool {
-  claim result == ((old self).get(x, z) != block)
+  claim result == ((old self).bits_at(x, z) != block.bits())
+  claim if (old self).is_compact() { @is_compact() }
+  claim every row in 0..64 {
+    every at in 0..64 {
+      @bits_at(at, row)
+        == if at == x and row == z { block.bits() } else { (old self).bits_at(at, row) }
+    }
+  }
 
   flipped = @get(x, z).bits() ^ block.bits()
-  each_flag(flipped, flag => {
-    if @varying & flag == 0 { @add_grid(flag) }
-    edit column = @grids[@index_of(flag)][z]
-    column ^= u64(1) << x
-    if column == 0 or column == all_ones { @drop_grid_if_uniform(flag) }
+  each_bit(flipped, bit => {
+    invariant if (old self).is_compact() { @is_compact() }
+    invariant every b in 0..16 {
+      every row in 0..64 {
+        every at in 0..64 {
+          has(@grid_of(b)[row], at)
+            == (has((old self).grid_of(b)[row], at)
+              != (at == x and row == z and b < bit and has(flipped, b)))
+        }
+      }
+    }
+
+    prove has(flipped, bit)
+      and every b in bit + 1..next_bit(flipped, bit + 1) { not has(flipped, b) }
+    @flip(x, z, bit)
   })
 
+  prove every row in 0..64 {
+    every at in 0..64 {
+      @bits_at(at, row)
+        == if at == x and row == z { block.bits() } else { (old self).bits_at(at, row) }
+    }
+  } by {
+    same_block_bits(
+      @bits_at(at, row),
+      if at == x and row == z { block.bits() } else { (old self).bits_at(at, row) },
+    )
+  }
+
   flipped != 0
+}
+
+inline fn Layer.flip(edit self, x: Cell, z: Cell, bit: Bit) {
+  claim if (old self).is_compact() { @is_compact() }
+  claim every b in 0..16 {
+    every row in 0..64 {
+      every at in 0..64 {
+        has(@grid_of(b)[row], at)
+          == (has((old self).grid_of(b)[row], at) != (at == x and row == z and b == bit))
+      }
+    }
+  }
+
+  if @varying & flag_of(bit) == 0 { @add_grid(bit) }
+  edit column = @grids[@index_of(bit)][z]
+  column ^= u64(1) << x
+  if column == 0 or column == all_ones { @drop_grid_if_uniform(bit) }
 }
 
 // Copies the blocks that lie in this layer's square from a layer that's `dx` and `dz` chunks away,
 // leaving out that one's border. Returns whether that changed anything.
 internal inline fn Layer.copy_overlap(edit self, source: Layer, dx: Offset, dz: Offset) -> Bool {
-  (xs, turn) = (overlap(dx), (62 * dx) & 63)
+  claim result or identical(self, old self)
+  claim if (old self).is_compact() { @is_compact() }
+  claim every z in 0..64 {
+    every x in 0..64 {
+      @bits_at(x, z)
+        == if overlaps(dx, x) and overlaps(dz, z) {
+          source.bits_at(x - 62 * dx, z - 62 * dz)
+        } else {
+          (old self).bits_at(x, z)
+        }
+    }
+  }
+
   var has_changed = false
-  each_flag(@may_differ_from(source), flag => {
-    (own, from) = (@grid(flag), source.grid(flag))
-    var changes: u64 = 0
-    each_overlapping_row(dz, (z, from_z) => changes |= own[z] ^ from[from_z].rotate_left(turn))
-    if changes & xs == 0 { return }
-    if @varying & flag == 0 { @add_grid(flag) }
-    edit to = @grids[@index_of(flag)]
-    each_overlapping_row(dz, (z, from_z) => to[z] ^= (to[z] ^ from[from_z].rotate_left(turn)) & xs)
-    @drop_grid_if_uniform(flag)
-    has_changed = true
+  spec differing = @may_differ_from(source)
+  each_bit(@may_differ_from(source), bit => {
+    invariant has_changed or identical(self, old self)
+    invariant if (old self).is_compact() { @is_compact() }
+    invariant every b in 0..16 {
+      if b < bit and has(differing, b) {
+        is_copy((old self).grid_of(b), source.grid_of(b), @grid_of(b), dx, dz)
+      } else {
+        @grid_of(b) == (old self).grid_of(b)
+      }
+    }
+
+    if @copy_grid(source.grid(bit), bit, dx, dz) { has_changed = true }
   })
+
+  prove every b in 0..16 {
+    is_copy((old self).grid_of(b), source.grid_of(b), @grid_of(b), dx, dz)
+  } by {
+    uniform_is_copy(@grid_of(b), dx, dz)
+  }
+
+  prove every z in 0..64 {
+    every x in 0..64 {
+      @bits_at(x, z)
+        == if overlaps(dx, x) and overlaps(dz, z) {
+          source.bits_at(x - 62 * dx, z - 62 * dz)
+        } else {
+          (old self).bits_at(x, z)
+        }
+    }
+  } by {
+    copied_block(old self, source, self, dx, dz, x, z)
+  }
 
   has_changed
 }
 
-inline fn each_overlapping_row(dz: Offset, visit: fn(Cell, Cell)) {
+// Does that for one bit.
+inline fn Layer.copy_grid(edit self, from: Grid, bit: Bit, dx: Offset, dz: Offset) -> Bool {
+  claim result or identical(self, old self)
+  claim if (old self).is_compact() { @is_compact() }
+  claim is_copy((old self).grid_of(bit), from, @grid_of(bit), dx, dz)
+  claim every b in 0..16 { b == bit or @grid_of(b) == (old self).grid_of(b) }
+
+  if not overlap_differs(@grid(bit), from, dx, dz) { return false }
+  if @varying & flag_of(bit) == 0 { @add_grid(bit) }
+  copy_rows(edit @grids[@index_of(bit)], from, dx, dz)
+  @drop_grid_if_uniform(bit)
+  true
+}
+
+inline fn overlap_differs(own: Grid, from: Grid, dx: Offset, dz: Offset) -> Bool {
+  claim result or is_copy(own, from, own, dx, dz)
+
+  var changes: u64 = 0
+  each_overlapping_row(dz, z => {
+    invariant every row in 0..min(z, 64) {
+      every x in 0..64 {
+        if overlaps(dz, row) and overlaps(dx, x) and not has(changes, x) {
+          has(own[row], x) == has(from[row - 62 * dz], x - 62 * dx)
+        }
+      }
+    }
+
+    changes |= own[z] ^ aligned(from[z - 62 * dz], dx)
+  })
+
+  changes & overlap(dx) != 0
+}
+
+inline fn copy_rows(edit to: Grid, from: Grid, dx: Offset, dz: Offset) {
+  claim is_copy(old to, from, to, dx, dz)
+
+  each_overlapping_row(dz, z => {
+    invariant every row in 0..64 {
+      every x in 0..64 {
+        has(to[row], x)
+          == if row < z and overlaps(dz, row) and overlaps(dx, x) {
+            has(from[row - 62 * dz], x - 62 * dx)
+          } else {
+            has((old to)[row], x)
+          }
+      }
+    }
+
+    to[z] = blend(overlap(dx), aligned(from[z - 62 * dz], dx), to[z])
+  })
+}
+
+// Moves a neighbor's column to where it lies in this chunk.
+inline fn aligned(column: u64, dx: Offset) -> u64 {
+  claim every x in 0..64 {
+    if overlaps(dx, x) { has(result, x) == has(column, x - 62 * dx) }
+  } by bits
+
+  column.rotate_left((62 * dx) & 63)
+}
+
+inline fn each_overlapping_row(dz: Offset, visit: fn(Int)) {
   if dz < 0 {
-    visit(0, 62)
+    visit(0)
   } else if dz > 0 {
-    visit(63, 1)
+    visit(63)
   } else {
-    for z in 1..63 { visit(z, z) }
+    for z in 1..63 { visit(z) }
   }
 }
 
 // Works out this layer's masks, which compare it with the layer above too.
 internal simd fn Layer.find_masks(self, above: Layer, edit out: Masks) {
-  (base, glass) = (if @common == 0 { u64(0) } else { all_ones }, @grid(glass_bit))
+  (base, glass) = (if @common == 0 { u64(0) } else { all_ones }, @grid(15))
 
   // A quarter of the columns at a time, so that the totals stay in registers.
   for quarter in 0..4 {
@@ -155,51 +427,66 @@ internal simd fn Layer.find_masks(self, above: Layer, edit out: Masks) {
   }
 
   out.differs_y = [0; 64]
-  each_flag(@may_differ_from(above), flag => {
-    (own, other) = (@grid(flag), above.grid(flag))
+  each_bit(@may_differ_from(above), bit => {
+    (own, other) = (@grid(bit), above.grid(bit))
     for z in 0..64 { out.differs_y[z] |= own[z] ^ other[z] }
   })
 }
 
 // Returns the bits in which a block of this layer could differ from one of the other.
 inline fn Layer.may_differ_from(self, other: Layer) -> u16 {
+  claim every bit in 0..16 {
+    has(result, bit) or (@grid_of(bit) == other.grid_of(bit) and is_uniform(@grid_of(bit)))
+  }
+
   @varying | other.varying | (@common ^ other.common)
 }
 
-// A flag is one of a block's bits, as a mask.
-inline fn each_flag(bits: u16, visit: fn(u16)) {
-  var remaining = bits
-  while remaining != 0 {
-    decreases remaining
+inline fn flag_of(bit: Bit) -> u16 { u16(1) << bit }
 
-    rest = remaining & (remaining - 1)
-    visit(remaining ^ rest)
-    remaining = rest
-  }
+inline fn Layer.index_of(self, bit: Bit) -> Int {
+  claim result == rank(@varying, bit)
+
+  (@varying & (flag_of(bit) - 1)).count_ones()
 }
 
-inline fn Layer.index_of(self, flag: u16) -> Int { (@varying & (flag - 1)).count_ones() }
+inline fn Layer.grid(self, bit: Bit) -> read Grid {
+  claim result == @grid_of(bit)
 
-inline fn Layer.grid(self, flag: u16) -> read Grid {
-  if @varying & flag == 0 {
-    uniform_grids[Int(@common & flag != 0)]
+  if @varying & flag_of(bit) == 0 {
+    uniform_grids[Int(@common & flag_of(bit) != 0)]
   } else {
-    @grids[@index_of(flag)]
+    @grids[@index_of(bit)]
   }
 }
 
 // Gives a bit a grid, which the caller then has to change.
-fn Layer.add_grid(edit self, flag: u16) {
+fn Layer.add_grid(edit self, bit: Bit) {
+  proved require not has(@varying, bit)
+  claim every b in 0..16 {
+    @grid_of(b) == (old self).grid_of(b) and has(@varying, b) == (b == bit or has(old @varying, b))
+  }
+
+  (at, flag) = (@index_of(bit), flag_of(bit))
+  proof rank_with(@varying, bit)
   @grids.reserve_exact(1)
-  @grids.insert(@index_of(flag), uniform_grids[Int(@common & flag != 0)])
+  @grids.insert(at, uniform_grids[Int(@common & flag != 0)])
   @common &= ~flag
   @varying |= flag
 }
 
-fn Layer.drop_grid_if_uniform(edit self, flag: u16) {
-  at = @index_of(flag)
+fn Layer.drop_grid_if_uniform(edit self, bit: Bit) {
+  proved require has(@varying, bit)
+  claim every b in 0..16 {
+    @grid_of(b) == (old self).grid_of(b)
+      and has(@varying, b) == (has(old @varying, b) and not (b == bit and is_uniform(@grid_of(b))))
+  }
+
+  (at, flag) = (@index_of(bit), flag_of(bit))
   first = @grids[at][0]
   if (first != 0 and first != all_ones) or @grids[at].any(column => column != first) { return }
+  proof rank_with(@varying & ~flag, bit)
+  prove (@varying & ~flag) | flag == @varying
   @grids.remove(at)
   @grids.shrink_to_fit()
   @varying &= ~flag
