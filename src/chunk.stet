@@ -1,7 +1,7 @@
 // A chunk's blocks, with a border of its neighbors' blocks.
 import ./block { Block }
-import ./columns { Offset }
-import ./layer { Layer, layer_area }
+import ./columns { Offset, has, overlaps }
+import ./layer { Layer, layer_area, one_form }
 import ./quad { chunk_size }
 
 // A position along one axis of a chunk or its border. -1 and chunk_size are in the border.
@@ -10,11 +10,37 @@ pub type Padded = Int where -1 <= it <= chunk_size
 // A cube of chunk_size blocks each way, inside a border one block thick. The border is never drawn,
 // but it hides faces and darkens corners.
 pub type Chunk { internal readonly layers: List<Layer> } where layers.size == 64
+  claim every layer in @layers { layer.is_compact() }
 
 pub Chunk is Equal
 
+// Two chunks are equal exactly when their blocks and borders are.
+pub proof fn equality_is_by_blocks(a: Chunk, b: Chunk) {
+  claim (a == b) == a.has_blocks_of(b)
+
+  if a.has_blocks_of(b) {
+    prove every y in 0..64 {
+      every z in 0..64 {
+        every x in 0..64 { a.layers[y].bits_at(x, z) == b.layers[y].bits_at(x, z) }
+      }
+    } by {
+      prove a.cell(x, y, z) == b.cell(x, y, z)
+    }
+
+    prove every y in 0..64 { a.layers[y] == b.layers[y] } by { one_form(a.layers[y], b.layers[y]) }
+  }
+}
+
 // Returns a chunk of air, with a border of air.
-pub fn Chunk.new() -> Chunk { Chunk { layers: List.filled(64, Layer.air()) } }
+pub fn Chunk.new() -> Chunk {
+  claim every x in 0..64 {
+    every y in 0..64 {
+      every z in 0..64 { result.cell(x, y, z) == 0 }
+    }
+  }
+
+  Chunk { layers: List.filled(64, Layer.air()) }
+}
 
 // Returns a chunk that has `block_at(x, y, z)` at each position, including those of its border.
 // This is much faster than setting the blocks one by one.
@@ -22,6 +48,8 @@ pub simd fn Chunk.filled_by(block_at: fn(Padded, Padded, Padded) -> Block) -> Ch
   var layers = List<Layer>(), blocks = [Block.air(); layer_area]
   layers.reserve_exact(64)
   for y in 0..64 {
+    invariant every layer in layers { layer.is_compact() }
+
     for z in 0..64 {
       for x in 0..64 { blocks[64 * z + x] = block_at(x - 1, y - 1, z - 1) }
     }
@@ -33,15 +61,22 @@ pub simd fn Chunk.filled_by(block_at: fn(Padded, Padded, Padded) -> Block) -> Ch
 }
 
 pub fn Chunk.get(self, x: Padded, y: Padded, z: Padded) -> Block {
+  claim result.bits() == @cell(x + 1, y + 1, z + 1)
+
   @layers[y + 1].get(x + 1, z + 1)
 }
 
 pub fn Chunk.set(edit self, x: Padded, y: Padded, z: Padded, block: Block) {
+  claim @is_edit_of(old self, x + 1, y + 1, z + 1, block.bits())
+
   _ = @change(x, y, z, block)
 }
 
 // Sets a block, and returns whether it was a different one before.
 internal inline fn Chunk.change(edit self, x: Padded, y: Padded, z: Padded, block: Block) -> Bool {
+  claim result == ((old self).cell(x + 1, y + 1, z + 1) != block.bits())
+  claim @is_edit_of(old self, x + 1, y + 1, z + 1, block.bits())
+
   @layers[y + 1].set(x + 1, z + 1, block)
 }
 
@@ -50,6 +85,8 @@ internal inline fn Chunk.change(edit self, x: Padded, y: Padded, z: Padded, bloc
 // corners too.
 pub fn Chunk.copy_border(edit self, neighbor: Chunk, dx: Offset, dy: Offset, dz: Offset) -> Bool {
   require (dx, dy, dz) != (0, 0, 0)
+  claim @has_border_of(old self, neighbor, dx, dy, dz)
+  claim result or self == old self
 
   @fill_border(neighbor, dx, dy, dz) != 0
 }
@@ -57,6 +94,8 @@ pub fn Chunk.copy_border(edit self, neighbor: Chunk, dx: Offset, dy: Offset, dz:
 // Fills one neighbor's part of the border with air, and returns whether that changed anything.
 pub fn Chunk.clear_border(edit self, dx: Offset, dy: Offset, dz: Offset) -> Bool {
   require (dx, dy, dz) != (0, 0, 0)
+  claim @has_border_of(old self, air, dx, dy, dz)
+  claim result or self == old self
 
   @fill_border(air, dx, dy, dz) != 0
 }
@@ -71,8 +110,32 @@ internal simd fn Chunk.fill_border(
   dy: Offset,
   dz: Offset,
 ) -> u64 {
+  claim @has_border_of(old self, neighbor, dx, dy, dz)
+  claim every y in 0..64 { has(result, y) or @layers[y] == (old @layers)[y] }
+  claim result != 0 or self == old self
+
   var changed: u64 = 0
   for y in max(62 * dy + 1, 0)..min(62 * dy + 63, 64) {
+    invariant every layer in @layers { layer.is_compact() }
+    invariant every at in 0..64 {
+      (has(changed, at) and at < y and overlaps(dy, at)) or @layers[at] == (old @layers)[at]
+    }
+
+    invariant every at in 0..min(y, 64) {
+      if overlaps(dy, at) {
+        every z in 0..64 {
+          every x in 0..64 {
+            @layers[at].bits_at(x, z)
+              == if overlaps(dx, x) and overlaps(dz, z) {
+                neighbor.layers[at - 62 * dy].bits_at(x - 62 * dx, z - 62 * dz)
+              } else {
+                (old @layers)[at].bits_at(x, z)
+              }
+          }
+        }
+      }
+    }
+
     if @layers[y].copy_overlap(neighbor.layers[y - 62 * dy], dx, dz) { changed |= u64(1) << y }
   }
 
@@ -81,12 +144,87 @@ internal simd fn Chunk.fill_border(
 
 // Returns the layers that could have exposed faces, which is all but air and buried rock or water.
 internal fn Chunk.layers_with_faces(self) -> u64 {
+  claim every y in 0..64 {
+    if has(result, y) { 1 <= y <= 62 } else { y == 0 or y == 63 or @is_buried(y) }
+  }
+
   var found: u64 = 0
   for y in 1..63 {
+    invariant every at in 0..64 {
+      if has(found, at) { 1 <= at < y } else { at == 0 or at >= y or @is_buried(at) }
+    }
+
     is_hidden = @layers[y].only_block() is some(block)
       and (block.is_air() or (@layers[y - 1].only_block() == block == @layers[y + 1].only_block()))
     found |= u64(Int(not is_hidden)) << y
   }
 
   found
+}
+
+// The bits of the block in a cell, counting from 0 in the border. Claims are worded in these, and
+// `get` returns them.
+internal spec fn Chunk.cell(self, x: Int, y: Int, z: Int) -> u16 {
+  if 0 <= y < 64 { @layers[y].bits_at(x, z) } else { 0 }
+}
+
+internal spec fn Chunk.has_blocks_of(self, other: Chunk) -> Bool {
+  every x in 0..64 {
+    every y in 0..64 {
+      every z in 0..64 { @cell(x, y, z) == other.cell(x, y, z) }
+    }
+  }
+}
+
+// Whether one cell has some bits, and all the others are as they were.
+internal spec fn Chunk.is_edit_of(
+  self,
+  before: Chunk,
+  at_x: Int,
+  at_y: Int,
+  at_z: Int,
+  bits: u16,
+) -> Bool {
+  every x in 0..64 {
+    every y in 0..64 {
+      every z in 0..64 {
+        @cell(x, y, z)
+          == if x == at_x and y == at_y and z == at_z { bits } else { before.cell(x, y, z) }
+      }
+    }
+  }
+}
+
+// Whether a neighbor's part of the border has its blocks, and all the others are as they were.
+internal spec fn Chunk.has_border_of(
+  self,
+  before: Chunk,
+  neighbor: Chunk,
+  dx: Int,
+  dy: Int,
+  dz: Int,
+) -> Bool {
+  every x in 0..64 {
+    every y in 0..64 {
+      every z in 0..64 {
+        @cell(x, y, z)
+          == if overlaps(dx, x) and overlaps(dy, y) and overlaps(dz, z) {
+            neighbor.cell(x - 62 * dx, y - 62 * dy, z - 62 * dz)
+          } else {
+            before.cell(x, y, z)
+          }
+      }
+    }
+  }
+}
+
+// Whether a layer is all air, or all one block that fills the layers above and below it too.
+internal spec fn Chunk.is_buried(self, y: Int) -> Bool {
+  own = @cell(0, y, 0)
+  every z in 0..64 {
+    every x in 0..64 {
+      @cell(x, y, z) == own
+        and (own == 0 or (@cell(x, y - 1, z) == own and @cell(x, y + 1, z) == own))
+    }
+  }
 }

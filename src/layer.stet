@@ -3,12 +3,12 @@
 // A layer is stored a bit at a time: for each of a block's 16 bits, there's a grid that says which
 // blocks have it. A bit that's the same in every block needs no grid. So solid rock or sky takes no
 // room, and rock with caves takes one bit for each block.
-part proofs/layer
+part proofs/layer, proofs/masks
 
 import masks
 import ./block { Block }
 import ./columns {
-  Cell, Grid, Offset, blend, each_bit, has, next_bit, overlap, overlaps, same_block_bits,
+  Cell, Grid, Offset, blend, each_bit, has, next_bit, overlap, overlaps, same_bits, same_block_bits,
 }
 
 internal const layer_area = 64 * 64
@@ -408,29 +408,92 @@ inline fn each_overlapping_row(dz: Offset, visit: fn(Int)) {
 
 // Works out this layer's masks, which compare it with the layer above too.
 internal simd fn Layer.find_masks(self, above: Layer, edit out: Masks) {
+  claim out.describe(self, above)
+
   (base, glass) = (if @common == 0 { u64(0) } else { all_ones }, @grid(15))
 
   // A quarter of the columns at a time, so that the totals stay in registers.
   for quarter in 0..4 {
+    invariant every z in 0..16 * quarter { out.has_totals(@grids, base, glass, z) }
+
     at = 16 * quarter
     var filled = [base; 16], differs_x = [u64(0); 16], differs_z = [u64(0); 16]
-    for grid in @grids {
+    for done, grid in @grids {
+      invariant every k in 0..16 { filled[k] == union(@grids, done, base, :filled, at + k) }
+      invariant every k in 0..16 { differs_x[k] == union(@grids, done, 0, :differs_x, at + k) }
+      invariant every k in 0..16 { differs_z[k] == union(@grids, done, 0, :differs_z, at + k) }
+
       for k in 0..16 { filled[k] |= grid[at + k] }
       for k in 0..16 { differs_x[k] |= grid[at + k] ^ (grid[at + k] >> 1) }
       for k in 0..16 { differs_z[k] |= grid[at + k] ^ grid[(at + k + 1) % 64] }
     }
 
-    for k in 0..16 { out.filled[at + k] = filled[k] }
-    for k in 0..16 { out.opaque[at + k] = filled[k] & ~glass[at + k] }
-    for k in 0..16 { out.differs_x[at + k] = differs_x[k] }
-    for k in 0..16 { out.differs_z[at + k] = differs_z[k] }
+    store_quarter(edit out.filled, at, k => filled[k])
+    store_quarter(edit out.opaque, at, k => filled[k] & ~glass[at + k])
+    store_quarter(edit out.differs_x, at, k => differs_x[k])
+    store_quarter(edit out.differs_z, at, k => differs_z[k])
   }
 
-  out.differs_y = [0; 64]
-  each_bit(@may_differ_from(above), bit => {
-    (own, other) = (@grid(bit), above.grid(bit))
-    for z in 0..64 { out.differs_y[z] |= own[z] ^ other[z] }
+  @compare(above, edit out.differs_y)
+  prove every z in 0..64 {
+    every x in 0..64 { out.describe_cell(self, x, z) }
+  } by {
+    totals_describe(self, out, x, z)
+  }
+}
+
+inline fn store_quarter(edit grid: Grid, at: Int, word_at: fn(masks.Lane16) -> u64) {
+  require 0 <= at <= 48
+  claim every z in 0..64 {
+    grid[z] == if at <= z < at + 16 { word_at(z - at) } else { (old grid)[z] }
+  }
+
+  for k in 0..16 {
+    invariant every z in 0..64 {
+      grid[z] == if at <= z < at + k { word_at(z - at) } else { (old grid)[z] }
+    }
+
+    grid[at + k] = word_at(k)
+  }
+}
+
+// Finds the blocks that aren't the same in another layer.
+inline fn Layer.compare(self, other: Layer, edit differs: Grid) {
+  claim every z in 0..64 {
+    every x in 0..64 {
+      has(differs[z], x) == (@bits_at(x, z) != other.bits_at(x, z))
+    }
+  }
+
+  differs = [0; 64]
+  each_bit(@may_differ_from(other), bit => {
+    invariant every z in 0..64 {
+      every x in 0..64 {
+        has(differs[z], x)
+          == any b in 0..min(bit, 16) { has(@grid_of(b)[z], x) != has(other.grid_of(b)[z], x) }
+      }
+    }
+
+    add_differences(edit differs, @grid(bit), other.grid(bit))
   })
+
+  prove every z in 0..64 {
+    every x in 0..64 {
+      has(differs[z], x) == (@bits_at(x, z) != other.bits_at(x, z))
+    }
+  } by {
+    blocks_differ(self, x, z, other, x, z)
+  }
+}
+
+inline fn add_differences(edit differs: Grid, own: Grid, other: Grid) {
+  claim every z in 0..64 {
+    every x in 0..64 {
+      has(differs[z], x) == (has((old differs)[z], x) or has(own[z], x) != has(other[z], x))
+    }
+  }
+
+  for z in 0..64 { differs[z] |= own[z] ^ other[z] }
 }
 
 // Returns the bits in which a block of this layer could differ from one of the other.

@@ -1,0 +1,213 @@
+// Why a layer's masks are right, and why equal blocks make equal layers.
+part of layer
+
+// Whether these are the masks of a layer, with another above it.
+internal spec fn Masks.describe(self, layer: Layer, above: Layer) -> Bool {
+  every z in 0..64 {
+    every x in 0..64 {
+      @describe_cell(layer, x, z)
+        and has(@differs_y[z], x) == (layer.bits_at(x, z) != above.bits_at(x, z))
+    }
+  }
+}
+
+internal spec fn Masks.describe_cell(self, layer: Layer, x: Cell, z: Cell) -> Bool {
+  own = layer.bits_at(x, z)
+  has(@filled[z], x) == (own != 0)
+    and has(@opaque[z], x) == (0 < own < 0x8000)
+    and (x == 63 or has(@differs_x[z], x) == (own != layer.bits_at(x + 1, z)))
+    and (z == 63 or has(@differs_z[z], x) == (own != layer.bits_at(x, z + 1)))
+}
+
+type Total = filled | differs_x | differs_z
+
+spec fn term(grid: Grid, total: Total, z: Cell) -> u64 {
+  match total {
+    :filled => grid[z]
+    :differs_x => grid[z] ^ (grid[z] >> 1)
+    :differs_z => grid[z] ^ grid[(z + 1) % 64]
+  }
+}
+
+// What `find_masks` has gathered for one column from the first grids.
+spec fn union(grids: [Grid], count: Int, base: u64, total: Total, z: Cell) -> u64 {
+  require 0 <= count <= grids.size
+  decreases count
+
+  if count == 0 {
+    base
+  } else {
+    union(grids, count - 1, base, total, z) | term(grids[count - 1], total, z)
+  }
+}
+
+spec fn Masks.has_totals(self, grids: [Grid], base: u64, glass: Grid, z: Cell) -> Bool {
+  @filled[z] == union(grids, grids.size, base, :filled, z)
+    and @opaque[z] == @filled[z] & ~glass[z]
+    and @differs_x[z] == union(grids, grids.size, 0, :differs_x, z)
+    and @differs_z[z] == union(grids, grids.size, 0, :differs_z, z)
+}
+
+proof fn union_has(layer: Layer, bits: Int, base: u64, total: Total, x: Cell, z: Cell) {
+  spec found = union(layer.grids, rank(layer.varying, bits), base, total, z)
+
+  require 0 <= bits <= 16
+  decreases bits
+
+  claim has(found, x)
+    == (has(base, x) or any b in 0..bits {
+      has(layer.varying, b) and has(term(layer.grid_of(b), total, z), x)
+    })
+
+  if bits > 0 {
+    union_has(layer, bits - 1, base, total, x, z)
+    rank_steps(layer.varying, bits - 1)
+    if has(layer.varying, bits - 1) {
+      (earlier, added) = (
+        union(layer.grids, rank(layer.varying, bits - 1), base, total, z),
+        term(layer.grid_of(bits - 1), total, z),
+      )
+      prove layer.grid_of(bits - 1) == layer.grids[rank(layer.varying, bits - 1)]
+      prove found == earlier | added
+      prove has(found, x) == (has(earlier, x) or has(added, x))
+    }
+  }
+}
+
+proof fn blocks_differ(a: Layer, ax: Cell, az: Cell, b: Layer, bx: Cell, bz: Cell) {
+  claim (a.bits_at(ax, az) != b.bits_at(bx, bz))
+    == any bit in 0..16 { has(a.grid_of(bit)[az], ax) != has(b.grid_of(bit)[bz], bx) }
+
+  same_block_bits(a.bits_at(ax, az), b.bits_at(bx, bz))
+  prove every bit in 0..16 { has(a.grid_of(bit)[az], ax) == has(a.bits_at(ax, az), bit) }
+  prove every bit in 0..16 { has(b.grid_of(bit)[bz], bx) == has(b.bits_at(bx, bz), bit) }
+}
+
+proof fn union_finds_differences(
+  layer: Layer,
+  total: Total,
+  x: Cell,
+  z: Cell,
+  next_x: Cell,
+  next_z: Cell,
+) {
+  require (total is :differs_x and next_x == x + 1 and next_z == z)
+    or (total is :differs_z and next_x == x and next_z == z + 1)
+  claim has(union(layer.grids, layer.grids.size, 0, total, z), x)
+    == (layer.bits_at(x, z) != layer.bits_at(next_x, next_z))
+
+  union_has(layer, 16, 0, total, x, z)
+  prove rank(layer.varying, 16) == layer.grids.size and not has(0, x)
+  blocks_differ(layer, x, z, layer, next_x, next_z)
+  prove every b in 0..16 {
+    has(term(layer.grid_of(b), total, z), x)
+      == (has(layer.grid_of(b)[z], x) != has(layer.grid_of(b)[next_z], next_x))
+  }
+
+  prove every b in 0..16 {
+    has(layer.varying, b) or has(layer.grid_of(b)[z], x) == has(layer.grid_of(b)[next_z], next_x)
+  }
+}
+
+proof fn union_finds_blocks(layer: Layer, x: Cell, z: Cell) {
+  spec base = if layer.common == 0 { u64(0) } else { all_ones }
+
+  claim has(union(layer.grids, layer.grids.size, base, :filled, z), x) == (layer.bits_at(x, z) != 0)
+
+  union_has(layer, 16, base, :filled, x, z)
+  prove rank(layer.varying, 16) == layer.grids.size and has(base, x) == (layer.common != 0)
+  same_block_bits(layer.bits_at(x, z), 0)
+  same_block_bits(layer.common, 0)
+  prove every b in 0..16 {
+    not has(0, b) and not (has(layer.common, b) and has(layer.varying, b))
+  }
+
+  prove every b in 0..16 {
+    has(layer.bits_at(x, z), b)
+      == (has(layer.common, b)
+        or (has(layer.varying, b) and has(term(layer.grid_of(b), :filled, z), x)))
+  }
+}
+
+proof fn totals_describe(layer: Layer, out: Masks, x: Cell, z: Cell) {
+  require out.has_totals(
+    layer.grids,
+    if layer.common == 0 { u64(0) } else { all_ones },
+    layer.grid_of(15),
+    z,
+  )
+  claim out.describe_cell(layer, x, z)
+
+  union_finds_blocks(layer, x, z)
+  if x < 63 { union_finds_differences(layer, :differs_x, x, z, x + 1, z) }
+  if z < 63 { union_finds_differences(layer, :differs_z, x, z, x, z + 1) }
+  prove has(layer.bits_at(x, z), 15) == (layer.bits_at(x, z) >= 0x8000) by {
+    glass_is_high(layer.bits_at(x, z))
+  }
+
+  prove has(out.opaque[z], x) == (has(out.filled[z], x) and not has(layer.grid_of(15)[z], x))
+}
+
+proof fn glass_is_high(bits: u16) { claim has(bits, 15) == (bits >= 0x8000) by bits }
+
+// There's only one compact layer that has the same blocks as another.
+internal proof fn one_form(a: Layer, b: Layer) {
+  require a.is_compact(), b.is_compact()
+  require every z in 0..64 {
+    every x in 0..64 { a.bits_at(x, z) == b.bits_at(x, z) }
+  }
+
+  claim a == b
+
+  prove every bit in 0..16 { a.grid_of(bit) == b.grid_of(bit) } by { same_grid(a, b, bit) }
+  prove every bit in 0..16 { has(a.varying, bit) == has(b.varying, bit) }
+
+  same_block_bits(a.varying, b.varying)
+  prove every bit in 0..16 {
+    not (has(a.common, bit) and has(a.varying, bit))
+      and not (has(b.common, bit) and has(b.varying, bit))
+  }
+
+  prove every bit in 0..16 { has(a.common, bit) == has(b.common, bit) } by {
+    prove a.grid_of(bit)[0] == b.grid_of(bit)[0]
+  }
+
+  same_block_bits(a.common, b.common)
+  same_grids(a, b, 16)
+  prove rank(a.varying, 16) == a.grids.size
+}
+
+proof fn same_grid(a: Layer, b: Layer, bit: Bit) {
+  require every z in 0..64 {
+    every x in 0..64 { a.bits_at(x, z) == b.bits_at(x, z) }
+  }
+
+  claim a.grid_of(bit) == b.grid_of(bit)
+
+  prove every z in 0..64 {
+    every x in 0..64 { has(a.grid_of(bit)[z], x) == has(b.grid_of(bit)[z], x) }
+  } by {
+    blocks_differ(a, x, z, b, x, z)
+  }
+
+  prove every z in 0..64 { a.grid_of(bit)[z] == b.grid_of(bit)[z] } by {
+    same_bits(a.grid_of(bit)[z], b.grid_of(bit)[z])
+  }
+}
+
+proof fn same_grids(a: Layer, b: Layer, bits: Int) {
+  require 0 <= bits <= 16,
+    a.varying == b.varying,
+    every bit in 0..16 { a.grid_of(bit) == b.grid_of(bit) }
+  decreases bits
+  claim every at in 0..rank(a.varying, bits) { a.grids[at] == b.grids[at] }
+
+  if bits > 0 {
+    same_grids(a, b, bits - 1)
+    rank_steps(a.varying, bits - 1)
+    prove if has(a.varying, bits - 1) {
+      a.grids[rank(a.varying, bits - 1)] == a.grid_of(bits - 1)
+        and b.grids[rank(a.varying, bits - 1)] == b.grid_of(bits - 1)
+    }
+  }
+}
