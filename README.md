@@ -75,15 +75,18 @@ bench/main.stet meshes single chunks afresh.
 ## What's proved and what's tested
 **Proved,** for calls that return:
 - A rectangle's position, size, direction, block and shading read back from its word as they were packed.
-- An edit that changes a block marks each loaded chunk that the block is in or touches, even only at a corner. Storing the block and reading it back are only tested.
-- Given the right columns of bits, the shifts and masks pick out exactly the exposed faces, give each corner its darkness, and tell where the shading changes. Working those columns out from the blocks, and choosing the right ones, is only tested.
+- Every block is air or has a material from 1 to 32,767, however it was made.
+- A chunk reads back what was set in it, and `set`, `copy_border` and `clear_border` change just the blocks that they should. That `filled_by` gives each position its closure's block is only tested.
+- Two chunks are equal exactly when their blocks and borders are.
+- Each row of bits that's merged has just the chunk's exposed faces there, with their corners' darkness, and says rightly which blocks differ. No row that has an exposed face is skipped.
+- An edit that changes a block marks each loaded chunk that the block is in or touches, even only at a corner.
 
 **Only tested,** against plain versions that work a block at a time:
 - Every exposed face is covered by exactly one rectangle, with its own material and shading, and no hidden face is covered.
 - The rectangles are those of the textbook greedy method, and no two could be joined into one. That isn't always the fewest possible.
 - After any edits, loads and unloads, rebuilding the marked chunks leaves no stale mesh.
 - A mended mesh has the very rectangles of a fresh one, in the same order.
-- A border gets just the neighbor's blocks that touch it.
+- A World keeps each chunk's border the same as its neighbors' blocks.
 
 Examples also test the word's layout, the vertices, and that an edit leaves distant chunks unmarked.
 

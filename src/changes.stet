@@ -1,6 +1,6 @@
 // Notes where a chunk has changed since it was last meshed, and works out which faces that could
 // have affected.
-import ./columns { Cell, Grid, Offset, each_bit, inner_bits, overlap, widened }
+import ./columns { Cell, Grid, Offset, each_bit, has, inner_bits, overlap, widened }
 import ./quad { Direction }
 import ./survey { RowSets }
 
@@ -80,4 +80,22 @@ inline fn Region.seen_from(self, direction: Direction) -> (u64, u64, u64) {
 
 inline fn Region.widened(self) -> Region {
   Region { xs: widened(@xs), ys: widened(@ys), zs: widened(@zs) }
+}
+
+internal spec fn Region.has(self, x: Int, y: Int, z: Int) -> Bool {
+  has(@xs, x) and has(@ys, y) and has(@zs, z)
+}
+
+internal spec fn Region.has_face(
+  self,
+  direction: Direction,
+  plane: Int,
+  row: Int,
+  bit: Int,
+) -> Bool {
+  match direction {
+    :plus_x | :minus_x => @has(plane, row, bit)
+    :plus_y | :minus_y => @has(bit, plane, row)
+    :plus_z | :minus_z => @has(bit, row, plane)
+  }
 }

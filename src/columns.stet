@@ -58,7 +58,13 @@ internal inline fn exposed_to_previous(filled: u64, differs: u64, opaque: u64) -
 }
 
 // Returns the cells of a column together with those on either side of them.
-internal inline fn widened(column: u64) -> u64 { column | (column <<% 1) | (column >> 1) }
+internal inline fn widened(column: u64) -> u64 {
+  claim every i in 0..64 {
+    has(result, i) == (has(column, i - 1) or has(column, i) or has(column, i + 1))
+  } by bits
+
+  column | (column <<% 1) | (column >> 1)
+}
 
 // Visits the bits that are set, lowest first. A visit takes a plain Int, since an invariant can
 // only name that kind of parameter.
@@ -229,4 +235,12 @@ internal proof fn same_bits(a: u64, b: u64) {
 
 internal proof fn same_block_bits(a: u16, b: u16) {
   claim a == b or any k in 0..16 { has(a, k) != has(b, k) }
+}
+
+// What the operators do to each bit, for proofs that have too much else to look at.
+internal proof fn combined(a: u64, b: u64) {
+  claim every k in 0..64 { has(a | b, k) == (has(a, k) or has(b, k)) } by bits
+  claim every k in 0..64 { has(a & b, k) == (has(a, k) and has(b, k)) } by bits
+  claim every k in 0..64 { has(a & ~b, k) == (has(a, k) and not has(b, k)) } by bits
+  claim every k in 0..64 { not has(0, k) } by bits
 }

@@ -7,13 +7,26 @@
 // A set of runs of faces is two words. `starts` has the first bit of each run, and `links` has all
 // of its bits but the last.
 import masks
-import ./columns { Inner, each_bit }
+import ./columns { Inner, each_bit, has }
 import ./quad { Length, Quad }
+import ./rules { Plane }
 import ./shading { Shading }
 
 // One row of a plane. The `differs` words compare each block with the next one in this row, and
 // with the one in the next row.
 internal data Row { faces: u64, differs_across: u64, differs_along: u64, shading: Shading }
+
+internal spec fn Row.is_of(self, plane: Plane, at: Int) -> Bool {
+  opaque
+
+  (every i in 0..64 { has(@faces, i) == plane.is_exposed(at, i) }) and every i in 1..63 {
+    if plane.is_exposed(at, i) {
+      @shading.of_face(i) == plane.shading(at, i)
+        and has(@differs_across, i) == (plane.block(at, i) != plane.block(at, i + 1))
+        and has(@differs_along, i) == (plane.block(at, i) != plane.block(at + 1, i))
+    }
+  }
+}
 
 // Faces in one row that begin a rectangle.
 internal data Run { row: Inner, start: Inner, width: Length, shading: u8 }

@@ -70,9 +70,14 @@ inline fn Mesher.merge_side(
   direction: Direction,
   edit ends: [Ends; 6],
 ) {
+  proved require @survey.is_of(chunk)
+  claim @survey.is_of(chunk)
+
   var openings = Openings {}
   first = @quads.size
   for plane in 1..63 {
+    invariant @survey.is_of(chunk)
+
     rows = with_faces[Int(direction)][plane]
     if rows != 0 {
       if @quads.size > crowded_count and @unpacked.is_empty() {
@@ -84,7 +89,7 @@ inline fn Mesher.merge_side(
         rows,
         edit openings,
         edit @quads,
-        at => @survey.row(direction, plane, at),
+        at => @survey.row(chunk, direction, plane, at),
         run => new_quad(run, direction, plane, (x, y, z) => {
           if @unpacked.is_empty() {
             chunk.layers[y].get(x, z)

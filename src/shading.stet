@@ -4,6 +4,7 @@
 // fourth place there is straight in front of the face, and is never opaque if the face is exposed.
 // So the darkness depends only on the point, and all the faces that meet there can share it.
 import ./columns { Inner, has }
+import ./rules { by_rule }
 
 // The darkness of the points along one edge of a row, as its low and high bits. Bit i is the point
 // between blocks i - 1 and i.
@@ -75,12 +76,16 @@ internal inline fn Shading.slopes_along(self) -> u64 {
 // Returns the points whose darkness isn't that of the next one.
 inline fn Edge.changes(self) -> u64 { (@low ^ (@low >> 1)) | (@high ^ (@high >> 1)) }
 
-spec fn darkness(edge: Edge, at: Int) -> Int {
-  Int(has(edge.low, at)) + 2 * Int(has(edge.high, at))
+// A face's shading comes from the opaque blocks that are in front of it and its neighbors.
+internal proof fn shading_of_face(before: u64, middle: u64, after: u64, i: Inner) {
+  require not has(middle, i)
+  claim Shading.new(before, middle, after).of_face(i)
+    == by_rule(has(middle, i - 1), has(before, i), has(before, i - 1))
+      + 4 * by_rule(has(middle, i + 1), has(before, i), has(before, i + 1))
+      + 16 * by_rule(has(middle, i - 1), has(after, i), has(after, i - 1))
+      + 64 * by_rule(has(middle, i + 1), has(after, i), has(after, i + 1)) by bits
 }
 
-// The rule for one corner, which the claims above compare the masks with. Two sides close a corner
-// off, whatever lies between them.
-spec fn by_rule(side: Bool, other_side: Bool, between: Bool) -> Int {
-  if side and other_side { 3 } else { Int(side) + Int(other_side) + Int(between) }
+spec fn darkness(edge: Edge, at: Int) -> Int {
+  Int(has(edge.low, at)) + 2 * Int(has(edge.high, at))
 }

@@ -3,16 +3,19 @@
 // A plane is all the faces that have one direction and one position along it. Each of its rows has
 // to be one word. Columns run along x, so that's already so for the faces that look along y or z.
 // For those that look along x, a layer is first turned to exchange x and z.
+part proofs/survey
+
 import ./changes { Region }
 import ./chunk { Chunk }
 import ./columns {
-  Cell, Grid, Inner, each_bit, exposed, exposed_to_next, exposed_to_previous, inner_bits, transpose,
-  widened,
+  Cell, Grid, Inner, combined, each_bit, exposed, exposed_to_next, exposed_to_previous, has,
+  inner_bits, transpose, widened,
 }
 import ./layer { Masks }
 import ./merge { Row }
 import ./quad { Direction }
-import ./shading { Shading }
+import ./rules { Plane, is_opaque, shows }
+import ./shading { Shading, shading_of_face }
 
 // The masks of one chunk's layers. They're only worked out when they're asked for, since an edit
 // needs few of them, and the rest are left over from earlier chunks. Each `has` word has a bit for
@@ -33,6 +36,8 @@ internal fn Survey.new() -> Survey {
 
 // Forgets the last chunk.
 internal fn Survey.reset(edit self) {
+  claim every chunk: Chunk { @is_of(chunk) }
+
   (@has_flat, @has_turned, @has_turned_opaque, @rows_picked) = (0, 0, 0, [0; 64])
 }
 
@@ -44,38 +49,102 @@ internal inline fn Survey.prepare(
   plane: Inner,
   rows: u64,
 ) {
+  proved require @is_of(chunk)
+  claim @is_of(chunk)
+  claim every at in 1..63 {
+    if has(rows, at) { @is_ready(direction, plane, at) }
+  }
+
   if direction is :plus_x | :minus_x {
+    proof combined(rows, @has_turned)
     if rows & ~@has_turned != 0 { @turn_layers(chunk, rows & ~@has_turned) }
   } else {
     // The layers above and below hide faces and darken corners.
     needed = widened(if direction is :plus_y | :minus_y { u64(1) << plane } else { rows })
+    proof combined(needed, @has_flat)
+    prove has(u64(1) << plane, plane) by bits
     if needed & ~@has_flat != 0 { @find_masks(chunk, needed) }
   }
 }
 
 fn Survey.find_masks(edit self, chunk: Chunk, ys: u64) {
+  proved require @is_of(chunk)
+  claim @is_of(chunk)
+  claim every y in 0..64 { has(@has_flat, y) == (has(old @has_flat, y) or has(ys, y)) }
+  claim @has_turned == old @has_turned and @has_turned_opaque == old @has_turned_opaque
+
+  proof combined(ys, @has_flat)
+  proof combined(@has_flat, ys)
   each_bit(ys & ~@has_flat, y => {
+    invariant every at in 0..64 {
+      if has(@has_flat, at) or (at < y and has(ys, at)) { is_flat(@flat[at], chunk, at) }
+    }
+
     chunk.layers[y].find_masks(chunk.layers[min(y + 1, 63)], edit @flat[y])
+    proof found_masks_are_flat(@flat[y], chunk, y)
   })
 
   @has_flat |= ys
 }
 
 fn Survey.turn_layers(edit self, chunk: Chunk, ys: u64) {
+  proved require @is_of(chunk)
+  claim @is_of(chunk)
+  claim every y in 0..64 {
+    has(@has_turned, y) == (has(old @has_turned, y) or has(ys, y))
+  }
+
   @find_masks(chunk, widened(ys))
   each_bit(ys, y => {
-    transpose(@flat[y].filled, edit @turned[y].filled)
-    transpose(@flat[y].differs_x, edit @turned[y].differs_z)
-    transpose(@flat[y].differs_y, edit @turned[y].differs_y)
-    transpose(@flat[y].differs_z, edit @turned[y].differs_x)
+    invariant every at in 0..64 {
+      if has(@has_turned, at) or (at < y and has(ys, at)) {
+        has_columns(@turned[at], chunk, true, at)
+      }
+    }
+
+    invariant every at in 0..64 {
+      if has(@has_turned_opaque, at) { is_opaque_grid(@turned[at].opaque, chunk, true, at) }
+    }
+
+    turn_columns(@flat[y], edit @turned[y])
+    proof turned_columns(@flat[y], @turned[y], chunk, y)
   })
 
-  each_bit(
-    widened(ys) & ~@has_turned_opaque,
-    y => transpose(@flat[y].opaque, edit @turned[y].opaque),
-  )
+  spec near = widened(ys)
+  proof combined(near, @has_turned_opaque)
+  proof combined(@has_turned_opaque, near)
+  proof combined(@has_turned, ys)
+  prove every y in 0..64 {
+    if has(near, y) { is_flat(@flat[y], chunk, y) }
+  }
+
+  each_bit(widened(ys) & ~@has_turned_opaque, y => {
+    invariant every at in 0..64 {
+      if has(@has_turned, at) or has(ys, at) { has_columns(@turned[at], chunk, true, at) }
+    }
+
+    invariant every at in 0..64 {
+      if has(@has_turned_opaque, at) or (at < y and has(near, at)) {
+        is_opaque_grid(@turned[at].opaque, chunk, true, at)
+      }
+    }
+
+    transpose(@flat[y].opaque, edit @turned[y].opaque)
+    proof turned_opaque(@flat[y], @turned[y].opaque, chunk, y)
+  })
+
   @has_turned |= ys
   @has_turned_opaque |= widened(ys)
+}
+
+// Turns all of a layer's masks but `opaque`, which more layers need.
+inline fn turn_columns(flat: Masks, edit turned: Masks) {
+  claim is_turn_of(flat, turned) and turned.opaque == old turned.opaque
+
+  transpose(flat.filled, edit turned.filled)
+  transpose(flat.differs_x, edit turned.differs_z)
+  transpose(flat.differs_y, edit turned.differs_y)
+  transpose(flat.differs_z, edit turned.differs_x)
 }
 
 // For each direction, a word for each plane, with a bit for each of its rows.
@@ -84,55 +153,221 @@ internal type RowSets = [Grid; 6]
 // Returns the rows that have an exposed face within a region, and perhaps some that have one
 // elsewhere. Most of a chunk is usually rock or sky, and this lets the rest of the work skip it.
 internal simd fn Survey.rows_with_faces(edit self, chunk: Chunk, within: Region) -> RowSets {
+  proved require @is_of(chunk)
+  claim @is_of(chunk) and has_rows_of(result, chunk, within)
+
   ys = within.ys & chunk.layers_with_faces()
   @find_masks(chunk, widened(ys))
 
   var rows = [[u64(0); 64]; 6]
-  (layers, xs, zs) = (@flat[..], within.xs, within.zs & inner_bits)
   each_bit(ys, y => {
-    layer = layers[y]
-    rows[Int(Direction.plus_x)][y] =
-      xs & union_of(zs, z => exposed_to_next(layer.filled[z], layer.differs_x[z], layer.opaque[z]))
-    rows[Int(Direction.minus_x)][y] = xs
-      & union_of(zs, z => exposed_to_previous(layer.filled[z], layer.differs_x[z], layer.opaque[z]))
-    rows[Int(Direction.plus_y)][y] =
-      nonempty_columns(zs, z => xs & floor_faces(layers, y, z, y + 1))
-    rows[Int(Direction.minus_y)][y] =
-      nonempty_columns(zs, z => xs & floor_faces(layers, y, z, y - 1))
-    rows[Int(Direction.plus_z)][y] = nonempty_columns(zs, z => xs & wall_faces(layer, z, z + 1))
-    rows[Int(Direction.minus_z)][y] = nonempty_columns(zs, z => xs & wall_faces(layer, z, z - 1))
+    invariant every at in 1..min(y, 63) {
+      if has(ys, at) {
+        has_layer_rows(
+          rows[0][at],
+          rows[1][at],
+          rows[2][at],
+          rows[3][at],
+          rows[4][at],
+          rows[5][at],
+          chunk,
+          within,
+          at,
+        )
+      }
+    }
+
+    found = layer_rows(@flat, chunk, within, y)
+    for direction in 0..6 { rows[direction][y] = found[direction] }
   })
 
-  // A layer is one plane of floors, but it has a row in every plane of walls.
-  for direction in [Direction.plus_x, :minus_x, :plus_z, :minus_z] {
-    by_layer = rows[Int(direction)]
-    transpose(by_layer, edit rows[Int(direction)])
+  spec by_layer = rows
+  prove every y in 1..63 {
+    has_layer_rows(
+      rows[0][y],
+      rows[1][y],
+      rows[2][y],
+      rows[3][y],
+      rows[4][y],
+      rows[5][y],
+      chunk,
+      within,
+      y,
+    )
+  } by {
+    if not has(ys, y) { skipped_layer(rows, chunk, within, y) }
   }
 
+  // A layer is one plane of floors, but it has a row in every plane of walls.
+  turn(edit rows[Int(Direction.plus_x)])
+  turn(edit rows[Int(Direction.minus_x)])
+  turn(edit rows[Int(Direction.plus_z)])
+  turn(edit rows[Int(Direction.minus_z)])
+  proof rows_are_turned(by_layer, rows, chunk, within)
   rows
 }
 
+inline fn turn(edit grid: Grid) {
+  claim is_transposed(old grid, grid)
+
+  from = copy grid
+  transpose(from, edit grid)
+}
+
+// For each direction, returns the x or the z of each of a layer's exposed faces.
+inline fn layer_rows(layers: [Masks], _chunk: Chunk, within: Region, y: Inner) -> [u64; 6] {
+  require layers.size == 64
+  proved require every at in y - 1..y + 2 { is_flat(layers[at], _chunk, at) }
+  claim has_layer_rows(
+    result[0],
+    result[1],
+    result[2],
+    result[3],
+    result[4],
+    result[5],
+    _chunk,
+    within,
+    y,
+  )
+
+  (layer, xs, zs) = (layers[y], within.xs, within.zs & inner_bits)
+  east =
+    bits_within(xs, zs, z => exposed_to_next(layer.filled[z], layer.differs_x[z], layer.opaque[z]))
+  west = bits_within(
+    xs,
+    zs,
+    z => exposed_to_previous(layer.filled[z], layer.differs_x[z], layer.opaque[z]),
+  )
+  up = nonempty_columns(zs, z => xs & floor_faces(layers, y, z, y + 1))
+  down = nonempty_columns(zs, z => xs & floor_faces(layers, y, z, y - 1))
+  south = nonempty_columns(zs, z => xs & wall_faces(layer, z, z + 1))
+  north = nonempty_columns(zs, z => xs & wall_faces(layer, z, z - 1))
+  prove every z in 1..63 {
+    every x in 1..63 {
+      if within.has(x, y, z) and shows(_chunk, :plus_x, x, y, z) { has(east, x) }
+    }
+  } by {
+    faces_of_cell(layers, _chunk, within, x, y, z)
+  }
+
+  prove every z in 1..63 {
+    every x in 1..63 {
+      if within.has(x, y, z) and shows(_chunk, :minus_x, x, y, z) { has(west, x) }
+    }
+  } by {
+    faces_of_cell(layers, _chunk, within, x, y, z)
+  }
+
+  prove every z in 1..63 {
+    every x in 1..63 {
+      if within.has(x, y, z) and shows(_chunk, :plus_y, x, y, z) { has(up, z) }
+    }
+  } by {
+    faces_of_cell(layers, _chunk, within, x, y, z)
+  }
+
+  prove every z in 1..63 {
+    every x in 1..63 {
+      if within.has(x, y, z) and shows(_chunk, :minus_y, x, y, z) { has(down, z) }
+    }
+  } by {
+    faces_of_cell(layers, _chunk, within, x, y, z)
+  }
+
+  prove every z in 1..63 {
+    every x in 1..63 {
+      if within.has(x, y, z) and shows(_chunk, :plus_z, x, y, z) { has(south, z) }
+    }
+  } by {
+    faces_of_cell(layers, _chunk, within, x, y, z)
+  }
+
+  prove every z in 1..63 {
+    every x in 1..63 {
+      if within.has(x, y, z) and shows(_chunk, :minus_z, x, y, z) { has(north, z) }
+    }
+  } by {
+    faces_of_cell(layers, _chunk, within, x, y, z)
+  }
+
+  [east, west, up, down, south, north]
+}
+
+inline fn bits_within(xs: u64, zs: u64, column_at: fn(Inner) -> u64) -> u64 {
+  claim every z in 1..63 {
+    every x in 0..64 {
+      if has(zs, z) and has(xs, x) and has(column_at(z), x) { has(result, x) }
+    }
+  }
+
+  found = union_of(zs, column_at)
+  proof combined(xs, found)
+  xs & found
+}
+
 inline fn nonempty_columns(zs: u64, column_at: fn(Inner) -> u64) -> u64 {
+  claim every z in 1..63 {
+    if has(zs, z) and column_at(z) != 0 { has(result, z) }
+  }
+
+  prove every z in 1..63 { has(u64(1) << z, z) } by bits
   zs & union_of(zs, z => if column_at(z) != 0 { u64(1) << z } else { 0 })
 }
 
 // Returns the bits of the words at `zs`, and perhaps of others. Beside a border there's often only
 // one, and otherwise it's quickest to work them all out, in vectors.
 inline fn union_of(zs: u64, word_at: fn(Inner) -> u64) -> u64 {
+  claim every z in 1..63 {
+    every k in 0..64 {
+      if has(zs, z) and has(word_at(z), k) { has(result, k) }
+    }
+  }
+
+  prove every z in 1..63 {
+    if zs.is_power_of_two() and has(zs, z) { z == zs.trailing_zeros() }
+  } by bits
+
   if zs.is_power_of_two() { return word_at(zs.trailing_zeros()) }
   var found: u64 = 0
-  for z in 1..63 { found |= word_at(z) }
+  for z in 1..63 {
+    invariant every done in 1..z {
+      every k in 0..64 {
+        if has(word_at(done), k) { has(found, k) }
+      }
+    }
+
+    found |= word_at(z)
+  }
+
   found
 }
 
 // Returns a row that has been prepared.
-internal inline fn Survey.row(self, direction: Direction, plane: Inner, at: Inner) -> Row {
+internal inline fn Survey.row(
+  self,
+  _chunk: Chunk,
+  direction: Direction,
+  plane: Inner,
+  at: Inner,
+) -> Row {
+  proved require @is_of(_chunk) and @is_ready(direction, plane, at)
+  claim result.is_of(Plane { chunk: _chunk, direction, at: plane }, at)
+
   front = if direction is :plus_x | :plus_y | :plus_z { plane + 1 } else { plane - 1 }
-  match direction {
+  row = match direction {
     :plus_x | :minus_x => wall_row(@turned, at, plane, front)
     :plus_y | :minus_y => floor_row(@flat, plane, at, front)
     :plus_z | :minus_z => wall_row(@flat, at, plane, front)
   }
+
+  proof {
+    faces = Plane { chunk: _chunk, direction, at: plane }
+    if direction is :plus_x | :minus_x { wall_is_right(@turned, faces, true, at, row) }
+    if direction is :plus_y | :minus_y { floor_is_right(@flat, faces, at, row) }
+    if direction is :plus_z | :minus_z { wall_is_right(@flat, faces, false, at, row) }
+  }
+
+  row
 }
 
 // Turning a layer takes about as long as picking this many rows out of it.
@@ -146,20 +381,27 @@ internal inline fn Survey.lone_row(
   plane: Inner,
   at: Inner,
 ) -> Row {
+  proved require @is_of(chunk)
+  claim @is_of(chunk) and result.is_of(Plane { chunk, direction, at: plane }, at)
+
+  prove has(u64(1) << at, at) by bits
   if direction is :plus_x | :minus_x and @rows_picked[at] < rows_per_turn {
     @rows_picked[at] += 1
     @prepare(chunk, :plus_z, plane, u64(1) << at)
-    return picked_row(@flat, at, plane, direction is :plus_x)
+    row = picked_row(@flat, at, plane, direction is :plus_x)
+    proof picked_is_right(@flat, Plane { chunk, direction, at: plane }, at, row)
+    return row
   }
 
   @prepare(chunk, direction, plane, u64(1) << at)
-  @row(direction, plane, at)
+  @row(chunk, direction, plane, at)
 }
 
 // Returns a row of faces that look along x from layers that aren't turned, by picking a bit out of
 // each of their columns.
 simd fn picked_row(layers: [Masks], y: Inner, x: Inner, is_plus: Bool) -> Row {
   require layers.size == 64
+  claim is_picked(layers, y, x, if is_plus { x + 1 } else { x - 1 }, result)
 
   layer = layers[y]
   front = if is_plus { x + 1 } else { x - 1 }
@@ -183,6 +425,8 @@ simd fn picked_row(layers: [Masks], y: Inner, x: Inner, is_plus: Bool) -> Row {
 
 // Returns bit x of each word of a grid.
 inline fn pick(grid: Grid, x: Cell) -> u64 {
+  claim every z in 0..64 { has(result, z) == has(grid[z], x) }
+
   var lanes = [u64(0); 8]
   for v in 0..8 {
     for k in 0..8 {
