@@ -168,7 +168,7 @@ inline fn write_heights(starts: u64, end: Int, openings: Openings, edit quads: L
 
 // Returns the starts of the runs that lie wholly within `allowed`. Each bit that isn't allowed is
 // passed down to the start of its run, twice as far in each round.
-inline fn runs_within(starts: u64, links: u64, allowed: u64) -> u64 {
+internal inline fn runs_within(starts: u64, links: u64, allowed: u64) -> u64 {
   var blocked = ~allowed, reach = links
   for round in 0..6 {
     blocked |= (blocked >> (1 << round)) & reach
@@ -180,4 +180,4 @@ inline fn runs_within(starts: u64, links: u64, allowed: u64) -> u64 {
 
 // Returns all the bits of the runs that begin at `starts`. Adding a run's first bit to its links
 // sends a carry to its last bit, and so flips each bit of the run.
-inline fn faces_of_runs(starts: u64, links: u64) -> u64 { (starts +% links) ^ links }
+internal inline fn faces_of_runs(starts: u64, links: u64) -> u64 { (starts +% links) ^ links }

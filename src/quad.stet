@@ -52,6 +52,7 @@ internal inline fn Quad.new(
   claim result.direction() == direction
   claim result.block() == block
   claim result.shading() == shading
+  claim result == Quad.packed(x, y, z, width, height, direction, block.bits(), shading)
 
   low = u64(x) | (u64(y) << 6) | (u64(z) << 12) | (u64(width) << 18) | (u64(height) << 24)
   high = u64(block.bits()) | (u64(shading) << 16) | (u64(Int(direction)) << 24)
@@ -61,6 +62,7 @@ internal inline fn Quad.new(
 internal inline fn Quad.set_height(edit self, height: Length) {
   claim @height() == height
   claim (@word ^ old @word) & ~height_bits == 0
+  claim @shape() == (old self).shape()
 
   @word = (@word & ~height_bits) | (u64(height) << 24)
 }
@@ -108,4 +110,59 @@ fn Quad.vertex(self, corner: Corner) -> Vertex {
     z: @z() + max(normal.2, 0) + width * across.2 + height * along.2,
     darkness: @darkness(corner),
   }
+}
+
+// The rectangle that has these fields, for claims to name.
+internal spec fn Quad.packed(
+  x: Coordinate,
+  y: Coordinate,
+  z: Coordinate,
+  width: Length,
+  height: Length,
+  direction: Direction,
+  bits: u16,
+  shading: u8,
+) -> Quad {
+  opaque
+
+  claim result.x() == x and result.y() == y and result.z() == z
+  claim result.width() == width and result.height() == height
+  claim result.direction_number() == Int(direction)
+  claim result.block_bits() == bits and result.shading() == shading
+
+  low = u64(x) | (u64(y) << 6) | (u64(z) << 12) | (u64(width) << 18) | (u64(height) << 24)
+  high = u64(bits) | (u64(shading) << 16) | (u64(Int(direction)) << 24)
+  Quad { word: low | (high << 32) }
+}
+
+internal spec fn Quad.block_bits(self) -> u16 { u16.wrap(@word >> 32) }
+
+internal spec fn Quad.direction_number(self) -> Int { Int(@word >> 56) }
+
+// All of the word but its height.
+internal spec fn Quad.shape(self) -> u64 {
+  opaque
+
+  @word & ~height_bits
+}
+
+internal proof fn shape_and_height(a: Quad, b: Quad) {
+  claim if a.shape() == b.shape() and a.height() == b.height() { a == b } by bits
+}
+
+internal proof fn shape_ignores_height(
+  x: Coordinate,
+  y: Coordinate,
+  z: Coordinate,
+  width: Length,
+  height: Length,
+  direction: Direction,
+  bits: u16,
+  shading: u8,
+) {
+  claim Quad.packed(x, y, z, width, height, direction, bits, shading).shape()
+    == Quad.packed(x, y, z, width, 1, direction, bits, shading).shape()
+
+  unfold Quad.packed(x, y, z, width, height, direction, bits, shading)
+  unfold Quad.packed(x, y, z, width, 1, direction, bits, shading)
 }

@@ -1,7 +1,12 @@
 // The spec's rules about faces, in words that claims can use. None of this is compiled, and it
 // looks only at a chunk's cells.
+part proofs/cover, proofs/greedy, proofs/splits
+
+import masks
 import ./chunk { Chunk }
-import ./quad { Direction }
+import ./columns { combined, has, inner_bits, same_bits }
+import ./merge { faces_of_runs, runs_within }
+import ./quad { Direction, Quad }
 
 internal spec fn is_opaque(bits: u16) -> Bool { 0 < bits < 0x8000 }
 
@@ -91,4 +96,73 @@ internal spec fn Plane.look(self, row: Int, bit: Int) -> Int {
   claim result == 0 or (1 <= row <= 62 and 1 <= bit <= 62 and 1 <= @at <= 62)
 
   if @is_exposed(row, bit) { 256 * Int(@block(row, bit)) + @shading(row, bit) } else { 0 }
+}
+
+// The plane, the row and the bit of a rectangle's first face, if it has this direction.
+internal spec fn first_face(quad: Quad, direction: Direction) -> (Int, Int, Int) {
+  match direction {
+    :plus_x | :minus_x => (quad.x() + 1, quad.y() + 1, quad.z() + 1)
+    :plus_y | :minus_y => (quad.y() + 1, quad.z() + 1, quad.x() + 1)
+    :plus_z | :minus_z => (quad.z() + 1, quad.y() + 1, quad.x() + 1)
+  }
+}
+
+spec fn covers(quad: Quad, plane: Plane, row: Int, bit: Int) -> Bool {
+  opaque
+
+  (at, top, left) = first_face(quad, plane.direction)
+  quad.direction_number() == Int(plane.direction)
+    and at == plane.at
+    and top <= row < top + quad.height()
+    and left <= bit < left + quad.width()
+}
+
+// Whether one rectangle looks like another, and lies along the whole of its far edge.
+spec fn can_join(a: Quad, b: Quad, direction: Direction) -> Bool {
+  (at, top, left) = first_face(a, direction)
+  a.direction_number() == Int(direction)
+    and b.direction_number() == Int(direction)
+    and a.block_bits() == b.block_bits()
+    and a.shading() == b.shading()
+    and ((first_face(b, direction) == (at, top, left + a.width()) and a.height() == b.height())
+      or (first_face(b, direction) == (at, top + a.height(), left) and a.width() == b.width()))
+}
+
+// Every exposed face is covered by exactly one rectangle, and no other face is covered.
+internal proof fn faces_are_covered_once(plane: Plane, row: Int, bit: Int) {
+  claim cover_count(mesh_of(plane.chunk), plane, row, bit) == Int(plane.is_exposed(row, bit))
+
+  sides_cover(plane, row, bit, 6)
+}
+
+spec fn cover_count(quads: [Quad], plane: Plane, row: Int, bit: Int) -> Int {
+  quads.count(quad => covers(quad, plane, row, bit))
+}
+
+// Each face under a rectangle has its block and its shading.
+internal proof fn merged_faces_match(plane: Plane, row: Int, bit: Int, quad: Quad) {
+  require mesh_of(plane.chunk).has(quad), covers(quad, plane, row, bit)
+  claim quad.block_bits() == plane.block(row, bit) and quad.shading() == plane.shading(row, bit)
+
+  from_plane(plane.chunk, plane.direction, quad)
+  n = place_in(plane, quad)
+  covers_by_place(plane, plane, n, row, bit)
+  quad_fields(plane, n)
+  covered_face(plane, n, row, bit)
+  same_look(plane, row, bit, plane.row_of(n), plane.bit_of(n))
+}
+
+// No two rectangles could be joined into one.
+internal proof fn none_can_join(chunk: Chunk, direction: Direction, a: Quad, b: Quad) {
+  require mesh_of(chunk).has(a), mesh_of(chunk).has(b)
+  claim not can_join(a, b, direction)
+
+  if can_join(a, b, direction) {
+    plane = Plane { chunk, direction, at: first_face(a, direction).0 }
+    from_plane(chunk, direction, a)
+    from_plane(chunk, direction, b)
+    quad_fields(plane, place_in(plane, a))
+    quad_fields(plane, place_in(plane, b))
+    are_apart(plane, place_in(plane, a), place_in(plane, b))
+  }
 }
