@@ -4,6 +4,7 @@
 - **Which faces does glass hide?** The spec only says "allowing for glass". Here a face is hidden by an opaque block, or by glass of its own material. So stone shows through a window and a pond has no walls inside it, but where water meets a window both faces are drawn.
 - **Is a chunk that only touches along an edge or at a corner a neighbor?** Here it is, because its blocks darken corners. So one edit can mark up to eight chunks.
 - **What lies beyond the loaded chunks?** Here it's air, so the world's outer faces are drawn.
+- **Should a caller be able to write `Block(n)`?** Here it can, since a Block is a number so that generators vectorize. The number is the block's 16 bits, so `Block(40000)` is glass of material 7,232, and only 0x8000 is refused. A record would rule that out, but made the benchmark's terrain about a tenth slower to generate.
 
 ## Rules that must always hold
 1. There are no holes and nothing is drawn twice: every exposed face is covered by exactly one rectangle.

@@ -73,21 +73,24 @@ bench/main.stet meshes single chunks afresh.
 | Two kinds of glass in a checkerboard, the most possible | 1,429,968 | 8 ms |
 
 ## What's proved and what's tested
-**Proved,** for calls that return:
+**Proved,** for calls that return. src/rules.stet says what a face, its shading and a cover are, and src/proofs/ has the reasons.
+- In the mesh that `mesher.mesh` returns for any chunk, every exposed face is covered by exactly one rectangle, and no hidden face or neighbor's face is covered.
+- Each face under one of those rectangles has that rectangle's block and corner shading, and no two of them could be joined into one.
+- That mesh depends only on the chunk, and not on what the mesher did before.
 - A rectangle's position, size, direction, block and shading read back from its word as they were packed.
 - Every block is air or has a material from 1 to 32,767, however it was made.
-- A chunk reads back what was set in it, and `set`, `copy_border` and `clear_border` change just the blocks that they should. That `filled_by` gives each position its closure's block is only tested.
+- A chunk reads back what was set in it, and its `set`, `copy_border` and `clear_border` change just the blocks that they should.
 - Two chunks are equal exactly when their blocks and borders are.
-- Each row of bits that's merged has just the chunk's exposed faces there, with their corners' darkness, and says rightly which blocks differ. No row that has an exposed face is skipped.
-- An edit that changes a block marks each loaded chunk that the block is in or touches, even only at a corner.
+- A World's edit that changes a block marks each loaded chunk that the block is in or touches, even only at a corner.
 
-**Only tested,** against plain versions that work a block at a time:
-- Every exposed face is covered by exactly one rectangle, with its own material and shading, and no hidden face is covered.
-- The rectangles are those of the textbook greedy method, and no two could be joined into one. That isn't always the fewest possible.
-- After any edits, loads and unloads, rebuilding the marked chunks leaves no stale mesh.
-- A mended mesh has the very rectangles of a fresh one, in the same order.
-- A World keeps each chunk's border the same as its neighbors' blocks.
+The proofs about meshes stop at `mesher.mesh`. `world.rebuild` uses the same proved code for a chunk's first mesh, but keeping that mesh and mending it are only tested.
+
+**Only tested,** against fresh meshes and plain versions that work a block at a time, with materials that differ in many bits or in just one:
+- A mended mesh has the very rectangles of a fresh one, in the same order. That includes noting each change, and finding the rows that it makes stale.
+- After any edits, loads and unloads, a World reads back its blocks, and rebuilding the marked chunks leaves no stale mesh. That includes keeping the borders the same as the neighbors' blocks, and the marks of loading and unloading.
+- The rectangles are those of the textbook greedy method. That isn't always the fewest possible.
+- `Chunk.filled_by` gives each position its closure's block.
 
 Examples also test the word's layout, the vertices, and that an edit leaves distant chunks unmarked.
 
-**Checked at run time:** `Block.opaque` and `Block.glass` panic on a material that's out of range, and so does any other way of making glass of material 0. A position within a chunk that's out of range panics too.
+**Checked at run time:** `Block.opaque` and `Block.glass` panic on a material that's out of range, and so does any other way of making glass of material 0. A position within a chunk that's out of range panics too. The code's own indexes and sums are checked where they aren't proved, and it's only tested that none of those checks fails.

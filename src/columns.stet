@@ -68,6 +68,9 @@ internal inline fn widened(column: u64) -> u64 {
 
 // Visits the bits that are set, lowest first. A visit takes a plain Int, since an invariant can
 // only name that kind of parameter.
+//
+// This loop is proved whatever a closure has captured, so a caller whose visits have to meet a
+// `proved require` writes the loop out instead.
 internal inline fn each_bit(column: u64, visit: fn(Int)) {
   var remaining = column
   proof first_bit(column)

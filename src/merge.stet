@@ -6,11 +6,21 @@
 //
 // A set of runs of faces is two words. `starts` has the first bit of each run, and `links` has all
 // of its bits but the last.
+part proofs/merge
+
 import masks
-import ./columns { Inner, each_bit, has }
-import ./quad { Length, Quad }
-import ./rules { Plane }
+import ./block { Block }
+import ./chunk { Chunk }
+import ./columns {
+  Cell, Inner, bits_from, combined, each_bit, first_bit, has, next_bit, same_bits, visit_next,
+}
+import ./quad { Direction, Length, Quad, shape_and_height, shape_ignores_height }
+import ./rules {
+  Plane, count_grows, count_steps, found, has_owner, is_before, listed, owns, quad_fields,
+  run_is_uniform, same_look, split_at,
+}
 import ./shading { Shading }
+import ./survey { Survey }
 
 // One row of a plane. The `differs` words compare each block with the next one in this row, and
 // with the one in the next row.
@@ -31,26 +41,96 @@ internal spec fn Row.is_of(self, plane: Plane, at: Int) -> Bool {
 // Faces in one row that begin a rectangle.
 internal data Run { row: Inner, start: Inner, width: Length, shading: u8 }
 
+// The plane that's being merged, and where its blocks are read from. `unpacked` is empty, or has
+// all of the chunk's blocks.
+internal data Source { chunk: read Chunk, unpacked: [Block], direction: Direction, plane: Inner }
+
+// Returns a rectangle that's one row high.
+inline fn Source.new_quad(self, run: Run) -> Quad {
+  claim if @is_valid()
+      and run.width == @faces().width(run.row, run.start)
+      and run.shading == @faces().shading(run.row, run.start) {
+    result == @faces().rectangle(run.row, run.start, 1)
+  }
+
+  (x, y, z) = match @direction {
+    :plus_x | :minus_x => (@plane, run.row, run.start)
+    :plus_y | :minus_y => (run.start, @plane, run.row)
+    :plus_z | :minus_z => (run.start, run.row, @plane)
+  }
+
+  block = if @unpacked.is_empty() {
+    @chunk.layers[y].get(x, z)
+  } else {
+    @unpacked[(y * 64 + z) * 64 + x]
+  }
+
+  prove if @is_valid() { block.bits() == @chunk.cell(x, y, z) } by {
+    unpacked_cell(@unpacked, @chunk, x, y, z)
+  }
+
+  Quad.new(x - 1, y - 1, z - 1, run.width, 1, @direction, block, run.shading)
+}
+
 // For each bit, the latest rectangle that started there. It's only scratch space, but it's too
 // large to clear for each plane.
 internal data Openings { index: [Size; 64] = [0; 64], row: [Inner; 64] = [1; 64] }
 
 // The rectangles in the row before `end`. `tall` has the starts of those that began earlier, whose
 // heights are yet to be written.
-data Sweep { starts: u64 = 0, links: u64 = 0, tall: u64 = 0, can_grow: u64 = 0, end: Int = 0 }
+data Sweep { starts: u64 = 0, links: u64 = 0, tall: u64 = 0, can_grow: u64 = 0, end: Int = 1 }
 
 // Adds a plane's rectangles to `quads`, in order of their first rows and then their first bits.
-// `rows` has a bit for each row that has any faces. `new_quad` makes a rectangle one row high.
+// `rows` has a bit for each row that has any faces.
 internal inline fn merge_plane(
+  source: Source,
+  survey: Survey,
   rows: u64,
   edit openings: Openings,
   edit quads: List<Quad>,
-  row_at: fn(Inner) -> Row,
-  new_quad: fn(Run) -> Quad,
 ) {
-  var sweep = Sweep {}
-  each_bit(rows, at => sweep.add_row(at, row_at(at), edit openings, edit quads, new_quad))
+  spec plane = source.faces()
+
+  proved require source.is_valid() and survey.is_of(source.chunk)
+  proved require every at in 1..63 {
+    if has(rows, at) {
+      survey.is_ready(source.direction, source.plane, at)
+    } else {
+      is_bare(plane, at)
+    }
+  }
+
+  claim quads == old quads + plane.mesh()
+
+  var sweep = Sweep {}, pending = rows
+  proof first_bit(rows)
+  proof sweep_begins(plane, sweep, openings, quads)
+  while pending != 0 {
+    invariant pending == bits_from(rows, pending.trailing_zeros())
+    invariant sweep.is_at(plane, old quads, openings, quads)
+    invariant 1 <= sweep.end <= 63
+      and (sweep.end <= pending.trailing_zeros() or pending.trailing_zeros() == 0)
+    invariant every skipped in sweep.end..min(pending.trailing_zeros(), 63) {
+      is_bare(plane, skipped)
+    }
+
+    decreases pending
+
+    proof visit_next(rows, pending)
+    at: Inner = pending.trailing_zeros()
+    row = survey.row(source.chunk, source.direction, source.plane, at)
+    spec (before, earlier_openings, earlier) = (sweep, openings, quads)
+    sweep.add_row(at, row, edit openings, edit quads, source)
+    prove sweep.is_at(plane, old quads, openings, quads) by {
+      step_keeps(plane, old quads, before, earlier_openings, earlier, sweep, openings, quads)
+    }
+
+    pending &= pending - 1
+  }
+
+  spec unfinished = quads
   write_heights(sweep.tall, sweep.end, openings, edit quads)
+  proof sweep_ends(plane, old quads, sweep, openings, unfinished, quads)
 }
 
 // Adds the same rectangles as `merge_plane`, given the plane's `earlier` ones, and the rows that
@@ -65,7 +145,7 @@ internal inline fn mend_plane(
   edit openings: Openings,
   edit quads: List<Quad>,
   row_at: fn(Inner) -> Row,
-  new_quad: fn(Run) -> Quad,
+  source: Source,
   place_of: fn(Quad) -> (Inner, Inner),
 ) {
   // For each bit, the row just after the latest of the earlier rectangles that started there.
@@ -89,7 +169,7 @@ internal inline fn mend_plane(
     loop {
       decreases 63 - at
 
-      sweep.add_row(at, row_at(at), edit openings, edit quads, new_quad)
+      sweep.add_row(at, row_at(at), edit openings, edit quads, source)
       while next < earlier.size {
         (row, start) = place_of(earlier[next])
         if row > at { break }
@@ -134,36 +214,103 @@ inline fn Sweep.add_row(
   row: Row,
   edit openings: Openings,
   edit quads: List<Quad>,
-  new_quad: fn(Run) -> Quad,
+  source: Source,
 ) {
+  spec plane = source.faces()
+  spec is_due = source.is_valid()
+    and row.is_of(plane, at)
+    and (old self).can_take(plane, at, old openings, old quads)
+
+  claim @end == at + 1
+  claim if is_due { @is_step(plane, old self, old quads, openings, quads) }
+
   level = row.level()
   matching = if at == @end { @can_grow & level } else { 0 }
   growing = if matching == 0 { 0 } else { runs_within(@starts, @links, matching) }
   write_heights(@tall & ~growing, @end, openings, edit quads)
+  spec written = quads
 
   carried = faces_of_runs(growing, @links)
   fresh = row.faces & ~carried
   fresh_links = fresh & (fresh >> 1) & ~(row.differs_across | row.shading.differs_across())
   fresh_starts = fresh & ~(fresh_links <<% 1)
-  each_bit(fresh_starts, start => {
-    openings.index[start] = quads.size
-    openings.row[start] = at
-    width = (~(fresh_links >> start)).trailing_zeros() + 1
-    quads.push(new_quad(Run { row: at, start, width, shading: row.shading.of_face(start) }))
-  })
+  proof if is_due {
+    splits_row(plane, at, row, old self, growing, carried, fresh_links, fresh_starts)
+  }
+
+  start_rectangles(at, fresh_starts, fresh_links, row.shading, edit openings, edit quads, source)
 
   @starts = growing | fresh_starts
   @links = (@links & carried) | fresh_links
   @tall = growing
   @can_grow = level & ~row.differs_along
   @end = at + 1
+  proof if is_due {
+    takes_row(plane, at, old self, old openings, old quads, written, self, openings, quads)
+  }
+}
+
+// Adds a rectangle for each of some runs.
+inline fn start_rectangles(
+  at: Inner,
+  starts: u64,
+  links: u64,
+  shading: Shading,
+  edit openings: Openings,
+  edit quads: List<Quad>,
+  source: Source,
+) {
+  spec plane = source.faces()
+  spec is_due = source.is_valid() and are_fresh(plane, at, starts, links, shading)
+
+  claim if is_due {
+    have_started(plane, at, 64, old openings, old quads, openings, quads)
+  }
+
+  proof if is_due {
+    none_started(plane, at, starts, links, shading, openings, quads)
+  }
+
+  each_bit(starts, start => {
+    invariant if is_due {
+      have_started(plane, at, start, old openings, old quads, openings, quads)
+    }
+
+    spec (earlier_openings, earlier) = (openings, quads)
+    openings.index[start] = quads.size
+    openings.row[start] = at
+    width = (~(links >> start)).trailing_zeros() + 1
+    proof if is_due { fresh_run(plane, at, starts, links, shading, start) }
+    quad = source.new_quad(Run { row: at, start, width, shading: shading.of_face(start) })
+    quads.push(quad)
+    proof if is_due {
+      one_started(
+        plane,
+        at,
+        start,
+        next_bit(starts, start + 1),
+        old openings,
+        old quads,
+        earlier_openings,
+        earlier,
+        openings,
+        quads,
+      )
+    }
+  })
 }
 
 // Returns the faces whose shading lets them merge with the rows before and after.
 inline fn Row.level(self) -> u64 { @faces & ~@shading.slopes_along() }
 
 inline fn write_heights(starts: u64, end: Int, openings: Openings, edit quads: List<Quad>) {
-  each_bit(starts, start => quads[openings.index[start]].set_height(end - openings.row[start]))
+  claim are_written(starts, 64, end, openings, old quads, quads)
+
+  each_bit(starts, start => {
+    invariant are_written(starts, start, end, openings, old quads, quads)
+
+    quads[openings.index[start]].set_height(end - openings.row[start])
+  })
 }
 
 // Returns the starts of the runs that lie wholly within `allowed`. Each bit that isn't allowed is

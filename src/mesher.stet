@@ -1,13 +1,16 @@
 // Meshes a chunk a plane at a time, either afresh or by mending its last mesh.
+part proofs/mesher
+
 import masks
 import ./block { Block }
 import ./changes { Changes, whole_chunk }
 import ./chunk { Chunk }
-import ./columns { Grid, Inner, each_bit, widened }
-import ./merge { Openings, Run, mend_plane, merge_plane }
+import ./columns { Grid, Inner, each_bit, has, widened }
+import ./merge { Openings, Source, bare_plane, is_bare, is_unpacked, mend_plane, merge_plane }
 import ./mesh { Ends, Mesh, Side }
 import ./quad { Direction, Quad }
-import ./survey { RowSets, Survey }
+import ./rules { Plane, chunk_mesh, planes_mesh, sides_mesh }
+import ./survey { RowSets, Survey, buried_shows_nothing, has_rows_of }
 
 // The working memory for meshing. Keep one for each thread, and use it for every chunk.
 pub type Mesher {
@@ -26,6 +29,8 @@ pub fn Mesher.new() -> Mesher { Mesher { survey: Survey.new(), quads: [] } }
 // Returns the rectangles that cover a chunk's exposed faces, grouped by direction in the order of
 // Direction.all.
 pub fn Mesher.mesh(edit self, chunk: Chunk) -> List<Quad> {
+  claim result == chunk_mesh(chunk)
+
   _ = @merge_all(chunk)
 
   // The list that grew is kept, so the caller's takes one allocation of the right size.
@@ -47,12 +52,19 @@ internal fn Mesher.update(edit self, edit mesh: Mesh, chunk: Chunk, changes: Cha
 
 // Puts all of a chunk's rectangles in `quads`, and returns where each plane ends in its side.
 simd fn Mesher.merge_all(edit self, chunk: Chunk) -> [Ends; 6] {
+  claim @quads == chunk_mesh(chunk)
+
   @quads.clear()
   var ends = [[u32(0); 64]; 6]
-  if chunk.layers_with_faces() == 0 { return ends }
+  if chunk.layers_with_faces() == 0 {
+    proof buried_chunk(chunk, 6)
+    return ends
+  }
+
   @survey.reset()
   @unpacked.clear()
   rows = @survey.rows_with_faces(chunk, whole_chunk)
+  proof side_follows(chunk, :plus_x)
   @merge_side(chunk, rows, :plus_x, edit ends)
   @merge_side(chunk, rows, :minus_x, edit ends)
   @merge_side(chunk, rows, :plus_y, edit ends)
@@ -70,37 +82,47 @@ inline fn Mesher.merge_side(
   direction: Direction,
   edit ends: [Ends; 6],
 ) {
-  proved require @survey.is_of(chunk)
-  claim @survey.is_of(chunk)
+  proved require @is_reading(chunk) and has_rows_of(with_faces, chunk, whole_chunk)
+  proved require @quads == sides_mesh(chunk, Int(direction))
+  claim @is_reading(chunk) and @quads == sides_mesh(chunk, Int(direction) + 1)
 
   var openings = Openings {}
   first = @quads.size
+  proof side_follows(chunk, direction)
   for plane in 1..63 {
-    invariant @survey.is_of(chunk)
+    invariant @is_reading(chunk) and @quads == old @quads + planes_mesh(chunk, direction, plane - 1)
 
     rows = with_faces[Int(direction)][plane]
+    proof plane_follows(chunk, with_faces, direction, plane)
     if rows != 0 {
-      if @quads.size > crowded_count and @unpacked.is_empty() {
-        for layer in chunk.layers { layer.unpack(edit @unpacked) }
-      }
-
+      if @quads.size > crowded_count and @unpacked.is_empty() { unpack(chunk, edit @unpacked) }
       @survey.prepare(chunk, direction, plane, rows)
-      merge_plane(
-        rows,
-        edit openings,
-        edit @quads,
-        at => @survey.row(chunk, direction, plane, at),
-        run => new_quad(run, direction, plane, (x, y, z) => {
-          if @unpacked.is_empty() {
-            chunk.layers[y].get(x, z)
-          } else {
-            @unpacked[(y * 64 + z) * 64 + x]
-          }
-        }),
-      )
+      source = Source { chunk, unpacked: @unpacked, direction, plane }
+      merge_plane(source, @survey, rows, edit openings, edit @quads)
     }
 
     ends[Int(direction)][plane] = u32(@quads.size - first)
+  }
+}
+
+inline fn unpack(chunk: Chunk, edit blocks: List<Block>) {
+  proved require blocks.is_empty()
+  claim is_unpacked(blocks, chunk)
+
+  for y, layer in chunk.layers {
+    invariant blocks.size == 4096 * y
+    invariant every n in 0..blocks.size {
+      blocks[n].bits() == chunk.cell(n % 64, n / 4096, n % 4096 / 64)
+    }
+
+    layer.unpack(edit blocks)
+    prove every n in 4096 * y..blocks.size {
+      blocks[n].bits() == chunk.cell(n % 64, n / 4096, n % 4096 / 64)
+    } by {
+      at = n - 4096 * y
+      prove n / 4096 == y and n % 4096 == at and n % 64 == at % 64
+      prove blocks[4096 * y + at].bits() == layer.bits_at(at % 64, at / 64)
+    }
   }
 }
 
@@ -146,7 +168,7 @@ inline fn Mesher.mend_side(
       edit openings,
       edit @quads,
       at => @survey.lone_row(chunk, direction, plane, at),
-      run => new_quad(run, direction, plane, (x, y, z) => chunk.layers[y].get(x, z)),
+      Source { chunk, unpacked: [], direction, plane },
       quad => place_of(quad, direction),
     )
 
@@ -158,22 +180,6 @@ inline fn Mesher.mend_side(
 
 // Returns the planes that have any rows in a set.
 inline fn planes_of(rows: Grid) -> u64 { masks.bitmask_x64(plane => rows[plane] != 0) }
-
-// Returns a rectangle that's one row high.
-inline fn new_quad(
-  run: Run,
-  direction: Direction,
-  plane: Inner,
-  block_at: fn(Inner, Inner, Inner) -> Block,
-) -> Quad {
-  (x, y, z) = match direction {
-    :plus_x | :minus_x => (plane, run.row, run.start)
-    :plus_y | :minus_y => (run.start, plane, run.row)
-    :plus_z | :minus_z => (run.start, run.row, plane)
-  }
-
-  Quad.new(x - 1, y - 1, z - 1, run.width, 1, direction, block_at(x, y, z), run.shading)
-}
 
 // Returns a rectangle's first row, and its first bit in that row.
 inline fn place_of(quad: Quad, direction: Direction) -> (Inner, Inner) {

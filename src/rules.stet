@@ -130,7 +130,7 @@ spec fn can_join(a: Quad, b: Quad, direction: Direction) -> Bool {
 
 // Every exposed face is covered by exactly one rectangle, and no other face is covered.
 internal proof fn faces_are_covered_once(plane: Plane, row: Int, bit: Int) {
-  claim cover_count(mesh_of(plane.chunk), plane, row, bit) == Int(plane.is_exposed(row, bit))
+  claim cover_count(chunk_mesh(plane.chunk), plane, row, bit) == Int(plane.is_exposed(row, bit))
 
   sides_cover(plane, row, bit, 6)
 }
@@ -141,7 +141,7 @@ spec fn cover_count(quads: [Quad], plane: Plane, row: Int, bit: Int) -> Int {
 
 // Each face under a rectangle has its block and its shading.
 internal proof fn merged_faces_match(plane: Plane, row: Int, bit: Int, quad: Quad) {
-  require mesh_of(plane.chunk).has(quad), covers(quad, plane, row, bit)
+  require chunk_mesh(plane.chunk).has(quad), covers(quad, plane, row, bit)
   claim quad.block_bits() == plane.block(row, bit) and quad.shading() == plane.shading(row, bit)
 
   from_plane(plane.chunk, plane.direction, quad)
@@ -154,7 +154,7 @@ internal proof fn merged_faces_match(plane: Plane, row: Int, bit: Int, quad: Qua
 
 // No two rectangles could be joined into one.
 internal proof fn none_can_join(chunk: Chunk, direction: Direction, a: Quad, b: Quad) {
-  require mesh_of(chunk).has(a), mesh_of(chunk).has(b)
+  require chunk_mesh(chunk).has(a), chunk_mesh(chunk).has(b)
   claim not can_join(a, b, direction)
 
   if can_join(a, b, direction) {

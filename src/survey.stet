@@ -8,8 +8,8 @@ part proofs/survey
 import ./changes { Region }
 import ./chunk { Chunk }
 import ./columns {
-  Cell, Grid, Inner, combined, each_bit, exposed, exposed_to_next, exposed_to_previous, has,
-  inner_bits, transpose, widened,
+  Cell, Grid, Inner, combined, bits_from, first_bit, visit_next, exposed, exposed_to_next,
+  exposed_to_previous, has, inner_bits, transpose, widened,
 }
 import ./layer { Masks }
 import ./merge { Row }
@@ -75,14 +75,25 @@ fn Survey.find_masks(edit self, chunk: Chunk, ys: u64) {
 
   proof combined(ys, @has_flat)
   proof combined(@has_flat, ys)
-  each_bit(ys & ~@has_flat, y => {
+  wanted = ys & ~@has_flat
+  var pending = wanted
+  proof first_bit(wanted)
+  while pending != 0 {
+    invariant pending == bits_from(wanted, pending.trailing_zeros())
     invariant every at in 0..64 {
-      if has(@has_flat, at) or (at < y and has(ys, at)) { is_flat(@flat[at], chunk, at) }
+      if has(@has_flat, at) or (at < pending.trailing_zeros() and has(ys, at)) {
+        is_flat(@flat[at], chunk, at)
+      }
     }
 
+    decreases pending
+
+    proof visit_next(wanted, pending)
+    y = pending.trailing_zeros()
     chunk.layers[y].find_masks(chunk.layers[min(y + 1, 63)], edit @flat[y])
     proof found_masks_are_flat(@flat[y], chunk, y)
-  })
+    pending &= pending - 1
+  }
 
   @has_flat |= ys
 }
@@ -95,9 +106,13 @@ fn Survey.turn_layers(edit self, chunk: Chunk, ys: u64) {
   }
 
   @find_masks(chunk, widened(ys))
-  each_bit(ys, y => {
+  wanted = ys
+  var pending = wanted
+  proof first_bit(wanted)
+  while pending != 0 {
+    invariant pending == bits_from(wanted, pending.trailing_zeros())
     invariant every at in 0..64 {
-      if has(@has_turned, at) or (at < y and has(ys, at)) {
+      if has(@has_turned, at) or (at < pending.trailing_zeros() and has(ys, at)) {
         has_columns(@turned[at], chunk, true, at)
       }
     }
@@ -106,9 +121,14 @@ fn Survey.turn_layers(edit self, chunk: Chunk, ys: u64) {
       if has(@has_turned_opaque, at) { is_opaque_grid(@turned[at].opaque, chunk, true, at) }
     }
 
+    decreases pending
+
+    proof visit_next(wanted, pending)
+    y = pending.trailing_zeros()
     turn_columns(@flat[y], edit @turned[y])
     proof turned_columns(@flat[y], @turned[y], chunk, y)
-  })
+    pending &= pending - 1
+  }
 
   spec near = widened(ys)
   proof combined(near, @has_turned_opaque)
@@ -118,20 +138,29 @@ fn Survey.turn_layers(edit self, chunk: Chunk, ys: u64) {
     if has(near, y) { is_flat(@flat[y], chunk, y) }
   }
 
-  each_bit(widened(ys) & ~@has_turned_opaque, y => {
+  missing = widened(ys) & ~@has_turned_opaque
+  var unturned = missing
+  proof first_bit(missing)
+  while unturned != 0 {
+    invariant unturned == bits_from(missing, unturned.trailing_zeros())
     invariant every at in 0..64 {
       if has(@has_turned, at) or has(ys, at) { has_columns(@turned[at], chunk, true, at) }
     }
 
     invariant every at in 0..64 {
-      if has(@has_turned_opaque, at) or (at < y and has(near, at)) {
+      if has(@has_turned_opaque, at) or (at < unturned.trailing_zeros() and has(near, at)) {
         is_opaque_grid(@turned[at].opaque, chunk, true, at)
       }
     }
 
+    decreases unturned
+
+    proof visit_next(missing, unturned)
+    y = unturned.trailing_zeros()
     transpose(@flat[y].opaque, edit @turned[y].opaque)
     proof turned_opaque(@flat[y], @turned[y].opaque, chunk, y)
-  })
+    unturned &= unturned - 1
+  }
 
   @has_turned |= ys
   @has_turned_opaque |= widened(ys)
@@ -160,8 +189,12 @@ internal simd fn Survey.rows_with_faces(edit self, chunk: Chunk, within: Region)
   @find_masks(chunk, widened(ys))
 
   var rows = [[u64(0); 64]; 6]
-  each_bit(ys, y => {
-    invariant every at in 1..min(y, 63) {
+  wanted = ys
+  var pending = wanted
+  proof first_bit(wanted)
+  while pending != 0 {
+    invariant pending == bits_from(wanted, pending.trailing_zeros())
+    invariant every at in 1..min(pending.trailing_zeros(), 63) {
       if has(ys, at) {
         has_layer_rows(
           rows[0][at],
@@ -177,9 +210,14 @@ internal simd fn Survey.rows_with_faces(edit self, chunk: Chunk, within: Region)
       }
     }
 
+    decreases pending
+
+    proof visit_next(wanted, pending)
+    y = pending.trailing_zeros()
     found = layer_rows(@flat, chunk, within, y)
     for direction in 0..6 { rows[direction][y] = found[direction] }
-  })
+    pending &= pending - 1
+  }
 
   spec by_layer = rows
   prove every y in 1..63 {

@@ -173,7 +173,7 @@ proof fn sides_are_listed(chunk: Chunk, direction: Direction, count: Int) {
 proof fn from_plane(chunk: Chunk, direction: Direction, quad: Quad) {
   spec plane = Plane { chunk, direction, at: first_face(quad, direction).0 }
 
-  require mesh_of(chunk).has(quad), quad.direction_number() == Int(direction)
+  require chunk_mesh(chunk).has(quad), quad.direction_number() == Int(direction)
 
   claim place_in(plane, quad) < plane.total() and quad == plane.quad(place_in(plane, quad))
 

@@ -262,4 +262,4 @@ internal spec fn sides_mesh(chunk: Chunk, count: Int) -> [Quad] {
   }
 }
 
-internal spec fn mesh_of(chunk: Chunk) -> [Quad] { sides_mesh(chunk, 6) }
+internal spec fn chunk_mesh(chunk: Chunk) -> [Quad] { sides_mesh(chunk, 6) }

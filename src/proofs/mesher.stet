@@ -1,0 +1,76 @@
+// Why the planes' rectangles add up to the chunk's mesh.
+part of mesher
+
+spec fn Mesher.is_reading(self, chunk: Chunk) -> Bool {
+  @survey.is_of(chunk) and (@unpacked.size == 0 or is_unpacked(@unpacked, chunk))
+}
+
+proof fn side_follows(chunk: Chunk, direction: Direction) {
+  claim sides_mesh(chunk, 0).size == 0 and planes_mesh(chunk, direction, 0).size == 0
+  claim sides_mesh(chunk, Int(direction) + 1)
+    == sides_mesh(chunk, Int(direction)) + planes_mesh(chunk, direction, 62)
+
+  unfold sides_mesh(chunk, Int(direction) + 1)
+}
+
+proof fn plane_follows(chunk: Chunk, with_faces: RowSets, direction: Direction, at: Inner) {
+  spec plane = Plane { chunk, direction, at }
+  spec rows = with_faces[Int(direction)][at]
+
+  require has_rows_of(with_faces, chunk, whole_chunk)
+
+  claim planes_mesh(chunk, direction, at) == planes_mesh(chunk, direction, at - 1) + plane.mesh()
+  claim every row in 1..63 { has(rows, row) or is_bare(plane, row) }
+  claim rows != 0 or plane.mesh().size == 0
+
+  unfold planes_mesh(chunk, direction, at)
+  unfold has_rows_of(with_faces, chunk, whole_chunk)
+  prove every i in 1..63 {
+    has(whole_chunk.xs, i) and has(whole_chunk.ys, i) and has(whole_chunk.zs, i)
+  } by bits
+
+  prove every row in 1..63 {
+    every i in 1..63 {
+      if plane.is_exposed(row, i) { has(rows, row) }
+    }
+  } by {
+    prove whole_chunk.has_face(direction, at, row, i)
+  }
+
+  prove every row in 1..63 { has(rows, row) or is_bare(plane, row) } by {
+    unfold is_bare(plane, row)
+  }
+
+  if rows == 0 { bare_plane(plane) }
+}
+
+proof fn buried_planes(chunk: Chunk, direction: Direction, count: Int) {
+  require every y in 1..63 { chunk.is_buried(y) }
+  decreases max(count, 0)
+  claim planes_mesh(chunk, direction, count).size == 0
+
+  unfold planes_mesh(chunk, direction, count)
+  if count > 0 {
+    plane = Plane { chunk, direction, at: count }
+    buried_planes(chunk, direction, count - 1)
+    prove every row in 1..63 { is_bare(plane, row) } by {
+      buried_shows_nothing(chunk, row)
+      if count < 63 { buried_shows_nothing(chunk, count) }
+      unfold is_bare(plane, row)
+    }
+
+    bare_plane(plane)
+  }
+}
+
+proof fn buried_chunk(chunk: Chunk, count: Int) {
+  require 0 <= count <= 6, every y in 1..63 { chunk.is_buried(y) }
+  decreases count
+  claim sides_mesh(chunk, count).size == 0
+
+  unfold sides_mesh(chunk, count)
+  if count > 0 {
+    buried_chunk(chunk, count - 1)
+    buried_planes(chunk, Direction.all[count - 1], 62)
+  }
+}
