@@ -1,4 +1,5 @@
 import random
+import tasks
 import ./samples { Kind, Palette, block_of }
 
 fn place(x: Int, y: Int, z: Int) -> ChunkPosition { ChunkPosition { x, y, z } }
@@ -201,4 +202,27 @@ test "a rebuild gives the very rectangles that meshing afresh does" (palette: Pa
       expect quads == mesher.mesh(world.chunk(position) else Chunk.new())
     }
   }
+}
+
+// Two kinds of glass in a checkerboard, four layers deep. Its mesh takes 720 KiB.
+fn crowded_chunk() -> Chunk {
+  Chunk.filled_by((x, y, z) => if y < 4 { Block.glass(1 + ((x + y + z) & 1)) } else { Block.air() })
+}
+
+test "chunks that have been dug away don't keep the memory of their old meshes" {
+  set_time_limit(120s)
+
+  tasks.isolated(limits: tasks.Limits { memory: 6 << 20 }, () => {
+    var world = World.new()
+    chunk = crowded_chunk()
+    for x in 0..30 {
+      world.load(place(x, 0, 0), chunk)
+      rebuild_all(edit world)
+      for n in 0..4 * 62 * 62 {
+        world.set(62 * x + n % 62, n / 3844, n / 62 % 62, Block.air())
+      }
+
+      expect world.rebuild(place(x, 0, 0)).is_empty()
+    }
+  })
 }
