@@ -1,4 +1,5 @@
 import random
+import runtime
 import tasks
 import ./samples { Kind, Palette, block_of }
 
@@ -225,4 +226,55 @@ test "chunks that have been dug away don't keep the memory of their old meshes" 
       expect world.rebuild(place(x, 0, 0)).is_empty()
     }
   })
+}
+
+// Ways for a few layers to gain or lose a great many rectangles. The two kinds make a checkerboard.
+type Upheaval = fill(Half, Kind, Kind) | load(Half, Kind, Kind) | unload(Half)
+
+fn checkered(palette: Palette, even: Kind, odd: Kind, x: Int, y: Int, z: Int) -> Block {
+  if 0 <= y < 2 {
+    palette.block(if (x + y + z) & 1 == 0 { even } else { odd })
+  } else {
+    Block.air()
+  }
+}
+
+// Returns how many bytes that freed. It has to be called under a memory limit.
+fn drop_chunks(edit world: World) -> Int {
+  before = runtime.read(:memory_left) else panic("there's no limit")
+  world.chunks.clear()
+  (runtime.read(:memory_left) else panic("there's no limit")) - before
+}
+
+test "chunks take no more memory than new ones with the same blocks, whatever they held before" (
+  palette: Palette,
+  upheavals: [Upheaval; 5],
+) {
+  set_time_limit(120s)
+
+  (used, needed) = tasks.isolated(limits: tasks.Limits { memory: 64 << 20 }, () => {
+    var world = World.new(), fresh = World.new()
+    for upheaval in upheavals {
+      match upheaval {
+        :fill(at, even, odd) => for n in 0..2 * 62 * 62 {
+          (x, y, z) = (62 * at + n % 62, n / 3844, n / 62 % 62)
+          world.set(x, y, z, checkered(palette, even, odd, x, y, z))
+        }
+        :load(at, even, odd) => {
+          chunk = Chunk.filled_by((x, y, z) => checkered(palette, even, odd, x, y, z))
+          world.load(place(at, 0, 0), chunk)
+        }
+        :unload(at) => _ = world.unload(place(at, 0, 0))
+      }
+
+      rebuild_all(edit world)
+    }
+
+    for position, entry in world.chunks { fresh.load(position, entry.chunk) }
+    rebuild_all(edit fresh)
+    (drop_chunks(edit world), drop_chunks(edit fresh))
+  })
+
+  // A mesh that has been emptied keeps its index of planes, which takes under 2 KiB.
+  expect used <= needed + 2 * 2048
 }
