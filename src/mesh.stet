@@ -47,6 +47,9 @@ internal inline fn Side.replace_planes(
   @quads[start..end].copy_from(quads)
   for plane in first..=last { @ends[plane] = ends[plane] + u32(start) }
   for plane in last + 1..63 { @ends[plane] = @ends[plane] - u32(old_end) + u32(end) }
+
+  // A list never gives back its room, so a side that needs less of it moves to a new one.
+  if size.round_up(growth_step) < old_size { self = Side.new(@quads, @ends) }
 }
 
 internal fn Mesh.quads(self) -> List<Quad> {
