@@ -93,6 +93,12 @@ pub data Vertex { x: Int, y: Int, z: Int, darkness: Darkness }
 // the triangles 0, 1, 2 and 0, 2, 3. Those share the lighter diagonal, so that a dark corner looks
 // the same whichever corner it is.
 pub fn Quad.vertices(self) -> [Vertex; 4] {
+  claim every corner in 0..4 {
+    any vertex in result {
+      (vertex.x, vertex.y, vertex.z) == @place_of(corner) and vertex.darkness == @darkness(corner)
+    }
+  }
+
   is_mirrored = @direction() is :plus_x | :plus_y | :minus_z
   (a, c) = (@vertex(0), @vertex(3))
   (b, d) = if is_mirrored { (@vertex(2), @vertex(1)) } else { (@vertex(1), @vertex(2)) }
@@ -109,6 +115,21 @@ fn Quad.vertex(self, corner: Corner) -> Vertex {
     y: @y() + max(normal.1, 0) + width * across.1 + height * along.1,
     z: @z() + max(normal.2, 0) + width * across.2 + height * along.2,
     darkness: @darkness(corner),
+  }
+}
+
+// Where a corner has to be drawn, if the rectangle is to lie on the outside of its blocks.
+spec fn Quad.place_of(self, corner: Int) -> (Int, Int, Int) {
+  (x, y, z) = (@x(), @y(), @z())
+  (width, height) =
+    (if corner % 2 == 0 { 0 } else { @width() }, if corner < 2 { 0 } else { @height() })
+  match @direction() {
+    :plus_x => (x + 1, y + height, z + width)
+    :minus_x => (x, y + height, z + width)
+    :plus_y => (x + width, y + 1, z + height)
+    :minus_y => (x + width, y, z + height)
+    :plus_z => (x + width, y + height, z + 1)
+    :minus_z => (x + width, y + height, z)
   }
 }
 
