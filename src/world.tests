@@ -9,16 +9,20 @@ fn rebuild_all(edit world: World) {
   for position in world.marked_chunks() { _ = world.rebuild(position) }
 }
 
-// Sets a block in a world of 27 clean chunks, and returns those that are marked.
-fn marked_by_edit(x: Int, y: Int, z: Int, kind: Kind) -> List<(Int, Int, Int)> {
+// Changes a world of 27 clean chunks of air, and returns those that are marked.
+fn marked_by(change: fn(edit World)) -> List<(Int, Int, Int)> {
   var world = World.new()
   for n in 0..27 {
     world.load(place(n % 3 - 1, n / 3 % 3 - 1, n / 9 - 1), Chunk.new())
   }
 
   rebuild_all(edit world)
-  world.set(x, y, z, block_of(kind))
+  change(edit world)
   world.marked_chunks().map(position => (position.x, position.y, position.z)).sorted()
+}
+
+fn marked_by_edit(x: Int, y: Int, z: Int, kind: Kind) -> List<(Int, Int, Int)> {
+  marked_by((edit world) => world.set(x, y, z, block_of(kind)))
 }
 
 test marked_by_edit {
@@ -31,6 +35,28 @@ test marked_by_edit {
 }
 
 expect marked_by_edit(0, 61, 0, :stone).size == 8
+
+test "loading or unloading a chunk marks just the neighbors that its blocks touch" {
+  (x, y, z) = (each(0, 30, 61), each(0, 30, 61), each(0, 30, 61))
+  var chunk = Chunk.new()
+  chunk.set(x, y, z, block_of(:stone))
+  by_load = marked_by((edit world) => world.load(place(0, 0, 0), chunk))
+  by_unload = marked_by((edit world) => {
+    world.load(place(0, 0, 0), chunk)
+    rebuild_all(edit world)
+    _ = world.unload(place(0, 0, 0))
+  })
+
+  expect by_load == by_unload == marked_by_edit(x, y, z, :stone)
+}
+
+// Otherwise each rebuild would mend all that had ever changed, and edits would get ever slower.
+test "a rebuild forgets the changes that it has mended" {
+  var world = World.new()
+  world.set(5, 5, 5, block_of(:stone))
+  rebuild_all(edit world)
+  expect world.chunks[place(0, 0, 0)].changes == Changes {}
+}
 
 test "digging at a border uncovers the neighbor's face, and so does unloading" {
   var world = World.new()
