@@ -70,6 +70,8 @@ pub simd fn World.set(edit self, x: Int, y: Int, z: Int, block: Block) {
     }
   }
 
+  claim @has_marks_of(old self)
+
   home = ChunkPosition.of_block(x, y, z)
   slot = @slot_of(home) else {
     if block.is_air() { return }
@@ -95,6 +97,8 @@ fn World.set_in_holders(edit self, x: Int, y: Int, z: Int, block: Block) {
     if @chunks.has(position) and position.holds(x, y, z) { @marked.has(position) }
   }
 
+  claim @has_marks_of(old self)
+
   (xs, ys, zs) = (holders(x), holders(y), holders(z))
   for i, (chunk_x, at_x) in xs {
     invariant @has_marked(xs[..i], ys, zs)
@@ -118,6 +122,8 @@ fn World.set_in_holders(edit self, x: Int, y: Int, z: Int, block: Block) {
 // Puts a chunk in the world, in place of any that was there, and gives it its neighbors' borders.
 // It's marked, and so is each neighbor whose border that changes.
 pub fn World.load(edit self, position: ChunkPosition, take chunk: Chunk) {
+  claim @marked.has(position) and @has_marks_of(old self)
+
   for (dx, dy, dz) in neighbor_offsets {
     if position.beside(dx, dy, dz) is some(beside) and edit @chunks.get(beside) is some(neighbor) {
       _ = chunk.copy_border(neighbor.chunk, dx, dy, dz)
@@ -134,6 +140,9 @@ pub fn World.load(edit self, position: ChunkPosition, take chunk: Chunk) {
 // Takes a chunk out of the world, and marks each neighbor whose border that changes. Its own place
 // is marked too, and rebuilds as no rectangles, so that its old mesh isn't left on the screen.
 pub fn World.unload(edit self, position: ChunkPosition) -> Chunk? {
+  claim if (old @chunks).has(position) { @marked.has(position) }
+  claim not @chunks.has(position) and @has_marks_of(old self)
+
   entry = try @chunks.swap_remove(position)
   @marked.add(position)
   for (dx, dy, dz) in neighbor_offsets {
@@ -147,10 +156,18 @@ pub fn World.unload(edit self, position: ChunkPosition) -> Chunk? {
 
 // Returns the places that need rebuilding, in no particular order. Each stays marked until it's
 // rebuilt, so a game can do the nearest first and leave the rest for a later frame.
-pub fn World.marked_chunks(self) -> List<ChunkPosition> { @marked.keys() }
+pub fn World.marked_chunks(self) -> List<ChunkPosition> {
+  claim every position: ChunkPosition { result.has(position) == @marked.has(position) }
+
+  @marked.keys()
+}
 
 // Returns a chunk's rectangles, and clears its mark.
 pub fn World.rebuild(edit self, position: ChunkPosition) -> List<Quad> {
+  claim every other: ChunkPosition {
+    @marked.has(other) == (other != position and (old @marked).has(other))
+  }
+
   _ = @marked.swap_remove(position)
   edit entry = @chunks.get(position) else return []
   @mesher.update(edit entry.mesh, entry.chunk, entry.changes)
@@ -210,5 +227,12 @@ spec fn World.has_marked(self, xs: [Holder], ys: [Holder], zs: [Holder]) -> Bool
         and zs.any(holder => holder.0 == position.z) {
       @marked.has(position)
     }
+  }
+}
+
+// Whether every place that was marked still is.
+spec fn World.has_marks_of(self, before: World) -> Bool {
+  every position: ChunkPosition {
+    if before.marked.has(position) { @marked.has(position) }
   }
 }
