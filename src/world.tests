@@ -1,6 +1,7 @@
 import random
 import runtime
 import tasks
+import ./quad { Direction }
 import ./samples { Kind, Palette, block_of }
 
 fn place(x: Int, y: Int, z: Int) -> ChunkPosition { ChunkPosition { x, y, z } }
@@ -227,6 +228,45 @@ test "a rebuild gives the very rectangles that meshing afresh does" (palette: Pa
       if rng.chance(0.3) { continue }
       quads = world.rebuild(position)
       expect quads == mesher.mesh(world.chunk(position) else Chunk.new())
+    }
+  }
+}
+
+// Cubes of one size and of any kind, throughout a chunk. Those of size 1 make a crowded mesh.
+fn chunk_of_cubes(size: Int, edit rng: random.Rng) -> Chunk {
+  blocks = List.filled_by(64 * 64 * 64, _ => Palette.distant.any_block(edit rng))
+  Chunk.filled_by((x, y, z) => blocks[((x + 1) / size * 64 + (y + 1) / size) * 64 + (z + 1) / size])
+}
+
+// Along one axis, the position of any of the blocks that touch the chunk at an offset.
+fn any_touching(offset: Int, edit rng: random.Rng) -> Int {
+  if offset < 0 { 0 } else if offset > 0 { 61 } else { rng.below(62) }
+}
+
+test "a rebuild is right wherever a block or a border changes, however crowded the chunks are" {
+  set_time_limit(120s)
+
+  (dx, dy, dz) = each(Direction.all).normal
+  var world = World.new(), mesher = Mesher.new(), rng = random.new(dx + 2 * dy + 3 * dz + 3)
+  size = each(1, 7)
+  (home, beside) = (place(0, 0, 0), place(dx, dy, dz))
+  var neighbor = chunk_of_cubes(size, edit rng)
+  world.load(home, chunk_of_cubes(size, edit rng))
+  for _ in 0..12 {
+    (x, y, z) =
+      (any_touching(-dx, edit rng), any_touching(-dy, edit rng), any_touching(-dz, edit rng))
+    neighbor.set(
+      x,
+      y,
+      z,
+      if neighbor.get(x, y, z).is_opaque() { Block.air() } else { block_of(:stone) },
+    )
+    world.load(beside, neighbor)
+    world.set(rng.below(62), rng.below(62), rng.below(62), Palette.distant.any_block(edit rng))
+
+    // The neighbor is meshed afresh, so its blocks are left in the mesher that mends the other.
+    for position in [beside, home] {
+      expect world.rebuild(position) == mesher.mesh(world.chunk(position) else panic("it's loaded"))
     }
   }
 }

@@ -1,5 +1,6 @@
-// Meshes the chunk that has the most rectangles, as a program that imports the package would.
-import voxelmesh { Block, Chunk, Mesher, chunk_size }
+// Meshes and mends the chunk that has the most rectangles, as a program that imports the package
+// would.
+import voxelmesh { Block, Chunk, ChunkPosition, Mesher, World, chunk_size }
 
 // Two kinds of glass in a checkerboard expose every face, and no two faces can merge.
 fn checkerboard(x: Int, y: Int, z: Int) -> Block { Block.glass(1 + ((x + y + z) & 1)) }
@@ -17,4 +18,14 @@ fn main() {
   }
 
   if is_covered.has(false) { panic("a face isn't covered") }
+
+  var world = World.new()
+  position = ChunkPosition { x: 0, y: 0, z: 0 }
+  world.load(position, Chunk.filled_by(checkerboard))
+  _ = world.rebuild(position)
+  for at in [0, 30, 61] {
+    world.set(at, at, at, Block.opaque(1))
+    fresh = mesher.mesh(world.chunk(position) else panic("it's loaded"))
+    if world.rebuild(position) != fresh { panic("a mended mesh isn't the fresh one") }
+  }
 }
