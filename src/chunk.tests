@@ -12,6 +12,18 @@ test "each block is found where it was put" {
   expect chunk.get(62, 62, 62).material() == 7882
 }
 
+// A caller may rely on that, to read a chunk from a stream.
+test "the closure is called once for each position, with x changing fastest and y slowest" {
+  var calls = 0
+  _ = Chunk.filled_by((x, y, z) => {
+    expect index_of(x, y, z) == calls
+    calls += 1
+    Block.air()
+  })
+
+  expect calls == 64 * 64 * 64
+}
+
 test "edits leave the same chunk as building afresh" (
   palette: Palette,
   edits: List<(Spot, Spot, Spot, Kind)>,
