@@ -11,6 +11,8 @@ import ./quad { Coordinate, Quad, chunk_size }
 pub data ChunkPosition { x: Int, y: Int, z: Int }
 
 pub fn ChunkPosition.of_block(x: Int, y: Int, z: Int) -> ChunkPosition {
+  claim 0 <= x - 62 * result.x < 62 and 0 <= y - 62 * result.y < 62 and 0 <= z - 62 * result.z < 62
+
   ChunkPosition {
     x: x.floor_div(chunk_size),
     y: y.floor_div(chunk_size),
@@ -52,6 +54,8 @@ pub fn World.chunk(self, position: ChunkPosition) -> read Chunk? {
 }
 
 pub fn World.get(self, x: Int, y: Int, z: Int) -> Block {
+  claim result.bits() == @block_at(x, y, z)
+
   slot = @slot_of(ChunkPosition.of_block(x, y, z)) else return Block.air()
   @chunks.value_at(slot).chunk.get(local(x), local(y), local(z))
 }
@@ -64,9 +68,12 @@ inline fn World.slot_of(self, position: ChunkPosition) -> Int? {
 // Changes a block, and marks its chunk and each neighbor that has it in its border. If the block
 // has no chunk, it gets one of air.
 pub simd fn World.set(edit self, x: Int, y: Int, z: Int, block: Block) {
+  claim @block_at(x, y, z) == block.bits()
   claim every position: ChunkPosition {
-    if (old self).get(x, y, z) != block and @chunks.has(position) and position.holds(x, y, z) {
-      @marked.has(position)
+    if (old self).block_at(x, y, z) != block.bits()
+        and @chunks.has(position)
+        and position.holds(x, y, z) {
+      @has_edit(position, x, y, z, block)
     }
   }
 
@@ -94,21 +101,24 @@ inline fn is_at_edge(at: Int) -> Bool { local(at) == 0 or local(at) == chunk_siz
 // Sets a block in every chunk that has it inside or in its border, and marks them.
 fn World.set_in_holders(edit self, x: Int, y: Int, z: Int, block: Block) {
   claim every position: ChunkPosition {
-    if @chunks.has(position) and position.holds(x, y, z) { @marked.has(position) }
+    if @chunks.has(position) and position.holds(x, y, z) { @has_edit(position, x, y, z, block) }
   }
 
+  claim every position: ChunkPosition { @chunks.has(position) == (old @chunks).has(position) }
   claim @has_marks_of(old self)
 
   (xs, ys, zs) = (holders(x), holders(y), holders(z))
   for i, (chunk_x, at_x) in xs {
-    invariant @has_marked(xs[..i], ys, zs)
+    invariant @has_edits(xs[..i], ys, zs, x, y, z, block)
 
     for j, (chunk_y, at_y) in ys {
-      invariant @has_marked(xs[..i], ys, zs) and @has_marked([xs[i]], ys[..j], zs)
+      invariant @has_edits(xs[..i], ys, zs, x, y, z, block)
+        and @has_edits([xs[i]], ys[..j], zs, x, y, z, block)
 
       for k, (chunk_z, at_z) in zs {
-        invariant @has_marked(xs[..i], ys, zs) and @has_marked([xs[i]], ys[..j], zs)
-        invariant @has_marked([xs[i]], [ys[j]], zs[..k])
+        invariant @has_edits(xs[..i], ys, zs, x, y, z, block)
+          and @has_edits([xs[i]], ys[..j], zs, x, y, z, block)
+        invariant @has_edits([xs[i]], [ys[j]], zs[..k], x, y, z, block)
 
         position = ChunkPosition { x: chunk_x, y: chunk_y, z: chunk_z }
         edit entry = @chunks.get(position) else continue
@@ -122,7 +132,7 @@ fn World.set_in_holders(edit self, x: Int, y: Int, z: Int, block: Block) {
 // Puts a chunk in the world, in place of any that was there, and gives it its neighbors' borders.
 // It's marked, and so is each neighbor whose border that changes.
 pub fn World.load(edit self, position: ChunkPosition, take chunk: Chunk) {
-  claim @marked.has(position) and @has_marks_of(old self)
+  claim @chunks.has(position) and @marked.has(position) and @has_marks_of(old self)
 
   for (dx, dy, dz) in neighbor_offsets {
     if position.beside(dx, dy, dz) is some(beside) and edit @chunks.get(beside) is some(neighbor) {
@@ -219,13 +229,46 @@ spec fn ChunkPosition.holds(self, x: Int, y: Int, z: Int) -> Bool {
   -1 <= x - 62 * @x <= 62 and -1 <= y - 62 * @y <= 62 and -1 <= z - 62 * @z <= 62
 }
 
-spec fn World.has_marked(self, xs: [Holder], ys: [Holder], zs: [Holder]) -> Bool {
+// The bits that the chunk at a place has for a block of the world, inside it or in its border.
+spec fn World.cell(self, position: ChunkPosition, x: Int, y: Int, z: Int) -> u16 {
+  entry = @chunks.get(position) else return 0
+  entry.chunk.cell(x - 62 * position.x + 1, y - 62 * position.y + 1, z - 62 * position.z + 1)
+}
+
+// The bits that a block's own chunk has for it.
+spec fn World.block_at(self, x: Int, y: Int, z: Int) -> u16 {
+  @cell(ChunkPosition.of_block(x, y, z), x, y, z)
+}
+
+// Whether the chunk at a place has been given a block, and is marked.
+spec fn World.has_edit(
+  self,
+  position: ChunkPosition,
+  x: Int,
+  y: Int,
+  z: Int,
+  block: Block,
+) -> Bool {
+  @cell(position, x, y, z) == block.bits() and @marked.has(position)
+}
+
+// Whether that's so for each chunk that these holders name.
+spec fn World.has_edits(
+  self,
+  xs: [Holder],
+  ys: [Holder],
+  zs: [Holder],
+  x: Int,
+  y: Int,
+  z: Int,
+  block: Block,
+) -> Bool {
   every position: ChunkPosition {
     if @chunks.has(position)
         and xs.any(holder => holder.0 == position.x)
         and ys.any(holder => holder.0 == position.y)
         and zs.any(holder => holder.0 == position.z) {
-      @marked.has(position)
+      @has_edit(position, x, y, z, block)
     }
   }
 }
