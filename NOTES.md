@@ -5,6 +5,7 @@
 - **Is a chunk that only touches along an edge or at a corner a neighbor?** Here it is, because its blocks darken corners. So one edit can mark up to eight chunks.
 - **What lies beyond the loaded chunks?** Here it's air, so the world's outer faces are drawn.
 - **Should a caller be able to write `Block(n)`?** Here it can, since a Block is a number so that generators vectorize. The number is the block's 16 bits, so `Block(40000)` is glass of material 7,232, and only 0x8000 is refused. A record would rule that out, but made the benchmark's terrain about a tenth slower to generate.
+- **May `load` discard edits?** Here it does. Setting a block where there's no chunk makes a chunk of air for it, and a later `load` there replaces that chunk without a word. So a tree that's planted across the edge of the loaded world loses its far half. A World could instead refuse such an edit, or keep it and apply it to the chunk that's loaded.
 
 ## Rules that must always hold
 1. There are no holes and nothing is drawn twice: every exposed face is covered by exactly one rectangle.
@@ -19,7 +20,6 @@
 
 ## Other rules
 - Setting a block to what it already is marks nothing.
-- Setting a block where there's no chunk makes a chunk of air for it. A later `load` there replaces that chunk, edits included.
 - `load` replaces the border that a chunk came with by its loaded neighbors' blocks, or by air. It marks the chunk, and each neighbor whose border changes.
 - An unloaded chunk's place is marked, and rebuilds as no rectangles.
 - Glass and an opaque block with the same material number are different blocks, and never merge.

@@ -21,7 +21,7 @@ fn main() {
 demo/main.stet builds an island, edits it, and prints a model that Blender or MeshLab can open: `stet build demo/main.stet -o tmp/demo && tmp/demo > tmp/island.obj`.
 
 ## The calls
-A chunk is 62 blocks each way, so that a column and a neighbor's block at each end fill 64 bits. It takes 2 KiB, and 512 bytes for each bit that varies among the blocks of each horizontal layer. That's nothing for sky or solid rock, 32 KiB for caves, about 70 KiB for hills of ten materials, and 512 KiB at most. So number your materials from 1 with no gaps, which is quicker too. A World also keeps each chunk's latest mesh, at 8 bytes a rectangle.
+A chunk is 62 blocks each way, so that a column and a neighbor's block at each end fill 64 bits. It takes 2 KiB, and 512 bytes for each bit that varies among the blocks of each horizontal layer. That's nothing for sky or solid rock, 32 KiB for caves, about 70 KiB for hills of ten materials, and 512 KiB at most. So number your materials from 1 with no gaps, which is quicker too. A World also keeps each chunk's latest mesh, at 8 bytes a rectangle. A Mesher, and so a World, has under 1 MiB of working memory, and also keeps room for the largest mesh that it has made, which is 16 MiB at most.
 
 | Call | What it does |
 |-|-|
@@ -61,6 +61,8 @@ bench/session.stet plays a game's session in one World, which takes about 1.9 s 
 | Make 30,000 edits, rebuilding after each | 31,837 | 0.4 s |
 | Dig 1,000 holes of radius 8, rebuilding after each | 1,600 | 0.18 s |
 
+Mending pays when the edits since the last rebuild are few or close together. If they're spread over the whole chunk, it can take about eight times as long as meshing afresh.
+
 bench/main.stet meshes single chunks afresh.
 
 | Chunk | Rectangles | Time to mesh |
@@ -77,20 +79,21 @@ bench/main.stet meshes single chunks afresh.
 - In the mesh that `mesher.mesh` returns for any chunk, every exposed face is covered by exactly one rectangle, and no hidden face or neighbor's face is covered.
 - Each face under one of those rectangles has that rectangle's block and corner shading, and no two of them could be joined into one.
 - That mesh depends only on the chunk, and not on what the mesher did before.
-- A rectangle's position, size, direction, block and shading read back from its word as they were packed.
+- A rectangle's position, size, direction, block and shading read back from its word as they were packed. Its vertices are its four corners, each with its own darkness.
 - Every block is air or has a material from 1 to 32,767, however it was made.
 - A chunk reads back what was set in it, and its `set`, `copy_border` and `clear_border` change just the blocks that they should.
 - Two chunks are equal exactly when their blocks and borders are.
-- A World's edit that changes a block marks each loaded chunk that the block is in or touches, even only at a corner.
+- Just after a World's edit, `get` returns the block that was set. If that's a change, each loaded chunk that the block is in or touches, even only at a corner, has the new block and is marked.
+- Loading or unloading a chunk marks its own place. A marked place is listed by `marked_chunks` until it's rebuilt.
 
 The proofs about meshes stop at `mesher.mesh`. `world.rebuild` uses the same proved code for a chunk's first mesh, but keeping that mesh and mending it are only tested.
 
 **Only tested,** against fresh meshes and plain versions that work a block at a time, with materials that differ in many bits or in just one:
 - A mended mesh has the very rectangles of a fresh one, in the same order. That includes noting each change, and finding the rows that it makes stale.
-- After any edits, loads and unloads, a World reads back its blocks, and rebuilding the marked chunks leaves no stale mesh. That includes keeping the borders the same as the neighbors' blocks, and the marks of loading and unloading.
+- After any edits, loads and unloads, a World reads back its blocks, and rebuilding the marked chunks leaves no stale mesh. That includes leaving the other blocks alone, and updating borders and marking neighbors when a chunk is loaded or unloaded.
 - The rectangles are those of the textbook greedy method. That isn't always the fewest possible.
 - `Chunk.filled_by` gives each position its closure's block.
 
-Examples also test the word's layout, the vertices, and that an edit leaves distant chunks unmarked.
+Examples also test the word's layout, the order of the vertices, and that distant chunks are left unmarked. Other tests check that a chunk gives back the memory that it no longer needs.
 
 **Checked at run time:** `Block.opaque` and `Block.glass` panic on a material that's out of range, and so does any other way of making glass of material 0. A position within a chunk that's out of range panics too. The code's own indexes and sums are checked where they aren't proved, and it's only tested that none of those checks fails.
