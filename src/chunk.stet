@@ -19,14 +19,6 @@ pub proof fn equality_is_by_blocks(a: Chunk, b: Chunk) {
   claim (a == b) == a.has_blocks_of(b)
 
   if a.has_blocks_of(b) {
-    prove every y in 0..64 {
-      every z in 0..64 {
-        every x in 0..64 { a.layers[y].bits_at(x, z) == b.layers[y].bits_at(x, z) }
-      }
-    } by {
-      prove a.cell(x, y, z) == b.cell(x, y, z)
-    }
-
     prove every y in 0..64 { a.layers[y] == b.layers[y] } by { one_form(a.layers[y], b.layers[y]) }
   }
 }
@@ -48,8 +40,6 @@ pub simd fn Chunk.filled_by(block_at: fn(Padded, Padded, Padded) -> Block) -> Ch
   var layers = List<Layer>(), blocks = [Block.air(); layer_area]
   layers.reserve_exact(64)
   for y in 0..64 {
-    invariant every layer in layers { layer.is_compact() }
-
     for z in 0..64 {
       for x in 0..64 { blocks[64 * z + x] = block_at(x - 1, y - 1, z - 1) }
     }
@@ -116,24 +106,8 @@ internal simd fn Chunk.fill_border(
 
   var changed: u64 = 0
   for y in max(62 * dy + 1, 0)..min(62 * dy + 63, 64) {
-    invariant every layer in @layers { layer.is_compact() }
     invariant every at in 0..64 {
       (has(changed, at) and at < y and overlaps(dy, at)) or @layers[at] == (old @layers)[at]
-    }
-
-    invariant every at in 0..min(y, 64) {
-      if overlaps(dy, at) {
-        every z in 0..64 {
-          every x in 0..64 {
-            @layers[at].bits_at(x, z)
-              == if overlaps(dx, x) and overlaps(dz, z) {
-                neighbor.layers[at - 62 * dy].bits_at(x - 62 * dx, z - 62 * dz)
-              } else {
-                (old @layers)[at].bits_at(x, z)
-              }
-          }
-        }
-      }
     }
 
     if @layers[y].copy_overlap(neighbor.layers[y - 62 * dy], dx, dz) { changed |= u64(1) << y }

@@ -121,7 +121,6 @@ internal simd fn transpose(from: Grid, edit to: Grid) {
 
   // The last three rounds pair words that are in the same vector, so they use shuffles.
   for v in 0..8 {
-    invariant every u in v..8 { vectors[u] == halfway[u] }
     invariant every i in 0..8 * v {
       every j in 0..64 {
         has(to[i], j) == has(halfway[i / 8][j % 8], j / 8 * 8 + i % 8)
@@ -129,14 +128,7 @@ internal simd fn transpose(from: Grid, edit to: Grid) {
     }
 
     swap_bits(edit vectors[v])
-    spec before = to
-    for k in 0..8 {
-      invariant every i in 0..8 * v + k {
-        to[i] == if i < 8 * v { before[i] } else { vectors[v][i - 8 * v] }
-      }
-
-      to[8 * v + k] = vectors[v][k]
-    }
+    for k in 0..8 { to[8 * v + k] = vectors[v][k] }
   }
 }
 

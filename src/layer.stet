@@ -105,10 +105,6 @@ inline fn grid_of_bit(blocks: [Block; layer_area], bit: Bit) -> Grid {
   flag = flag_of(bit)
   var grid = [u64(0); 64]
   for z in 0..64 {
-    invariant every row in 0..z {
-      every x in 0..64 { has(grid[row], x) == has(blocks[64 * row + x].bits(), bit) }
-    }
-
     grid[z] = masks.bitmask_x64(x => blocks[64 * z + x].bits() & flag == flag)
   }
 
@@ -138,13 +134,7 @@ internal simd fn Layer.unpack(self, edit blocks: List<Block>) {
     same_block_bits(cells[n], @bits_at(n % 64, n / 64))
   }
 
-  for at, bits in cells {
-    invariant blocks.size == old blocks.size + at
-    invariant every n in 0..old blocks.size { blocks[n] == (old blocks)[n] }
-    invariant every n in 0..at { blocks[old blocks.size + n].bits() == cells[n] }
-
-    blocks.push(Block(bits))
-  }
+  for bits in cells { blocks.push(Block(bits)) }
 }
 
 // Gives a bit to the cells that a grid has.
@@ -153,8 +143,6 @@ inline fn add_bit(edit cells: [u16; layer_area], grid: Grid, bit: Bit) {
 
   flag = flag_of(bit)
   for z, column in grid {
-    invariant has_added(old cells, cells, grid, bit, 64 * z)
-
     for quarter in 0..4 {
       invariant has_added(old cells, cells, grid, bit, 64 * z + 16 * quarter)
 
@@ -162,7 +150,6 @@ inline fn add_bit(edit cells: [u16; layer_area], grid: Grid, bit: Bit) {
       for k in 0..16 {
         invariant has_added(old cells, cells, grid, bit, 64 * z + 16 * quarter + k)
 
-        prove (bits & (u16(1) << k) != 0) == has(column, 16 * quarter + k) by bits
         cells[64 * z + 16 * quarter + k] |= if bits & (u16(1) << k) != 0 { flag } else { 0 }
       }
     }
@@ -198,7 +185,6 @@ internal inline fn Layer.get(self, x: Cell, z: Cell) -> Block {
   var bits = @common, flags = @varying
   spec var bit = next_bit(@varying, 0)
   proof rank_of_next(@varying, 0)
-  prove is_rest(@varying, flags, 0)
   proof lowest_flag(@varying, flags, 0)
   for at, grid in @grids {
     invariant 0 <= bit <= 64 and (bit == 64 or has(@varying, bit))
@@ -300,8 +286,6 @@ internal inline fn Layer.copy_overlap(edit self, source: Layer, dx: Offset, dz: 
   var has_changed = false
   spec differing = @may_differ_from(source)
   each_bit(@may_differ_from(source), bit => {
-    invariant has_changed or identical(self, old self)
-    invariant if (old self).is_compact() { @is_compact() }
     invariant every b in 0..16 {
       if b < bit and has(differing, b) {
         is_copy((old self).grid_of(b), source.grid_of(b), @grid_of(b), dx, dz)
@@ -372,17 +356,6 @@ inline fn copy_rows(edit to: Grid, from: Grid, dx: Offset, dz: Offset) {
   claim is_copy(old to, from, to, dx, dz)
 
   each_overlapping_row(dz, z => {
-    invariant every row in 0..64 {
-      every x in 0..64 {
-        has(to[row], x)
-          == if row < z and overlaps(dz, row) and overlaps(dx, x) {
-            has(from[row - 62 * dz], x - 62 * dx)
-          } else {
-            has((old to)[row], x)
-          }
-      }
-    }
-
     to[z] = blend(overlap(dx), aligned(from[z - 62 * dz], dx), to[z])
   })
 }
@@ -448,13 +421,7 @@ inline fn store_quarter(edit grid: Grid, at: Int, word_at: fn(masks.Lane16) -> u
     grid[z] == if at <= z < at + 16 { word_at(z - at) } else { (old grid)[z] }
   }
 
-  for k in 0..16 {
-    invariant every z in 0..64 {
-      grid[z] == if at <= z < at + k { word_at(z - at) } else { (old grid)[z] }
-    }
-
-    grid[at + k] = word_at(k)
-  }
+  for k in 0..16 { grid[at + k] = word_at(k) }
 }
 
 // Finds the blocks that aren't the same in another layer.

@@ -65,9 +65,7 @@ inline fn Source.new_quad(self, run: Run) -> Quad {
     @unpacked[(y * 64 + z) * 64 + x]
   }
 
-  prove if @is_valid() { block.bits() == @chunk.cell(x, y, z) } by {
-    unpacked_cell(@unpacked, @chunk, x, y, z)
-  }
+  prove if @is_valid() { block.bits() == @chunk.cell(x, y, z) }
 
   Quad.new(x - 1, y - 1, z - 1, run.width, 1, @direction, block, run.shading)
 }
@@ -106,7 +104,6 @@ internal inline fn merge_plane(
   proof first_bit(rows)
   proof sweep_begins(plane, sweep, openings, quads)
   while pending != 0 {
-    invariant pending == bits_from(rows, pending.trailing_zeros())
     invariant sweep.is_at(plane, old quads, openings, quads)
     invariant 1 <= sweep.end <= 63
       and (sweep.end <= pending.trailing_zeros() or pending.trailing_zeros() == 0)
@@ -119,11 +116,7 @@ internal inline fn merge_plane(
     proof visit_next(rows, pending)
     at: Inner = pending.trailing_zeros()
     row = survey.row(source.chunk, source.direction, source.plane, at)
-    spec (before, earlier_openings, earlier) = (sweep, openings, quads)
     sweep.add_row(at, row, edit openings, edit quads, source)
-    prove sweep.is_at(plane, old quads, openings, quads) by {
-      step_keeps(plane, old quads, before, earlier_openings, earlier, sweep, openings, quads)
-    }
 
     pending &= pending - 1
   }
@@ -272,6 +265,7 @@ inline fn start_rectangles(
   }
 
   each_bit(starts, start => {
+    // Each run before this one has its rectangle.
     invariant if is_due {
       have_started(plane, at, start, old openings, old quads, openings, quads)
     }

@@ -64,7 +64,6 @@ simd fn Mesher.merge_all(edit self, chunk: Chunk) -> [Ends; 6] {
   @survey.reset()
   @unpacked.clear()
   rows = @survey.rows_with_faces(chunk, whole_chunk)
-  proof side_follows(chunk, :plus_x)
   @merge_side(chunk, rows, :plus_x, edit ends)
   @merge_side(chunk, rows, :minus_x, edit ends)
   @merge_side(chunk, rows, :plus_y, edit ends)
@@ -111,18 +110,8 @@ inline fn unpack(chunk: Chunk, edit blocks: List<Block>) {
 
   for y, layer in chunk.layers {
     invariant blocks.size == 4096 * y
-    invariant every n in 0..blocks.size {
-      blocks[n].bits() == chunk.cell(n % 64, n / 4096, n % 4096 / 64)
-    }
 
     layer.unpack(edit blocks)
-    prove every n in 4096 * y..blocks.size {
-      blocks[n].bits() == chunk.cell(n % 64, n / 4096, n % 4096 / 64)
-    } by {
-      at = n - 4096 * y
-      prove n / 4096 == y and n % 4096 == at and n % 64 == at % 64
-      prove blocks[4096 * y + at].bits() == layer.bits_at(at % 64, at / 64)
-    }
   }
 }
 

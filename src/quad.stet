@@ -183,7 +183,4 @@ internal proof fn shape_ignores_height(
 ) {
   claim Quad.packed(x, y, z, width, height, direction, bits, shading).shape()
     == Quad.packed(x, y, z, width, 1, direction, bits, shading).shape()
-
-  unfold Quad.packed(x, y, z, width, height, direction, bits, shading)
-  unfold Quad.packed(x, y, z, width, 1, direction, bits, shading)
 }

@@ -146,9 +146,13 @@ internal proof fn merged_faces_match(plane: Plane, row: Int, bit: Int, quad: Qua
 
   from_plane(plane.chunk, plane.direction, quad)
   n = place_in(plane, quad)
+
+  // The face is under the plane's nth rectangle.
   covers_by_place(plane, plane, n, row, bit)
   quad_fields(plane, n)
   covered_face(plane, n, row, bit)
+
+  // So it looks like that rectangle's first face.
   same_look(plane, row, bit, plane.row_of(n), plane.bit_of(n))
 }
 
@@ -160,6 +164,8 @@ internal proof fn none_can_join(chunk: Chunk, direction: Direction, a: Quad, b: 
   if can_join(a, b, direction) {
     plane = Plane { chunk, direction, at: first_face(a, direction).0 }
     from_plane(chunk, direction, a)
+
+    // Rectangles that could be joined are in the same plane.
     from_plane(chunk, direction, b)
     quad_fields(plane, place_in(plane, a))
     quad_fields(plane, place_in(plane, b))

@@ -74,12 +74,9 @@ fn Survey.find_masks(edit self, chunk: Chunk, ys: u64) {
   claim @has_turned == old @has_turned and @has_turned_opaque == old @has_turned_opaque
 
   proof combined(ys, @has_flat)
-  proof combined(@has_flat, ys)
   wanted = ys & ~@has_flat
   var pending = wanted
-  proof first_bit(wanted)
   while pending != 0 {
-    invariant pending == bits_from(wanted, pending.trailing_zeros())
     invariant every at in 0..64 {
       if has(@has_flat, at) or (at < pending.trailing_zeros() and has(ys, at)) {
         is_flat(@flat[at], chunk, at)
@@ -108,17 +105,11 @@ fn Survey.turn_layers(edit self, chunk: Chunk, ys: u64) {
   @find_masks(chunk, widened(ys))
   wanted = ys
   var pending = wanted
-  proof first_bit(wanted)
   while pending != 0 {
-    invariant pending == bits_from(wanted, pending.trailing_zeros())
     invariant every at in 0..64 {
       if has(@has_turned, at) or (at < pending.trailing_zeros() and has(ys, at)) {
         has_columns(@turned[at], chunk, true, at)
       }
-    }
-
-    invariant every at in 0..64 {
-      if has(@has_turned_opaque, at) { is_opaque_grid(@turned[at].opaque, chunk, true, at) }
     }
 
     decreases pending
@@ -134,15 +125,11 @@ fn Survey.turn_layers(edit self, chunk: Chunk, ys: u64) {
   proof combined(near, @has_turned_opaque)
   proof combined(@has_turned_opaque, near)
   proof combined(@has_turned, ys)
-  prove every y in 0..64 {
-    if has(near, y) { is_flat(@flat[y], chunk, y) }
-  }
 
   missing = widened(ys) & ~@has_turned_opaque
   var unturned = missing
   proof first_bit(missing)
   while unturned != 0 {
-    invariant unturned == bits_from(missing, unturned.trailing_zeros())
     invariant every at in 0..64 {
       if has(@has_turned, at) or has(ys, at) { has_columns(@turned[at], chunk, true, at) }
     }
@@ -191,9 +178,7 @@ internal simd fn Survey.rows_with_faces(edit self, chunk: Chunk, within: Region)
   var rows = [[u64(0); 64]; 6]
   wanted = ys
   var pending = wanted
-  proof first_bit(wanted)
   while pending != 0 {
-    invariant pending == bits_from(wanted, pending.trailing_zeros())
     invariant every at in 1..min(pending.trailing_zeros(), 63) {
       if has(ys, at) {
         has_layer_rows(
@@ -339,7 +324,6 @@ inline fn bits_within(xs: u64, zs: u64, column_at: fn(Inner) -> u64) -> u64 {
   }
 
   found = union_of(zs, column_at)
-  proof combined(xs, found)
   xs & found
 }
 

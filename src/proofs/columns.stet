@@ -70,7 +70,10 @@ proof fn bytes_move(a: Vectors, b: Vectors, c: Vectors, d: Vectors, v: Cell, k: 
     and 0 <= j2 < 64
     and v3 == j / 8
     and j3 == 8 * v + j % 8 by bits
+
+  // Follow the bit back through the last round,
   prove has(d[v][k], j) == has(c[v1][k], j1)
-  prove has(c[v1][k], j1) == has(b[v2][k], j2)
-  prove has(b[v2][k], j2) == has(a[v3][k], j3)
+
+  // and then through the other two.
+  prove has(c[v1][k], j1) == has(b[v2][k], j2) and has(b[v2][k], j2) == has(a[v3][k], j3)
 }

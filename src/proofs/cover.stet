@@ -8,9 +8,6 @@ internal proof fn same_look(plane: Plane, row: Int, bit: Int, other_row: Int, ot
       and plane.is_exposed(other_row, other_bit)
       and plane.block(row, bit) == plane.block(other_row, other_bit)
       and plane.shading(row, bit) == plane.shading(other_row, other_bit))
-
-  unfold plane.look(row, bit)
-  unfold plane.look(other_row, other_bit)
 }
 
 internal proof fn quad_fields(plane: Plane, n: Int) {
@@ -24,8 +21,6 @@ internal proof fn quad_fields(plane: Plane, n: Int) {
   claim quad.block_bits() == plane.block(row, bit) and quad.shading() == plane.shading(row, bit)
 
   listed(plane, n)
-  unfold plane.quad(n)
-  cases plane.direction
 }
 
 spec fn Plane.is_under(self, n: Int, row: Int, bit: Int) -> Bool {
@@ -38,7 +33,6 @@ proof fn covers_by_place(own: Plane, plane: Plane, n: Int, row: Int, bit: Int) {
     == (own.direction == plane.direction and own.at == plane.at and own.is_under(n, row, bit))
 
   quad_fields(own, n)
-  unfold covers(own.quad(n), plane, row, bit)
 }
 
 // The start of the run that a face is in.
@@ -62,7 +56,6 @@ proof fn covered_face(plane: Plane, n: Int, row: Int, bit: Int) {
   owns(plane, n, row)
   run_is_uniform(plane, row, plane.bit_of(n))
   split_at(plane, row, plane.bit_of(n))
-  prove plane.start_of(row, bit) == plane.bit_of(n)
 }
 
 proof fn exposed_face(plane: Plane, row: Int, bit: Int) {
@@ -73,11 +66,9 @@ proof fn exposed_face(plane: Plane, row: Int, bit: Int) {
 
   claim 0 <= n < plane.total() and plane.is_under(n, row, bit)
 
-  if start < bit { links_look_alike(plane, row, start) }
   split_at(plane, row, start)
   has_owner(plane, row, start)
   owns(plane, n, row)
-  prove bit < start + plane.width(row, start)
 }
 
 proof fn first_cover(own: Plane, plane: Plane, row: Int, bit: Int, count: Int) {
@@ -95,7 +86,6 @@ proof fn first_cover(own: Plane, plane: Plane, row: Int, bit: Int, count: Int) {
     first_cover(own, plane, row, bit, count - 1)
     covers_by_place(own, plane, count - 1, row, bit)
     if own.is_under(count - 1, row, bit) { covered_face(own, count - 1, row, bit) }
-    prove own.mesh()[..count] == own.mesh()[..count - 1] + [own.quad(count - 1)]
   }
 }
 
@@ -104,14 +94,11 @@ proof fn planes_cover(plane: Plane, direction: Direction, row: Int, bit: Int, co
   claim cover_count(planes_mesh(plane.chunk, direction, count), plane, row, bit)
     == Int(direction == plane.direction and plane.at <= count and plane.look(row, bit) != 0)
 
-  unfold planes_mesh(plane.chunk, direction, count)
   if count > 0 {
     own = Plane { chunk: plane.chunk, direction, at: count }
     planes_cover(plane, direction, row, bit, count - 1)
     first_cover(own, plane, row, bit, own.total())
-    prove own.mesh()[..own.total()] == own.mesh()
     if own.look(row, bit) != 0 { exposed_face(own, row, bit) }
-    prove if direction == plane.direction and count == plane.at { identical(own, plane) }
   }
 }
 
@@ -121,7 +108,6 @@ proof fn sides_cover(plane: Plane, row: Int, bit: Int, count: Int) {
   claim cover_count(sides_mesh(plane.chunk, count), plane, row, bit)
     == Int(Int(plane.direction) < count and plane.is_exposed(row, bit))
 
-  unfold sides_mesh(plane.chunk, count)
   same_look(plane, row, bit, row, bit)
   if count > 0 {
     sides_cover(plane, row, bit, count - 1)
@@ -146,14 +132,11 @@ proof fn planes_are_listed(chunk: Chunk, own: Direction, direction: Direction, c
   decreases max(count, 0)
   claim every quad in planes_mesh(chunk, own, count) { is_listed(chunk, direction, quad) }
 
-  unfold planes_mesh(chunk, own, count)
   if count > 0 {
     plane = Plane { chunk, direction: own, at: count }
     planes_are_listed(chunk, own, direction, count - 1)
     prove every n in 0..plane.total() { is_listed(chunk, direction, plane.quad(n)) } by {
       listed(plane, n)
-      quad_fields(plane, n)
-      unfold is_listed(chunk, direction, plane.quad(n))
     }
   }
 }
@@ -163,7 +146,6 @@ proof fn sides_are_listed(chunk: Chunk, direction: Direction, count: Int) {
   decreases count
   claim every quad in sides_mesh(chunk, count) { is_listed(chunk, direction, quad) }
 
-  unfold sides_mesh(chunk, count)
   if count > 0 {
     sides_are_listed(chunk, direction, count - 1)
     planes_are_listed(chunk, Direction.all[count - 1], direction, 62)
@@ -178,8 +160,6 @@ proof fn from_plane(chunk: Chunk, direction: Direction, quad: Quad) {
   claim place_in(plane, quad) < plane.total() and quad == plane.quad(place_in(plane, quad))
 
   sides_are_listed(chunk, direction, 6)
-  prove is_listed(chunk, direction, quad)
-  unfold is_listed(chunk, direction, quad)
 }
 
 // Of two rectangles that look alike, the second would have been part of the first.
@@ -201,13 +181,7 @@ proof fn are_apart(plane: Plane, n: Int, m: Int) {
   listed(plane, m)
   run_is_uniform(plane, row, bit)
   run_is_uniform(plane, other_row, other_bit)
-  same_look(plane, row, bit, other_row, other_bit)
-  same_look(plane, other_row, other_bit, row, bit)
-  prove plane.look(row, bit) == plane.look(other_row, other_bit)
-  if other_row == row and other_bit == bit + width {
-    split_at(plane, row, other_bit - 1)
-    split_at(plane, row, other_bit)
-  }
+  if other_row == row and other_bit == bit + width { split_at(plane, row, other_bit - 1) }
 
   if other_row == plane.end_of(n) and other_bit == bit and plane.width(other_row, bit) == width {
     owns(plane, n, other_row - 1)

@@ -121,11 +121,7 @@ proof fn keys_grow(plane: Plane, low: Int, high: Int) {
   claim plane.keys(low).size <= plane.keys(high).size
   claim every n in 0..plane.keys(low).size { plane.keys(high)[n] == plane.keys(low)[n] }
 
-  if low < high {
-    keys_grow(plane, low, high - 1)
-    unfold plane.keys(high)
-    unfold plane.keys(high - 1)
-  }
+  if low < high { keys_grow(plane, low, high - 1) }
 }
 
 proof fn key_at(plane: Plane, limit: Int, n: Int) {
@@ -136,7 +132,6 @@ proof fn key_at(plane: Plane, limit: Int, n: Int) {
 
   claim 0 <= key < limit and plane.begins(key / 64, key % 64) and plane.keys(key).size == n
 
-  unfold plane.keys(limit)
   if n < plane.keys(limit - 1).size { key_at(plane, limit - 1, n) }
 }
 
@@ -144,9 +139,6 @@ internal proof fn count_steps(plane: Plane, row: Int, bit: Int) {
   require 0 <= row, 0 <= bit < 64
   claim plane.count(row, bit + 1) == plane.count(row, bit) + Int(plane.begins(row, bit))
   claim plane.count(row, 64) == plane.count(row + 1, 0) and plane.count(0, 0) == 0
-
-  unfold plane.keys(64 * row + bit + 1)
-  unfold plane.keys(0)
 }
 
 internal proof fn count_grows(plane: Plane, row: Int, bit: Int, later_row: Int, later_bit: Int) {
@@ -169,7 +161,6 @@ internal proof fn listed(plane: Plane, n: Int) {
   claim 1 <= row <= 62 and 1 <= bit and bit + plane.width(row, bit) <= 63 and 1 <= plane.at <= 62
 
   key_at(plane, 64 * 63, n)
-  prove 64 * row + bit == plane.keys(64 * 63)[n] and 0 <= bit < 64
   run_is_uniform(plane, row, bit)
 }
 
@@ -184,7 +175,6 @@ internal proof fn found(plane: Plane, row: Int, bit: Int) {
   run_is_uniform(plane, row, bit)
   unfold plane.keys(64 * row + bit + 1)
   keys_grow(plane, 64 * row + bit + 1, 64 * 63)
-  prove plane.keys(64 * 63).get(n) == 64 * row + bit
 }
 
 // The list is in order.
@@ -194,7 +184,6 @@ internal proof fn is_before(plane: Plane, n: Int, row: Int, bit: Int) {
   claim 1 <= plane.row_of(n) <= 62 and 1 <= plane.bit_of(n) <= 62
 
   listed(plane, n)
-  count_steps(plane, plane.row_of(n), plane.bit_of(n))
   count_grows(plane, row, bit, plane.row_of(n), plane.bit_of(n))
   count_grows(plane, plane.row_of(n), plane.bit_of(n) + 1, row, bit)
 }
@@ -211,10 +200,8 @@ internal proof fn has_owner(plane: Plane, row: Int, bit: Int) {
   top = plane.top(row, bit)
   run_is_uniform(plane, row, bit)
   if top < row { growing_run(plane, top + 1, bit) }
-  run_is_uniform(plane, top, bit)
   found(plane, top, bit)
   is_before(plane, n, row + 1, 0)
-  prove plane.end(top, bit) >= plane.end(row, bit)
 }
 
 // A rectangle has a run in each of its rows, and they're all alike.
@@ -229,7 +216,6 @@ internal proof fn owns(plane: Plane, n: Int, row: Int) {
     and plane.look(row, bit) == plane.look(top, bit)
 
   listed(plane, n)
-  unfold plane.top(row, bit)
   if row > top {
     owns(plane, n, row - 1)
     growing_run(plane, row, bit)

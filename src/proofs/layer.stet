@@ -54,17 +54,9 @@ spec fn rank(varying: u16, bit: Int) -> Int {
   below(varying, bit).count_ones()
 }
 
-proof fn ranks_compare(varying: u16, a: Cell, b: Cell) {
-  claim if a <= b {
-    rank(varying, a) + Int(a < b and has(varying, a)) <= rank(varying, b)
-  } by bits
-}
-
 proof fn rank_rises(varying: u16, a: Int, b: Int) {
   about rank(varying, a), rank(varying, b)
   claim if 0 <= a < b <= 16 { rank(varying, a) + Int(has(varying, a)) <= rank(varying, b) }
-
-  if 0 <= a < b <= 16 { ranks_compare(varying, a, b) }
 }
 
 proof fn rank_steps(varying: u16, bit: Cell) {
@@ -210,10 +202,6 @@ proof fn copied_block(
   }
 
   claim after.bits_at(x, z) == wanted
-
-  prove every b in 0..16 { has(after.bits_at(x, z), b) == has(wanted, b) } by {
-    unfold is_copy(before.grid_of(b), source.grid_of(b), after.grid_of(b), dx, dz)
-  }
 
   same_block_bits(after.bits_at(x, z), wanted)
 }

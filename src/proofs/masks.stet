@@ -67,7 +67,6 @@ proof fn union_has(layer: Layer, bits: Int, base: u64, total: Total, x: Cell, z:
         union(layer.grids, rank(layer.varying, bits - 1), base, total, z),
         term(layer.grid_of(bits - 1), total, z),
       )
-      prove layer.grid_of(bits - 1) == layer.grids[rank(layer.varying, bits - 1)]
       prove found == earlier | added
       prove has(found, x) == (has(earlier, x) or has(added, x))
     }
@@ -77,10 +76,6 @@ proof fn union_has(layer: Layer, bits: Int, base: u64, total: Total, x: Cell, z:
 proof fn blocks_differ(a: Layer, ax: Cell, az: Cell, b: Layer, bx: Cell, bz: Cell) {
   claim (a.bits_at(ax, az) != b.bits_at(bx, bz))
     == any bit in 0..16 { has(a.grid_of(bit)[az], ax) != has(b.grid_of(bit)[bz], bx) }
-
-  same_block_bits(a.bits_at(ax, az), b.bits_at(bx, bz))
-  prove every bit in 0..16 { has(a.grid_of(bit)[az], ax) == has(a.bits_at(ax, az), bit) }
-  prove every bit in 0..16 { has(b.grid_of(bit)[bz], bx) == has(b.bits_at(bx, bz), bit) }
 }
 
 proof fn union_finds_differences(
@@ -97,15 +92,10 @@ proof fn union_finds_differences(
     == (layer.bits_at(x, z) != layer.bits_at(next_x, next_z))
 
   union_has(layer, 16, 0, total, x, z)
-  prove rank(layer.varying, 16) == layer.grids.size and not has(0, x)
   blocks_differ(layer, x, z, layer, next_x, next_z)
   prove every b in 0..16 {
     has(term(layer.grid_of(b), total, z), x)
       == (has(layer.grid_of(b)[z], x) != has(layer.grid_of(b)[next_z], next_x))
-  }
-
-  prove every b in 0..16 {
-    has(layer.varying, b) or has(layer.grid_of(b)[z], x) == has(layer.grid_of(b)[next_z], next_x)
   }
 }
 
@@ -115,17 +105,10 @@ proof fn union_finds_blocks(layer: Layer, x: Cell, z: Cell) {
   claim has(union(layer.grids, layer.grids.size, base, :filled, z), x) == (layer.bits_at(x, z) != 0)
 
   union_has(layer, 16, base, :filled, x, z)
-  prove rank(layer.varying, 16) == layer.grids.size and has(base, x) == (layer.common != 0)
   same_block_bits(layer.bits_at(x, z), 0)
   same_block_bits(layer.common, 0)
   prove every b in 0..16 {
     not has(0, b) and not (has(layer.common, b) and has(layer.varying, b))
-  }
-
-  prove every b in 0..16 {
-    has(layer.bits_at(x, z), b)
-      == (has(layer.common, b)
-        or (has(layer.varying, b) and has(term(layer.grid_of(b), :filled, z), x)))
   }
 }
 
@@ -141,14 +124,8 @@ proof fn totals_describe(layer: Layer, out: Masks, x: Cell, z: Cell) {
   union_finds_blocks(layer, x, z)
   if x < 63 { union_finds_differences(layer, :differs_x, x, z, x + 1, z) }
   if z < 63 { union_finds_differences(layer, :differs_z, x, z, x, z + 1) }
-  prove has(layer.bits_at(x, z), 15) == (layer.bits_at(x, z) >= 0x8000) by {
-    glass_is_high(layer.bits_at(x, z))
-  }
-
-  prove has(out.opaque[z], x) == (has(out.filled[z], x) and not has(layer.grid_of(15)[z], x))
+  prove has(layer.bits_at(x, z), 15) == (layer.bits_at(x, z) >= 0x8000)
 }
-
-proof fn glass_is_high(bits: u16) { claim has(bits, 15) == (bits >= 0x8000) by bits }
 
 // There's only one compact layer that has the same blocks as another.
 internal proof fn one_form(a: Layer, b: Layer) {
@@ -160,7 +137,6 @@ internal proof fn one_form(a: Layer, b: Layer) {
   claim a == b
 
   prove every bit in 0..16 { a.grid_of(bit) == b.grid_of(bit) } by { same_grid(a, b, bit) }
-  prove every bit in 0..16 { has(a.varying, bit) == has(b.varying, bit) }
 
   same_block_bits(a.varying, b.varying)
   prove every bit in 0..16 {
@@ -168,13 +144,7 @@ internal proof fn one_form(a: Layer, b: Layer) {
       and not (has(b.common, bit) and has(b.varying, bit))
   }
 
-  prove every bit in 0..16 { has(a.common, bit) == has(b.common, bit) } by {
-    prove a.grid_of(bit)[0] == b.grid_of(bit)[0]
-  }
-
-  same_block_bits(a.common, b.common)
   same_grids(a, b, 16)
-  prove rank(a.varying, 16) == a.grids.size
 }
 
 proof fn same_grid(a: Layer, b: Layer, bit: Bit) {
@@ -183,12 +153,6 @@ proof fn same_grid(a: Layer, b: Layer, bit: Bit) {
   }
 
   claim a.grid_of(bit) == b.grid_of(bit)
-
-  prove every z in 0..64 {
-    every x in 0..64 { has(a.grid_of(bit)[z], x) == has(b.grid_of(bit)[z], x) }
-  } by {
-    blocks_differ(a, x, z, b, x, z)
-  }
 
   prove every z in 0..64 { a.grid_of(bit)[z] == b.grid_of(bit)[z] } by {
     same_bits(a.grid_of(bit)[z], b.grid_of(bit)[z])

@@ -17,17 +17,6 @@ internal spec fn is_unpacked(blocks: [Block], chunk: Chunk) -> Bool {
   }
 }
 
-proof fn unpacked_cell(blocks: [Block], chunk: Chunk, x: Cell, y: Cell, z: Cell) {
-  spec n = (y * 64 + z) * 64 + x
-
-  claim if is_unpacked(blocks, chunk) {
-    blocks.size == 64 * 4096 and blocks[n].bits() == chunk.cell(x, y, z)
-  }
-
-  prove n % 64 == x and n / 4096 == y and n % 4096 / 64 == z
-  unfold is_unpacked(blocks, chunk)
-}
-
 internal spec fn is_bare(plane: Plane, at: Int) -> Bool {
   opaque
 
@@ -111,21 +100,6 @@ spec fn Sweep.is_step(
     and agree(earlier, quads, base)
 }
 
-proof fn step_keeps(
-  plane: Plane,
-  first: [Quad],
-  before: Sweep,
-  earlier_openings: Openings,
-  earlier: [Quad],
-  sweep: Sweep,
-  openings: Openings,
-  quads: [Quad],
-) {
-  require before.is_at(plane, first, earlier_openings, earlier),
-    sweep.is_step(plane, before, earlier, openings, quads)
-  claim sweep.is_at(plane, first, openings, quads)
-}
-
 proof fn bare_row(plane: Plane, at: Int) {
   require at >= 0, at == 0 or at == 63 or is_bare(plane, at)
   claim every b in 0..64 {
@@ -134,13 +108,11 @@ proof fn bare_row(plane: Plane, at: Int) {
 
   claim plane.count(at + 1, 0) == plane.count(at, 0)
 
-  prove every b in 0..64 { plane.look(at, b) == 0 } by { same_look(plane, at, b, at, b) }
   prove every b in 0..64 { not plane.starts(at, b) and not plane.grows(at, b) } by {
     split_at(plane, at, b)
   }
 
   none_begin(plane, at, 0, 64)
-  count_steps(plane, at, 0)
 }
 
 proof fn none_begin(plane: Plane, at: Int, from: Int, to: Int) {
@@ -148,10 +120,7 @@ proof fn none_begin(plane: Plane, at: Int, from: Int, to: Int) {
   decreases to - from
   claim plane.count(at, to) == plane.count(at, from)
 
-  if from < to {
-    none_begin(plane, at, from, to - 1)
-    count_steps(plane, at, to - 1)
-  }
+  if from < to { none_begin(plane, at, from, to - 1) }
 }
 
 proof fn bare_rows(plane: Plane, from: Int, to: Int) {
@@ -166,9 +135,7 @@ proof fn bare_rows(plane: Plane, from: Int, to: Int) {
 
   if from < to {
     bare_rows(plane, from, to - 1)
-    bare_row(plane, from)
     bare_row(plane, to - 1)
-    prove every b in 0..64 { not plane.grows(to, b) } by { split_at(plane, to, b) }
   }
 }
 
@@ -187,10 +154,6 @@ proof fn sweep_begins(plane: Plane, sweep: Sweep, openings: Openings, quads: [Qu
 
   bare_row(plane, 0)
   count_steps(plane, 0, 0)
-  combined(0, 0)
-  unfold plane.split(0)
-  unfold can_grow_from(0, plane, 0)
-  unfold is_draft(plane, 1, openings, quads)
 }
 
 // What `write_heights` has done once it has been through the bits below one.
@@ -242,8 +205,6 @@ proof fn owners(plane: Plane, end: Int, ending: u64, openings: Openings, quads: 
         and plane.row_of(openings.index[b] - base) == openings.row[b]
     }
   } by {
-    unfold is_draft(plane, end, openings, quads)
-    split_at(plane, end - 1, b)
     has_owner(plane, end - 1, b)
   }
 }
@@ -279,21 +240,10 @@ proof fn height_is_written(
   }
 
   bit = plane.bit_of(n)
-  if plane.end_of(n) < end { prove after[base + n] == before[base + n] }
   if plane.end_of(n) == end {
     owns(plane, n, end - 1)
     split_at(plane, end, bit)
-    prove not plane.grows(end, bit)
-    if plane.row_of(n) == end - 1 {
-      listed(plane, n)
-      prove not has(ending, bit)
-      prove after[base + n] == before[base + n]
-    } else {
-      prove openings.index[bit] == base + n by { unfold is_draft(plane, end, openings, before) }
-      prove has(ending, bit) and is_alone(ending, openings, bit)
-    }
 
-    prove after[base + n].height() == end - plane.row_of(n)
     quad_fields(plane, n)
     shape_and_height(after[base + n], plane.quad(n))
   }
@@ -314,15 +264,9 @@ proof fn sweep_ends(
 
   bare_rows(plane, sweep.end, 63)
   bare_row(plane, 63)
-  prove every b in 0..64 { not plane.grows(sweep.end, b) }
   owners(plane, sweep.end, sweep.tall, openings, before)
   prove every n in 0..plane.total() { after[first.size + n] == plane.quad(n) } by {
     height_is_written(plane, sweep.end, sweep.tall, openings, before, after, n)
-  }
-
-  prove agree(first, after, first.size)
-  prove every n in first.size..after.size { after[n] == plane.mesh()[n - first.size] } by {
-    prove after[first.size + (n - first.size)] == plane.quad(n - first.size)
   }
 }
 
@@ -339,16 +283,6 @@ spec fn are_fresh(plane: Plane, at: Int, starts: u64, links: u64, shading: Shadi
     }
 }
 
-proof fn width_of_run(links: u64, start: Cell) {
-  spec last = start + (~(links >> start)).trailing_zeros()
-
-  require start >= 1
-
-  claim last <= 64 and every i in 0..64 {
-    (not start <= i < last or has(links, i)) and (i != last or not has(links, i))
-  } by bits
-}
-
 proof fn fresh_run(
   plane: Plane,
   at: Inner,
@@ -363,10 +297,7 @@ proof fn fresh_run(
   claim shading.of_face(start) == plane.shading(at, start)
   claim every b in start + 1..next_bit(starts, start + 1) { not plane.begins(at, b) }
 
-  unfold are_fresh(plane, at, starts, links, shading)
   run_is_uniform(plane, at, start)
-  same_look(plane, at, start, at, start)
-  width_of_run(links, start)
   last = start + min(plane.width(at, start) - 1, (~(links >> start)).trailing_zeros())
   prove has(links, last) == plane.links(at, last)
 }
@@ -410,9 +341,7 @@ proof fn none_started(
   require are_fresh(plane, at, starts, links, shading)
   claim have_started(plane, at, next_bit(starts, 0), openings, quads, openings, quads)
 
-  unfold are_fresh(plane, at, starts, links, shading)
   none_begin(plane, at, 0, next_bit(starts, 0))
-  unfold have_started(plane, at, next_bit(starts, 0), openings, quads, openings, quads)
 }
 
 proof fn first_row(plane: Plane, at: Inner, start: Inner) {
@@ -488,11 +417,8 @@ proof fn one_started(
 
   claim have_started(plane, at, next, first_openings, first, openings, quads)
 
-  count_steps(plane, at, start)
   none_begin(plane, at, start + 1, next)
   first_row(plane, at, start)
-  unfold have_started(plane, at, start, first_openings, first, earlier_openings, earlier)
-  unfold have_started(plane, at, next, first_openings, first, openings, quads)
 }
 
 // Faces in neighboring rows share an edge, so they match only if neither slopes.
@@ -504,20 +430,9 @@ proof fn shared_edge(plane: Plane, at: Int, i: Int) {
   prove not plane.is_blocked(at, i) and not plane.is_blocked(at - 1, i)
 
   near = plane.darkness(at, i, at - 1, i - 1) + 4 * plane.darkness(at, i, at - 1, i + 1)
-  prove near == plane.darkness(at - 1, i, at, i - 1) + 4 * plane.darkness(at - 1, i, at, i + 1)
-  prove plane.shading(at, i) % 16 == near by { unfold plane.shading(at, i) }
-  prove plane.shading(at - 1, i) / 16 == near by { unfold plane.shading(at - 1, i) }
-}
 
-proof fn halves(bits: u8) {
-  claim (bits & 15 == bits >> 4) == (bits % 16 == bits / 16) by bits
-}
-
-proof fn joined(faces: u64, differs: u64, shifts: u64) {
-  claim every i in 0..64 {
-    has(faces & (faces >> 1) & ~(differs | shifts), i)
-      == (has(faces, i) and has(faces, i + 1) and not has(differs, i) and not has(shifts, i))
-  } by bits
+  // This face's near edge is the far edge of the one before it.
+  prove plane.shading(at, i) % 16 == near == plane.shading(at - 1, i) / 16
 }
 
 proof fn row_words(plane: Plane, at: Inner, row: Row) {
@@ -529,25 +444,17 @@ proof fn row_words(plane: Plane, at: Inner, row: Row) {
   claim every i in 0..64 { has(row.level(), i) == is_level(plane, at, i) }
   claim can_grow_from(row.level() & ~row.differs_along, plane, at)
 
-  unfold row.is_of(plane, at)
-  prove every i in 0..64 { has(row.faces, i) == has(plane.faces(at), i) } by {
-    same_look(plane, at, i, at, i)
-  }
+  prove every i in 0..64 { has(row.faces, i) == has(plane.faces(at), i) }
 
   same_bits(row.faces, plane.faces(at))
-  joined(row.faces, row.differs_across, row.shading.differs_across())
   prove every i in 0..64 { has(joins, i) == has(plane.joins(at), i) } by {
     same_look(plane, at, i, at, i + 1)
   }
 
   same_bits(joins, plane.joins(at))
   combined(row.faces, row.shading.slopes_along())
-  prove every i in 1..63 { has(row.level(), i) == is_level(plane, at, i) } by {
-    halves(row.shading.of_face(i))
-  }
 
   combined(row.level(), row.differs_along)
-  unfold can_grow_from(row.level() & ~row.differs_along, plane, at)
 }
 
 proof fn stacks_of_row(plane: Plane, at: Inner, can_grow: u64, level: u64) {
@@ -556,9 +463,7 @@ proof fn stacks_of_row(plane: Plane, at: Inner, can_grow: u64, level: u64) {
   claim can_grow & level == plane.stacks(at)
 
   combined(can_grow, level)
-  unfold can_grow_from(can_grow, plane, at - 1)
   prove every i in 0..64 { has(can_grow & level, i) == has(plane.stacks(at), i) } by {
-    same_look(plane, at, i, at - 1, i)
     if plane.is_exposed(at, i) and plane.is_exposed(at - 1, i) { shared_edge(plane, at, i) }
   }
 
@@ -642,9 +547,6 @@ proof fn splits_row(
   prove every b in 0..64 { has(fresh_starts, b) == plane.begins(at, b) } by {
     split_at(plane, at, b)
   }
-
-  unfold row.is_of(plane, at)
-  unfold are_fresh(plane, at, fresh_starts, fresh_links, row.shading)
 }
 
 proof fn split_unfolds(plane: Plane, at: Inner) {
@@ -658,7 +560,6 @@ proof fn split_unfolds(plane: Plane, at: Inner) {
   claim split.links == (last.links & split.carried) | fresh_links
 
   unfold plane.split(at)
-  unfold last.next(plane.faces(at), plane.joins(at), plane.stacks(at))
 }
 
 proof fn takes_row(
@@ -685,17 +586,12 @@ proof fn takes_row(
   base = earlier.size - plane.count(before.end, 0)
   bare_rows(plane, before.end, at)
   count_steps(plane, at, 0)
-  combined(before.tall, plane.split(at).growing)
-  prove is_ending(ending, plane, before.end)
   owners(plane, before.end, ending, earlier_openings, earlier)
-  unfold have_started(plane, at, 64, earlier_openings, written, openings, quads)
-  prove agree(earlier, written, base)
   prove every n in 0..plane.count(at + 1, 0) { is_drafted(plane, at + 1, n, quads[base + n]) } by {
     count_grows(plane, at + 1, 0, 63, 0)
     is_before(plane, n, at, 0)
     if n < plane.count(at, 0) {
       height_is_written(plane, before.end, ending, earlier_openings, earlier, written, n)
-      prove quads[base + n] == written[base + n]
     }
   }
 
@@ -705,9 +601,5 @@ proof fn takes_row(
     }
   } by {
     split_at(plane, at, b)
-    unfold plane.top(at, b)
-    unfold is_draft(plane, before.end, earlier_openings, earlier)
   }
-
-  unfold is_draft(plane, at + 1, openings, quads)
 }

@@ -9,8 +9,6 @@ proof fn side_follows(chunk: Chunk, direction: Direction) {
   claim sides_mesh(chunk, 0).size == 0 and planes_mesh(chunk, direction, 0).size == 0
   claim sides_mesh(chunk, Int(direction) + 1)
     == sides_mesh(chunk, Int(direction)) + planes_mesh(chunk, direction, 62)
-
-  unfold sides_mesh(chunk, Int(direction) + 1)
 }
 
 proof fn plane_follows(chunk: Chunk, with_faces: RowSets, direction: Direction, at: Inner) {
@@ -23,8 +21,6 @@ proof fn plane_follows(chunk: Chunk, with_faces: RowSets, direction: Direction, 
   claim every row in 1..63 { has(rows, row) or is_bare(plane, row) }
   claim rows != 0 or plane.mesh().size == 0
 
-  unfold planes_mesh(chunk, direction, at)
-  unfold has_rows_of(with_faces, chunk, whole_chunk)
   prove every i in 1..63 {
     has(whole_chunk.xs, i) and has(whole_chunk.ys, i) and has(whole_chunk.zs, i)
   } by bits
@@ -33,12 +29,6 @@ proof fn plane_follows(chunk: Chunk, with_faces: RowSets, direction: Direction, 
     every i in 1..63 {
       if plane.is_exposed(row, i) { has(rows, row) }
     }
-  } by {
-    prove whole_chunk.has_face(direction, at, row, i)
-  }
-
-  prove every row in 1..63 { has(rows, row) or is_bare(plane, row) } by {
-    unfold is_bare(plane, row)
   }
 
   if rows == 0 { bare_plane(plane) }
@@ -53,11 +43,6 @@ proof fn buried_planes(chunk: Chunk, direction: Direction, count: Int) {
   if count > 0 {
     plane = Plane { chunk, direction, at: count }
     buried_planes(chunk, direction, count - 1)
-    prove every row in 1..63 { is_bare(plane, row) } by {
-      buried_shows_nothing(chunk, row)
-      if count < 63 { buried_shows_nothing(chunk, count) }
-      unfold is_bare(plane, row)
-    }
 
     bare_plane(plane)
   }
@@ -68,7 +53,6 @@ proof fn buried_chunk(chunk: Chunk, count: Int) {
   decreases count
   claim sides_mesh(chunk, count).size == 0
 
-  unfold sides_mesh(chunk, count)
   if count > 0 {
     buried_chunk(chunk, count - 1)
     buried_planes(chunk, Direction.all[count - 1], 62)

@@ -91,17 +91,8 @@ proof fn words_fit(plane: Plane, row: Int) {
   claim plane.stacks(row) & ~(plane.faces(row) & plane.faces(row - 1)) == 0
   claim if row <= 0 or row >= 63 { plane.faces(row) == 0 }
 
-  prove not has(plane.faces(row), 0) and not has(plane.faces(row), 63)
-
-  inside(plane.faces(row))
-  combined(plane.faces(row), plane.faces(row - 1))
-  combined(plane.stacks(row), plane.faces(row) & plane.faces(row - 1))
   same_bits(plane.stacks(row) & ~(plane.faces(row) & plane.faces(row - 1)), 0)
   same_bits(plane.faces(row), 0)
-}
-
-proof fn inside(word: u64) {
-  claim if not has(word, 0) and not has(word, 63) { word & ~inner_bits == 0 } by bits
 }
 
 proof fn split_is_of(plane: Plane, row: Int) {
@@ -109,7 +100,6 @@ proof fn split_is_of(plane: Plane, row: Int) {
   claim plane.split(row).is_of(plane.faces(row))
 
   words_fit(plane, row)
-  unfold plane.split(row)
   if row > 0 {
     split_is_of(plane, row - 1)
     next_split(
@@ -245,8 +235,6 @@ internal proof fn split_at(plane: Plane, row: Int, i: Int) {
       == (look != 0 and look == plane.look(row, i + 1) and not plane.carries(row, i + 1))
   }
 
-  unfold plane.split(row)
-  combined(0, 0)
   if row > 0 {
     words_fit(plane, row)
     split_is_of(plane, row - 1)
@@ -257,7 +245,6 @@ internal proof fn split_at(plane: Plane, row: Int, i: Int) {
       plane.joins(row),
       plane.stacks(row),
     )
-    prove if plane.links(row, i - 1) { 1 <= i <= 62 }
   }
 }
 
@@ -269,7 +256,6 @@ internal proof fn links_of_starts(plane: Plane, row: Int) {
 
   claim split.links == faces & ((faces & ~split.starts) >> 1)
 
-  unfold plane.split(row)
   words_fit(plane, row)
   split_is_of(plane, row - 1)
   next_split(plane.split(row - 1), plane.faces(row - 1), faces, plane.joins(row), plane.stacks(row))
@@ -320,8 +306,6 @@ internal proof fn run_is_uniform(plane: Plane, row: Int, bit: Int) {
   }
 
   prove every i in bit..end { plane.look(row, i) == plane.look(row, bit) }
-  prove every i in bit..end { plane.carries(row, i) == plane.carries(row, bit) }
-  prove plane.look(row, end - 1) != 0
 }
 
 proof fn growing_run(plane: Plane, row: Int, bit: Int) {
@@ -347,7 +331,6 @@ proof fn run_grows(plane: Plane, row: Int, bit: Int) {
   claim plane.grows(row, bit)
 
   run_is_uniform(plane, row - 1, bit)
-  unfold plane.split(row)
   words_fit(plane, row)
   split_is_of(plane, row - 1)
   split_bits(
@@ -362,6 +345,4 @@ proof fn run_grows(plane: Plane, row: Int, bit: Int) {
   prove every i in bit..end {
     if has(stops, bit) { has(stops, i) }
   }
-
-  prove not has(stops, end - 1)
 }

@@ -89,7 +89,6 @@ proof fn found_masks_are_flat(masks: Masks, chunk: Chunk, y: Cell) {
   unfold are_columns(
     masks.filled, masks.differs_x, masks.differs_y, masks.differs_z, chunk, false, y,
   )
-  unfold is_opaque_grid(masks.opaque, chunk, false, y)
 }
 
 spec fn is_transposed(from: Grid, to: Grid) -> Bool {
@@ -108,11 +107,6 @@ spec fn is_turn_of(flat: Masks, turned: Masks) -> Bool {
 proof fn turned_columns(flat: Masks, turned: Masks, chunk: Chunk, y: Cell) {
   require is_flat(flat, chunk, y), is_turn_of(flat, turned)
   claim has_columns(turned, chunk, true, y)
-
-  unfold are_columns(flat.filled, flat.differs_x, flat.differs_y, flat.differs_z, chunk, false, y)
-  unfold are_columns(
-    turned.filled, turned.differs_x, turned.differs_y, turned.differs_z, chunk, true, y,
-  )
 }
 
 proof fn turned_opaque(flat: Masks, turned: Grid, chunk: Chunk, y: Cell) {
@@ -139,10 +133,6 @@ proof fn one_cell(masks: Masks, chunk: Chunk, is_turned: Bool, y: Int, word: Cel
     or has(masks.differs_y[word], bit) == (own != cell_of(chunk, is_turned, y + 1, word, bit))
   claim word == 63
     or has(masks.differs_z[word], bit) == (own != cell_of(chunk, is_turned, y, word + 1, bit))
-
-  unfold are_columns(
-    masks.filled, masks.differs_x, masks.differs_y, masks.differs_z, chunk, is_turned, y,
-  )
 }
 
 spec fn is_blocked_row(column: u64, plane: Plane, at: Int) -> Bool {
@@ -169,11 +159,7 @@ proof fn row_is_right(row: Row, plane: Plane, at: Inner, before: u64, middle: u6
     if plane.is_exposed(at, i) { row.shading.of_face(i) == plane.shading(at, i) }
   } by {
     prove has_cell(row, plane, at, i) and not plane.is_blocked(at, i)
-    shading_of_face(before, middle, after, i)
-    unfold plane.shading(at, i)
   }
-
-  unfold row.is_of(plane, at)
 }
 
 proof fn wall_is_right(layers: [Masks], plane: Plane, is_turned: Bool, y: Inner, row: Row) {
@@ -200,18 +186,7 @@ proof fn wall_is_right(layers: [Masks], plane: Plane, is_turned: Bool, y: Inner,
   opaque_column(layers[y].opaque, plane.chunk, is_turned, y, front)
   prove every i in 0..64 { has_cell(row, plane, y, i) } by {
     one_cell(layers[y], plane.chunk, is_turned, y, plane.at, i)
-    one_cell(layers[y], plane.chunk, is_turned, y, plane.at - 1, i)
-    cases plane.direction
   }
-
-  row_is_right(
-    row,
-    plane,
-    y,
-    layers[y - 1].opaque[front],
-    layers[y].opaque[front],
-    layers[y + 1].opaque[front],
-  )
 }
 
 proof fn floor_is_right(layers: [Masks], plane: Plane, z: Inner, row: Row) {
@@ -232,10 +207,7 @@ proof fn floor_is_right(layers: [Masks], plane: Plane, z: Inner, row: Row) {
   prove every i in 0..64 { has_cell(row, plane, z, i) } by {
     one_cell(layers[y], plane.chunk, false, y, z, i)
     one_cell(layers[y - 1], plane.chunk, false, y - 1, z, i)
-    cases plane.direction
   }
-
-  row_is_right(row, plane, z, grid[z - 1], grid[z], grid[z + 1])
 }
 
 spec fn is_picked(layers: [Masks], y: Inner, x: Inner, front: Cell, row: Row) -> Bool {
@@ -277,8 +249,6 @@ proof fn picked_is_right(layers: [Masks], plane: Plane, y: Inner, row: Row) {
   prove every i in 0..64 { has_cell(row, plane, y, i) } by {
     opaque_column(layers[y].opaque, plane.chunk, false, y, i)
     one_cell(layers[y], plane.chunk, false, y, i, x)
-    one_cell(layers[y], plane.chunk, false, y, i, x - 1)
-    cases plane.direction
   }
 
   row_is_right(
@@ -384,10 +354,7 @@ proof fn faces_of_cell(
   one_cell(layer, chunk, false, y, z - 1, x)
   one_cell(layers[y - 1], chunk, false, y - 1, z, x)
   opaque_column(layer.opaque, chunk, false, y, z - 1)
-  opaque_column(layer.opaque, chunk, false, y, z)
   opaque_column(layer.opaque, chunk, false, y, z + 1)
-  opaque_column(layers[y - 1].opaque, chunk, false, y - 1, z)
-  opaque_column(layers[y + 1].opaque, chunk, false, y + 1, z)
   share_bit(xs, floor_faces(layers, y, z, y + 1), x)
   share_bit(xs, floor_faces(layers, y, z, y - 1), x)
   share_bit(xs, wall_faces(layer, z, z + 1), x)
@@ -420,8 +387,6 @@ proof fn skipped_layer(rows: RowSets, chunk: Chunk, within: Region, y: Inner) {
     within,
     y,
   )
-
-  if has(within.ys, y) { buried_shows_nothing(chunk, y) }
 }
 
 proof fn rows_are_turned(flat: RowSets, rows: RowSets, chunk: Chunk, within: Region) {
@@ -478,19 +443,5 @@ proof fn rows_are_turned(flat: RowSets, rows: RowSets, chunk: Chunk, within: Reg
       within,
       y,
     )
-    prove has_cell_rows(
-      flat[0][y],
-      flat[1][y],
-      flat[2][y],
-      flat[3][y],
-      flat[4][y],
-      flat[5][y],
-      chunk,
-      within,
-      x,
-      y,
-      z,
-    )
-    cases direction
   }
 }
