@@ -262,8 +262,20 @@ inline fn Layer.flip(edit self, x: Cell, z: Cell, bit: Bit) {
   }
 
   if @varying & flag_of(bit) == 0 { @add_grid(bit) }
+  spec before = self
   edit column = @grids[@index_of(bit)][z]
   column ^= u64(1) << x
+
+  // No other bit shares that grid.
+  prove every b in 0..16 { b == bit or @grid_of(b) == before.grid_of(b) }
+
+  // In its own grid, just one cell has changed.
+  prove every row in 0..64 {
+    every at in 0..64 {
+      has(@grid_of(bit)[row], at) == (has(before.grid_of(bit)[row], at) != (at == x and row == z))
+    }
+  }
+
   if column == 0 or column == all_ones { @drop_grid_if_uniform(bit) }
 }
 
