@@ -17,6 +17,7 @@ pub type Block = block.Block
 pub type Direction = quad.Direction
 pub type Corner = quad.Corner
 pub type Darkness = quad.Darkness
+pub type Level = quad.Level
 pub type Quad = quad.Quad
 pub type Vertex = quad.Vertex
 pub type Padded = chunk.Padded

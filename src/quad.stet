@@ -28,10 +28,16 @@ pub type Corner = Int where 0 <= it < 4
 // 0 is a corner in the open, and 3 is one in a nook.
 pub type Darkness = Int where 0 <= it <= 3
 
+// How bright a cell's sunlight or lamplight is.
+pub type Level = Int where 0 <= it <= 15
+
+// The light that a face carries: 16 times its halved sunlight, plus its lamplight.
+internal type FaceLight = Int where 0 <= it < 128
+
 const height_bits: u64 = 63 << 24
 
-// The word's layout is in README.md, for shaders to rely on. No field crosses from one 32-bit half
-// to the other, since many shaders have no wider numbers.
+// The word's layout is in README.md, for shaders to rely on. Many shaders have no numbers wider
+// than 32 bits, so only the sunlight, which takes the bits that were left, is in both halves.
 pub type Quad { pub readonly word: u64 }
 
 pub Quad is Equal
@@ -46,17 +52,24 @@ internal inline fn Quad.new(
   direction: Direction,
   block: Block,
   shading: u8,
+  light: FaceLight = 0,
 ) -> Quad {
   claim result.x() == x and result.y() == y and result.z() == z
   claim result.width() == width and result.height() == height
   claim result.direction() == direction
   claim result.block() == block
   claim result.shading() == shading
-  claim result == Quad.packed(x, y, z, width, height, direction, block.bits(), shading)
+  claim result.sunlight() == light / 16 and result.lamplight() == light % 16
+  claim result == Quad.packed(x, y, z, width, height, direction, block.bits(), shading, light)
 
   low = u64(x) | (u64(y) << 6) | (u64(z) << 12) | (u64(width) << 18) | (u64(height) << 24)
   high = u64(block.bits()) | (u64(shading) << 16) | (u64(Int(direction)) << 24)
-  Quad { word: low | (high << 32) }
+  Quad { word: low | (high << 32) | light_bits(light) }
+}
+
+inline fn light_bits(light: FaceLight) -> u64 {
+  (lamplight, sunlight) = (u64(light) & 15, u64(light) >> 4)
+  (lamplight << 59) | ((sunlight & 3) << 30) | ((sunlight >> 2) << 63)
 }
 
 internal inline fn Quad.set_height(edit self, height: Length) {
@@ -84,7 +97,12 @@ pub fn Quad.shading(self) -> u8 { u8.wrap(@word >> 48) }
 
 pub fn Quad.darkness(self, corner: Corner) -> Darkness { Int((@shading() >> (2 * corner)) & 3) }
 
-pub fn Quad.direction(self) -> Direction { Direction.all[Int(@word >> 56)] }
+pub fn Quad.direction(self) -> Direction { Direction.all[Int((@word >> 56) & 7)] }
+
+// Returns the sunlight in front of the rectangle, halved and rounded down, so from 0 to 7.
+pub fn Quad.sunlight(self) -> Int { Int(((@word >> 30) & 3) | ((@word >> 63) << 2)) }
+
+pub fn Quad.lamplight(self) -> Level { Int((@word >> 59) & 15) }
 
 // A corner of a rectangle. Block (x, y, z) fills the space from there to (x + 1, y + 1, z + 1).
 pub data Vertex { x: Int, y: Int, z: Int, darkness: Darkness }
@@ -143,6 +161,7 @@ internal spec fn Quad.packed(
   direction: Direction,
   bits: u16,
   shading: u8,
+  light: FaceLight,
 ) -> Quad {
   opaque
 
@@ -150,15 +169,16 @@ internal spec fn Quad.packed(
   claim result.width() == width and result.height() == height
   claim result.direction_number() == Int(direction)
   claim result.block_bits() == bits and result.shading() == shading
+  claim result.sunlight() == light / 16 and result.lamplight() == light % 16
 
   low = u64(x) | (u64(y) << 6) | (u64(z) << 12) | (u64(width) << 18) | (u64(height) << 24)
   high = u64(bits) | (u64(shading) << 16) | (u64(Int(direction)) << 24)
-  Quad { word: low | (high << 32) }
+  Quad { word: low | (high << 32) | light_bits(light) }
 }
 
 internal spec fn Quad.block_bits(self) -> u16 { u16.wrap(@word >> 32) }
 
-internal spec fn Quad.direction_number(self) -> Int { Int(@word >> 56) }
+internal spec fn Quad.direction_number(self) -> Int { Int((@word >> 56) & 7) }
 
 // All of the word but its height.
 internal spec fn Quad.shape(self) -> u64 {
@@ -180,7 +200,8 @@ internal proof fn shape_ignores_height(
   direction: Direction,
   bits: u16,
   shading: u8,
+  light: FaceLight,
 ) {
-  claim Quad.packed(x, y, z, width, height, direction, bits, shading).shape()
-    == Quad.packed(x, y, z, width, 1, direction, bits, shading).shape()
+  claim Quad.packed(x, y, z, width, height, direction, bits, shading, light).shape()
+    == Quad.packed(x, y, z, width, 1, direction, bits, shading, light).shape()
 }

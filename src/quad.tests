@@ -5,9 +5,21 @@ test "the word has the layout that shaders are promised" {
   expect [0, 1, 2, 3].all(corner => quad.darkness(corner) == corner)
 }
 
+test "each bit of the light has the place that shaders are promised, and changes no other" {
+  (sunlight, lamplight, place) =
+    each((1, 0, 30), (2, 0, 31), (4, 0, 63), (0, 1, 59), (0, 2, 60), (0, 4, 61), (0, 8, 62))
+  unlit = Quad.new(1, 2, 3, 4, 5, :minus_z, Block.glass(0x1234), 0xe4)
+  lit = Quad.new(1, 2, 3, 4, 5, :minus_z, Block.glass(0x1234), 0xe4, 16 * sunlight + lamplight)
+  expect lit.word ^ unlit.word == u64(1) << place
+  expect (lit.sunlight(), lit.lamplight()) == (sunlight, lamplight)
+  expect lit.vertices() == unlit.vertices()
+}
+
 test "the largest value of each field stays out of the others" {
   direction = each(Direction.all)
-  quad = Quad.new(61, 61, 61, 62, 62, direction, Block.glass(0x7fff), 0xff)
+  (light, sunlight, lamplight) = each((0, 0, 0), (127, 7, 15))
+  quad = Quad.new(61, 61, 61, 62, 62, direction, Block.glass(0x7fff), 0xff, light)
+  expect (quad.sunlight(), quad.lamplight()) == (sunlight, lamplight)
   expect (quad.x(), quad.y(), quad.z(), quad.width(), quad.height()) == (61, 61, 61, 62, 62)
   expect (quad.direction(), quad.block(), quad.shading()) == (direction, Block.glass(0x7fff), 0xff)
 }

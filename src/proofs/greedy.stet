@@ -79,7 +79,7 @@ internal spec fn Plane.rectangle(self, row: Int, bit: Int, height: Int) -> Quad 
       and 1 <= bit <= 62
       and width <= 62
       and 1 <= height <= 62) {
-    return Quad.packed(0, 0, 0, 1, 1, :plus_x, 0, 0)
+    return Quad.packed(0, 0, 0, 1, 1, :plus_x, 0, 0, 0)
   }
 
   (x, y, z) = match @direction {
@@ -97,6 +97,7 @@ internal spec fn Plane.rectangle(self, row: Int, bit: Int, height: Int) -> Quad 
     @direction,
     @block(row, bit),
     u8(@shading(row, bit)),
+    0,
   )
 }
 

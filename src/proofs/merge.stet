@@ -370,6 +370,7 @@ proof fn first_row(plane: Plane, at: Inner, start: Inner) {
     plane.direction,
     bits,
     shading,
+    0,
   )
   shape_ignores_height(
     start - 1,
@@ -380,6 +381,7 @@ proof fn first_row(plane: Plane, at: Inner, start: Inner) {
     plane.direction,
     bits,
     shading,
+    0,
   )
   shape_ignores_height(
     start - 1,
@@ -390,6 +392,7 @@ proof fn first_row(plane: Plane, at: Inner, start: Inner) {
     plane.direction,
     bits,
     shading,
+    0,
   )
 }
 
