@@ -34,7 +34,7 @@ internal data Masks {
 }
 
 // One of a block's bits, counting from the lowest.
-type Bit = Int where 0 <= it < 16
+internal type Bit = Int where 0 <= it < 16
 
 const all_ones = u64.max_value()
 
@@ -492,7 +492,7 @@ inline fn Layer.index_of(self, bit: Bit) -> Int {
   (@varying & (flag_of(bit) - 1)).count_ones()
 }
 
-inline fn Layer.grid(self, bit: Bit) -> read Grid {
+internal inline fn Layer.grid(self, bit: Bit) -> read Grid {
   claim result == @grid_of(bit)
 
   if @varying & flag_of(bit) == 0 {
@@ -500,6 +500,14 @@ inline fn Layer.grid(self, bit: Bit) -> read Grid {
   } else {
     @grids[@index_of(bit)]
   }
+}
+
+// Gives a bit to just the blocks that a grid has.
+internal inline fn Layer.put_grid(edit self, bit: Bit, grid: Grid) {
+  if @grid(bit) == grid { return }
+  if @varying & flag_of(bit) == 0 { @add_grid(bit) }
+  @grids[@index_of(bit)] = grid
+  @drop_grid_if_uniform(bit)
 }
 
 // Gives a bit a grid, which the caller then has to change.

@@ -1,0 +1,49 @@
+// A level of light or glow for each cell of a chunk and its border.
+import ./block { Block }
+import ./columns { Cell, Grid }
+import ./layer { Layer }
+import ./quad { Level }
+
+// One of a level's bits, counting from the lowest.
+internal type LevelBit = Int where 0 <= it < 4
+
+// A level is stored as if it were a block with those bits, so a bit that's the same throughout a
+// layer takes no room. There are no layers at all if every level is 0.
+internal type Levels { layers: List<Layer> = [] } where layers.size == 0 or layers.size == 64
+
+const dark_layer = Layer.air()
+
+internal inline fn Levels.is_dark(self) -> Bool { @layers.is_empty() }
+
+internal inline fn Levels.get(self, x: Cell, y: Cell, z: Cell) -> Level {
+  if @is_dark() { 0 } else { Int(@layers[y].get(x, z).bits()) }
+}
+
+internal fn Levels.set(edit self, x: Cell, y: Cell, z: Cell, level: Level) {
+  @edit_layer(y, (edit layer) => layer.set(x, z, Block(u16(level))))
+}
+
+// Returns the cells of a layer whose levels have a bit.
+internal inline fn Levels.grid(self, y: Cell, bit: LevelBit) -> read Grid {
+  if @is_dark() { dark_layer.grid(bit) } else { @layers[y].grid(bit) }
+}
+
+// Replaces one bit of a layer's levels. The `unread` cells get whatever takes the least room, so
+// that rock under an open sky, say, takes none.
+internal inline fn Levels.put_grid(edit self, y: Cell, bit: LevelBit, grid: Grid, unread: Grid) {
+  var ones: u64 = 0, zeros: u64 = 0
+  for z in 0..64 {
+    ones |= grid[z] & ~unread[z]
+    zeros |= ~grid[z] & ~unread[z]
+  }
+
+  if ones == 0 and @is_dark() { return }
+  kept: Grid = if ones == 0 { [0; 64] } else if zeros == 0 { [u64.max_value(); 64] } else { grid }
+  @edit_layer(y, (edit layer) => layer.put_grid(bit, kept))
+}
+
+inline fn Levels.edit_layer(edit self, y: Cell, change: fn(edit Layer)) {
+  if @is_dark() { @layers = List.filled(64, dark_layer) }
+  change(edit @layers[y])
+  if @layers[y] == dark_layer and @layers.all(layer => layer == dark_layer) { @layers = [] }
+}
