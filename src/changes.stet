@@ -24,15 +24,20 @@ internal fn Changes.add_border(edit self, dx: Offset, dz: Offset, ys: u64) {
   @borders[axis].add(overlap(dx), ys, overlap(dz))
 }
 
-inline fn Region.add(edit self, xs: u64, ys: u64, zs: u64) {
+internal inline fn Region.add(edit self, xs: u64, ys: u64, zs: u64) {
   @xs |= xs
   @ys |= ys
   @zs |= zs
 }
 
 // Returns the rows in which a face could have come, gone or changed its look. A face depends on its
-// own block and the one in front of it, and its shading on the eight around that one.
-internal inline fn Changes.stale_rows(self, rows_with_faces: fn(Region) -> RowSets) -> RowSets {
+// own block and the one in front of it, and its shading on the eight around that one. `relit` has
+// the cells whose light has changed.
+internal inline fn Changes.stale_rows(
+  self,
+  relit: Region,
+  rows_with_faces: fn(Region) -> RowSets,
+) -> RowSets {
   var stale = [[u64(0); 64]; 6]
   for direction in Direction.all {
     (planes, rows, _) = @edits.seen_from(direction)
@@ -47,13 +52,19 @@ internal inline fn Changes.stale_rows(self, rows_with_faces: fn(Region) -> RowSe
     for direction in Direction.all {
       (planes, rows, across) = border.seen_from(direction)
       fronted = behind(planes, direction)
-      edit found = stale[Int(direction)]
 
       // Only the faces that look straight at the border can come or go.
-      if across & inner_bits != 0 { add_rows(edit found, fronted, rows) }
-      for plane, shaded in touching[Int(direction)] {
-        found[plane] |= if (fronted >> plane) & 1 == 1 { shaded } else { 0 }
-      }
+      if across & inner_bits != 0 { add_rows(edit stale[Int(direction)], fronted, rows) }
+      add_planes(edit stale[Int(direction)], fronted, touching[Int(direction)])
+    }
+  }
+
+  // Light changes the look of the faces that are there, and makes none come or go.
+  if relit.ys != 0 {
+    touching = rows_with_faces(relit.widened())
+    for direction in Direction.all {
+      fronted = behind(relit.seen_from(direction).0, direction)
+      add_planes(edit stale[Int(direction)], fronted, touching[Int(direction)])
     }
   }
 
@@ -62,6 +73,13 @@ internal inline fn Changes.stale_rows(self, rows_with_faces: fn(Region) -> RowSe
 
 inline fn add_rows(edit found: Grid, planes: u64, rows: u64) {
   each_bit(planes & inner_bits, plane => found[plane] |= rows & inner_bits)
+}
+
+// Adds the rows that another set has in some planes.
+inline fn add_planes(edit found: Grid, planes: u64, other: Grid) {
+  for plane, rows in other {
+    found[plane] |= if (planes >> plane) & 1 == 1 { rows } else { 0 }
+  }
 }
 
 // Returns the planes whose faces look straight at the cells of some others.

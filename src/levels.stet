@@ -9,9 +9,11 @@ internal type LevelBit = Int where 0 <= it < 4
 
 // A level is stored as if it were a block with those bits, so a bit that's the same throughout a
 // layer takes no room. There are no layers at all if every level is 0.
-internal type Levels { layers: List<Layer> = [] } where layers.size == 0 or layers.size == 64
+internal type Levels { layers: List<Layer> } where layers.size == 0 or layers.size == 64
 
 const dark_layer = Layer.air()
+
+internal fn Levels.dark() -> Levels { Levels { layers: [] } }
 
 internal inline fn Levels.is_dark(self) -> Bool { @layers.is_empty() }
 

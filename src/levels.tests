@@ -1,7 +1,7 @@
 import ./samples { Spot, spots }
 
 test "levels read back what was set" (edits: List<(Spot, Spot, Spot, Level)>) {
-  var levels = Levels {}, expected = Map<(Int, Int, Int), Int>()
+  var levels = Levels.dark(), expected = Map<(Int, Int, Int), Int>()
   for (x, y, z, level) in edits {
     levels.set(spots[x] + 1, spots[y] + 1, spots[z] + 1, level)
     expected[(x, y, z)] = level
@@ -16,7 +16,7 @@ test "levels read back what was set" (edits: List<(Spot, Spot, Spot, Level)>) {
 }
 
 test "a grid replaces one bit of one layer" {
-  var levels = Levels {}, grid = [u64(0); 64]
+  var levels = Levels.dark(), grid = [u64(0); 64]
   levels.set(1, 5, 2, 0b0101)
   grid[3] = 0b10
   levels.put_grid(5, 2, grid, [0; 64])
@@ -29,7 +29,7 @@ test "a grid replaces one bit of one layer" {
 
 test "a bit that only varies among unread cells takes no room" {
   (low_half, high_half) = ([u64(0xffff_ffff); 64], [~u64(0xffff_ffff); 64])
-  var levels = Levels {}
+  var levels = Levels.dark()
   levels.put_grid(5, 1, low_half, low_half)
   expect levels.is_dark()
   levels.put_grid(5, 1, low_half, high_half)

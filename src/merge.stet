@@ -14,7 +14,8 @@ import ./chunk { Chunk }
 import ./columns {
   Cell, Inner, bits_from, combined, each_bit, first_bit, has, next_bit, same_bits, visit_next,
 }
-import ./quad { Direction, Length, Quad, shape_and_height, shape_ignores_height }
+import ./light { Light }
+import ./quad { Direction, FaceLight, Length, Quad, shape_and_height, shape_ignores_height }
 import ./rules {
   Plane, count_grows, count_steps, found, has_owner, is_before, listed, owns, quad_fields,
   run_is_uniform, same_look, split_at,
@@ -23,7 +24,7 @@ import ./shading { Shading }
 import ./survey { Survey }
 
 // One row of a plane. The `differs` words compare each block with the next one in this row, and
-// with the one in the next row.
+// with the one in the next row. Once the row is lit, they compare the faces' light too.
 internal data Row { faces: u64, differs_across: u64, differs_along: u64, shading: Shading }
 
 internal spec fn Row.is_of(self, plane: Plane, at: Int) -> Bool {
@@ -42,8 +43,38 @@ internal spec fn Row.is_of(self, plane: Plane, at: Int) -> Bool {
 internal data Run { row: Inner, start: Inner, width: Length, shading: u8 }
 
 // The plane that's being merged, and where its blocks are read from. `unpacked` is empty, or has
-// all of the chunk's blocks.
-internal data Source { chunk: read Chunk, unpacked: [Block], direction: Direction, plane: Inner }
+// all of the chunk's blocks. There's no `light` in an unlit world, or for a chunk on its own.
+internal data Source {
+  chunk: read Chunk,
+  light: read Light?,
+  unpacked: [Block],
+  direction: Direction,
+  plane: Inner,
+}
+
+// Returns the light of the cell that's in front of a place in the plane.
+inline fn Source.light_at(self, row: Cell, bit: Cell) -> FaceLight {
+  light = @light else return 0
+  front = if @direction is :plus_x | :plus_y | :plus_z { @plane + 1 } else { @plane - 1 }
+  match @direction {
+    :plus_x | :minus_x => light.facing(front, row, bit)
+    :plus_y | :minus_y => light.facing(bit, front, row)
+    :plus_z | :minus_z => light.facing(bit, row, front)
+  }
+}
+
+// Returns a row in which faces also differ if their light does.
+internal inline fn Source.lit_row(self, at: Inner, row: Row) -> Row {
+  if @light is none { return row }
+  var across = row.differs_across, along = row.differs_along
+  each_bit(row.faces & ~(across & along), i => {
+    light = @light_at(at, i)
+    across |= u64(Int(light != @light_at(at, i + 1))) << i
+    along |= u64(Int(light != @light_at(at + 1, i))) << i
+  })
+
+  Row { ..row, differs_across: across, differs_along: along }
+}
 
 // Returns a rectangle that's one row high.
 inline fn Source.new_quad(self, run: Run) -> Quad {
@@ -67,7 +98,8 @@ inline fn Source.new_quad(self, run: Run) -> Quad {
 
   prove if @is_valid() { block.bits() == @chunk.cell(x, y, z) }
 
-  Quad.new(x - 1, y - 1, z - 1, run.width, 1, @direction, block, run.shading)
+  light = @light_at(run.row, run.start)
+  Quad.new(x - 1, y - 1, z - 1, run.width, 1, @direction, block, run.shading, light)
 }
 
 // For each bit, the latest rectangle that started there. It's only scratch space, but it's too
@@ -115,7 +147,7 @@ internal inline fn merge_plane(
 
     proof visit_next(rows, pending)
     at: Inner = pending.trailing_zeros()
-    row = survey.row(source.chunk, source.direction, source.plane, at)
+    row = source.lit_row(at, survey.row(source.chunk, source.direction, source.plane, at))
     sweep.add_row(at, row, edit openings, edit quads, source)
 
     pending &= pending - 1

@@ -3,9 +3,10 @@ part proofs/mesher
 
 import masks
 import ./block { Block }
-import ./changes { Changes, whole_chunk }
+import ./changes { Changes, Region, whole_chunk }
 import ./chunk { Chunk }
 import ./columns { Grid, Inner, each_bit, has, widened }
+import ./light { Light }
 import ./merge { Openings, Source, bare_plane, is_bare, is_unpacked, mend_plane, merge_plane }
 import ./mesh { Ends, Mesh, Side }
 import ./quad { Direction, Quad }
@@ -31,16 +32,24 @@ pub fn Mesher.new() -> Mesher { Mesher { survey: Survey.new(), quads: [] } }
 pub fn Mesher.mesh(edit self, chunk: Chunk) -> List<Quad> {
   claim result == chunk_mesh(chunk)
 
-  _ = @merge_all(chunk)
+  _ = @merge_unlit(chunk)
 
   // The list that grew is kept, so the caller's takes one allocation of the right size.
   copy @quads
 }
 
-// Brings a mesh up to date. It has to be a new one, or that of the chunk before its `changes`.
-internal fn Mesher.update(edit self, edit mesh: Mesh, chunk: Chunk, changes: Changes) {
-  if not mesh.sides.is_empty() { return @mend(edit mesh, chunk, changes) }
-  all_ends = @merge_all(chunk)
+// Brings a mesh up to date. It has to be a new one, or that of the chunk before its `changes`, and
+// before the light changed in the cells `relit`.
+internal fn Mesher.update(
+  edit self,
+  edit mesh: Mesh,
+  chunk: Chunk,
+  changes: Changes,
+  light: read Light? = none,
+  relit: Region = Region {},
+) {
+  if not mesh.sides.is_empty() { return @mend(edit mesh, chunk, changes, light, relit) }
+  all_ends = if light is some(lit) { @merge_lit(chunk, lit) } else { @merge_unlit(chunk) }
   if @quads.is_empty() { return }
   mesh.sides.reserve_exact(6)
   var start = 0
@@ -50,8 +59,16 @@ internal fn Mesher.update(edit self, edit mesh: Mesh, chunk: Chunk, changes: Cha
   }
 }
 
+// Each of these two gets its own copy of the code, since even testing for light makes an unlit mesh
+// take a third longer.
+simd fn Mesher.merge_unlit(edit self, chunk: Chunk) -> [Ends; 6] { @merge_all(chunk, none) }
+
+simd fn Mesher.merge_lit(edit self, chunk: Chunk, light: Light) -> [Ends; 6] {
+  @merge_all(chunk, light)
+}
+
 // Puts all of a chunk's rectangles in `quads`, and returns where each plane ends in its side.
-simd fn Mesher.merge_all(edit self, chunk: Chunk) -> [Ends; 6] {
+inline fn Mesher.merge_all(edit self, chunk: Chunk, light: read Light?) -> [Ends; 6] {
   claim @quads == chunk_mesh(chunk)
 
   @quads.clear()
@@ -64,12 +81,12 @@ simd fn Mesher.merge_all(edit self, chunk: Chunk) -> [Ends; 6] {
   @survey.reset()
   @unpacked.clear()
   rows = @survey.rows_with_faces(chunk, whole_chunk)
-  @merge_side(chunk, rows, :plus_x, edit ends)
-  @merge_side(chunk, rows, :minus_x, edit ends)
-  @merge_side(chunk, rows, :plus_y, edit ends)
-  @merge_side(chunk, rows, :minus_y, edit ends)
-  @merge_side(chunk, rows, :plus_z, edit ends)
-  @merge_side(chunk, rows, :minus_z, edit ends)
+  @merge_side(chunk, light, rows, :plus_x, edit ends)
+  @merge_side(chunk, light, rows, :minus_x, edit ends)
+  @merge_side(chunk, light, rows, :plus_y, edit ends)
+  @merge_side(chunk, light, rows, :minus_y, edit ends)
+  @merge_side(chunk, light, rows, :plus_z, edit ends)
+  @merge_side(chunk, light, rows, :minus_z, edit ends)
   ends
 }
 
@@ -77,6 +94,7 @@ simd fn Mesher.merge_all(edit self, chunk: Chunk) -> [Ends; 6] {
 inline fn Mesher.merge_side(
   edit self,
   chunk: Chunk,
+  light: read Light?,
   with_faces: RowSets,
   direction: Direction,
   edit ends: [Ends; 6],
@@ -96,7 +114,7 @@ inline fn Mesher.merge_side(
     if rows != 0 {
       if @quads.size > crowded_count and @unpacked.is_empty() { unpack(chunk, edit @unpacked) }
       @survey.prepare(chunk, direction, plane, rows)
-      source = Source { chunk, unpacked: @unpacked, direction, plane }
+      source = Source { chunk, light, unpacked: @unpacked, direction, plane }
       merge_plane(source, @survey, rows, edit openings, edit @quads)
     }
 
@@ -115,9 +133,16 @@ inline fn unpack(chunk: Chunk, edit blocks: List<Block>) {
   }
 }
 
-simd fn Mesher.mend(edit self, edit mesh: Mesh, chunk: Chunk, changes: Changes) {
+simd fn Mesher.mend(
+  edit self,
+  edit mesh: Mesh,
+  chunk: Chunk,
+  changes: Changes,
+  light: read Light?,
+  relit: Region,
+) {
   @survey.reset()
-  stale = changes.stale_rows(region => @survey.rows_with_faces(chunk, region))
+  stale = changes.stale_rows(relit, region => @survey.rows_with_faces(chunk, region))
 
   // An edit's chunk is seldom in the cache, and it's quicker to ask for all its parts at once.
   for direction, side in mesh.sides {
@@ -126,12 +151,12 @@ simd fn Mesher.mend(edit self, edit mesh: Mesh, chunk: Chunk, changes: Changes) 
   }
 
   each_bit(widened(widened(changes.edits.ys)), y => chunk.layers[y].prefetch())
-  @mend_side(edit mesh, chunk, stale, :plus_x)
-  @mend_side(edit mesh, chunk, stale, :minus_x)
-  @mend_side(edit mesh, chunk, stale, :plus_y)
-  @mend_side(edit mesh, chunk, stale, :minus_y)
-  @mend_side(edit mesh, chunk, stale, :plus_z)
-  @mend_side(edit mesh, chunk, stale, :minus_z)
+  @mend_side(edit mesh, chunk, light, stale, :plus_x)
+  @mend_side(edit mesh, chunk, light, stale, :minus_x)
+  @mend_side(edit mesh, chunk, light, stale, :plus_y)
+  @mend_side(edit mesh, chunk, light, stale, :minus_y)
+  @mend_side(edit mesh, chunk, light, stale, :plus_z)
+  @mend_side(edit mesh, chunk, light, stale, :minus_z)
 }
 
 // Replaces all the planes from the first stale one to the last.
@@ -139,6 +164,7 @@ inline fn Mesher.mend_side(
   edit self,
   edit mesh: Mesh,
   chunk: Chunk,
+  light: read Light?,
   stale: RowSets,
   direction: Direction,
 ) {
@@ -151,13 +177,14 @@ inline fn Mesher.mend_side(
   (first, last) = (planes.trailing_zeros(), planes.bit_width() - 1)
   @quads.clear()
   for plane in first..=last {
+    source = Source { chunk, light, unpacked: [], direction, plane }
     mend_plane(
       rows[plane],
       side.plane(plane),
       edit openings,
       edit @quads,
-      at => @survey.lone_row(chunk, direction, plane, at),
-      Source { chunk, unpacked: [], direction, plane },
+      at => source.lit_row(at, @survey.lone_row(chunk, direction, plane, at)),
+      source,
       quad => place_of(quad, direction),
     )
 

@@ -31,8 +31,10 @@ fn keeps_its_shading_when_stretched(quad: Quad) -> Bool {
   (quad.width() == 1 or (a, c) == (b, d)) and (quad.height() == 1 or (a, b) == (c, d))
 }
 
-fn expect_rules_hold(chunk: Chunk, quads: [Quad]) {
-  faces = plain.exposed_faces(chunk)
+fn expect_rules_hold(chunk: Chunk, quads: [Quad], light: Light = Light {}) {
+  faces = plain.exposed_faces(chunk, ((x, y, z)) => {
+    (light.sun.get(x + 1, y + 1, z + 1), light.lamp.get(x + 1, y + 1, z + 1))
+  })
 
   // Each covered face is crossed off, so one that's hidden or is covered twice isn't found.
   var uncovered = copy faces
@@ -244,4 +246,56 @@ test "a mended mesh is the plain version's" (palette: Palette, seed: u32) {
   }
 
   expect_rules_hold(chunk, mesh.quads())
+}
+
+test "faces merge only if their lamplight and their halved sunlight match" {
+  direction = each(Direction.all)
+  step = each(direction.across, direction.along)
+  (sunlight, lamplight, count) = each((1, 0, 6), (2, 0, 7), (8, 0, 7), (0, 1, 7), (0, 8, 7))
+  (x, y, z) = plain.moved((9, 9, 9), step)
+  chunk = chunk_with([(9, 9, 9, :stone), (x, y, z, :stone)])
+  front = plain.moved((x + 1, y + 1, z + 1), direction.normal)
+  var mesher = Mesher.new(), mesh = Mesh {}, light = Light {}
+  light.sun.set(front.0, front.1, front.2, sunlight)
+  light.lamp.set(front.0, front.1, front.2, lamplight)
+  mesher.update(edit mesh, chunk, Changes {}, light)
+  expect mesh.quads().size == count
+}
+
+// Gives a box of cells any light, and returns them.
+fn relight_any_box(edit light: Light, center: Int, edit rng: random.Rng) -> Region {
+  (sunlight, lamplight) = (rng.below(16), rng.below(16))
+  from = List.filled_by(3, _ => max(center - 4 + rng.below(9), 0))
+  to = from.map(at => min(at + 1 + rng.below(6), 64))
+  var relit = Region {}
+  for x in from[0]..to[0] {
+    for y in from[1]..to[1] {
+      for z in from[2]..to[2] {
+        light.sun.set(x, y, z, sunlight)
+        light.lamp.set(x, y, z, lamplight)
+        relit.add(u64(1) << x, u64(1) << y, u64(1) << z)
+      }
+    }
+  }
+
+  relit
+}
+
+test "a lit mesh keeps the rules, and is mended as its light and its blocks change" (
+  palette: Palette,
+  seed: u32,
+) {
+  var rng = random.new(seed), mesher = Mesher.new(), mesh = Mesh {}, chunk = Chunk.new()
+  var light = Light {}
+  center = [2, 30, 59][rng.below(3)]
+  for count in [20, 0, 0, 1, 0, 2, 0, 0] {
+    var changes = Changes {}, fresh = Mesh {}
+    scatter(edit chunk, edit changes, palette, center, count, edit rng)
+    relit = relight_any_box(edit light, center, edit rng)
+    mesher.update(edit mesh, chunk, changes, light, relit)
+    mesher.update(edit fresh, chunk, Changes {}, light)
+    expect mesh.quads() == fresh.quads()
+  }
+
+  expect_rules_hold(chunk, mesh.quads(), light)
 }

@@ -1,5 +1,5 @@
-// The spec's rules, a face at a time. This looks only at a chunk's blocks, and never at its
-// columns.
+// The spec's rules, a face at a time. This looks only at a chunk's blocks and light, and never at
+// its columns.
 import ./block { Block }
 import ./chunk { Chunk }
 import ./quad { Direction, Quad }
@@ -8,7 +8,7 @@ pub type Point = (Int, Int, Int)
 
 pub data Face { at: Point, direction: Direction }
 
-pub data Look { block: Block, darkness: List<Int> }
+pub data Look { block: Block, darkness: List<Int>, sunlight: Int, lamplight: Int }
 
 pub fn moved(from: Point, step: Point, times: Int = 1) -> Point {
   (from.0 + times * step.0, from.1 + times * step.1, from.2 + times * step.2)
@@ -36,8 +36,9 @@ fn is_opaque_in_front(chunk: Chunk, face: Face) -> Bool {
   block_at(chunk, moved(face.at, face.direction.normal)).is_opaque()
 }
 
-// Returns the exposed faces in order of y, then z, then x.
-pub fn exposed_faces(chunk: Chunk) -> Map<Face, Look> {
+// Returns the exposed faces in order of y, then z, then x. `light_at` returns a cell's sunlight and
+// lamplight.
+pub fn exposed_faces(chunk: Chunk, light_at: fn(Point) -> (Int, Int)) -> Map<Face, Look> {
   var faces = Map<Face, Look>()
   for y in 0..62 {
     for z in 0..62 {
@@ -47,7 +48,13 @@ pub fn exposed_faces(chunk: Chunk) -> Map<Face, Look> {
         for direction in Direction.all {
           if hides(block_at(chunk, moved((x, y, z), direction.normal)), block) { continue }
           face = Face { at: (x, y, z), direction }
-          faces[face] = Look { block, darkness: corners.map(at => darkness(chunk, face, at)) }
+          (sunlight, lamplight) = light_at(moved(face.at, direction.normal))
+          faces[face] = Look {
+            block,
+            darkness: corners.map(at => darkness(chunk, face, at)),
+            sunlight: sunlight / 2,
+            lamplight,
+          }
         }
       }
     }
@@ -85,7 +92,8 @@ pub fn greedy_mesh(faces: Map<Face, Look>) -> List<Quad> {
 
     (x, y, z) = first.at
     shading = corners.sum(corner => look.darkness[corner] * 4.pow(corner))
-    quads.push(Quad.new(x, y, z, width, height, first.direction, look.block, u8(shading)))
+    light = 16 * look.sunlight + look.lamplight
+    quads.push(Quad.new(x, y, z, width, height, first.direction, look.block, u8(shading), light))
   }
 
   quads
@@ -116,5 +124,10 @@ fn first_face(quad: Quad) -> Face {
 }
 
 fn look_of(quad: Quad) -> Look {
-  Look { block: quad.block(), darkness: corners.map(corner => quad.darkness(corner)) }
+  Look {
+    block: quad.block(),
+    darkness: corners.map(corner => quad.darkness(corner)),
+    sunlight: quad.sunlight(),
+    lamplight: quad.lamplight(),
+  }
 }
