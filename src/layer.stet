@@ -179,6 +179,18 @@ internal inline fn Layer.only_block(self) -> Block? {
   if @varying == 0 { Block(@common) } else { none }
 }
 
+// Returns the blocks that are opaque.
+internal inline fn Layer.opaque(self) -> Grid {
+  var found = uniform_grids[Int(@common != 0)]
+  for grid in @grids {
+    for z in 0..64 { found[z] |= grid[z] }
+  }
+
+  glass = @grid(15)
+  for z in 0..64 { found[z] &= ~glass[z] }
+  found
+}
+
 internal inline fn Layer.get(self, x: Cell, z: Cell) -> Block {
   claim result.bits() == @bits_at(x, z)
 
