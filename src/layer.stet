@@ -191,6 +191,17 @@ internal inline fn Layer.opaque(self) -> Grid {
   found
 }
 
+// Returns the cells that hold a block, which has to be one of this layer's.
+internal inline fn Layer.cells_of(self, block: Block) -> Grid {
+  var found = [all_ones; 64]
+  each_bit(@varying, bit => {
+    (grid, flipped) = (@grid(bit), if block.bits() & flag_of(bit) == 0 { all_ones } else { 0 })
+    for z in 0..64 { found[z] &= grid[z] ^ flipped }
+  })
+
+  found
+}
+
 internal inline fn Layer.get(self, x: Cell, z: Cell) -> Block {
   claim result.bits() == @bits_at(x, z)
 
