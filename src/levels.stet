@@ -30,6 +30,31 @@ internal inline fn Levels.grid(self, y: Cell, bit: LevelBit) -> read Grid {
   if @is_dark() { dark_layer.grid(bit) } else { @layers[y].grid(bit) }
 }
 
+// Visits some rows of a layer, once for each level but 0 that a row has, with that level's cells.
+internal inline fn Levels.each_level(
+  self,
+  y: Cell,
+  start: Int,
+  end: Int,
+  visit: fn(Cell, Level, u64),
+) {
+  if @is_dark() or @layers[y] == dark_layer { return }
+  (ones, twos, fours, eights) = (@grid(y, 0), @grid(y, 1), @grid(y, 2), @grid(y, 3))
+  for z in start..end {
+    var left = ones[z] | twos[z] | fours[z] | eights[z]
+    while left != 0 {
+      level = @get(left.trailing_zeros(), y, z)
+      var cells = left
+      for bit, row in [ones[z], twos[z], fours[z], eights[z]] {
+        cells &= if (level >> bit) & 1 == 1 { row } else { ~row }
+      }
+
+      visit(z, level, cells)
+      left &= ~cells
+    }
+  }
+}
+
 // Replaces one bit of a layer's levels. The `unread` cells get whatever takes the least room, so
 // that rock under an open sky, say, takes none.
 internal inline fn Levels.put_grid(edit self, y: Cell, bit: LevelBit, grid: Grid, unread: Grid) {
