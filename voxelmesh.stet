@@ -6,6 +6,7 @@ pub module
 import ./src/block
 import ./src/chunk
 import ./src/columns
+import ./src/lamps
 import ./src/mesher
 import ./src/quad
 import ./src/world
@@ -18,6 +19,7 @@ pub type Direction = quad.Direction
 pub type Corner = quad.Corner
 pub type Darkness = quad.Darkness
 pub type Level = quad.Level
+pub type Glow = lamps.Glow
 pub type Quad = quad.Quad
 pub type Vertex = quad.Vertex
 pub type Padded = chunk.Padded

@@ -30,6 +30,8 @@ fn Span.in_chunk(self, offset: Offset) -> Span {
   Span { start: max(@start - chunk_size * offset, 1), end: min(@end - chunk_size * offset, 63) }
 }
 
+fn Span.overlaps(self, offset: Offset) -> Bool { @in_chunk(offset).size() > 0 }
+
 // The lamps of one glow in one row.
 data Seed { at: Int, glow: Level, cells: u64 }
 
@@ -59,9 +61,18 @@ internal fn Window.around(xs: Span, ys: Span, zs: Span) -> Window {
   }
 }
 
-// Whether any of the chunk at an offset is in the window. Only those can be added.
-internal fn Window.overlaps(self, dx: Offset, dy: Offset, dz: Offset) -> Bool {
-  @xs.in_chunk(dx).size() > 0 and @ys.in_chunk(dy).size() > 0 and @zs.in_chunk(dz).size() > 0
+// Returns the offsets of the chunks that are partly in the window. Only those can be added.
+internal fn Window.chunk_offsets(self) -> List<(Offset, Offset, Offset)> {
+  var offsets = List<(Offset, Offset, Offset)>()
+  for dx in -1..=1 {
+    for dy in -1..=1 {
+      for dz in -1..=1 {
+        if @xs.overlaps(dx) and @ys.overlaps(dy) and @zs.overlaps(dz) { offsets.push((dx, dy, dz)) }
+      }
+    }
+  }
+
+  offsets
 }
 
 internal simd fn Window.add_blocks(edit self, chunk: Chunk, dx: Offset, dy: Offset, dz: Offset) {
@@ -96,6 +107,8 @@ internal fn Window.add_glows(edit self, glows: Levels, dx: Offset, dy: Offset, d
     })
   }
 }
+
+internal fn Window.has_lamps(self) -> Bool { not @seeds.is_empty() }
 
 inline fn Window.row(self, y: Int, z: Int) -> Int { (y - @ys.start) * @zs.size() + z - @zs.start }
 

@@ -2,10 +2,12 @@
 import ./block { Block }
 import ./changes { Changes }
 import ./chunk { Chunk, Padded, air }
-import ./columns { Offset }
+import ./columns { Inner, Offset }
+import ./lamps { Glow, Lamps }
+import ./lighting { Lighting }
 import ./mesh { Mesh }
 import ./mesher { Mesher }
-import ./quad { Coordinate, Quad, chunk_size }
+import ./quad { Coordinate, Level, Quad, chunk_size }
 
 // A chunk's place, counted in chunks. Its first block is at chunk_size times this.
 pub data ChunkPosition { x: Int, y: Int, z: Int }
@@ -21,7 +23,13 @@ pub fn ChunkPosition.of_block(x: Int, y: Int, z: Int) -> ChunkPosition {
 }
 
 // A loaded chunk, with its latest mesh and what has changed since then.
-type Entry { chunk: Chunk, mesh: Mesh = Mesh {}, changes: Changes = Changes {} }
+internal type Entry {
+  internal readonly chunk: Chunk,
+  mesh: Mesh = Mesh {},
+  changes: Changes = Changes {},
+}
+
+internal type Chunks = Map<ChunkPosition, Entry>
 
 // Returns whether that changed anything.
 inline fn Entry.set(edit self, x: Padded, y: Padded, z: Padded, block: Block) -> Bool {
@@ -39,14 +47,22 @@ fn Entry.copy_border(edit self, neighbor: Chunk, dx: Offset, dy: Offset, dz: Off
 
 // Wherever there's no chunk, the world is air.
 pub type World {
-  chunks: Map<ChunkPosition, Entry>,
+  chunks: Chunks,
   marked: Set<ChunkPosition>,
   mesher: Mesher,
+  lighting: Lighting? = none,
   // Edits come in runs, so this guess at the next one's place in `chunks` saves most lookups.
   last_edited: Size = 0,
 }
 
+// Returns a world without light.
 pub fn World.new() -> World { World { chunks: Map(), marked: Set(), mesher: Mesher.new() } }
+
+// Returns a world with sunlight, and with lamplight from each kind of block in `lamps`. It panics
+// if air is one of them.
+pub fn World.lit(lamps: Map<Block, Glow>) -> World {
+  World { ..World.new(), lighting: Lighting.new(Lamps.new(lamps)) }
+}
 
 pub fn World.chunk(self, position: ChunkPosition) -> read Chunk? {
   entry = try @chunks.get(position)
@@ -59,6 +75,19 @@ pub fn World.get(self, x: Int, y: Int, z: Int) -> Block {
   slot = @slot_of(ChunkPosition.of_block(x, y, z)) else return Block.air()
   @chunks.value_at(slot).chunk.get(local(x), local(y), local(z))
 }
+
+// Returns a cell's sunlight, from 0 to 15. It's right whether or not the marked chunks have been
+// rebuilt. It panics in an unlit world.
+pub fn World.sunlight(self, x: Int, y: Int, z: Int) -> Level {
+  @light().sunlight(@chunks, ChunkPosition.of_block(x, y, z), inner(x), inner(y), inner(z))
+}
+
+// The same for its lamplight.
+pub fn World.lamplight(self, x: Int, y: Int, z: Int) -> Level {
+  @light().lamplight(@chunks, ChunkPosition.of_block(x, y, z), inner(x), inner(y), inner(z))
+}
+
+fn World.light(self) -> read Lighting { @lighting else panic("an unlit world has no light") }
 
 inline fn World.slot_of(self, position: ChunkPosition) -> Int? {
   is_guessed = @last_edited < @chunks.size and @chunks.key_at(@last_edited) == position
@@ -79,6 +108,19 @@ pub simd fn World.set(edit self, x: Int, y: Int, z: Int, block: Block) {
 
   claim @has_marks_of(old self)
 
+  before = if @lighting is none { block } else { @get(x, y, z) }
+  @store(x, y, z, block)
+  if before != block { @note_light_edit(x, y, z, before) }
+}
+
+fn World.note_light_edit(edit self, x: Int, y: Int, z: Int, before: Block) {
+  edit lighting = @lighting else return
+  home = ChunkPosition.of_block(x, y, z)
+  lighting.note_edit(home, @chunks[home].chunk, inner(x), inner(y), inner(z), before)
+}
+
+// Does all of `set` that isn't about light.
+inline fn World.store(edit self, x: Int, y: Int, z: Int, block: Block) {
   home = ChunkPosition.of_block(x, y, z)
   slot = @slot_of(home) else {
     if block.is_air() { return }
@@ -143,6 +185,7 @@ pub fn World.load(edit self, position: ChunkPosition, take chunk: Chunk) {
     }
   }
 
+  if edit @lighting is some(lighting) { lighting.load(position, chunk) }
   @chunks[position] = Entry { chunk }
   @marked.add(position)
 }
@@ -155,6 +198,7 @@ pub fn World.unload(edit self, position: ChunkPosition) -> Chunk? {
 
   entry = try @chunks.swap_remove(position)
   @marked.add(position)
+  if edit @lighting is some(lighting) { lighting.unload(position) }
   for (dx, dy, dz) in neighbor_offsets {
     if position.beside(dx, dy, dz) is some(beside) and edit @chunks.get(beside) is some(neighbor) {
       if neighbor.copy_border(air, -dx, -dy, -dz) { @marked.add(beside) }
@@ -186,6 +230,8 @@ pub fn World.rebuild(edit self, position: ChunkPosition) -> List<Quad> {
 }
 
 fn local(at: Int) -> Coordinate { at.floor_mod(chunk_size) }
+
+fn inner(at: Int) -> Inner { local(at) + 1 }
 
 // Along one axis, a chunk that has a block inside it or in its border, and the block's position
 // there.
@@ -220,7 +266,7 @@ fn all_neighbor_offsets() -> List<(Offset, Offset, Offset)> {
 }
 
 // This is none only beyond the largest or the smallest Int, where there can be no chunk.
-fn ChunkPosition.beside(self, dx: Offset, dy: Offset, dz: Offset) -> ChunkPosition? {
+internal fn ChunkPosition.beside(self, dx: Offset, dy: Offset, dz: Offset) -> ChunkPosition? {
   ChunkPosition { x: try @x.checked_add(dx), y: try @y.checked_add(dy), z: try @z.checked_add(dz) }
 }
 

@@ -1,0 +1,200 @@
+import random
+import ./lamps { Glow }
+import ./plain { Point }
+import ./plain_light { Lights }
+import ./world { World }
+
+const stone = Block.opaque(1)
+const lamp = Block.opaque(2)
+const glass = Block.glass(1)
+const glass_lamp = Block.glass(2)
+const dim_lamp = Block.opaque(3)
+
+fn glows() -> Map<Block, Glow> { Map.of_pairs([(lamp, 15), (glass_lamp, 4), (dim_lamp, 4)]) }
+
+fn place(x: Int, y: Int, z: Int) -> ChunkPosition { ChunkPosition { x, y, z } }
+
+// The box includes both of its corners.
+fn fill(edit world: World, low: Point, high: Point, block: Block) {
+  for x in low.0..=high.0 {
+    for y in low.1..=high.1 {
+      for z in low.2..=high.2 { world.set(x, y, z, block) }
+    }
+  }
+}
+
+test "an empty world is sunlit everywhere" {
+  at = each(Int.min_value(), -1, 0, Int.max_value())
+  world = World.lit(each(glows(), Map<Block, Glow>()))
+  expect (world.sunlight(at, at, at), world.lamplight(at, at, at)) == (15, 0)
+}
+
+test "sunlight creeps in under a floor, through air that has no chunk" {
+  var world = World.lit(glows())
+  fill(edit world, (0, 0, 0), (61, 0, 61), stone)
+  expect [0, 5, 30].map(x => world.sunlight(x, -1, 30)) == [14, 9, 0]
+}
+
+test "a sealed box is dark until it has a skylight" {
+  var world = World.lit(glows())
+  fill(edit world, (10, 10, 10), (20, 20, 20), stone)
+  fill(edit world, (11, 11, 11), (19, 19, 19), Block.air())
+  expect every n in 0..729 { world.sunlight(11 + n % 9, 11 + n / 9 % 9, 11 + n / 81) == 0 }
+  world.set(15, 20, 15, glass)
+  expect (world.sunlight(15, 11, 15), world.sunlight(11, 11, 11)) == (15, 7)
+}
+
+test "a roof shades the ground however far above it is, until it's unloaded" {
+  var world = World.lit(glows())
+  world.set(5, 0, 5, stone)
+  fill(edit world, (4, 1_000_000, 4), (6, 1_000_000, 6), stone)
+  expect world.sunlight(5, 1, 5) == 13
+  _ = world.unload(place(0, 16_129, 0))
+  expect world.sunlight(5, 1, 5) == 15
+}
+
+test "light passes through a glass lamp, and around an opaque one" {
+  var world = World.lit(glows())
+  world.set(0, 0, 0, lamp)
+  world.set(3, 0, 0, glass_lamp)
+  expect (world.lamplight(3, 0, 0), world.lamplight(4, 0, 0)) == (12, 11)
+  world.set(3, 0, 0, dim_lamp)
+  expect (world.lamplight(3, 0, 0), world.lamplight(4, 0, 0)) == (4, 9)
+}
+
+test "light reaches as far as an Int does" {
+  (far, inward) = each((Int.min_value(), 1), (Int.max_value(), -1))
+  var world = World.lit(glows())
+  world.set(far, Int.max_value(), far, lamp)
+  expect world.lamplight(far + inward, Int.max_value() - 1, far + inward) == 12
+  expect world.sunlight(far, Int.min_value(), far) == 14
+
+  // No block's position names this chunk, but it's above them all.
+  world.load(place(0, Int.max_value(), 0), Chunk.filled_by((_, _, _) => stone))
+  expect world.sunlight(30, Int.min_value(), 30) == 0
+}
+
+// A lit world, and a plain record of its blocks. They lie around the line where four stacks of
+// chunks meet, in a box that's tall enough for a shadow to fall through a place with no chunk.
+type Game { world: World, blocks: List<Block>, rng: random.Rng }
+
+const side = 20
+const bottom = -16
+const top = 130
+
+fn Game.new(seed: u32) -> Game {
+  blocks = List.filled(4 * side * side * (top - bottom), Block.air())
+  Game { world: World.lit(glows()), blocks, rng: random.new(seed) }
+}
+
+fn index_of(at: Point) -> Int? {
+  (x, y, z) = at
+  if not (-side <= x < side and bottom <= y < top and -side <= z < side) { return none }
+  ((x + side) * 2 * side + z + side) * (top - bottom) + y - bottom
+}
+
+fn Game.lights(self) -> Lights {
+  Lights.new((-side - 1, bottom - 1, -side - 1), (side, top, side), glows(), at => {
+    if index_of(at) is some(index) { @blocks[index] } else { Block.air() }
+  })
+}
+
+// Most are near the point where eight chunks meet, and the rest in the highest chunks.
+fn Game.any_point(edit self) -> Point {
+  y = if @rng.chance(0.2) { top - 1 - @rng.below(6) } else { bottom + @rng.below(32) }
+  (@rng.below(2 * side) - side, y, @rng.below(2 * side) - side)
+}
+
+fn Game.any_block(edit self) -> Block {
+  [Block.air(), Block.air(), stone, stone, stone, glass, lamp, glass_lamp, dim_lamp][@rng.below(9)]
+}
+
+// Returns the cells of a box, which is often a slab or a wall.
+fn Game.any_box(edit self) -> List<Point> {
+  (x, y, z) = @any_point()
+  var radius = List.filled_by(3, _ => @rng.below(30))
+  radius[if @rng.chance(0.6) { 1 } else { @rng.below(3) }] = 0
+  var cells = List<Point>()
+  for dx in -radius[0]..=radius[0] {
+    for dy in -radius[1]..=radius[1] {
+      for dz in -radius[2]..=radius[2] {
+        if index_of((x + dx, y + dy, z + dz)) is not none { cells.push((x + dx, y + dy, z + dz)) }
+      }
+    }
+  }
+
+  cells
+}
+
+fn Game.record(edit self, at: Point, block: Block) {
+  @blocks[index_of(at) else panic("it's in the box")] = block
+}
+
+fn Game.set(edit self, at: Point, block: Block) {
+  @world.set(at.0, at.1, at.2, block)
+  @record(at, block)
+}
+
+fn Game.forget(edit self, position: ChunkPosition) {
+  for x in max(62 * position.x, -side)..min(62 * position.x + 62, side) {
+    for y in max(62 * position.y, bottom)..min(62 * position.y + 62, top) {
+      for z in max(62 * position.z, -side)..min(62 * position.z + 62, side) {
+        @record((x, y, z), Block.air())
+      }
+    }
+  }
+}
+
+// The chunk may come with blocks in its border, which must neither shade nor glow.
+fn Game.load(edit self, position: ChunkPosition) {
+  var chunk = Chunk.new()
+  @forget(position)
+  for _ in 0..@rng.below(4) {
+    block = @any_block()
+    for (x, y, z) in @any_box() {
+      at = [x - 62 * position.x, y - 62 * position.y, z - 62 * position.z]
+      if at.all(n => -1 <= n <= 62) { chunk.set(at[0], at[1], at[2], block) }
+      if at.all(n => 0 <= n < 62) { @record((x, y, z), block) }
+    }
+  }
+
+  @world.load(position, chunk)
+}
+
+fn Game.play(edit self) {
+  (x, y, z) = @any_point()
+  match @rng.below(10) {
+    0 => {
+      _ = @world.unload(ChunkPosition.of_block(x, y, z))
+      @forget(ChunkPosition.of_block(x, y, z))
+    }
+    1 => @load(ChunkPosition.of_block(x, y, z))
+    2..=4 => {
+      block = if @rng.chance(0.6) { stone } else { @any_block() }
+      for at in @any_box() { @set(at, block) }
+    }
+    else => {
+      // A block of a box, if the column has one, so that holes are made too.
+      heights = List
+        .filled_by(top - bottom, n => bottom + n)
+        .filter(at => not @world.get(x, at, z).is_air())
+      @set((x, if @rng.chance(0.5) { @rng.choice(heights) else y } else { y }, z), @any_block())
+    }
+  }
+}
+
+fn Game.expect_reads(edit self, lights: Lights) {
+  for _ in 0..300 {
+    (x, near, z) = @any_point()
+    y = if @rng.chance(0.2) { bottom + @rng.below(top - bottom) } else { near }
+    expect (@world.sunlight(x, y, z), @world.lamplight(x, y, z)) == lights.get((x, y, z))
+  }
+}
+
+test "the light is the plain version's, after any edits, loads and unloads" (seed: u32) {
+  set_time_limit(120s)
+
+  var game = Game.new(seed)
+  for _ in 0..25 { game.play() }
+  game.expect_reads(game.lights())
+}
