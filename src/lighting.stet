@@ -1,31 +1,62 @@
 // What a lit world keeps beside its blocks. A cell is given as a chunk's place and a position in
 // it, since a chunk can be loaded where its blocks' own positions wouldn't fit in an Int.
 import ./block { Block }
+import ./changes { Region }
 import ./chunk { Chunk, air }
 import ./columns { Grid, Inner }
 import ./lamps { Lamps }
 import ./levels { Levels }
-import ./quad { Level }
-import ./sky { Sky, roof_of }
+import ./light { Light }
+import ./quad { Level, chunk_size }
+import ./sky { Sky, no_roof, roof_of }
 import ./window { Span, Window }
-import ./world { ChunkPosition, Chunks }
+import ./world { ChunkPosition, Chunks, Marks }
 
-// `glows` only has the chunks with lamps in them.
-internal type Lighting { lamps: Lamps, sky: Sky, glows: Map<ChunkPosition, Levels> }
+// A chunk's light as it was when it was last rebuilt, and the cells in which it may have changed.
+type Kept { light: Light = Light {}, stale: Region = Region { xs: ~0, ys: ~0, zs: ~0 } }
+
+// `glows` only has the chunks with lamps in them, and `kept` those that may have had faces when
+// they were last rebuilt. Any other light is worked out when it's asked for.
+internal type Lighting {
+  lamps: Lamps,
+  sky: Sky,
+  glows: Map<ChunkPosition, Levels>,
+  kept: Map<ChunkPosition, Kept>,
+}
 
 internal fn Lighting.new(take lamps: Lamps) -> Lighting {
-  Lighting { lamps, sky: Sky.new(), glows: Map() }
+  Lighting { lamps, sky: Sky.new(), glows: Map(), kept: Map() }
 }
 
 // Notes a chunk that has been put at a place.
-internal fn Lighting.load(edit self, position: ChunkPosition, chunk: Chunk) {
-  @put_glows(position, @lamps.glows_in(chunk))
-  _ = @sky.put(position, roof_of(chunk))
+internal fn Lighting.load(edit self, position: ChunkPosition, chunk: Chunk, edit marked: Marks) {
+  (glows, roof) = (@lamps.glows_in(chunk), roof_of(chunk))
+
+  // An edit where there's no chunk loads one of air, and that mustn't mark chunks that are far
+  // away.
+  matters = @affects_light(position) or not glows.is_dark() or roof != no_roof
+  @kept.swap_remove(position)
+  @put_glows(position, glows)
+  bottom = @sky.put(position, roof)
+  if matters {
+    @spoil(position, all_inner, all_inner, all_inner, bottom, edit marked)
+  }
 }
 
-internal fn Lighting.unload(edit self, position: ChunkPosition) {
+internal fn Lighting.unload(edit self, position: ChunkPosition, edit marked: Marks) {
+  matters = @affects_light(position)
+  @kept.swap_remove(position)
   @glows.swap_remove(position)
-  _ = @sky.remove(position)
+  bottom = @sky.remove(position)
+  if matters {
+    @spoil(position, all_inner, all_inner, all_inner, bottom, edit marked)
+  }
+}
+
+const all_inner = Span { start: 1, end: 63 }
+
+fn Lighting.affects_light(self, position: ChunkPosition) -> Bool {
+  @glows.has(position) or @sky.roof(position) != no_roof
 }
 
 // Notes that one of a chunk's blocks has changed from `before`.
@@ -37,6 +68,7 @@ internal fn Lighting.note_edit(
   y: Inner,
   z: Inner,
   before: Block,
+  edit marked: Marks,
 ) {
   block = chunk.layers[y].get(x, z)
   glow = @lamps.glow_of(block)
@@ -44,14 +76,101 @@ internal fn Lighting.note_edit(
     var glows = @glows.swap_remove(position) else Levels.dark()
     glows.set(x, y, z, glow)
     @put_glows(position, glows)
+  } else if block.is_opaque() == before.is_opaque() {
+    return
   }
 
-  if block.is_opaque() == before.is_opaque() { return }
-  if opaque_above(chunk, x, y, z) is none and opaque_below(chunk, x, y, z) is none {
-    var roof = copy @sky.roof(position)
-    roof[z] ^= u64(1) << x
-    _ = @sky.put(position, roof)
+  // The highest opaque block of a column has a shadow, which goes down to the next one.
+  var ys = Span.at(y), bottom = position.y
+  if block.is_opaque() != before.is_opaque() and opaque_above(chunk, x, y, z) is none {
+    ground = opaque_below(chunk, x, y, z)
+    if not is_in(@sky.shade_over(position), x, z) { ys.start = (ground else 0) + 1 }
+    if ground is none {
+      var roof = copy @sky.roof(position)
+      roof[z] ^= u64(1) << x
+      bottom = @sky.put(position, roof)
+    }
   }
+
+  @spoil(position, Span.at(x), ys, Span.at(z), bottom, edit marked)
+}
+
+// Notes that the light may have changed anywhere within reach of a box, and marks the chunks that
+// could show it. The box is in the chunk at `home`, except that `ys` starts in the one whose y is
+// `bottom`.
+fn Lighting.spoil(
+  edit self,
+  home: ChunkPosition,
+  xs: Span,
+  ys: Span,
+  zs: Span,
+  bottom: Int,
+  edit marked: Marks,
+) {
+  for dx in -1..=1 {
+    for dz in -1..=1 {
+      (near_xs, near_zs) = (xs.with_reach().cells_at(dx), zs.with_reach().cells_at(dz))
+      if near_xs == 0 or near_zs == 0 { continue }
+
+      // There's no chunk beyond the ends of an Int, so it loses nothing to stop there.
+      beside = home.beside(dx, 0, dz) else continue
+      top = ChunkPosition { ..beside, y: home.y.saturating_add(1) }
+      @sky.each_down_from(top, bottom.saturating_sub(1), position => {
+        edit kept = @kept.get(position) else return
+        near_ys = Span {
+          start: ys.start + height_over(position.y, bottom),
+          end: ys.end + height_over(position.y, home.y),
+        }.with_reach().cells_at(0)
+
+        if near_ys == 0 { return }
+        kept.stale.add(near_xs, near_ys, near_zs)
+        marked.add(position)
+      })
+    }
+  }
+}
+
+// Returns how many cells the chunk at `y` is above the one at `base`, counting two chunks at most,
+// since those are out of reach already.
+fn height_over(base: Int, y: Int) -> Int { chunk_size * y.saturating_sub(base).clamp(-2, 2) }
+
+// Brings a loaded chunk's light up to date, and returns the cells in which it has changed.
+internal fn Lighting.refresh(edit self, chunks: Chunks, position: ChunkPosition) -> Region {
+  chunk = chunks[position].chunk
+  var relit = Region {}, kept = @kept.swap_remove(position) else Kept {}
+  if chunk.layers_with_faces() == 0 { return relit }
+  if kept.stale != Region {} {
+    (ys, zs) = (Span.around(kept.stale.ys), Span.around(kept.stale.zs))
+    for xs in Span.around(kept.stale.xs).strips() {
+      var window = Window.around(xs, ys, zs)
+      @add_blocks(chunks, position, edit window)
+      @add_glows(position, edit window)
+      window.sunlight().store(chunk, edit kept.light.sun, edit relit)
+      window.lamplight().store(chunk, edit kept.light.lamp, edit relit)
+    }
+  }
+
+  @kept[position] = Kept { light: kept.light, stale: Region {} }
+  relit
+}
+
+// Returns the light of a chunk that has just been refreshed, unless it has no faces.
+internal fn Lighting.light_of(self, position: ChunkPosition) -> read Light? {
+  kept = try @kept.get(position)
+  kept.light
+}
+
+// Returns a chunk's light, if it's kept and is up to date in a cell.
+fn Lighting.light_around(
+  self,
+  position: ChunkPosition,
+  x: Inner,
+  y: Inner,
+  z: Inner,
+) -> read Light? {
+  kept = try @kept.get(position)
+  if (kept.stale.xs >> x) & (kept.stale.ys >> y) & (kept.stale.zs >> z) & 1 == 1 { return none }
+  kept.light
 }
 
 fn Lighting.put_glows(edit self, position: ChunkPosition, take glows: Levels) {
@@ -87,8 +206,9 @@ internal fn Lighting.sunlight(
 ) -> Level {
   chunk = chunks.get(position)?.chunk else air
   if chunk.layers[y].get(x, z).is_opaque() { return 0 }
+  if @light_around(position, x, y, z) is some(light) { return light.sun.get(x, y, z) }
 
-  // Most of the cells that a game asks about are under the open sky.
+  // Most other cells that a game asks about are under the open sky.
   is_roofed = is_in(@sky.roof(position), x, z) and opaque_above(chunk, x, y, z) is not none
   if not is_roofed and not is_in(@sky.shade_over(position), x, z) { return 15 }
 
@@ -107,6 +227,7 @@ internal fn Lighting.lamplight(
 ) -> Level {
   block = (chunks.get(position)?.chunk else air).layers[y].get(x, z)
   if block.is_opaque() { return @lamps.glow_of(block) }
+  if @light_around(position, x, y, z) is some(light) { return light.lamp.get(x, y, z) }
 
   var window = Window.around(Span.at(x), Span.at(y), Span.at(z))
   @add_glows(position, edit window)

@@ -1,6 +1,8 @@
 import random
 import ./lamps { Glow }
+import ./mesher { Mesher }
 import ./plain { Point }
+import ./quad { Direction, Quad }
 import ./plain_light { Lights }
 import ./world { World }
 
@@ -23,6 +25,36 @@ fn fill(edit world: World, low: Point, high: Point, block: Block) {
   }
 }
 
+fn rebuild_all(edit world: World) {
+  for position in world.marked_chunks() { _ = world.rebuild(position) }
+}
+
+// Rebuilds a block's chunk, and returns the rectangle that covers one of its faces.
+fn face_of(edit world: World, at: Point, direction: Direction) -> Quad {
+  face = plain.Face { at: (at.0.floor_mod(62), at.1.floor_mod(62), at.2.floor_mod(62)), direction }
+  quads = world.rebuild(ChunkPosition.of_block(at.0, at.1, at.2))
+  quads.first_where(quad => plain.covered_faces([quad]).any(covered => covered.0 == face))
+    else panic("it isn't covered")
+}
+
+fn tops(edit world: World) -> List<Quad> {
+  world.rebuild(place(0, 0, 0)).filter(quad => quad.direction() is :plus_y and quad.y() == 0)
+}
+
+test "a word carries light in a lit world, and in no other" {
+  var lit = World.lit(glows()), unlit = World.new(), mesher = Mesher.new()
+  for (y, block, word) in [
+    (0, stone, u64(0x82000001C1040000)),
+    (3, lamp, u64(0xEA000001C1040000)),
+  ] {
+    lit.set(0, y, 0, block)
+    unlit.set(0, y, 0, block)
+    expect tops(edit lit).map(quad => quad.word) == [word]
+    expect tops(edit unlit).map(quad => quad.word) == [0x0200000101040000]
+    expect mesher.mesh(lit.chunk(place(0, 0, 0)) else air) == unlit.rebuild(place(0, 0, 0))
+  }
+}
+
 test "an empty world is sunlit everywhere" {
   at = each(Int.min_value(), -1, 0, Int.max_value())
   world = World.lit(each(glows(), Map<Block, Glow>()))
@@ -33,6 +65,8 @@ test "sunlight creeps in under a floor, through air that has no chunk" {
   var world = World.lit(glows())
   fill(edit world, (0, 0, 0), (61, 0, 61), stone)
   expect [0, 5, 30].map(x => world.sunlight(x, -1, 30)) == [14, 9, 0]
+  expect tops(edit world).map(quad => quad.sunlight()) == [7]
+  expect [0, 5, 30].map(x => face_of(edit world, (x, 0, 30), :minus_y).sunlight()) == [7, 4, 0]
 }
 
 test "a sealed box is dark until it has a skylight" {
@@ -40,8 +74,24 @@ test "a sealed box is dark until it has a skylight" {
   fill(edit world, (10, 10, 10), (20, 20, 20), stone)
   fill(edit world, (11, 11, 11), (19, 19, 19), Block.air())
   expect every n in 0..729 { world.sunlight(11 + n % 9, 11 + n / 9 % 9, 11 + n / 81) == 0 }
+  sealed = world.rebuild(place(0, 0, 0))
   world.set(15, 20, 15, glass)
   expect (world.sunlight(15, 11, 15), world.sunlight(11, 11, 11)) == (15, 7)
+  expect face_of(edit world, (11, 10, 11), :plus_y).sunlight() == 3
+  world.set(15, 20, 15, stone)
+  expect world.rebuild(place(0, 0, 0)) == sealed
+}
+
+test "a lamp lights the next chunk, and leaves no glow when it's gone" {
+  var world = World.lit(glows())
+  world.set(58, 30, 30, lamp)
+  world.set(68, 30, 30, stone)
+  expect face_of(edit world, (68, 30, 30), :minus_x).lamplight() == 6
+  expect face_of(edit world, (68, 30, 30), :plus_x).lamplight() == 2
+  rebuild_all(edit world)
+  world.set(58, 30, 30, Block.air())
+  expect Set.of(world.marked_chunks()) == Set.of([place(0, 0, 0), place(1, 0, 0)])
+  expect world.rebuild(place(1, 0, 0)).map(quad => quad.lamplight()) == [0, 0, 0, 0, 0, 0]
 }
 
 test "a roof shades the ground however far above it is, until it's unloaded" {
@@ -49,8 +99,11 @@ test "a roof shades the ground however far above it is, until it's unloaded" {
   world.set(5, 0, 5, stone)
   fill(edit world, (4, 1_000_000, 4), (6, 1_000_000, 6), stone)
   expect world.sunlight(5, 1, 5) == 13
+  expect face_of(edit world, (5, 0, 5), :plus_y).sunlight() == 6
+  rebuild_all(edit world)
   _ = world.unload(place(0, 16_129, 0))
-  expect world.sunlight(5, 1, 5) == 15
+  expect world.marked_chunks().has(place(0, 0, 0)) and world.sunlight(5, 1, 5) == 15
+  expect face_of(edit world, (5, 0, 5), :plus_y).sunlight() == 7
 }
 
 test "light passes through a glass lamp, and around an opaque one" {
@@ -60,6 +113,24 @@ test "light passes through a glass lamp, and around an opaque one" {
   expect (world.lamplight(3, 0, 0), world.lamplight(4, 0, 0)) == (12, 11)
   world.set(3, 0, 0, dim_lamp)
   expect (world.lamplight(3, 0, 0), world.lamplight(4, 0, 0)) == (4, 9)
+}
+
+test "a dim lamp splits a beam's top wherever its light differs" {
+  var world = World.lit(glows())
+  fill(edit world, (0, 0, 0), (19, 0, 0), stone)
+  world.set(10, 2, 0, dim_lamp)
+  quads = tops(edit world)
+  expect quads.map(quad => quad.width()) == [8, 1, 1, 1, 1, 1, 7]
+  expect quads.map(quad => quad.lamplight()) == [0, 1, 2, 3, 2, 1, 0]
+  expect quads.all(quad => quad.sunlight() == 7)
+}
+
+test "a lamp in the middle of a chunk marks no other" {
+  var world = World.lit(glows())
+  for position in [place(0, 0, 0), place(1, 0, 0), place(0, 1, 0)] { world.load(position, air) }
+  rebuild_all(edit world)
+  world.set(31, 31, 31, lamp)
+  expect world.marked_chunks() == [place(0, 0, 0)]
 }
 
 test "light reaches as far as an Int does" {

@@ -5,25 +5,49 @@
 // window to the next, which is why light can't depend on the order in which things were done.
 //
 // Positions are the Cells of one chunk, continued beyond it. The chunks beside it are at Offsets.
+import ./changes { Region }
 import ./chunk { Chunk }
 import ./columns { Cell, Grid, Offset, inner_bits }
 import ./levels { LevelBit, Levels }
 import ./quad { Level, chunk_size }
 
-internal const reach = 14
+const reach = 14
 
 // A row has to hold the box and the reach at each end.
-internal const widest_box = 64 - 2 * reach
+const widest_box = 64 - 2 * reach
 
 // The positions along one axis from `start` up to, but not including, `end`.
 internal data Span { start: Int, end: Int }
 
 internal fn Span.at(position: Int) -> Span { Span { start: position, end: position + 1 } }
 
-internal fn Span.size(self) -> Int { @end - @start }
+// Returns the least span that has some cells.
+internal fn Span.around(cells: u64) -> Span {
+  Span { start: cells.trailing_zeros(), end: cells.bit_width() }
+}
+
+fn Span.size(self) -> Int { @end - @start }
 
 // Returns the positions that light could get to from these, or come from.
 internal fn Span.with_reach(self) -> Span { Span { start: @start - reach, end: @end + reach } }
+
+fn Span.without_reach(self) -> Span { Span { start: @start + reach, end: @end - reach } }
+
+// Splits some of a chunk's cells into spans that are narrow enough for a window's box.
+internal fn Span.strips(self) -> List<Span> {
+  middle = (@start + @end) / 2
+  if @size() <= widest_box {
+    [self]
+  } else {
+    [Span { ..self, end: middle }, Span { ..self, start: middle }]
+  }
+}
+
+// Returns a bit for each of the span's cells in the chunk at an offset, including its border's.
+internal fn Span.cells_at(self, offset: Offset) -> u64 {
+  (start, end) = (max(@start - chunk_size * offset, 0), min(@end - chunk_size * offset, 64))
+  if start < end { (u64.max_value() >> (64 - (end - start))) << start } else { 0 }
+}
 
 // Returns the part that's in the chunk at an offset, as that chunk's own cells.
 fn Span.in_chunk(self, offset: Offset) -> Span {
@@ -152,10 +176,9 @@ simd fn Window.spread(self, take first: List<u64>, brightest: Level, seeds: [See
   depth = @zs.size()
   (box_start, box_end) = (reach * depth, first.size - reach * depth)
   var flood = Flood {
-    x: @xs.start,
-    y: @ys.start + reach,
-    z: @zs.start,
-    depth,
+    xs: @xs.without_reach(),
+    ys: @ys.without_reach(),
+    zs: @zs.without_reach(),
     bits: [List.filled(box_end - box_start, u64(0)); 4],
   }
 
@@ -201,15 +224,39 @@ inline fn flip(cells: [u64], edit bits: [u64]) {
   for at, row in cells { bits[at] ^= row }
 }
 
-// The levels of one light in a window's box, as rows for each of their bits. x, y and z are the
-// position of the first row's first cell.
-internal type Flood { x: Int, y: Int, z: Int, depth: Int, bits: [List<u64>; 4] }
+// The levels of one light in a window's box, as rows for each of their bits. The rows are whole
+// ones of the window, from the box's layers.
+internal type Flood { xs: Span, ys: Span, zs: Span, bits: [List<u64>; 4] }
 
 // Returns the cells of one of the chunk's rows whose levels have a bit. It's only right in the box.
-internal inline fn Flood.row(self, bit: LevelBit, y: Cell, z: Cell) -> u64 {
-  shifted(@bits[bit][(y - @y) * @depth + z - @z], @x)
+inline fn Flood.row(self, bit: LevelBit, y: Cell, z: Cell) -> u64 {
+  zs = @zs.with_reach()
+  shifted(@bits[bit][(y - @ys.start) * zs.size() + z - zs.start], @xs.start - reach)
 }
 
 internal fn Flood.get(self, x: Cell, y: Cell, z: Cell) -> Level {
   [0, 1, 2, 3].sum(bit => Int((@row(bit, y, z) >> x) & 1) << bit)
+}
+
+// Writes the box into a chunk's levels, and notes the cells that change, unless they're opaque.
+internal simd fn Flood.store(self, chunk: Chunk, edit levels: Levels, edit changed: Region) {
+  xs = @xs.cells_at(0)
+  for y in @ys.start..@ys.end {
+    opaque = chunk.layers[y].opaque()
+    var differs = [u64(0); 64]
+    for bit in 0..4 {
+      var grid = copy levels.grid(y, bit)
+      for z in @zs.start..@zs.end {
+        flipped = (grid[z] ^ @row(bit, y, z)) & xs & ~opaque[z]
+        grid[z] ^= flipped
+        differs[z] |= flipped
+      }
+
+      levels.put_grid(y, bit, grid, opaque)
+    }
+
+    for z, cells in differs {
+      if cells != 0 { changed.add(cells, u64(1) << y, u64(1) << z) }
+    }
+  }
 }

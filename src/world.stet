@@ -1,6 +1,6 @@
 // Many chunks, with their borders kept up to date, and a note of which ones need rebuilding.
 import ./block { Block }
-import ./changes { Changes }
+import ./changes { Changes, Region }
 import ./chunk { Chunk, Padded, air }
 import ./columns { Inner, Offset }
 import ./lamps { Glow, Lamps }
@@ -30,6 +30,7 @@ internal type Entry {
 }
 
 internal type Chunks = Map<ChunkPosition, Entry>
+internal type Marks = Set<ChunkPosition>
 
 // Returns whether that changed anything.
 inline fn Entry.set(edit self, x: Padded, y: Padded, z: Padded, block: Block) -> Bool {
@@ -48,7 +49,7 @@ fn Entry.copy_border(edit self, neighbor: Chunk, dx: Offset, dy: Offset, dz: Off
 // Wherever there's no chunk, the world is air.
 pub type World {
   chunks: Chunks,
-  marked: Set<ChunkPosition>,
+  marked: Marks,
   mesher: Mesher,
   lighting: Lighting? = none,
   // Edits come in runs, so this guess at the next one's place in `chunks` saves most lookups.
@@ -94,8 +95,8 @@ inline fn World.slot_of(self, position: ChunkPosition) -> Int? {
   if is_guessed { @last_edited } else { @chunks.position(position) }
 }
 
-// Changes a block, and marks its chunk and each neighbor that has it in its border. If the block
-// has no chunk, it gets one of air.
+// Changes a block, and marks its chunk and each neighbor that has it in its border, and any chunk
+// whose light it may change. If the block has no chunk, it gets one of air.
 pub simd fn World.set(edit self, x: Int, y: Int, z: Int, block: Block) {
   claim @block_at(x, y, z) == block.bits()
   claim every position: ChunkPosition {
@@ -116,7 +117,7 @@ pub simd fn World.set(edit self, x: Int, y: Int, z: Int, block: Block) {
 fn World.note_light_edit(edit self, x: Int, y: Int, z: Int, before: Block) {
   edit lighting = @lighting else return
   home = ChunkPosition.of_block(x, y, z)
-  lighting.note_edit(home, @chunks[home].chunk, inner(x), inner(y), inner(z), before)
+  lighting.note_edit(home, @chunks[home].chunk, inner(x), inner(y), inner(z), before, edit @marked)
 }
 
 // Does all of `set` that isn't about light.
@@ -172,7 +173,7 @@ fn World.set_in_holders(edit self, x: Int, y: Int, z: Int, block: Block) {
 }
 
 // Puts a chunk in the world, in place of any that was there, and gives it its neighbors' borders.
-// It's marked, and so is each neighbor whose border that changes.
+// It's marked, and so is each neighbor whose border that changes, and any chunk whose light it may.
 pub fn World.load(edit self, position: ChunkPosition, take chunk: Chunk) {
   claim @chunks.has(position) and @marked.has(position) and @has_marks_of(old self)
 
@@ -185,20 +186,20 @@ pub fn World.load(edit self, position: ChunkPosition, take chunk: Chunk) {
     }
   }
 
-  if edit @lighting is some(lighting) { lighting.load(position, chunk) }
+  if edit @lighting is some(lighting) { lighting.load(position, chunk, edit @marked) }
   @chunks[position] = Entry { chunk }
   @marked.add(position)
 }
 
-// Takes a chunk out of the world, and marks each neighbor whose border that changes. Its own place
-// is marked too, and rebuilds as no rectangles, so that its old mesh isn't left on the screen.
+// Takes a chunk out of the world, and marks the others as `load` does. Its own place is marked too,
+// and rebuilds as no rectangles, so that its old mesh isn't left on the screen.
 pub fn World.unload(edit self, position: ChunkPosition) -> Chunk? {
   claim if (old @chunks).has(position) { @marked.has(position) }
   claim not @chunks.has(position) and @has_marks_of(old self)
 
   entry = try @chunks.swap_remove(position)
   @marked.add(position)
-  if edit @lighting is some(lighting) { lighting.unload(position) }
+  if edit @lighting is some(lighting) { lighting.unload(position, edit @marked) }
   for (dx, dy, dz) in neighbor_offsets {
     if position.beside(dx, dy, dz) is some(beside) and edit @chunks.get(beside) is some(neighbor) {
       if neighbor.copy_border(air, -dx, -dy, -dz) { @marked.add(beside) }
@@ -223,8 +224,15 @@ pub fn World.rebuild(edit self, position: ChunkPosition) -> List<Quad> {
   }
 
   _ = @marked.swap_remove(position)
-  edit entry = @chunks.get(position) else return []
-  @mesher.update(edit entry.mesh, entry.chunk, entry.changes)
+  slot = @chunks.position(position) else return []
+  relit = if edit @lighting is some(lighting) {
+    lighting.refresh(@chunks, position)
+  } else {
+    Region {}
+  }
+
+  edit entry = @chunks.value_at(slot)
+  @mesher.update(edit entry.mesh, entry.chunk, entry.changes, @lighting?.light_of(position), relit)
   entry.changes = Changes {}
   entry.mesh.quads()
 }
