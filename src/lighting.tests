@@ -1,4 +1,6 @@
 import random
+import runtime
+import tasks
 import ./lamps { Glow }
 import ./mesher { Mesher }
 import ./plain { Point }
@@ -145,9 +147,87 @@ test "light reaches as far as an Int does" {
   expect world.sunlight(30, Int.min_value(), 30) == 0
 }
 
+// Two blocks on each side of a border, with the far one first.
+fn pair_across_border(direction: Direction, depth: Int, distance: Int) -> (Point, Point) {
+  (dx, dy, dz) = direction.normal
+  edge = if dx + dy + dz > 0 { 61 - depth } else { depth }
+  near = (
+    if dx == 0 { 30 } else { edge },
+    if dy == 0 { 30 } else { edge },
+    if dz == 0 { 30 } else { edge },
+  )
+  (plain.moved(near, direction.normal, distance), near)
+}
+
+test "a lamp that comes or goes marks the farthest face that it lights" {
+  direction = each(Direction.all)
+  (far, near) = pair_across_border(direction, each(0, 1, 14), 15)
+  var world = World.lit(glows())
+  world.set(near.0, near.1, near.2, stone)
+  for (block, level) in [(lamp, 1), (Block.air(), 0)] {
+    rebuild_all(edit world)
+    world.set(far.0, far.1, far.2, block)
+    expect world.marked_chunks().has(place(0, 0, 0))
+    expect face_of(edit world, near, direction).lamplight() == level
+  }
+}
+
+test "a hole in a high roof lights a cave under the next stack of chunks" {
+  // The sun comes straight down a shaft, and then along a tunnel that's two chunks lower.
+  var world = World.lit(glows())
+  ground = each(-63, -62, -30)
+  fill(edit world, (57, ground - 1, 4), (76, ground + 1, 6), stone)
+  fill(edit world, (58, ground, 5), (75, ground, 5), Block.air())
+  world.set(58, ground + 1, 5, glass)
+  for n in 0..4 {
+    world.load(place(n % 2, 70, n / 2 - 1), Chunk.filled_by((_, _, _) => stone))
+  }
+
+  for (block, level) in [(Block.air(), 15), (stone, 0)] {
+    rebuild_all(edit world)
+    fill(edit world, (58, 70 * 62, 5), (58, 70 * 62 + 61, 5), block)
+    expect world.marked_chunks().has(ChunkPosition.of_block(64, ground - 1, 5))
+    for _ in 0..2 {
+      expect every x in 58..76 { world.sunlight(x, ground, 5) == max(level - (x - 58), 0) }
+      rebuild_all(edit world)
+    }
+  }
+}
+
+test "sky and solid rock take next to no memory, even where the rock is in the sun" {
+  set_time_limit(120s)
+
+  (lit, unlit) = (memory_of_rock_and_sky(World.lit(glows())), memory_of_rock_and_sky(World.new()))
+  expect lit - unlit < 200 * 3 * 1024
+}
+
+fn memory_left() -> Int { runtime.read(:memory_left) else panic("there's no limit") }
+
+// Returns the bytes that 200 chunks take, once they're meshed.
+fn memory_of_rock_and_sky(empty: World) -> Int {
+  tasks.isolated(limits: tasks.Limits { memory: 64 << 20 }, () => {
+    var world = copy empty
+    before = memory_left()
+    rock = Chunk.filled_by((_, _, _) => stone)
+    for n in 0..200 {
+      world.load(place(n % 5, n / 25, n / 5 % 5), if n < 50 { rock } else { air })
+    }
+
+    rebuild_all(edit world)
+    used = before - memory_left()
+    expect world.marked_chunks().is_empty()
+    used
+  })
+}
+
 // A lit world, and a plain record of its blocks. They lie around the line where four stacks of
 // chunks meet, in a box that's tall enough for a shadow to fall through a place with no chunk.
-type Game { world: World, blocks: List<Block>, rng: random.Rng }
+type Game {
+  world: World,
+  blocks: List<Block>,
+  rng: random.Rng,
+  shown: Map<ChunkPosition, List<Quad>> = Map(),
+}
 
 const side = 20
 const bottom = -16
@@ -202,8 +282,21 @@ fn Game.record(edit self, at: Point, block: Block) {
 }
 
 fn Game.set(edit self, at: Point, block: Block) {
+  (marks, before) = (@world.marked_chunks(), @world.get(at.0, at.1, at.2))
   @world.set(at.0, at.1, at.2, block)
   @record(at, block)
+  expect block != before or @world.marked_chunks() == marks
+  @expect_marks_near(marks, at, at)
+}
+
+// Each new mark has to be within 16 blocks of a box, or of the space beneath it.
+fn Game.expect_marks_near(self, earlier: [ChunkPosition], low: Point, high: Point) {
+  for position in @world.marked_chunks() {
+    if earlier.has(position) { continue }
+    expect low.0 - 16 - 61 <= 62 * position.x <= high.0 + 16
+    expect low.2 - 16 - 61 <= 62 * position.z <= high.2 + 16
+    expect 62 * position.y <= high.1 + 16
+  }
 }
 
 fn Game.forget(edit self, position: ChunkPosition) {
@@ -235,11 +328,18 @@ fn Game.load(edit self, position: ChunkPosition) {
 fn Game.play(edit self) {
   (x, y, z) = @any_point()
   match @rng.below(10) {
-    0 => {
-      _ = @world.unload(ChunkPosition.of_block(x, y, z))
-      @forget(ChunkPosition.of_block(x, y, z))
+    0 | 1 => {
+      (home, marks) = (ChunkPosition.of_block(x, y, z), @world.marked_chunks())
+      if @rng.chance(0.5) {
+        @load(home)
+      } else {
+        _ = @world.unload(home)
+        @forget(home)
+      }
+
+      first = (62 * home.x, 62 * home.y, 62 * home.z)
+      @expect_marks_near(marks, first, plain.moved(first, (61, 61, 61)))
     }
-    1 => @load(ChunkPosition.of_block(x, y, z))
     2..=4 => {
       block = if @rng.chance(0.6) { stone } else { @any_block() }
       for at in @any_box() { @set(at, block) }
@@ -262,10 +362,51 @@ fn Game.expect_reads(edit self, lights: Lights) {
   }
 }
 
-test "the light is the plain version's, after any edits, loads and unloads" (seed: u32) {
+test "light and meshes are the plain version's, after any edits, loads and unloads" (seed: u32) {
   set_time_limit(120s)
 
   var game = Game.new(seed)
-  for _ in 0..25 { game.play() }
-  game.expect_reads(game.lights())
+  for _ in 0..25 {
+    game.rebuild(0.7)
+    game.play()
+  }
+
+  lights = game.lights()
+  game.expect_reads(lights)
+  game.rebuild(1.0)
+  game.expect_reads(lights)
+  for position, quads in game.shown {
+    faces = plain.exposed_faces(game.world.chunk(position) else air, at => {
+      lights.get(plain.moved(at, (position.x, position.y, position.z), 62))
+    })
+
+    expect quads.sorted_by(quad => quad.word)
+      == plain.greedy_mesh(faces).sorted_by(quad => quad.word)
+  }
+}
+
+// Some chunks can be left for later, so that changes of several kinds pile up.
+fn Game.rebuild(edit self, share: F64) {
+  for position in @world.marked_chunks() {
+    if @rng.chance(share) { @shown[position] = @world.rebuild(position) }
+  }
+}
+
+test "at every step, a chunk that isn't marked shows what it would in a new world" (seed: u32) {
+  set_time_limit(120s)
+
+  var game = Game.new(seed)
+  for _ in 0..15 {
+    game.play()
+    game.rebuild(0.7)
+    var fresh = World.lit(glows())
+    for n in 0..16 {
+      position = place(n % 2 - 1, n / 4 - 1, n / 2 % 2 - 1)
+      if game.world.chunk(position) is some(chunk) { fresh.load(position, chunk) }
+    }
+
+    for position, quads in game.shown {
+      expect game.world.marked_chunks().has(position) or quads == fresh.rebuild(position)
+    }
+  }
 }
