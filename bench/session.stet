@@ -1,6 +1,7 @@
 // Times a game's session: it loads a view, walks, edits single blocks and digs holes.
 //
 // With the argument `check` it also hashes every rectangle, so that two builds can be compared.
+// With `lit` the world is lit, and the game also places lamps and reads the light.
 import random
 import voxelmesh { Block, ChunkPosition, World, chunk_size }
 import ./terrain { Column, brick, ground_at, window }
@@ -9,8 +10,13 @@ const view = 16
 const levels = 4
 const walk_length = 32
 const edit_count = 30_000
+const lamp_count = 4_000
+const read_count = 100_000
 const hole_count = 1_000
 const hole_radius = 8
+
+const torch = Block.glass(11)
+const lantern = Block.opaque(12)
 
 type Game {
   world: World,
@@ -69,6 +75,24 @@ fn surface_spot(edit rng: random.Rng) -> (Int, Int, Int) {
   (x, ground_at(x, z), z)
 }
 
+fn Game.place_lamps(edit self, edit rng: random.Rng) {
+  for n in 0..lamp_count {
+    (x, ground, z) = surface_spot(edit rng)
+    @world.set(x, ground + 1, z, if n % 2 == 0 { torch } else { lantern })
+    @rebuild_marked()
+  }
+}
+
+// Reads both lights at places that are a height above the ground.
+fn Game.report_reads(self, name: Str, height: Int, edit rng: random.Rng) {
+  spots = List.filled_by(read_count, _ => surface_spot(edit rng))
+  start = Clock.monotonic()
+  total =
+    spots.sum(((x, y, z)) => @world.sunlight(x, y + height, z) + @world.lamplight(x, y + height, z))
+  nanos = (Clock.monotonic() - start).micros() * 1000 / read_count
+  Console.print("read {name}: {nanos} ns for both lights, which add up to {total}")
+}
+
 fn Game.edit_blocks(edit self, edit rng: random.Rng) {
   for n in 0..edit_count {
     (x, ground, z) = surface_spot(edit rng)
@@ -107,9 +131,17 @@ fn Game.report(edit self, name: Str, work: fn(edit Game)) {
 
 fn main() {
   is_checking = Env.args().any(arg => arg == "check")
-  var game = Game { world: World.new(), is_checking }, rng = random.new(1)
+  is_lit = Env.args().any(arg => arg == "lit")
+  world = if is_lit { World.lit(Map.of_pairs([(torch, 14), (lantern, 15)])) } else { World.new() }
+  var game = Game { world, is_checking }, rng = random.new(1)
   game.report("load", (edit it) => it.load_view())
   game.report("walk", (edit it) => it.walk())
+  if is_lit { game.report("lamps", (edit it) => it.place_lamps(edit rng)) }
   game.report("edit", (edit it) => it.edit_blocks(edit rng))
   game.report("dig", (edit it) => it.dig_holes(edit rng))
+  if is_lit {
+    game.report_reads("on the ground", 1, edit rng)
+    game.report_reads("in the sky", 60, edit rng)
+    game.report_reads("under the world", -200, edit rng)
+  }
 }
