@@ -18,6 +18,8 @@ internal fn Levels.dark() -> Levels { Levels { layers: [] } }
 internal inline fn Levels.is_dark(self) -> Bool { @layers.is_empty() }
 
 internal inline fn Levels.get(self, x: Cell, y: Cell, z: Cell) -> Level {
+  claim result == @at(x, y, z)
+
   if @is_dark() { 0 } else { Int(@layers[y].get(x, z).bits()) }
 }
 
@@ -73,4 +75,13 @@ inline fn Levels.edit_layer(edit self, y: Cell, change: fn(edit Layer)) {
   if @is_dark() { @layers = List.filled(64, dark_layer) }
   change(edit @layers[y])
   if @layers[y] == dark_layer and @layers.all(layer => layer == dark_layer) { @layers = [] }
+}
+
+// The level in a cell. Claims are worded in these, and `get` returns them.
+internal spec fn Levels.at(self, x: Int, y: Int, z: Int) -> Int {
+  opaque
+
+  claim 0 <= result <= 15
+
+  if 0 <= y < @layers.size { Int(@layers[y].bits_at(x, z)) % 16 } else { 0 }
 }

@@ -10,7 +10,7 @@ import ./light { Light }
 import ./quad { Level, chunk_size }
 import ./sky { Sky, no_roof, roof_of }
 import ./window { Span, Window }
-import ./world { ChunkPosition, Chunks, Marks }
+import ./world { ChunkPosition, Chunks }
 
 // A chunk's light as it was when it was last rebuilt, and the cells in which it may have changed.
 type Kept { light: Light = Light {}, stale: Region = Region { xs: ~0, ys: ~0, zs: ~0 } }
@@ -28,8 +28,9 @@ internal fn Lighting.new(take lamps: Lamps) -> Lighting {
   Lighting { lamps, sky: Sky.new(), glows: Map(), kept: Map() }
 }
 
-// Notes a chunk that has been put at a place.
-internal fn Lighting.load(edit self, position: ChunkPosition, chunk: Chunk, edit marked: Marks) {
+// Notes a chunk that has been put at a place. Like the other changes, it returns the chunks to
+// mark.
+internal fn Lighting.load(edit self, position: ChunkPosition, chunk: Chunk) -> List<ChunkPosition> {
   (glows, roof) = (@lamps.glows_in(chunk), roof_of(chunk))
 
   // An edit where there's no chunk loads one of air, and that mustn't mark chunks that are far
@@ -38,19 +39,15 @@ internal fn Lighting.load(edit self, position: ChunkPosition, chunk: Chunk, edit
   @kept.swap_remove(position)
   @put_glows(position, glows)
   bottom = @sky.put(position, roof)
-  if matters {
-    @spoil(position, all_inner, all_inner, all_inner, bottom, edit marked)
-  }
+  if matters { @spoil(position, all_inner, all_inner, all_inner, bottom) } else { [] }
 }
 
-internal fn Lighting.unload(edit self, position: ChunkPosition, edit marked: Marks) {
+internal fn Lighting.unload(edit self, position: ChunkPosition) -> List<ChunkPosition> {
   matters = @affects_light(position)
   @kept.swap_remove(position)
   @glows.swap_remove(position)
   bottom = @sky.remove(position)
-  if matters {
-    @spoil(position, all_inner, all_inner, all_inner, bottom, edit marked)
-  }
+  if matters { @spoil(position, all_inner, all_inner, all_inner, bottom) } else { [] }
 }
 
 const all_inner = Span { start: 1, end: 63 }
@@ -68,8 +65,7 @@ internal fn Lighting.note_edit(
   y: Inner,
   z: Inner,
   before: Block,
-  edit marked: Marks,
-) {
+) -> List<ChunkPosition> {
   block = chunk.layers[y].get(x, z)
   glow = @lamps.glow_of(block)
   if glow != @lamps.glow_of(before) {
@@ -77,7 +73,7 @@ internal fn Lighting.note_edit(
     glows.set(x, y, z, glow)
     @put_glows(position, glows)
   } else if block.is_opaque() == before.is_opaque() {
-    return
+    return []
   }
 
   // The highest opaque block of a column has a shadow, which goes down to the next one.
@@ -92,10 +88,10 @@ internal fn Lighting.note_edit(
     }
   }
 
-  @spoil(position, Span.at(x), ys, Span.at(z), bottom, edit marked)
+  @spoil(position, Span.at(x), ys, Span.at(z), bottom)
 }
 
-// Notes that the light may have changed anywhere within reach of a box, and marks the chunks that
+// Notes that the light may have changed anywhere within reach of a box, and returns the chunks that
 // could show it. The box is in the chunk at `home`, except that `ys` starts in the one whose y is
 // `bottom`.
 fn Lighting.spoil(
@@ -105,8 +101,8 @@ fn Lighting.spoil(
   ys: Span,
   zs: Span,
   bottom: Int,
-  edit marked: Marks,
-) {
+) -> List<ChunkPosition> {
+  var spoiled = List<ChunkPosition>()
   for dx in -1..=1 {
     for dz in -1..=1 {
       (near_xs, near_zs) = (xs.with_reach().cells_at(dx), zs.with_reach().cells_at(dz))
@@ -124,10 +120,12 @@ fn Lighting.spoil(
 
         if near_ys == 0 { return }
         kept.stale.add(near_xs, near_ys, near_zs)
-        marked.add(position)
+        spoiled.push(position)
       })
     }
   }
+
+  spoiled
 }
 
 // Returns how many cells the chunk at `y` is above the one at `base`, counting two chunks at most,

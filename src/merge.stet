@@ -33,8 +33,8 @@ internal spec fn Row.is_of(self, plane: Plane, at: Int) -> Bool {
   (every i in 0..64 { has(@faces, i) == plane.is_exposed(at, i) }) and every i in 1..63 {
     if plane.is_exposed(at, i) {
       @shading.of_face(i) == plane.shading(at, i)
-        and has(@differs_across, i) == (plane.block(at, i) != plane.block(at, i + 1))
-        and has(@differs_along, i) == (plane.block(at, i) != plane.block(at + 1, i))
+        and has(@differs_across, i) != plane.is_alike(at, i, at, i + 1)
+        and has(@differs_along, i) != plane.is_alike(at, i, at + 1, i)
     }
   }
 }
@@ -54,6 +54,8 @@ internal data Source {
 
 // Returns the light of the cell that's in front of a place in the plane.
 inline fn Source.light_at(self, row: Cell, bit: Cell) -> FaceLight {
+  claim result == @faces().face_light(row, bit)
+
   light = @light else return 0
   front = if @direction is :plus_x | :plus_y | :plus_z { @plane + 1 } else { @plane - 1 }
   match @direction {
@@ -65,14 +67,19 @@ inline fn Source.light_at(self, row: Cell, bit: Cell) -> FaceLight {
 
 // Returns a row in which faces also differ if their light does.
 internal inline fn Source.lit_row(self, at: Inner, row: Row) -> Row {
+  claim if row.is_of(@unlit_faces(), at) { result.is_of(@faces(), at) }
+
   if @light is none { return row }
   var across = row.differs_across, along = row.differs_along
   each_bit(row.faces & ~(across & along), i => {
+    invariant has_lit(row, across, along, @faces(), at, i)
+
     light = @light_at(at, i)
     across |= u64(Int(light != @light_at(at, i + 1))) << i
     along |= u64(Int(light != @light_at(at + 1, i))) << i
   })
 
+  proof row_is_lit(self, at, row, across, along)
   Row { ..row, differs_across: across, differs_along: along }
 }
 

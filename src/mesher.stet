@@ -30,7 +30,7 @@ pub fn Mesher.new() -> Mesher { Mesher { survey: Survey.new(), quads: [] } }
 // Returns the rectangles that cover a chunk's exposed faces, grouped by direction in the order of
 // Direction.all.
 pub fn Mesher.mesh(edit self, chunk: Chunk) -> List<Quad> {
-  claim result == chunk_mesh(chunk)
+  claim result == chunk_mesh(chunk, none)
 
   _ = @merge_unlit(chunk)
 
@@ -61,20 +61,26 @@ internal fn Mesher.update(
 
 // Each of these two gets its own copy of the code, since even testing for light makes an unlit mesh
 // take a third longer.
-simd fn Mesher.merge_unlit(edit self, chunk: Chunk) -> [Ends; 6] { @merge_all(chunk, none) }
+simd fn Mesher.merge_unlit(edit self, chunk: Chunk) -> [Ends; 6] {
+  claim @quads == chunk_mesh(chunk, none)
+
+  @merge_all(chunk, none)
+}
 
 simd fn Mesher.merge_lit(edit self, chunk: Chunk, light: Light) -> [Ends; 6] {
+  claim @quads == chunk_mesh(chunk, light)
+
   @merge_all(chunk, light)
 }
 
 // Puts all of a chunk's rectangles in `quads`, and returns where each plane ends in its side.
 inline fn Mesher.merge_all(edit self, chunk: Chunk, light: read Light?) -> [Ends; 6] {
-  claim @quads == chunk_mesh(chunk)
+  claim @quads == chunk_mesh(chunk, light)
 
   @quads.clear()
   var ends = [[u32(0); 64]; 6]
   if chunk.layers_with_faces() == 0 {
-    proof buried_chunk(chunk, 6)
+    proof buried_chunk(chunk, light, 6)
     return ends
   }
 
@@ -100,17 +106,18 @@ inline fn Mesher.merge_side(
   edit ends: [Ends; 6],
 ) {
   proved require @is_reading(chunk) and has_rows_of(with_faces, chunk, whole_chunk)
-  proved require @quads == sides_mesh(chunk, Int(direction))
-  claim @is_reading(chunk) and @quads == sides_mesh(chunk, Int(direction) + 1)
+  proved require @quads == sides_mesh(chunk, light, Int(direction))
+  claim @is_reading(chunk) and @quads == sides_mesh(chunk, light, Int(direction) + 1)
 
   var openings = Openings {}
   first = @quads.size
-  proof side_follows(chunk, direction)
+  proof side_follows(chunk, light, direction)
   for plane in 1..63 {
-    invariant @is_reading(chunk) and @quads == old @quads + planes_mesh(chunk, direction, plane - 1)
+    invariant @is_reading(chunk)
+      and @quads == old @quads + planes_mesh(chunk, light, direction, plane - 1)
 
     rows = with_faces[Int(direction)][plane]
-    proof plane_follows(chunk, with_faces, direction, plane)
+    proof plane_follows(chunk, light, with_faces, direction, plane)
     if rows != 0 {
       if @quads.size > crowded_count and @unpacked.is_empty() { unpack(chunk, edit @unpacked) }
       @survey.prepare(chunk, direction, plane, rows)

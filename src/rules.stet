@@ -1,10 +1,12 @@
 // The spec's rules about faces, in words that claims can use. None of this is compiled, and it
-// looks only at a chunk's cells.
+// looks only at a chunk's cells and their light.
 part proofs/cover, proofs/greedy, proofs/splits
 
 import masks
 import ./chunk { Chunk }
 import ./columns { combined, has, inner_bits, same_bits }
+import ./levels { Levels }
+import ./light { Light }
 import ./merge { faces_of_runs, runs_within }
 import ./quad { Direction, Quad }
 
@@ -31,8 +33,8 @@ internal spec fn shows(chunk: Chunk, direction: Direction, x: Int, y: Int, z: In
 }
 
 // The faces that have one direction, and one position along it. Its rows follow one another along
-// a rectangle's height, and a row's bits along its width.
-internal spec data Plane { chunk: Chunk, direction: Direction, at: Int }
+// a rectangle's height, and a row's bits along its width. An unlit chunk has no `light`.
+internal spec data Plane { chunk: Chunk, direction: Direction, at: Int, light: Light? = none }
 
 internal spec fn Plane.is_exposed(self, row: Int, bit: Int) -> Bool {
   match @direction {
@@ -88,14 +90,51 @@ internal spec fn Plane.shading(self, row: Int, bit: Int) -> Int {
     + 64 * @darkness(row, bit, row + 1, bit + 1)
 }
 
-// A face's block and shading as one number, or 0 if it's hidden.
+// The level in the cell that's in front of a face.
+spec fn Plane.in_front(self, levels: Levels, row: Int, bit: Int) -> Int {
+  match @direction {
+    :plus_x | :minus_x => levels.at(@front(), row, bit)
+    :plus_y | :minus_y => levels.at(bit, @front(), row)
+    :plus_z | :minus_z => levels.at(bit, row, @front())
+  }
+}
+
+// The halved sunlight that a face carries.
+spec fn Plane.sunlight(self, row: Int, bit: Int) -> Int {
+  if @light is some(light) { @in_front(light.sun, row, bit) / 2 } else { 0 }
+}
+
+spec fn Plane.lamplight(self, row: Int, bit: Int) -> Int {
+  if @light is some(light) { @in_front(light.lamp, row, bit) } else { 0 }
+}
+
+// Both of those as one number.
+internal spec fn Plane.face_light(self, row: Int, bit: Int) -> Int {
+  opaque
+
+  claim 0 <= result < 128 and (result == 0 or @light is not none)
+
+  16 * @sunlight(row, bit) + @lamplight(row, bit)
+}
+
+// Whether two faces have the same block and the same light.
+internal spec fn Plane.is_alike(self, row: Int, bit: Int, other_row: Int, other_bit: Int) -> Bool {
+  @block(row, bit) == @block(other_row, other_bit)
+    and @face_light(row, bit) == @face_light(other_row, other_bit)
+}
+
+// A face's block, light and shading as one number, or 0 if it's hidden.
 internal spec fn Plane.look(self, row: Int, bit: Int) -> Int {
   opaque
 
-  claim 0 <= result < 1 << 24
+  claim 0 <= result < 1 << 31
   claim result == 0 or (1 <= row <= 62 and 1 <= bit <= 62 and 1 <= @at <= 62)
 
-  if @is_exposed(row, bit) { 256 * Int(@block(row, bit)) + @shading(row, bit) } else { 0 }
+  if @is_exposed(row, bit) {
+    32_768 * Int(@block(row, bit)) + 256 * @face_light(row, bit) + @shading(row, bit)
+  } else {
+    0
+  }
 }
 
 // The plane, the row and the bit of a rectangle's first face, if it has this direction.
@@ -124,13 +163,16 @@ spec fn can_join(a: Quad, b: Quad, direction: Direction) -> Bool {
     and b.direction_number() == Int(direction)
     and a.block_bits() == b.block_bits()
     and a.shading() == b.shading()
+    and a.sunlight() == b.sunlight()
+    and a.lamplight() == b.lamplight()
     and ((first_face(b, direction) == (at, top, left + a.width()) and a.height() == b.height())
       or (first_face(b, direction) == (at, top + a.height(), left) and a.width() == b.width()))
 }
 
 // Every exposed face is covered by exactly one rectangle, and no other face is covered.
 internal proof fn faces_are_covered_once(plane: Plane, row: Int, bit: Int) {
-  claim cover_count(chunk_mesh(plane.chunk), plane, row, bit) == Int(plane.is_exposed(row, bit))
+  claim cover_count(chunk_mesh(plane.chunk, plane.light), plane, row, bit)
+    == Int(plane.is_exposed(row, bit))
 
   sides_cover(plane, row, bit, 6)
 }
@@ -139,12 +181,14 @@ spec fn cover_count(quads: [Quad], plane: Plane, row: Int, bit: Int) -> Int {
   quads.count(quad => covers(quad, plane, row, bit))
 }
 
-// Each face under a rectangle has its block and its shading.
+// Each face under a rectangle has its block, its shading and its light.
 internal proof fn merged_faces_match(plane: Plane, row: Int, bit: Int, quad: Quad) {
-  require chunk_mesh(plane.chunk).has(quad), covers(quad, plane, row, bit)
+  require chunk_mesh(plane.chunk, plane.light).has(quad), covers(quad, plane, row, bit)
   claim quad.block_bits() == plane.block(row, bit) and quad.shading() == plane.shading(row, bit)
+  claim quad.sunlight() == plane.sunlight(row, bit)
+    and quad.lamplight() == plane.lamplight(row, bit)
 
-  from_plane(plane.chunk, plane.direction, quad)
+  from_plane(plane.chunk, plane.light, plane.direction, quad)
   n = place_in(plane, quad)
 
   // The face is under the plane's nth rectangle.
@@ -157,16 +201,22 @@ internal proof fn merged_faces_match(plane: Plane, row: Int, bit: Int, quad: Qua
 }
 
 // No two rectangles could be joined into one.
-internal proof fn none_can_join(chunk: Chunk, direction: Direction, a: Quad, b: Quad) {
-  require chunk_mesh(chunk).has(a), chunk_mesh(chunk).has(b)
+internal proof fn none_can_join(
+  chunk: Chunk,
+  light: Light?,
+  direction: Direction,
+  a: Quad,
+  b: Quad,
+) {
+  require chunk_mesh(chunk, light).has(a), chunk_mesh(chunk, light).has(b)
   claim not can_join(a, b, direction)
 
   if can_join(a, b, direction) {
-    plane = Plane { chunk, direction, at: first_face(a, direction).0 }
-    from_plane(chunk, direction, a)
+    plane = Plane { chunk, direction, at: first_face(a, direction).0, light }
+    from_plane(chunk, light, direction, a)
 
     // Rectangles that could be joined are in the same plane.
-    from_plane(chunk, direction, b)
+    from_plane(chunk, light, direction, b)
     quad_fields(plane, place_in(plane, a))
     quad_fields(plane, place_in(plane, b))
     are_apart(plane, place_in(plane, a), place_in(plane, b))

@@ -30,7 +30,6 @@ internal type Entry {
 }
 
 internal type Chunks = Map<ChunkPosition, Entry>
-internal type Marks = Set<ChunkPosition>
 
 // Returns whether that changed anything.
 inline fn Entry.set(edit self, x: Padded, y: Padded, z: Padded, block: Block) -> Bool {
@@ -49,7 +48,7 @@ fn Entry.copy_border(edit self, neighbor: Chunk, dx: Offset, dy: Offset, dz: Off
 // Wherever there's no chunk, the world is air.
 pub type World {
   chunks: Chunks,
-  marked: Marks,
+  marked: Set<ChunkPosition>,
   mesher: Mesher,
   lighting: Lighting? = none,
   // Edits come in runs, so this guess at the next one's place in `chunks` saves most lookups.
@@ -115,13 +114,25 @@ pub simd fn World.set(edit self, x: Int, y: Int, z: Int, block: Block) {
 }
 
 fn World.note_light_edit(edit self, x: Int, y: Int, z: Int, before: Block) {
+  claim identical(@chunks, old @chunks) and @has_marks_of(old self)
+
   edit lighting = @lighting else return
   home = ChunkPosition.of_block(x, y, z)
-  lighting.note_edit(home, @chunks[home].chunk, inner(x), inner(y), inner(z), before, edit @marked)
+  chunk = @chunks[home].chunk
+  @marked.extend(lighting.note_edit(home, chunk, inner(x), inner(y), inner(z), before))
 }
 
 // Does all of `set` that isn't about light.
 inline fn World.store(edit self, x: Int, y: Int, z: Int, block: Block) {
+  claim @block_at(x, y, z) == block.bits() and @has_marks_of(old self)
+  claim every position: ChunkPosition {
+    if (old self).block_at(x, y, z) != block.bits()
+        and @chunks.has(position)
+        and position.holds(x, y, z) {
+      @has_edit(position, x, y, z, block)
+    }
+  }
+
   home = ChunkPosition.of_block(x, y, z)
   slot = @slot_of(home) else {
     if block.is_air() { return }
@@ -186,7 +197,7 @@ pub fn World.load(edit self, position: ChunkPosition, take chunk: Chunk) {
     }
   }
 
-  if edit @lighting is some(lighting) { lighting.load(position, chunk, edit @marked) }
+  if edit @lighting is some(lighting) { @marked.extend(lighting.load(position, chunk)) }
   @chunks[position] = Entry { chunk }
   @marked.add(position)
 }
@@ -199,7 +210,7 @@ pub fn World.unload(edit self, position: ChunkPosition) -> Chunk? {
 
   entry = try @chunks.swap_remove(position)
   @marked.add(position)
-  if edit @lighting is some(lighting) { lighting.unload(position, edit @marked) }
+  if edit @lighting is some(lighting) { @marked.extend(lighting.unload(position)) }
   for (dx, dy, dz) in neighbor_offsets {
     if position.beside(dx, dy, dz) is some(beside) and edit @chunks.get(beside) is some(neighbor) {
       if neighbor.copy_border(air, -dx, -dy, -dz) { @marked.add(beside) }

@@ -6,7 +6,7 @@ internal proof fn same_look(plane: Plane, row: Int, bit: Int, other_row: Int, ot
   claim (plane.look(row, bit) != 0 and plane.look(row, bit) == plane.look(other_row, other_bit))
     == (plane.is_exposed(row, bit)
       and plane.is_exposed(other_row, other_bit)
-      and plane.block(row, bit) == plane.block(other_row, other_bit)
+      and plane.is_alike(row, bit, other_row, other_bit)
       and plane.shading(row, bit) == plane.shading(other_row, other_bit))
 }
 
@@ -19,6 +19,8 @@ internal proof fn quad_fields(plane: Plane, n: Int) {
   claim first_face(quad, plane.direction) == (plane.at, row, bit)
   claim quad.width() == plane.width(row, bit) and quad.height() == plane.end_of(n) - row
   claim quad.block_bits() == plane.block(row, bit) and quad.shading() == plane.shading(row, bit)
+  claim quad.sunlight() == plane.face_light(row, bit) / 16
+    and quad.lamplight() == plane.face_light(row, bit) % 16
 
   listed(plane, n)
 }
@@ -91,11 +93,11 @@ proof fn first_cover(own: Plane, plane: Plane, row: Int, bit: Int, count: Int) {
 
 proof fn planes_cover(plane: Plane, direction: Direction, row: Int, bit: Int, count: Int) {
   decreases max(count, 0)
-  claim cover_count(planes_mesh(plane.chunk, direction, count), plane, row, bit)
+  claim cover_count(planes_mesh(plane.chunk, plane.light, direction, count), plane, row, bit)
     == Int(direction == plane.direction and plane.at <= count and plane.look(row, bit) != 0)
 
   if count > 0 {
-    own = Plane { chunk: plane.chunk, direction, at: count }
+    own = Plane { chunk: plane.chunk, direction, at: count, light: plane.light }
     planes_cover(plane, direction, row, bit, count - 1)
     first_cover(own, plane, row, bit, own.total())
     if own.look(row, bit) != 0 { exposed_face(own, row, bit) }
@@ -105,7 +107,7 @@ proof fn planes_cover(plane: Plane, direction: Direction, row: Int, bit: Int, co
 proof fn sides_cover(plane: Plane, row: Int, bit: Int, count: Int) {
   require 0 <= count <= 6
   decreases count
-  claim cover_count(sides_mesh(plane.chunk, count), plane, row, bit)
+  claim cover_count(sides_mesh(plane.chunk, plane.light, count), plane, row, bit)
     == Int(Int(plane.direction) < count and plane.is_exposed(row, bit))
 
   same_look(plane, row, bit, row, bit)
@@ -120,46 +122,54 @@ spec fn place_in(plane: Plane, quad: Quad) -> Int {
 }
 
 // Whether a rectangle is in the list of the plane that it lies in.
-spec fn is_listed(chunk: Chunk, direction: Direction, quad: Quad) -> Bool {
+spec fn is_listed(chunk: Chunk, light: Light?, direction: Direction, quad: Quad) -> Bool {
   opaque
 
-  plane = Plane { chunk, direction, at: first_face(quad, direction).0 }
+  plane = Plane { chunk, direction, at: first_face(quad, direction).0, light }
   quad.direction_number() != Int(direction)
     or (place_in(plane, quad) < plane.total() and quad == plane.quad(place_in(plane, quad)))
 }
 
-proof fn planes_are_listed(chunk: Chunk, own: Direction, direction: Direction, count: Int) {
+proof fn planes_are_listed(
+  chunk: Chunk,
+  light: Light?,
+  own: Direction,
+  direction: Direction,
+  count: Int,
+) {
   decreases max(count, 0)
-  claim every quad in planes_mesh(chunk, own, count) { is_listed(chunk, direction, quad) }
+  claim every quad in planes_mesh(chunk, light, own, count) {
+    is_listed(chunk, light, direction, quad)
+  }
 
   if count > 0 {
-    plane = Plane { chunk, direction: own, at: count }
-    planes_are_listed(chunk, own, direction, count - 1)
-    prove every n in 0..plane.total() { is_listed(chunk, direction, plane.quad(n)) } by {
+    plane = Plane { chunk, direction: own, at: count, light }
+    planes_are_listed(chunk, light, own, direction, count - 1)
+    prove every n in 0..plane.total() { is_listed(chunk, light, direction, plane.quad(n)) } by {
       listed(plane, n)
     }
   }
 }
 
-proof fn sides_are_listed(chunk: Chunk, direction: Direction, count: Int) {
+proof fn sides_are_listed(chunk: Chunk, light: Light?, direction: Direction, count: Int) {
   require 0 <= count <= 6
   decreases count
-  claim every quad in sides_mesh(chunk, count) { is_listed(chunk, direction, quad) }
+  claim every quad in sides_mesh(chunk, light, count) { is_listed(chunk, light, direction, quad) }
 
   if count > 0 {
-    sides_are_listed(chunk, direction, count - 1)
-    planes_are_listed(chunk, Direction.all[count - 1], direction, 62)
+    sides_are_listed(chunk, light, direction, count - 1)
+    planes_are_listed(chunk, light, Direction.all[count - 1], direction, 62)
   }
 }
 
-proof fn from_plane(chunk: Chunk, direction: Direction, quad: Quad) {
-  spec plane = Plane { chunk, direction, at: first_face(quad, direction).0 }
+proof fn from_plane(chunk: Chunk, light: Light?, direction: Direction, quad: Quad) {
+  spec plane = Plane { chunk, direction, at: first_face(quad, direction).0, light }
 
-  require chunk_mesh(chunk).has(quad), quad.direction_number() == Int(direction)
+  require chunk_mesh(chunk, light).has(quad), quad.direction_number() == Int(direction)
 
   claim place_in(plane, quad) < plane.total() and quad == plane.quad(place_in(plane, quad))
 
-  sides_are_listed(chunk, direction, 6)
+  sides_are_listed(chunk, light, direction, 6)
 }
 
 // Of two rectangles that look alike, the second would have been part of the first.
@@ -169,7 +179,7 @@ proof fn are_apart(plane: Plane, n: Int, m: Int) {
   spec width = plane.width(row, bit)
 
   require 0 <= n < plane.total(), 0 <= m < plane.total()
-  require plane.block(row, bit) == plane.block(other_row, other_bit),
+  require plane.is_alike(row, bit, other_row, other_bit),
     plane.shading(row, bit) == plane.shading(other_row, other_bit)
 
   claim not (other_row == row and other_bit == bit + width)

@@ -97,7 +97,7 @@ internal spec fn Plane.rectangle(self, row: Int, bit: Int, height: Int) -> Quad 
     @direction,
     @block(row, bit),
     u8(@shading(row, bit)),
-    0,
+    @face_light(row, bit),
   )
 }
 
@@ -224,7 +224,12 @@ internal proof fn owns(plane: Plane, n: Int, row: Int) {
 }
 
 // The rectangles of a direction's first planes.
-internal spec fn planes_mesh(chunk: Chunk, direction: Direction, count: Int) -> [Quad] {
+internal spec fn planes_mesh(
+  chunk: Chunk,
+  light: Light?,
+  direction: Direction,
+  count: Int,
+) -> [Quad] {
   opaque
 
   decreases max(count, 0)
@@ -232,12 +237,13 @@ internal spec fn planes_mesh(chunk: Chunk, direction: Direction, count: Int) -> 
   if count <= 0 {
     []
   } else {
-    planes_mesh(chunk, direction, count - 1) + Plane { chunk, direction, at: count }.mesh()
+    planes_mesh(chunk, light, direction, count - 1)
+      + Plane { chunk, direction, at: count, light }.mesh()
   }
 }
 
 // The rectangles of the first directions.
-internal spec fn sides_mesh(chunk: Chunk, count: Int) -> [Quad] {
+internal spec fn sides_mesh(chunk: Chunk, light: Light?, count: Int) -> [Quad] {
   opaque
 
   decreases max(count, 0)
@@ -245,8 +251,8 @@ internal spec fn sides_mesh(chunk: Chunk, count: Int) -> [Quad] {
   if count <= 0 or count > 6 {
     []
   } else {
-    sides_mesh(chunk, count - 1) + planes_mesh(chunk, Direction.all[count - 1], 62)
+    sides_mesh(chunk, light, count - 1) + planes_mesh(chunk, light, Direction.all[count - 1], 62)
   }
 }
 
-internal spec fn chunk_mesh(chunk: Chunk) -> [Quad] { sides_mesh(chunk, 6) }
+internal spec fn chunk_mesh(chunk: Chunk, light: Light?) -> [Quad] { sides_mesh(chunk, light, 6) }

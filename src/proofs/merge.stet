@@ -2,6 +2,11 @@
 part of merge
 
 internal spec fn Source.faces(self) -> Plane {
+  Plane { chunk: @chunk, direction: @direction, at: @plane, light: @light }
+}
+
+// The same faces, as a Survey sees them.
+internal spec fn Source.unlit_faces(self) -> Plane {
   Plane { chunk: @chunk, direction: @direction, at: @plane }
 }
 
@@ -31,7 +36,7 @@ spec fn can_grow_from(word: u64, plane: Plane, at: Int) -> Bool {
   opaque
 
   every i in 0..64 {
-    has(word, i) == (is_level(plane, at, i) and plane.block(at, i) == plane.block(at + 1, i))
+    has(word, i) == (is_level(plane, at, i) and plane.is_alike(at, i, at + 1, i))
   }
 }
 
@@ -98,6 +103,32 @@ spec fn Sweep.is_step(
     and is_draft(plane, @end, openings, quads)
     and quads.size == base + plane.count(@end, 0)
     and agree(earlier, quads, base)
+}
+
+// Whether the faces below a bit have been found to differ where their light does.
+spec fn has_lit(row: Row, across: u64, along: u64, plane: Plane, at: Int, below: Int) -> Bool {
+  every i in 1..63 {
+    if has(row.faces, i) {
+      has(across, i)
+          == (has(row.differs_across, i)
+            or (i < below and plane.face_light(at, i) != plane.face_light(at, i + 1)))
+        and has(along, i)
+          == (has(row.differs_along, i)
+            or (i < below and plane.face_light(at, i) != plane.face_light(at + 1, i)))
+    }
+  }
+}
+
+proof fn row_is_lit(source: Source, at: Inner, row: Row, across: u64, along: u64) {
+  spec (plane, unlit) = (source.faces(), source.unlit_faces())
+
+  require has_lit(row, across, along, plane, at, 64)
+
+  claim if row.is_of(unlit, at) {
+    Row { ..row, differs_across: across, differs_along: along }.is_of(plane, at)
+  }
+
+  prove every i in 1..63 { plane.shading(at, i) == unlit.shading(at, i) }
 }
 
 proof fn bare_row(plane: Plane, at: Int) {
@@ -370,7 +401,7 @@ proof fn first_row(plane: Plane, at: Inner, start: Inner) {
     plane.direction,
     bits,
     shading,
-    0,
+    plane.face_light(at, start),
   )
   shape_ignores_height(
     start - 1,
@@ -381,7 +412,7 @@ proof fn first_row(plane: Plane, at: Inner, start: Inner) {
     plane.direction,
     bits,
     shading,
-    0,
+    plane.face_light(at, start),
   )
   shape_ignores_height(
     start - 1,
@@ -392,7 +423,7 @@ proof fn first_row(plane: Plane, at: Inner, start: Inner) {
     plane.direction,
     bits,
     shading,
-    0,
+    plane.face_light(at, start),
   )
 }
 

@@ -5,19 +5,26 @@ spec fn Mesher.is_reading(self, chunk: Chunk) -> Bool {
   @survey.is_of(chunk) and (@unpacked.size == 0 or is_unpacked(@unpacked, chunk))
 }
 
-proof fn side_follows(chunk: Chunk, direction: Direction) {
-  claim sides_mesh(chunk, 0).size == 0 and planes_mesh(chunk, direction, 0).size == 0
-  claim sides_mesh(chunk, Int(direction) + 1)
-    == sides_mesh(chunk, Int(direction)) + planes_mesh(chunk, direction, 62)
+proof fn side_follows(chunk: Chunk, light: Light?, direction: Direction) {
+  claim sides_mesh(chunk, light, 0).size == 0 and planes_mesh(chunk, light, direction, 0).size == 0
+  claim sides_mesh(chunk, light, Int(direction) + 1)
+    == sides_mesh(chunk, light, Int(direction)) + planes_mesh(chunk, light, direction, 62)
 }
 
-proof fn plane_follows(chunk: Chunk, with_faces: RowSets, direction: Direction, at: Inner) {
-  spec plane = Plane { chunk, direction, at }
+proof fn plane_follows(
+  chunk: Chunk,
+  light: Light?,
+  with_faces: RowSets,
+  direction: Direction,
+  at: Inner,
+) {
+  spec plane = Plane { chunk, direction, at, light }
   spec rows = with_faces[Int(direction)][at]
 
   require has_rows_of(with_faces, chunk, whole_chunk)
 
-  claim planes_mesh(chunk, direction, at) == planes_mesh(chunk, direction, at - 1) + plane.mesh()
+  claim planes_mesh(chunk, light, direction, at)
+    == planes_mesh(chunk, light, direction, at - 1) + plane.mesh()
   claim every row in 1..63 { has(rows, row) or is_bare(plane, row) }
   claim rows != 0 or plane.mesh().size == 0
 
@@ -34,27 +41,27 @@ proof fn plane_follows(chunk: Chunk, with_faces: RowSets, direction: Direction, 
   if rows == 0 { bare_plane(plane) }
 }
 
-proof fn buried_planes(chunk: Chunk, direction: Direction, count: Int) {
+proof fn buried_planes(chunk: Chunk, light: Light?, direction: Direction, count: Int) {
   require every y in 1..63 { chunk.is_buried(y) }
   decreases max(count, 0)
-  claim planes_mesh(chunk, direction, count).size == 0
+  claim planes_mesh(chunk, light, direction, count).size == 0
 
-  unfold planes_mesh(chunk, direction, count)
+  unfold planes_mesh(chunk, light, direction, count)
   if count > 0 {
-    plane = Plane { chunk, direction, at: count }
-    buried_planes(chunk, direction, count - 1)
+    plane = Plane { chunk, direction, at: count, light }
+    buried_planes(chunk, light, direction, count - 1)
 
     bare_plane(plane)
   }
 }
 
-proof fn buried_chunk(chunk: Chunk, count: Int) {
+proof fn buried_chunk(chunk: Chunk, light: Light?, count: Int) {
   require 0 <= count <= 6, every y in 1..63 { chunk.is_buried(y) }
   decreases count
-  claim sides_mesh(chunk, count).size == 0
+  claim sides_mesh(chunk, light, count).size == 0
 
   if count > 0 {
-    buried_chunk(chunk, count - 1)
-    buried_planes(chunk, Direction.all[count - 1], 62)
+    buried_chunk(chunk, light, count - 1)
+    buried_planes(chunk, light, Direction.all[count - 1], 62)
   }
 }

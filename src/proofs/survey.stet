@@ -148,7 +148,7 @@ spec fn has_cell(row: Row, plane: Plane, at: Int, i: Int) -> Bool {
 }
 
 proof fn row_is_right(row: Row, plane: Plane, at: Inner, before: u64, middle: u64, after: u64) {
-  require every i in 0..64 { has_cell(row, plane, at, i) }
+  require plane.light is none, every i in 0..64 { has_cell(row, plane, at, i) }
   require row.faces == 0 or row.shading == Shading.new(before, middle, after)
   require is_blocked_row(before, plane, at - 1),
     is_blocked_row(middle, plane, at),
@@ -166,6 +166,7 @@ proof fn wall_is_right(layers: [Masks], plane: Plane, is_turned: Bool, y: Inner,
   spec front = plane.front()
 
   require layers.size == 64, 1 <= plane.at <= 62, row == wall_row(layers, y, plane.at, front)
+  require plane.light is none
   require if is_turned {
     plane.direction is :plus_x | :minus_x
   } else {
@@ -193,7 +194,7 @@ proof fn floor_is_right(layers: [Masks], plane: Plane, z: Inner, row: Row) {
   spec (y, front) = (plane.at, plane.front())
 
   require layers.size == 64, 1 <= y <= 62, row == floor_row(layers, y, z, front)
-  require plane.direction is :plus_y | :minus_y
+  require plane.light is none, plane.direction is :plus_y | :minus_y
   require every at in y - 1..y + 2 { is_flat(layers[at], plane.chunk, at) }
 
   claim row.is_of(plane, z)
@@ -233,7 +234,7 @@ proof fn picked_is_right(layers: [Masks], plane: Plane, y: Inner, row: Row) {
   spec (x, front) = (plane.at, plane.front())
 
   require layers.size == 64, 1 <= x <= 62, is_picked(layers, y, x, front, row)
-  require plane.direction is :plus_x | :minus_x
+  require plane.light is none, plane.direction is :plus_x | :minus_x
   require every at in y - 1..y + 2 { is_flat(layers[at], plane.chunk, at) }
 
   claim row.is_of(plane, y)
