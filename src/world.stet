@@ -8,6 +8,7 @@ import ./lighting { Lighting }
 import ./mesh { Mesh }
 import ./mesher { Mesher }
 import ./quad { Coordinate, Level, Quad, chunk_size }
+import ./rules { is_opaque }
 
 // A chunk's place, counted in chunks. Its first block is at chunk_size times this.
 pub data ChunkPosition { x: Int, y: Int, z: Int }
@@ -79,6 +80,8 @@ pub fn World.get(self, x: Int, y: Int, z: Int) -> Block {
 // Returns a cell's sunlight, from 0 to 15. It's right whether or not the marked chunks have been
 // rebuilt. It panics in an unlit world.
 pub fn World.sunlight(self, x: Int, y: Int, z: Int) -> Level {
+  claim if is_opaque(@block_at(x, y, z)) { result == 0 }
+
   @light().sunlight(@chunks, ChunkPosition.of_block(x, y, z), inner(x), inner(y), inner(z))
 }
 
@@ -107,6 +110,7 @@ pub simd fn World.set(edit self, x: Int, y: Int, z: Int, block: Block) {
   }
 
   claim @has_marks_of(old self)
+  claim if (old self).block_at(x, y, z) == block.bits() { identical(@marked, old @marked) }
 
   before = if @lighting is none { block } else { @get(x, y, z) }
   @store(x, y, z, block)
@@ -125,6 +129,7 @@ fn World.note_light_edit(edit self, x: Int, y: Int, z: Int, before: Block) {
 // Does all of `set` that isn't about light.
 inline fn World.store(edit self, x: Int, y: Int, z: Int, block: Block) {
   claim @block_at(x, y, z) == block.bits() and @has_marks_of(old self)
+  claim if (old self).block_at(x, y, z) == block.bits() { identical(@marked, old @marked) }
   claim every position: ChunkPosition {
     if (old self).block_at(x, y, z) != block.bits()
         and @chunks.has(position)
