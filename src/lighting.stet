@@ -36,7 +36,6 @@ internal fn Lighting.load(edit self, position: ChunkPosition, chunk: Chunk) -> L
   // An edit where there's no chunk loads one of air, and that mustn't mark chunks that are far
   // away.
   matters = @affects_light(position) or not glows.is_dark() or roof != no_roof
-  @kept.swap_remove(position)
   @put_glows(position, glows)
   bottom = @sky.put(position, roof)
   if matters { @spoil(position, all_inner, all_inner, all_inner, bottom) } else { [] }

@@ -172,6 +172,43 @@ test "a lamp that comes or goes marks the farthest face that it lights" {
   }
 }
 
+test "so does a chunk that comes or goes, even if it has nothing but a glass lamp" {
+  direction = each(Direction.all)
+  (far, near) = pair_across_border(direction, 14, 15)
+  var world = World.lit(Map.of_pairs([(glass_lamp, 15)])), chunk = Chunk.new()
+  chunk.set(far.0.floor_mod(62), far.1.floor_mod(62), far.2.floor_mod(62), glass_lamp)
+  world.set(near.0, near.1, near.2, stone)
+  rebuild_all(edit world)
+  beside = ChunkPosition.of_block(far.0, far.1, far.2)
+  world.load(beside, chunk)
+  expect world.marked_chunks().has(place(0, 0, 0))
+  expect face_of(edit world, near, direction).lamplight() == 1
+  if each(true, false) { world.load(beside, air) } else { _ = world.unload(beside) }
+  expect world.marked_chunks().has(place(0, 0, 0))
+  expect face_of(edit world, near, direction).lamplight() == 0
+}
+
+test "a chunk that's all lamps doesn't glow from its border" {
+  var world = World.lit(glows())
+  world.load(place(0, 0, 0), Chunk.filled_by((_, _, _) => lamp))
+  (x, y, z) = pair_across_border(each(Direction.all), 0, 1).0
+  expect (world.lamplight(30, 30, 30), world.lamplight(x, y, z)) == (15, 14)
+}
+
+test "capping a shaft darkens a pit that goes on down beside its foot" {
+  var world = World.lit(glows())
+  world.load(place(0, 0, 0), Chunk.filled_by((_, _, _) => stone))
+  fill(edit world, (30, 25, 30), (30, 61, 30), Block.air())
+  fill(edit world, (31, 5, 30), (31, 25, 30), Block.air())
+  for (cap, level) in [(Block.air(), 14), (stone, 0), (glass, 14)] {
+    world.set(30, 61, 30, cap)
+    for _ in 0..2 {
+      expect every y in 5..26 { world.sunlight(31, y, 30) == max(level - (25 - y), 0) }
+      rebuild_all(edit world)
+    }
+  }
+}
+
 test "a hole in a high roof lights a cave under the next stack of chunks" {
   // The sun comes straight down a shaft, and then along a tunnel that's two chunks lower.
   var world = World.lit(glows())

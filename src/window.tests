@@ -13,6 +13,18 @@ test "a lamp gets to the box from 14 steps away, and no farther" {
   expect window.lamplight().get(30, 30, 30) == 15 - distance
 }
 
+test "each strip of a span is narrow enough to see a lamp that's 14 steps beyond it" {
+  span = Span { start: 0, end: each(1..=64) }
+  expect span.strips().sum(strip => strip.size()) == span.size()
+  for strip in span.strips() {
+    var window = Window.around(strip, Span.at(30), Span.at(30)), glows = Levels.dark()
+    x = strip.end - 1 + 14
+    glows.set((x - 1) % 62 + 1, 30, 30, 15)
+    window.add_glows(glows, (x - 1) / 62, 0, 0)
+    expect window.lamplight().get(strip.end - 1, 30, 30) == 1
+  }
+}
+
 fn any_span(edit rng: random.Rng) -> Span {
   start = 8 + rng.below(30)
   Span { start, end: start + 1 + rng.below(8) }

@@ -1,5 +1,5 @@
-// Meshes and mends the chunk that has the most rectangles, as a program that imports the package
-// would.
+// Meshes and mends the chunk that has the most rectangles, unlit and lit, as a program that imports
+// the package would.
 import voxelmesh { Block, Chunk, ChunkPosition, Mesher, World, chunk_size }
 
 // Two kinds of glass in a checkerboard expose every face, and no two faces can merge.
@@ -27,5 +27,33 @@ fn main() {
     world.set(at, at, at, Block.opaque(1))
     fresh = mesher.mesh(world.chunk(position) else panic("it's loaded"))
     if world.rebuild(position) != fresh { panic("a mended mesh isn't the fresh one") }
+  }
+
+  check_lit(position)
+}
+
+// Every other block is a lamp, and the whole chunk is under the open sky.
+fn check_lit(position: ChunkPosition) {
+  var world = World.lit(Map.of_pairs([(Block.glass(1), 15)]))
+  world.load(position, Chunk.filled_by(checkerboard))
+  for _ in 0..2 {
+    quads = world.rebuild(position)
+    if quads.size != 6 * chunk_size.pow(3) { panic("a lit face is missing") }
+    for quad in quads {
+      (dx, dy, dz) = quad.direction().normal
+      (x, y, z) = (quad.x() + dx, quad.y() + dy, quad.z() + dz)
+      is_inside = [x, y, z].all(at => 0 <= at < chunk_size)
+      is_lamp = quad.block() == Block.glass(1)
+      lamplight = if is_lamp { 14 } else if is_inside { 15 } else { 13 }
+      if (quad.sunlight(), quad.lamplight()) != (7, lamplight) {
+        panic("a face has the wrong light")
+      }
+    }
+
+    // These leave it as it was, but all of its light has to be worked out again.
+    for at in [0, 61] {
+      world.set(at, at, at, Block.opaque(1))
+      world.set(at, at, at, checkerboard(at, at, at))
+    }
   }
 }
