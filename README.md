@@ -1,5 +1,5 @@
 # voxelmesh
-A binary greedy mesher for block worlds. It finds a chunk's exposed faces 64 blocks at a time, and merges those with the same material and corner shading into rectangles of one word each. A World mends a mesh only where it has changed, so rebuilding a chunk of hilly ground after an edit takes about 10 microseconds.
+A binary greedy mesher for block worlds. It finds a chunk's exposed faces 64 blocks at a time, and merges those with the same material and corner shading into rectangles of one word each. A World mends a mesh only where it has changed, so rebuilding a chunk of hilly ground after an edit takes about 10 microseconds. A lit World adds sunlight and lamplight, for about 0.3 ms an edit.
 
 Add it with `stet add DIR local/voxelmesh`, where DIR is this folder.
 
@@ -28,12 +28,45 @@ A chunk is 62 blocks each way, so that a column and a neighbor's block at each e
 | `Block.air()`, `Block.opaque(material)`, `Block.glass(material)` | Makes a block. A material is your own number, from 1 to 32,767. Glass is anything that can be seen through. A Block is a `distinct u16`, with the bits that it has in the word below. So `Block(n)` and arithmetic work on those bits and not on a material: `Block(40000)` is `Block.glass(7232)`. |
 | `world.get(x, y, z)`, `world.set(x, y, z, block)` | Reads or edits a block anywhere. An edit marks its chunk, and each loaded neighbor that the block touches. |
 | `Chunk.filled_by((x, y, z) => block)` | Makes a whole chunk at once. Positions run from -1 to 62, and those two are the neighbors' border. It's fastest if the closure only chooses among `const` blocks by comparing numbers, since that's vectorized. |
-| `world.load(position, chunk)`, `world.unload(position)` | Adds or removes a chunk, and updates the borders on both sides. Where there's no chunk, there's air. |
+| `world.load(position, chunk)`, `world.unload(position)` | Adds or removes a chunk, and updates the borders on both sides. Where there's no chunk, there's air. **Loading replaces whatever was in that place, earlier edits included,** so load a chunk before you set blocks in it. |
 | `world.marked_chunks()`, `world.rebuild(position)` | Lists the chunks whose meshes are out of date, and returns a new mesh for one. |
-| `mesher.mesh(chunk)` | Meshes a chunk without a World, for your own storage or threads. Keep a `Mesher.new()` for each thread, and keep borders up to date with `chunk.set` or `chunk.copy_border`. |
+| `World.lit(lamps)`, `world.sunlight(x, y, z)`, `world.lamplight(x, y, z)` | Makes a lit world, and reads a cell's light. See below. |
+| `mesher.mesh(chunk)` | Meshes a chunk without a World or light, for your own storage or threads. Keep a `Mesher.new()` for each thread, and keep borders up to date with `chunk.set` or `chunk.copy_border`. |
 | `quad.vertices()` | Returns four corners to draw, with their darkness. Add `chunk_size` times the chunk's position to place them. |
 
 A face is hidden by an opaque block, or by the same glass. A corner's darkness is the number of opaque blocks that touch it in front of its face, from 0 to 3, but it's 3 whenever both of the two at its sides are there. Glass darkens nothing.
+
+## Light
+`World.lit` takes a glow from 1 to 15 for each kind of block that's a lamp, opaque or glass. For no lamps, pass `Map()`.
+
+```stet
+import local/voxelmesh { Block, World }
+
+const torch = Block.glass(2)
+
+fn main() {
+  var world = World.lit(Map.of_pairs([(torch, 14)]))
+  world.set(0, 0, 0, Block.opaque(1))
+  world.set(0, 3, 0, torch)
+
+  // To shade a creature that stands on the stone. This needs no rebuild.
+  Console.print("sun {world.sunlight(0, 1, 0)}, lamp {world.lamplight(0, 1, 0)}")  // 15 and 12
+
+  for position in world.marked_chunks() {
+    for quad in world.rebuild(position) {
+      Console.print("sun {quad.sunlight()}, lamp {quad.lamplight()}")  // The stone's top has 7 and 12.
+    }
+  }
+}
+```
+
+Every cell has a sunlight and a lamplight, each from 0 to 15. They're kept apart, so a shader can dim the sun at night with no rebuilding.
+- A cell with no opaque block in it or anywhere above it (+y) has sunlight 15. A lamp's cell has at least its glow.
+- Each light spreads to the six cells beside it, losing 1 at each step, and a cell has the brightest that reaches it. It never enters an opaque block. It passes through glass, and through places with no chunk.
+- A face carries the lamplight of the cell in front of it, and that cell's sunlight halved and rounded down. Faces merge only if those match too.
+- An edit, a load or an unload also marks each loaded chunk whose light it may change. Those are within 15 blocks of it, or of the space beneath it, however far down.
+
+A World from `World.new()` is unlit. Its rectangles carry 0 for both lights, and asking it for a cell's light panics.
 
 ## The word
 Upload each `quad.word` as it is and unpack it in a shader, or read it by the methods below. A mesh is sorted by direction, so that those which face away from the camera can be skipped together.
@@ -43,11 +76,11 @@ Upload each `quad.word` as it is and unpack it in a shader, or read it by the me
 | 0-5, 6-11, 12-17 | `x()`, `y()`, `z()` | The rectangle's lowest block, from 0 to 61 |
 | 18-23 | `width()` | 1 to 62 faces along x, or along z if it faces along x |
 | 24-29 | `height()` | 1 to 62 faces along y, or along z if it faces along y |
+| 30-31, 63 | `sunlight()` | The halved sunlight, from 0 to 7. Bit 63 is its top bit, so it's `(low >> 30) \| ((high >> 31) << 2)` of the word's halves |
 | 32-46, 47 | `block()` | The material, and 1 for glass |
 | 48-55 | `darkness(corner)` | Two bits for each of the corners (0, 0), (width, 0), (0, height) and (width, height) |
 | 56-58 | `direction()` | 0 to 5 for +x, -x, +y, -y, +z and -z |
-
-The other bits are 0.
+| 59-62 | `lamplight()` | 0 to 15 |
 
 ## Speed
 These are from one core of a shared Xeon server with AVX-512, where times vary by a fifth from run to run. With only AVX2, the session takes about a tenth longer.
@@ -62,6 +95,24 @@ bench/session.stet plays a game's session in one World, which takes about 1.9 s 
 | Dig 1,000 holes of radius 8, rebuilding after each | 1,600 | 0.18 s |
 
 Mending pays when the edits since the last rebuild are few or close together. If they're spread over the whole chunk, it can take about eight times as long as meshing afresh.
+
+With the argument `lit`, it plays in a lit world, places 4,000 lamps after the walk, and ends by reading the light. That takes 110 MiB.
+
+| Part | Rebuilds | Time |
+|-|-:|-:|
+| Load and mesh 1,024 chunks | 1,024 | 0.6 s |
+| Walk 32 chunks, unloading and loading 512 columns | 15,808 | 5 s |
+| Place 4,000 lamps, rebuilding after each | 8,913 | 2 s, or 0.5 ms each |
+| Make 30,000 edits, rebuilding after each | 60,963 | 9 s, or 0.3 ms each |
+| Dig 1,000 holes of radius 8, rebuilding after each | 3,719 | 1.6 s |
+| Read both lights on the ground or in the open sky | | 0.5 microseconds |
+| Read both lights in shade that has to be worked out | | 5 microseconds |
+
+A chunk with faces keeps its light from one rebuild to the next. Anywhere else, and near a change until its rebuild, a read works the light out from the blocks around it.
+
+Light adds 1 KiB to a chunk of sky or buried rock, and nothing where there's no chunk. A chunk with faces takes 512 bytes more for each bit of light that varies among a layer's open cells, which is 260 KiB at most. Its lamps take up to 2 KiB for each layer that has any. In the session, all that comes to about 180 KiB for each column of four chunks.
+
+If every block of a chunk is a different kind and the world has lamps, loading it takes about 50 ms.
 
 bench/main.stet meshes single chunks afresh.
 
@@ -79,21 +130,24 @@ bench/main.stet meshes single chunks afresh.
 - In the mesh that `mesher.mesh` returns for any chunk, every exposed face is covered by exactly one rectangle, and no hidden face or neighbor's face is covered.
 - Each face under one of those rectangles has that rectangle's block and corner shading, and no two of them could be joined into one.
 - That mesh depends only on the chunk, and not on what the mesher did before.
-- A rectangle's position, size, direction, block and shading read back from its word as they were packed. Its vertices are its four corners, each with its own darkness.
+- The same three hold for a lit chunk that's meshed afresh, for whatever light the mesher is given. Each face also has its rectangle's lamplight and halved sunlight, and rectangles that differ in those can't be joined. That the light itself is right is only tested.
+- A rectangle's position, size, direction, block, shading and light read back from its word as they were packed. Its vertices are its four corners, each with its own darkness.
 - Every block is air or has a material from 1 to 32,767, however it was made.
 - A chunk reads back what was set in it, and its `set`, `copy_border` and `clear_border` change just the blocks that they should.
 - Two chunks are equal exactly when their blocks and borders are.
-- Just after a World's edit, `get` returns the block that was set. If that's a change, each loaded chunk that the block is in or touches, even only at a corner, has the new block and is marked.
+- Just after a World's edit, `get` returns the block that was set. If that's a change, each loaded chunk that the block is in or touches, even only at a corner, has the new block and is marked. If it isn't a change, nothing is marked.
+- An opaque block's cell reads sunlight 0.
 - Loading or unloading a chunk marks its own place. A marked place is listed by `marked_chunks` until it's rebuilt.
 
-The proofs about meshes stop at `mesher.mesh`. `world.rebuild` uses the same proved code for a chunk's first mesh, but keeping that mesh and mending it are only tested.
+The proofs about meshes stop at `mesher.mesh`, and at the code that `world.rebuild` calls for a chunk's first mesh, lit or not. Keeping that mesh and mending it are only tested.
 
 **Only tested,** against fresh meshes and plain versions that work a block at a time, with materials that differ in many bits or in just one:
 - A mended mesh has the very rectangles of a fresh one, in the same order. That includes noting each change, and finding the rows that it makes stale.
 - After any edits, loads and unloads, a World reads back its blocks, and rebuilding the marked chunks leaves no stale mesh. That includes leaving the other blocks alone, and updating borders and marking neighbors when a chunk is loaded or unloaded.
+- After any edits, loads and unloads, both lights read as the rules say, before a rebuild and after it. Lit meshes carry that light, a chunk that isn't marked shows what it would in a new world, and no chunk is marked too far from a change.
 - The rectangles are those of the textbook greedy method. That isn't always the fewest possible.
 - `Chunk.filled_by` gives each position its closure's block.
 
-Examples also test the word's layout, the order of the vertices, and that distant chunks are left unmarked. Other tests check that a chunk gives back the memory that it no longer needs.
+Examples also test the word's layout, the order of the vertices, and that distant chunks are left unmarked. Other tests check that a chunk gives back the memory that it no longer needs, and that light adds little to sky and rock.
 
-**Checked at run time:** `Block.opaque` and `Block.glass` panic on a material that's out of range, and so does any other way of making glass of material 0. A position within a chunk that's out of range panics too. The code's own indexes and sums are checked where they aren't proved, and it's only tested that none of those checks fails.
+**Checked at run time:** `Block.opaque` and `Block.glass` panic on a material that's out of range, and so does any other way of making glass of material 0. So do a glow that's out of range, and air as a lamp. A position within a chunk that's out of range panics too. The code's own indexes and sums are checked where they aren't proved, and it's only tested that none of those checks fails.
