@@ -144,8 +144,6 @@ inline fn add_bit(edit cells: [u16; layer_area], grid: Grid, bit: Bit) {
   flag = flag_of(bit)
   for z, column in grid {
     for quarter in 0..4 {
-      invariant has_added(old cells, cells, grid, bit, 64 * z + 16 * quarter)
-
       bits = u16.wrap(column >> (16 * quarter))
       for k in 0..16 {
         invariant has_added(old cells, cells, grid, bit, 64 * z + 16 * quarter + k)

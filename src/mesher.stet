@@ -111,6 +111,8 @@ inline fn Mesher.merge_side(
 
   var openings = Openings {}
   first = @quads.size
+
+  // A side's rectangles are those of its 62 planes, in order.
   proof side_follows(chunk, light, direction)
   for plane in 1..63 {
     invariant @is_reading(chunk)

@@ -131,10 +131,6 @@ fn Survey.turn_layers(edit self, chunk: Chunk, ys: u64) {
   proof first_bit(missing)
   while unturned != 0 {
     invariant every at in 0..64 {
-      if has(@has_turned, at) or has(ys, at) { has_columns(@turned[at], chunk, true, at) }
-    }
-
-    invariant every at in 0..64 {
       if has(@has_turned_opaque, at) or (at < unturned.trailing_zeros() and has(near, at)) {
         is_opaque_grid(@turned[at].opaque, chunk, true, at)
       }

@@ -71,8 +71,6 @@ proof fn rank_of_next(varying: u16, from: Int) {
 
   prove every bit in 0..64 {
     rank(varying, bit + 1) == rank(varying, bit) + Int(has(varying, bit))
-  } by {
-    rank_steps(varying, bit)
   }
 
   prove every bit in from..next_bit(varying, from) + 1 { rank(varying, bit) == rank(varying, from) }

@@ -461,8 +461,6 @@ proof fn shared_edge(plane: Plane, at: Int, i: Int) {
   claim (plane.shading(at, i) == plane.shading(at - 1, i))
     == (is_level(plane, at, i) and is_level(plane, at - 1, i))
 
-  prove not plane.is_blocked(at, i) and not plane.is_blocked(at - 1, i)
-
   near = plane.darkness(at, i, at - 1, i - 1) + 4 * plane.darkness(at, i, at - 1, i + 1)
 
   // This face's near edge is the far edge of the one before it.

@@ -46,7 +46,6 @@ proof fn buried_planes(chunk: Chunk, light: Light?, direction: Direction, count:
   decreases max(count, 0)
   claim planes_mesh(chunk, light, direction, count).size == 0
 
-  unfold planes_mesh(chunk, light, direction, count)
   if count > 0 {
     plane = Plane { chunk, direction, at: count, light }
     buried_planes(chunk, light, direction, count - 1)

@@ -91,7 +91,6 @@ proof fn words_fit(plane: Plane, row: Int) {
   claim plane.stacks(row) & ~(plane.faces(row) & plane.faces(row - 1)) == 0
   claim if row <= 0 or row >= 63 { plane.faces(row) == 0 }
 
-  same_bits(plane.stacks(row) & ~(plane.faces(row) & plane.faces(row - 1)), 0)
   same_bits(plane.faces(row), 0)
 }
 

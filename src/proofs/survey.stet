@@ -85,10 +85,6 @@ proof fn flat_parts(masks: Masks, chunk: Chunk, y: Int) {
 proof fn found_masks_are_flat(masks: Masks, chunk: Chunk, y: Cell) {
   require masks.describe(chunk.layers[y], chunk.layers[min(y + 1, 63)])
   claim is_flat(masks, chunk, y)
-
-  unfold are_columns(
-    masks.filled, masks.differs_x, masks.differs_y, masks.differs_z, chunk, false, y,
-  )
 }
 
 spec fn is_transposed(from: Grid, to: Grid) -> Bool {
