@@ -130,7 +130,7 @@ bench/main.stet meshes single chunks afresh.
 - In the mesh that `mesher.mesh` returns for any chunk, every exposed face is covered by exactly one rectangle, and no hidden face or neighbor's face is covered.
 - Each face under one of those rectangles has that rectangle's block and corner shading, and no two of them could be joined into one.
 - That mesh depends only on the chunk, and not on what the mesher did before.
-- The same three hold for a lit chunk that's meshed afresh, for whatever light the mesher is given. Each face also has its rectangle's lamplight and halved sunlight, and rectangles that differ in those can't be joined. That the light itself is right is only tested.
+- In a lit chunk that's meshed afresh, the faces are covered in the same way, and each also has its rectangle's lamplight and halved sunlight. No two rectangles that match in those too could be joined. That's for whatever light the mesher is given, and working out the light is only tested.
 - A rectangle's position, size, direction, block, shading and light read back from its word as they were packed. Its vertices are its four corners, each with its own darkness.
 - Every block is air or has a material from 1 to 32,767, however it was made.
 - A chunk reads back what was set in it, and its `set`, `copy_border` and `clear_border` change just the blocks that they should.
