@@ -56,6 +56,13 @@ pub fn Chunk.get(self, x: Padded, y: Padded, z: Padded) -> Block {
   @layers[y + 1].get(x + 1, z + 1)
 }
 
+// Returns how many of the chunk's own blocks are of one kind.
+internal simd fn Chunk.count_of(self, block: Block) -> Int {
+  var count = 0
+  for y in 1..63 { count += @layers[y].count_of(block) }
+  count
+}
+
 pub fn Chunk.set(edit self, x: Padded, y: Padded, z: Padded, block: Block) {
   claim @is_edit_of(old self, x + 1, y + 1, z + 1, block.bits())
 

@@ -120,3 +120,25 @@ fn positions_of(offset: Int) -> List<Int> {
 }
 
 fn numbered(x: Int, y: Int, z: Int) -> Block { Block.opaque(1000 + x + 10 * y + 100 * z) }
+
+test "a chunk counts its own blocks of a kind, and not its border's" (
+  palette: Palette,
+  edits: List<(Spot, Spot, Spot, Kind)>,
+) {
+  var chunk = Chunk.new(), own = Map<(Int, Int, Int), Block>()
+  for (x, y, z, kind) in edits {
+    chunk.set(spots[x], spots[y], spots[z], palette.block(kind))
+    if [x, y, z].all(spot => 0 <= spots[spot] < 62) { own[(x, y, z)] = palette.block(kind) }
+  }
+
+  for block in Kind.all.map(kind => palette.block(kind)) {
+    unset = if block.is_air() { 62 * 62 * 62 - own.size } else { 0 }
+    expect chunk.count_of(block) == unset + own.count((_, other) => other == block)
+  }
+}
+
+test "a solid chunk has none of a kind that differs from its own in one bit" {
+  chunk = Chunk.filled_by((_, _, _) => Block(0x2aaa))
+  expect chunk.count_of(Block(0x2aaa)) == 62 * 62 * 62
+  expect chunk.count_of(Block(0x2aaa ^ (u16(1) << each(0..16)))) == 0
+}

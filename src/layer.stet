@@ -8,7 +8,8 @@ part proofs/layer, proofs/masks
 import masks
 import ./block { Block }
 import ./columns {
-  Cell, Grid, Offset, blend, each_bit, has, next_bit, overlap, overlaps, same_bits, same_block_bits,
+  Cell, Grid, Offset, blend, each_bit, has, inner_bits, next_bit, overlap, overlaps, same_bits,
+  same_block_bits,
 }
 
 internal const layer_area = 64 * 64
@@ -189,7 +190,12 @@ internal inline fn Layer.opaque(self) -> Grid {
   found
 }
 
-// Returns the cells that hold a block, which has to be one of this layer's.
+// Returns false if a bit that's the same throughout the layer rules a block out.
+internal inline fn Layer.may_hold(self, block: Block) -> Bool {
+  block.bits() & ~@varying == @common
+}
+
+// Returns the cells that hold a block, which has to be one that this layer may hold.
 internal inline fn Layer.cells_of(self, block: Block) -> Grid {
   var found = [all_ones; 64]
   each_bit(@varying, bit => {
@@ -198,6 +204,15 @@ internal inline fn Layer.cells_of(self, block: Block) -> Grid {
   })
 
   found
+}
+
+// Returns how many blocks are of one kind, leaving out the border's.
+internal inline fn Layer.count_of(self, block: Block) -> Int {
+  if not @may_hold(block) { return 0 }
+  cells = @cells_of(block)
+  var count = 0
+  for z in 1..63 { count += (cells[z] & inner_bits).count_ones() }
+  count
 }
 
 internal inline fn Layer.get(self, x: Cell, z: Cell) -> Block {
