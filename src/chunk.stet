@@ -77,6 +77,16 @@ internal inline fn Chunk.change(edit self, x: Padded, y: Padded, z: Padded, bloc
   @layers[y + 1].set(x + 1, z + 1, block)
 }
 
+// Turns every block of one kind into another, in the border too. Returns whether there were any.
+internal simd fn Chunk.replace(edit self, from: Block, to: Block) -> Bool {
+  var has_found = false
+  for y in 0..64 {
+    if @layers[y].replace(from, to) { has_found = true }
+  }
+
+  has_found
+}
+
 // Copies into the border those of a neighbor's blocks that touch this chunk, and returns whether
 // that changed anything. There are 26 neighbors, since those at the edges and corners darken
 // corners too.

@@ -142,3 +142,23 @@ test "a solid chunk has none of a kind that differs from its own in one bit" {
   expect chunk.count_of(Block(0x2aaa)) == 62 * 62 * 62
   expect chunk.count_of(Block(0x2aaa ^ (u16(1) << each(0..16)))) == 0
 }
+
+test "replacing a kind leaves the same chunk as building afresh" (
+  palette: Palette,
+  first: Kind,
+  edits: List<(Spot, Spot, Spot, Kind)>,
+  kinds: (Kind, Kind),
+) {
+  set_time_limit(120s)
+
+  (from, to) = (palette.block(kinds.0), palette.block(kinds.1))
+  var blocks = List.filled(64 * 64 * 64, palette.block(first))
+  for (x, y, z, kind) in edits {
+    blocks[index_of(spots[x], spots[y], spots[z])] = palette.block(kind)
+  }
+
+  var chunk = Chunk.filled_by((x, y, z) => blocks[index_of(x, y, z)])
+  expect chunk.replace(from, to) == blocks.has(from)
+  replaced = blocks.map(block => if block == from { to } else { block })
+  expect chunk == Chunk.filled_by((x, y, z) => replaced[index_of(x, y, z)])
+}

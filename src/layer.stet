@@ -315,6 +315,21 @@ inline fn Layer.flip(edit self, x: Cell, z: Cell, bit: Bit) {
   if column == 0 or column == all_ones { @drop_grid_if_uniform(bit) }
 }
 
+// Turns every block of one kind into another, and returns whether there were any.
+internal inline fn Layer.replace(edit self, from: Block, to: Block) -> Bool {
+  if not @may_hold(from) { return false }
+  cells = @cells_of(from)
+  if cells == uniform_grids[0] { return false }
+  each_bit(from.bits() ^ to.bits(), bit => @flip_cells(cells, bit))
+  true
+}
+
+inline fn Layer.flip_cells(edit self, cells: Grid, bit: Bit) {
+  var grid = copy @grid(bit)
+  for z in 0..64 { grid[z] ^= cells[z] }
+  @put_grid(bit, grid)
+}
+
 // Copies the blocks that lie in this layer's square from a layer that's `dx` and `dz` chunks away,
 // leaving out that one's border. Returns whether that changed anything.
 internal inline fn Layer.copy_overlap(edit self, source: Layer, dx: Offset, dz: Offset) -> Bool {
