@@ -90,6 +90,18 @@ internal fn Lighting.note_edit(
   @spoil(position, Span.at(x), ys, Span.at(z), bottom)
 }
 
+// Notes that some of a chunk's own blocks have changed from one kind to another.
+internal fn Lighting.note_replacement(
+  edit self,
+  position: ChunkPosition,
+  chunk: Chunk,
+  from: Block,
+  to: Block,
+) -> List<ChunkPosition> {
+  is_alike = from.is_opaque() == to.is_opaque() and @lamps.glow_of(from) == @lamps.glow_of(to)
+  if is_alike { [] } else { @load(position, chunk) }
+}
+
 // Notes that the light may have changed anywhere within reach of a box, and returns the chunks that
 // could show it. The box is in the chunk at `home`, except that `ys` starts in the one whose y is
 // `bottom`.

@@ -231,6 +231,47 @@ test "a hole in a high roof lights a cave under the next stack of chunks" {
   }
 }
 
+test "grass that turns to snow keeps its light" {
+  var world = World.lit(Map())
+  world.set(10, 10, 10, Block.opaque(3))
+  rebuild_all(edit world)
+  expect world.replace(Block.opaque(3), Block.opaque(7)) == 1
+  expect face_of(edit world, (10, 10, 10), :plus_y).word == 0x82000007C104A28A
+}
+
+test "a replacement lights a lamp for the next chunk, and marks that only if the glow changes" {
+  var world = World.lit(glows())
+  world.set(58, 30, 30, Block.opaque(9))
+  world.set(68, 30, 30, stone)
+  for (block, level, marks) in [
+    (Block.opaque(8), 0, 1),
+    (lamp, 6, 2),
+    (dim_lamp, 0, 2),
+    (Block.air(), 0, 2),
+  ] {
+    rebuild_all(edit world)
+    expect world.replace(world.get(58, 30, 30), block) == 1
+    expect world.marked_chunks().size == marks and world.lamplight(67, 30, 30) == level
+    expect face_of(edit world, (68, 30, 30), :minus_x).lamplight() == level
+  }
+}
+
+test "a replacement opens or shuts a roof, however far above the ground it is" {
+  var world = World.lit(glows())
+  world.set(5, 0, 5, stone)
+  world.set(650, 0, 5, stone)
+  fill(edit world, (4, 1_000_000, 4), (6, 1_000_000, 6), glass_lamp)
+
+  // The two kinds have the same glow.
+  for (from, to, level) in [(glass_lamp, dim_lamp, 13), (dim_lamp, glass_lamp, 15)] {
+    rebuild_all(edit world)
+    expect world.replace(from, to) == 9
+    expect Set.of(world.marked_chunks()) == Set.of([place(0, 0, 0), place(0, 16_129, 0)])
+    expect world.sunlight(5, 1, 5) == level
+    expect face_of(edit world, (5, 0, 5), :plus_y).sunlight() == level / 2
+  }
+}
+
 test "sky and solid rock take next to no memory, even where the rock is in the sun" {
   set_time_limit(120s)
 

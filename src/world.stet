@@ -46,6 +46,15 @@ fn Entry.copy_border(edit self, neighbor: Chunk, dx: Offset, dy: Offset, dz: Off
   layers != 0
 }
 
+// Returns whether the chunk or its border had any of the old kind.
+fn Entry.replace(edit self, from: Block, to: Block) -> Bool {
+  has_found = @chunk.replace(from, to)
+
+  // A kind is usually all over its chunk, and then it's quicker to mesh afresh than to mend.
+  if has_found { @mesh = Mesh {} }
+  has_found
+}
+
 // Wherever there's no chunk, the world is air.
 pub type World {
   chunks: Chunks,
@@ -186,6 +195,27 @@ fn World.set_in_holders(edit self, x: Int, y: Int, z: Int, block: Block) {
       }
     }
   }
+}
+
+// Turns every loaded block of one kind into another, and returns how many it changed. It marks each
+// chunk that had one inside it or in its border, and any chunk whose light that may change. It
+// panics if `from` is air.
+pub fn World.replace(edit self, from: Block, to: Block) -> Int {
+  if from.is_air() { panic("air can't be replaced") }
+  if from == to { return 0 }
+  var total = 0
+  for position, edit entry in @chunks {
+    count = entry.chunk.count_of(from)
+    total += count
+
+    // A border is a copy of the neighbors' blocks, so the same replacement keeps it up to date.
+    if entry.replace(from, to) { @marked.add(position) }
+    if count > 0 and edit @lighting is some(lighting) {
+      @marked.extend(lighting.note_replacement(position, entry.chunk, from, to))
+    }
+  }
+
+  total
 }
 
 // Puts a chunk in the world, in place of any that was there, and gives it its neighbors' borders.

@@ -95,6 +95,79 @@ test "the world reaches as far as an Int does" {
   expect world.unload(place(far, far, far)) is not none
 }
 
+const stone = Block.opaque(1)
+const grass = Block.opaque(3)
+const snow = Block.opaque(7)
+const water = Block.glass(4)
+
+// Returns an unlit world that has some blocks, and nothing marked.
+fn world_with(blocks: List<((Int, Int, Int), Block)>) -> World {
+  var world = World.new()
+  for ((x, y, z), block) in blocks { world.set(x, y, z, block) }
+  rebuild_all(edit world)
+  world
+}
+
+test "a lawn turns to snow, and back again" {
+  var world = world_with(List.filled_by(41 * 41, n => ((10 + n % 41, 30, 10 + n / 41), grass)))
+  summer = world.rebuild(place(0, 0, 0))
+  expect world.replace(grass, snow) == 1681
+  expect world.marked_chunks() == [place(0, 0, 0)]
+  winter = world.rebuild(place(0, 0, 0))
+  expect winter.size == 6
+  expect winter.first_where(quad => quad.direction() is :plus_y)?.word == 0x0200000729A4A78A
+  expect world.replace(snow, grass) == 1681
+  expect world.rebuild(place(0, 0, 0)) == summer
+}
+
+test "a replacement leaves other kinds alone, even glass of the same material" {
+  var world =
+    world_with([((10, 10, 10), grass), ((20, 10, 10), Block.glass(3)), ((30, 10, 10), stone)])
+  expect world.replace(grass, snow) == 1
+  expect [10, 20, 30].map(x => world.get(x, 10, 10)) == [snow, Block.glass(3), stone]
+}
+
+test "a replacement marks the chunks that held the old kind, and no distant one" {
+  var world = world_with([((30, 30, 30), grass), ((-30, -30, -30), grass), ((650, 30, 30), stone)])
+  expect world.replace(grass, snow) == 2
+  expect Set.of(world.marked_chunks()) == Set.of([place(0, 0, 0), place(-1, -1, -1)])
+}
+
+test "a replacement counts a block once, and marks just the chunks that it touches" {
+  (x, y, z) = (each(0, 30, 61), each(0, 30, 61), each(0, 30, 61))
+  marked = marked_by((edit world) => {
+    world.set(x, y, z, grass)
+    rebuild_all(edit world)
+    expect world.replace(grass, water) == 1
+  })
+
+  expect marked == marked_by_edit(x, y, z, :stone)
+}
+
+test "a replacement that changes nothing marks nothing" {
+  var world = world_with([((10, 10, 10), grass)])
+  expect world.replace(grass, grass) == 0
+  expect world.replace(stone, snow) == 0
+  expect world.marked_chunks().is_empty()
+}
+
+test "a chunk that's drained to air stays loaded" {
+  var world =
+    world_with(List.filled_by(125, n => ((20 + n % 5, 20 + n / 5 % 5, 20 + n / 25), water)))
+  expect world.replace(water, Block.air()) == 125
+  expect world.chunk(place(0, 0, 0)) is not none and world.marked_chunks() == [place(0, 0, 0)]
+  expect world.rebuild(place(0, 0, 0)).is_empty()
+}
+
+test "blocks that come after a replacement stay as they're given" {
+  var world = world_with([((10, 10, 10), grass)])
+  expect world.replace(grass, snow) == 1
+  world.set(20, 10, 10, grass)
+  world.load(place(5, 0, 0), Chunk.filled_by((_, _, _) => grass))
+  expect [world.get(10, 10, 10), world.get(20, 10, 10), world.get(340, 30, 30)]
+    == [snow, grass, grass]
+}
+
 // The blocks around the point where eight chunks meet, and those chunks.
 type Near = Int where -2 <= it <= 1
 type Half = Int where -1 <= it <= 0
