@@ -367,6 +367,14 @@ fn Game.set(edit self, at: Point, block: Block) {
   @expect_marks_near(marks, at, at)
 }
 
+fn Game.replace(edit self, from: Block, to: Block) {
+  (marks, before) = (@world.marked_chunks(), @blocks)
+  @blocks = before.map(block => if block == from { to } else { block })
+  changed = if from == to { 0 } else { before.count(block => block == from) }
+  expect @world.replace(from, to) == changed
+  expect changed > 0 or @world.marked_chunks() == marks
+}
+
 // Each new mark has to be within 16 blocks of a box, or of the space beneath it.
 fn Game.expect_marks_near(self, earlier: [ChunkPosition], low: Point, high: Point) {
   for position in @world.marked_chunks() {
@@ -405,7 +413,7 @@ fn Game.load(edit self, position: ChunkPosition) {
 
 fn Game.play(edit self) {
   (x, y, z) = @any_point()
-  match @rng.below(10) {
+  match @rng.below(12) {
     0 | 1 => {
       (home, marks) = (ChunkPosition.of_block(x, y, z), @world.marked_chunks())
       if @rng.chance(0.5) {
@@ -421,6 +429,10 @@ fn Game.play(edit self) {
     2..=4 => {
       block = if @rng.chance(0.6) { stone } else { @any_block() }
       for at in @any_box() { @set(at, block) }
+    }
+    5 | 6 => {
+      from = [stone, glass, lamp, glass_lamp, dim_lamp][@rng.below(5)]
+      @replace(from, @any_block())
     }
     else => {
       // A block of a box, if the column has one, so that holes are made too.
@@ -440,11 +452,11 @@ fn Game.expect_reads(edit self, lights: Lights) {
   }
 }
 
-test "light and meshes are the plain version's, after any edits, loads and unloads" (seed: u32) {
+test "light and meshes are the plain version's, after changes of every kind" (seed: u32) {
   set_time_limit(120s)
 
   var game = Game.new(seed)
-  for _ in 0..25 {
+  for _ in 0..30 {
     game.rebuild(0.7)
     game.play()
   }
@@ -474,7 +486,7 @@ test "at every step, a chunk that isn't marked shows what it would in a new worl
   set_time_limit(120s)
 
   var game = Game.new(seed)
-  for _ in 0..15 {
+  for _ in 0..18 {
     game.play()
     game.rebuild(0.7)
     var fresh = World.lit(glows())

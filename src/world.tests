@@ -174,6 +174,7 @@ type Half = Int where -1 <= it <= 0
 
 type Step =
   | set(Near, Near, Near, Kind)
+  | replace(Kind, Kind)
   | load(Half, Half, Half, Kind)
   | unload(Half, Half, Half)
   | rebuild(Half, Half, Half)
@@ -200,6 +201,19 @@ fn cube_of(block: Block) -> Blocks {
   Map.of_pairs(List.filled_by(64, n => ((n % 4 - 2, n / 4 % 4 - 2, n / 16 - 2), block)))
 }
 
+// The world has to count the blocks that change, and to mark just the chunks that they touch.
+fn replace_in_both(edit world: World, edit blocks: Blocks, from: Block, to: Block) {
+  (before, loaded) = (blocks, world.chunks.keys())
+  for _, edit block in blocks {
+    if block == from { block = to }
+  }
+
+  var marks = Set.of(world.marked_chunks())
+  marks.extend(loaded.filter(at => fresh_chunk(blocks, at) != fresh_chunk(before, at)))
+  expect world.replace(from, to) == blocks.count((at, block) => block != before[at])
+  expect Set.of(world.marked_chunks()) == marks and world.chunks.keys() == loaded
+}
+
 test "a game that rebuilds what's marked never shows a stale mesh" (
   palette: Palette,
   steps: List<Step>,
@@ -213,6 +227,10 @@ test "a game that rebuilds what's marked never shows a stale mesh" (
       :set(x, y, z, kind) => {
         world.set(x, y, z, palette.block(kind))
         blocks[(x, y, z)] = palette.block(kind)
+      }
+      :replace(:air, _) => {}  // That panics, as test/bad_replace.sh shows.
+      :replace(from, to) => {
+        replace_in_both(edit world, edit blocks, palette.block(from), palette.block(to))
       }
       :load(x, y, z, kind) => {
         // The chunk comes with a border that may be wrong, which the world has to replace.
@@ -287,12 +305,13 @@ test "a rebuild gives the very rectangles that meshing afresh does" (palette: Pa
   chunks = List.filled_by(8, n => landscape_chunk(palette, landscape_place(n)))
   for n, chunk in chunks { world.load(landscape_place(n), chunk) }
   for _ in 0..40 {
-    match rng.below(12) {
+    match rng.below(13) {
       0 => _ = world.unload(landscape_place(rng.below(8)))
       1 => {
         n = rng.below(8)
         world.load(landscape_place(n), chunks[n])
       }
+      2 => _ = world.replace(palette.block(Kind.all[1 + rng.below(4)]), palette.any_block(edit rng))
       else => fill_any_box(edit world, palette, edit rng)
     }
 
@@ -368,7 +387,7 @@ test "chunks that have been dug away don't keep the memory of their old meshes" 
 }
 
 // Ways for a few layers to gain or lose a great many rectangles. The two kinds make a checkerboard.
-type Upheaval = fill(Half, Kind, Kind) | load(Half, Kind, Kind) | unload(Half)
+type Upheaval = fill(Half, Kind, Kind) | replace(Kind, Kind) | load(Half, Kind, Kind) | unload(Half)
 
 fn checkered(palette: Palette, even: Kind, odd: Kind, x: Int, y: Int, z: Int) -> Block {
   if 0 <= y < 2 {
@@ -399,6 +418,8 @@ test "chunks take no more memory than new ones with the same blocks, whatever th
           (x, y, z) = (62 * at + n % 62, n / 3844, n / 62 % 62)
           world.set(x, y, z, checkered(palette, even, odd, x, y, z))
         }
+        :replace(:air, _) => {}
+        :replace(from, to) => _ = world.replace(palette.block(from), palette.block(to))
         :load(at, even, odd) => {
           chunk = Chunk.filled_by((x, y, z) => checkered(palette, even, odd, x, y, z))
           world.load(place(at, 0, 0), chunk)
