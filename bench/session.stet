@@ -1,10 +1,11 @@
-// Times a game's session: it loads a view, walks, edits single blocks and digs holes.
+// Times a game's session: it loads a view, walks, edits single blocks, digs holes and sees a
+// winter.
 //
 // With the argument `check` it also hashes every rectangle, so that two builds can be compared.
 // With `lit` the world is lit, and the game also places lamps and reads the light.
 import random
 import voxelmesh { Block, ChunkPosition, World, chunk_size }
-import ./terrain { Column, brick, ground_at, window }
+import ./terrain { Column, brick, grass, ground_at, leaves, snow, window }
 
 const view = 16
 const levels = 4
@@ -120,6 +121,13 @@ fn Game.dig_holes(edit self, edit rng: random.Rng) {
   }
 }
 
+fn Game.report_replacement(edit self, name: Str, from: Block, to: Block) {
+  start = Clock.monotonic()
+  count = @world.replace(from, to)
+  Console.print("{name}: {(Clock.monotonic() - start).micros()} microseconds for {count} blocks")
+  @report("its rebuilds", (edit it) => it.rebuild_marked())
+}
+
 fn Game.report(edit self, name: Str, work: fn(edit Game)) {
   (@rebuilds, @quads, @generating) = (0, 0, 0s)
   start = Clock.monotonic()
@@ -144,4 +152,7 @@ fn main() {
     game.report_reads("in the sky", 60, edit rng)
     game.report_reads("under the world", -200, edit rng)
   }
+
+  game.report_replacement("grass to snow", grass, snow)
+  game.report_replacement("leaves to air", leaves, Block.air())
 }

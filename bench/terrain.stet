@@ -4,11 +4,11 @@ import voxelmesh { Block, Chunk, chunk_size }
 
 pub const stone = Block.opaque(1)
 const dirt = Block.opaque(2)
-const grass = Block.opaque(3)
+pub const grass = Block.opaque(3)
 const sand = Block.opaque(4)
-const snow = Block.opaque(5)
+pub const snow = Block.opaque(5)
 const wood = Block.opaque(6)
-const leaves = Block.opaque(7)
+pub const leaves = Block.opaque(7)
 pub const brick = Block.opaque(8)
 const water = Block.glass(9)
 pub const window = Block.glass(10)

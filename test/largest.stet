@@ -1,5 +1,5 @@
-// Meshes and mends the chunk that has the most rectangles, unlit and lit, as a program that imports
-// the package would.
+// Meshes and mends the chunk that has the most rectangles, unlit and lit, and replaces its blocks,
+// as a program that imports the package would.
 import voxelmesh { Block, Chunk, ChunkPosition, Mesher, World, chunk_size }
 
 // Two kinds of glass in a checkerboard expose every face, and no two faces can merge.
@@ -30,6 +30,23 @@ fn main() {
   }
 
   check_lit(position)
+  check_replaced(position, World.new())
+  check_replaced(position, World.lit(Map.of_pairs([(Block.glass(1), 15)])))
+}
+
+// Half of the blocks change in all 16 of their bits, and then the other half join them.
+fn check_replaced(position: ChunkPosition, take world: World) {
+  (rock, half) = (Block.opaque(0x7ffe), chunk_size.pow(3) / 2)
+  world.load(position, Chunk.filled_by(checkerboard))
+  _ = world.rebuild(position)
+  for glass in [Block.glass(1), Block.glass(2)] {
+    if world.replace(glass, rock) != half { panic("a replacement miscounted") }
+  }
+
+  var fresh = copy world
+  fresh.load(position, Chunk.filled_by((_, _, _) => rock))
+  if world.chunk(position) != fresh.chunk(position) { panic("a block wasn't replaced") }
+  if world.rebuild(position) != fresh.rebuild(position) { panic("a replaced mesh is stale") }
 }
 
 // Every other block is a lamp, and the whole chunk is under the open sky.
