@@ -42,6 +42,11 @@ pub fn Block.is_glass(self) -> Bool { @bits() >= glass_bit }
 // Returns the block's material, or 0 for air.
 pub fn Block.material(self) -> Int { @bits() & ~glass_bit }
 
+// What a replacement has to make of a block's bits.
+internal spec fn replaced(bits: u16, from: Block, to: Block) -> u16 {
+  if bits == from.bits() { to.bits() } else { bits }
+}
+
 claim every block: Block {
   Int(block.is_air()) + Int(block.is_opaque()) + Int(block.is_glass()) == 1
 }

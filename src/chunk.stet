@@ -1,5 +1,5 @@
 // A chunk's blocks, with a border of its neighbors' blocks.
-import ./block { Block }
+import ./block { Block, replaced }
 import ./columns { Offset, has, overlaps }
 import ./layer { Layer, layer_area, one_form }
 import ./quad { chunk_size }
@@ -79,8 +79,13 @@ internal inline fn Chunk.change(edit self, x: Padded, y: Padded, z: Padded, bloc
 
 // Turns every block of one kind into another, in the border too. Returns whether there were any.
 internal simd fn Chunk.replace(edit self, from: Block, to: Block) -> Bool {
+  claim @is_replacement_of(old self, from, to)
+  claim result == (old self).holds(from)
+
   var has_found = false
   for y in 0..64 {
+    invariant has_found == any at in 0..y { (old @layers)[at].holds(from.bits()) }
+
     if @layers[y].replace(from, to) { has_found = true }
   }
 
@@ -182,6 +187,24 @@ internal spec fn Chunk.is_edit_of(
         @cell(x, y, z)
           == if x == at_x and y == at_y and z == at_z { bits } else { before.cell(x, y, z) }
       }
+    }
+  }
+}
+
+// Whether the chunk or its border has a block of some kind.
+internal spec fn Chunk.holds(self, block: Block) -> Bool {
+  opaque
+
+  any y in 0..64 { @layers[y].holds(block.bits()) }
+}
+
+// Whether each block of one kind has become another, and all the others are as they were.
+internal spec fn Chunk.is_replacement_of(self, before: Chunk, from: Block, to: Block) -> Bool {
+  opaque
+
+  every x in 0..64 {
+    every y in 0..64 {
+      every z in 0..64 { @cell(x, y, z) == replaced(before.cell(x, y, z), from, to) }
     }
   }
 }

@@ -1,5 +1,5 @@
 // Many chunks, with their borders kept up to date, and a note of which ones need rebuilding.
-import ./block { Block }
+import ./block { Block, replaced }
 import ./changes { Changes, Region }
 import ./chunk { Chunk, Padded, air }
 import ./columns { Inner, Offset }
@@ -48,6 +48,8 @@ fn Entry.copy_border(edit self, neighbor: Chunk, dx: Offset, dy: Offset, dz: Off
 
 // Returns whether the chunk or its border had any of the old kind.
 fn Entry.replace(edit self, from: Block, to: Block) -> Bool {
+  claim @chunk.is_replacement_of(old @chunk, from, to) and result == (old @chunk).holds(from)
+
   has_found = @chunk.replace(from, to)
 
   // A kind is usually all over its chunk, and then it's quicker to mesh afresh than to mend.
@@ -201,6 +203,22 @@ fn World.set_in_holders(edit self, x: Int, y: Int, z: Int, block: Block) {
 // chunk that had one inside it or in its border, and any chunk whose light that may change. It
 // panics if `from` is air.
 pub fn World.replace(edit self, from: Block, to: Block) -> Int {
+  claim every x: Int {
+    every y: Int {
+      every z: Int {
+        @block_at(x, y, z) == replaced((old self).block_at(x, y, z), from, to)
+      }
+    }
+  }
+
+  claim every position: ChunkPosition { @chunks.has(position) == (old @chunks).has(position) }
+  claim every position, entry in old @chunks {
+    if from != to and entry.chunk.holds(from) { @marked.has(position) }
+  }
+
+  claim @has_marks_of(old self)
+  claim if from == to { result == 0 and identical(self, old self) }
+
   if from.is_air() { panic("air can't be replaced") }
   if from == to { return 0 }
   var total = 0
