@@ -1,7 +1,9 @@
 // A chunk's blocks, with a border of its neighbors' blocks.
+part proofs/chunk
+
 import ./block { Block, replaced }
 import ./columns { Offset, has, overlaps }
-import ./layer { Layer, layer_area, one_form }
+import ./layer { Layer, layer_area, layer_differences, one_form, same_layer }
 import ./quad { chunk_size }
 
 // A position along one axis of a chunk or its border. -1 and chunk_size are in the border.
@@ -58,8 +60,15 @@ pub fn Chunk.get(self, x: Padded, y: Padded, z: Padded) -> Block {
 
 // Returns how many of the chunk's own blocks are of one kind.
 internal simd fn Chunk.count_of(self, block: Block) -> Int {
+  claim result == @tally(block)
+
   var count = 0
-  for y in 1..63 { count += @layers[y].count_of(block) }
+  for y in 1..63 {
+    invariant count == range_list(1, y).sum(at => @layers[at].tally(block.bits()))
+
+    count += @layers[y].count_of(block)
+  }
+
   count
 }
 
@@ -207,6 +216,20 @@ internal spec fn Chunk.is_replacement_of(self, before: Chunk, from: Block, to: B
       every z in 0..64 { @cell(x, y, z) == replaced(before.cell(x, y, z), from, to) }
     }
   }
+}
+
+// How many of the chunk's own blocks are of some kind.
+internal spec fn Chunk.tally(self, block: Block) -> Int {
+  opaque
+
+  range_list(1, 63).sum(y => @layers[y].tally(block.bits()))
+}
+
+// How many of the chunk's own blocks aren't the same in another chunk.
+internal spec fn Chunk.differences(self, other: Chunk) -> Int {
+  opaque
+
+  range_list(1, 63).sum(y => @layers[y].differences(other.layers[y]))
 }
 
 // Whether a neighbor's part of the border has its blocks, and all the others are as they were.

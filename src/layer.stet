@@ -245,10 +245,22 @@ inline fn keep_matches(edit found: Grid, grid: Grid, wanted: Bool) {
 
 // Returns how many blocks are of one kind, leaving out the border's.
 internal inline fn Layer.count_of(self, block: Block) -> Int {
-  if not @may_hold(block) { return 0 }
+  claim result == @tally(block.bits())
+
+  if not @may_hold(block) {
+    proof none_to_tally(self, block.bits())
+    return 0
+  }
+
   cells = @cells_of(block)
   var count = 0
-  for z in 1..63 { count += (cells[z] & inner_bits).count_ones() }
+  for z in 1..63 {
+    invariant count == range_list(1, z).sum(row => @row_tally(block.bits(), row))
+
+    proof ones_are_tally(self, block.bits(), cells[z], z, 63)
+    count += (cells[z] & inner_bits).count_ones()
+  }
+
   count
 }
 

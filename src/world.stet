@@ -1,7 +1,9 @@
 // Many chunks, with their borders kept up to date, and a note of which ones need rebuilding.
+part proofs/world
+
 import ./block { Block, replaced }
 import ./changes { Changes, Region }
-import ./chunk { Chunk, Padded, air }
+import ./chunk { Chunk, Padded, air, chunk_differences, same_chunk }
 import ./columns { Inner, Offset }
 import ./lamps { Glow, Lamps }
 import ./lighting { Lighting }
@@ -211,26 +213,54 @@ pub fn World.replace(edit self, from: Block, to: Block) -> Int {
     }
   }
 
+  claim result == differences(old @chunks, @chunks)
   claim every position: ChunkPosition { @chunks.has(position) == (old @chunks).has(position) }
   claim every position, entry in old @chunks {
     if from != to and entry.chunk.holds(from) { @marked.has(position) }
   }
 
   claim @has_marks_of(old self)
-  claim if from == to { result == 0 and identical(self, old self) }
+  claim if from == to or every _, entry in old @chunks { not entry.chunk.holds(from) } {
+    identical(@marked, old @marked)
+  }
 
   if from.is_air() { panic("air can't be replaced") }
-  if from == to { return 0 }
+  if from == to {
+    proof no_differences(@chunks)
+    return 0
+  }
+
   var total = 0
-  for position, edit entry in @chunks {
+  for slot in 0..@chunks.size {
+    invariant total == tally(old @chunks, from, slot)
+    invariant are_replaced(old @chunks, @chunks, from, to, slot)
+    invariant @has_marks_of(old self)
+    invariant every at in 0..slot {
+      if (old @chunks).value_at(at).chunk.holds(from) { @marked.has((old @chunks).key_at(at)) }
+    }
+
+    position = @chunks.key_at(slot)
+    edit entry = @chunks.value_at(slot)
     count = entry.chunk.count_of(from)
     total += count
 
     // A border is a copy of the neighbors' blocks, so the same replacement keeps it up to date.
-    if entry.replace(from, to) { @marked.add(position) }
+    if not entry.replace(from, to) { continue }
+    @marked.add(position)
     if count > 0 and edit @lighting is some(lighting) {
       @marked.extend(lighting.note_replacement(position, entry.chunk, from, to))
     }
+  }
+
+  proof replacement_differences(old @chunks, @chunks, from, to)
+  prove every x: Int {
+    every y: Int {
+      every z: Int {
+        @block_at(x, y, z) == replaced((old self).block_at(x, y, z), from, to)
+      }
+    }
+  } by {
+    cell_is_replaced(old self, self, from, to, ChunkPosition.of_block(x, y, z), x, y, z)
   }
 
   total

@@ -58,3 +58,80 @@ proof fn replaced_block(
 
   same_block_bits(after.bits_at(x, z), replaced(before.bits_at(x, z), from, to))
 }
+
+// How many blocks have some bits, leaving out the border's.
+internal spec fn Layer.tally(self, bits: u16) -> Int {
+  opaque
+
+  range_list(1, 63).sum(z => @row_tally(bits, z))
+}
+
+spec fn Layer.row_tally(self, bits: u16, z: Int) -> Int {
+  opaque
+
+  range_list(1, 63).count(x => @bits_at(x, z) == bits)
+}
+
+// How many blocks aren't the same in another layer, leaving out the border's.
+internal spec fn Layer.differences(self, other: Layer) -> Int {
+  opaque
+
+  range_list(1, 63).sum(z => @row_differences(other, z))
+}
+
+spec fn Layer.row_differences(self, other: Layer, z: Int) -> Int {
+  opaque
+
+  range_list(1, 63).count(x => @bits_at(x, z) != other.bits_at(x, z))
+}
+
+proof fn none_to_tally(layer: Layer, bits: u16) {
+  require not layer.holds(bits)
+  claim layer.tally(bits) == 0
+
+  prove every z in 1..63 { layer.row_tally(bits, z) == 0 }
+}
+
+// The bits of a row that are past the border and before `end`.
+spec fn inner_before(row: u64, end: Cell) -> u64 { row & inner_bits & ((u64(1) << end) - 1) }
+
+proof fn one_more_bit(row: u64, at: Cell) {
+  require 1 <= at <= 62
+  claim inner_before(row, at + 1).count_ones()
+    == inner_before(row, at).count_ones() + Int(has(row, at)) by bits
+}
+
+proof fn ones_are_tally(layer: Layer, bits: u16, row: u64, z: Cell, end: Cell) {
+  require end >= 1, every x in 0..64 { has(row, x) == (layer.bits_at(x, z) == bits) }
+  decreases end
+  claim inner_before(row, end).count_ones()
+    == range_list(1, end).count(x => layer.bits_at(x, z) == bits)
+  claim if end == 63 { (row & inner_bits).count_ones() == layer.row_tally(bits, z) }
+
+  if end > 1 {
+    ones_are_tally(layer, bits, row, z, end - 1)
+    one_more_bit(row, end - 1)
+  }
+}
+
+// The blocks that a replacement changes are those of the old kind.
+internal proof fn layer_differences(before: Layer, after: Layer, from: Block, to: Block) {
+  require from != to
+  require every z in 0..64 {
+    every x in 0..64 {
+      after.bits_at(x, z) == replaced(before.bits_at(x, z), from, to)
+    }
+  }
+
+  claim after.differences(before) == before.tally(from.bits())
+
+  prove every z in 1..63 {
+    after.row_differences(before, z) == before.row_tally(from.bits(), z)
+  }
+}
+
+internal proof fn same_layer(layer: Layer) {
+  claim layer.differences(layer) == 0
+
+  prove every z in 1..63 { layer.row_differences(layer, z) == 0 }
+}

@@ -1,0 +1,77 @@
+// Why a replacement changes the blocks that it should, and counts them.
+part of world
+
+// How many of the loaded chunks' own blocks aren't what they were.
+spec fn differences(before: Chunks, after: Chunks) -> Int {
+  opaque
+
+  before.keys().sum(position => differences_at(before, after, position))
+}
+
+spec fn differences_at(before: Chunks, after: Chunks, position: ChunkPosition) -> Int {
+  (after.get(position)?.chunk else air).differences(before.get(position)?.chunk else air)
+}
+
+// How many blocks are of some kind, in the chunks up to a slot.
+spec fn tally(chunks: Chunks, block: Block, end: Int) -> Int {
+  range_list(0, end).sum(slot => tally_at(chunks, block, slot))
+}
+
+spec fn tally_at(chunks: Chunks, block: Block, slot: Int) -> Int {
+  if 0 <= slot < chunks.size { chunks.value_at(slot).chunk.tally(block) } else { 0 }
+}
+
+// Whether the chunks up to a slot have had a replacement, and the rest are as they were.
+spec fn are_replaced(before: Chunks, after: Chunks, from: Block, to: Block, end: Int) -> Bool {
+  after.size == before.size and every slot in 0..before.size {
+    after.key_at(slot) == before.key_at(slot)
+      and if slot < end {
+        after.value_at(slot).chunk.is_replacement_of(before.value_at(slot).chunk, from, to)
+      } else {
+        identical(after.value_at(slot).chunk, before.value_at(slot).chunk)
+      }
+  }
+}
+
+proof fn no_differences(chunks: Chunks) {
+  claim differences(chunks, chunks) == 0
+
+  prove every position in chunks.keys() { differences_at(chunks, chunks, position) == 0 } by {
+    same_chunk(chunks[position].chunk)
+  }
+}
+
+proof fn replacement_differences(before: Chunks, after: Chunks, from: Block, to: Block) {
+  require from != to, are_replaced(before, after, from, to, before.size)
+  claim differences(before, after) == tally(before, from, before.size)
+
+  first_differences(before, after, from, to, before.size)
+}
+
+proof fn first_differences(before: Chunks, after: Chunks, from: Block, to: Block, end: Int) {
+  require from != to, are_replaced(before, after, from, to, before.size), 0 <= end <= before.size
+  decreases end
+  claim before.keys()[..end].sum(position => differences_at(before, after, position))
+    == tally(before, from, end)
+
+  if end > 0 {
+    first_differences(before, after, from, to, end - 1)
+    chunk_differences(before.value_at(end - 1).chunk, after.value_at(end - 1).chunk, from, to)
+    prove differences_at(before, after, before.keys()[end - 1]) == tally_at(before, from, end - 1)
+  }
+}
+
+proof fn cell_is_replaced(
+  before: World,
+  after: World,
+  from: Block,
+  to: Block,
+  position: ChunkPosition,
+  x: Int,
+  y: Int,
+  z: Int,
+) {
+  require not from.is_air(), position.holds(x, y, z)
+  require are_replaced(before.chunks, after.chunks, from, to, before.chunks.size)
+  claim after.cell(position, x, y, z) == replaced(before.cell(position, x, y, z), from, to)
+}
