@@ -63,12 +63,7 @@ internal simd fn Chunk.count_of(self, block: Block) -> Int {
   claim result == @tally(block)
 
   var count = 0
-  for y in 1..63 {
-    invariant count == range_list(1, y).sum(at => @layers[at].tally(block.bits()))
-
-    count += @layers[y].count_of(block)
-  }
-
+  for y in 1..63 { count += @layers[y].count_of(block) }
   count
 }
 
@@ -93,8 +88,6 @@ internal simd fn Chunk.replace(edit self, from: Block, to: Block) -> Bool {
 
   var has_found = false
   for y in 0..64 {
-    invariant has_found == any at in 0..y { (old @layers)[at].holds(from.bits()) }
-
     if @layers[y].replace(from, to) { has_found = true }
   }
 

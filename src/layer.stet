@@ -255,8 +255,6 @@ internal inline fn Layer.count_of(self, block: Block) -> Int {
   cells = @cells_of(block)
   var count = 0
   for z in 1..63 {
-    invariant count == range_list(1, z).sum(row => @row_tally(block.bits(), row))
-
     proof ones_are_tally(self, block.bits(), cells[z], z, 63)
     count += (cells[z] & inner_bits).count_ones()
   }
@@ -379,7 +377,6 @@ internal inline fn Layer.replace(edit self, from: Block, to: Block) -> Bool {
   if cells == uniform_grids[0] { return false }
   flipped = from.bits() ^ to.bits()
   each_bit(flipped, bit => {
-    invariant if (old self).is_compact() { @is_compact() }
     invariant every b in 0..16 {
       if b < bit and has(flipped, b) {
         is_flip((old self).grid_of(b), cells, @grid_of(b))

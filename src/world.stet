@@ -234,10 +234,6 @@ pub fn World.replace(edit self, from: Block, to: Block) -> Int {
   for slot in 0..@chunks.size {
     invariant total == tally(old @chunks, from, slot)
     invariant are_replaced(old @chunks, @chunks, from, to, slot)
-    invariant @has_marks_of(old self)
-    invariant every at in 0..slot {
-      if (old @chunks).value_at(at).chunk.holds(from) { @marked.has((old @chunks).key_at(at)) }
-    }
 
     position = @chunks.key_at(slot)
     edit entry = @chunks.value_at(slot)

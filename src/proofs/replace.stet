@@ -31,8 +31,6 @@ proof fn some_cell(cells: Grid) {
 
   prove every z in 0..64 {
     cells[z] == 0 or any x in 0..64 { has(cells[z], x) }
-  } by {
-    same_bits(cells[z], 0)
   }
 }
 

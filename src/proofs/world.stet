@@ -57,7 +57,6 @@ proof fn first_differences(before: Chunks, after: Chunks, from: Block, to: Block
   if end > 0 {
     first_differences(before, after, from, to, end - 1)
     chunk_differences(before.value_at(end - 1).chunk, after.value_at(end - 1).chunk, from, to)
-    prove differences_at(before, after, before.keys()[end - 1]) == tally_at(before, from, end - 1)
   }
 }
 
