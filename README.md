@@ -27,6 +27,7 @@ A chunk is 62 blocks each way, so that a column and a neighbor's block at each e
 |-|-|
 | `Block.air()`, `Block.opaque(material)`, `Block.glass(material)` | Makes a block. A material is your own number, from 1 to 32,767. Glass is anything that can be seen through. A Block is a `distinct u16`, with the bits that it has in the word below. So `Block(n)` and arithmetic work on those bits and not on a material: `Block(40000)` is `Block.glass(7232)`. |
 | `world.get(x, y, z)`, `world.set(x, y, z, block)` | Reads or edits a block anywhere. An edit marks its chunk, and each loaded neighbor that the block touches. |
+| `world.replace(from, to)` | Turns every loaded block of one kind into another, such as grass into snow, and returns how many it changed. It marks the chunks that held them, and each loaded neighbor that they touch. `to` may be air, but **it panics if `from` is air.** Blocks that are set or loaded later stay as they're given. |
 | `Chunk.filled_by((x, y, z) => block)` | Makes a whole chunk at once. Positions run from -1 to 62, and those two are the neighbors' border. It's fastest if the closure only chooses among `const` blocks by comparing numbers, since that's vectorized. |
 | `world.load(position, chunk)`, `world.unload(position)` | Adds or removes a chunk, and updates the borders on both sides. Where there's no chunk, there's air. **Loading replaces whatever was in that place, earlier edits included,** so load a chunk before you set blocks in it. |
 | `world.marked_chunks()`, `world.rebuild(position)` | Lists the chunks whose meshes are out of date, and returns a new mesh for one. |
@@ -65,6 +66,7 @@ Every cell has a sunlight and a lamplight, each from 0 to 15. They're kept apart
 - Each light spreads to the six cells beside it, losing 1 at each step, and a cell has the brightest that reaches it. It never enters an opaque block. It passes through glass, and through places with no chunk.
 - A face carries the lamplight of the cell in front of it, and that cell's sunlight halved and rounded down. Faces merge only if those match too.
 - An edit, a load or an unload also marks each loaded chunk whose light it may change. Those are within 15 blocks of it, or of the space beneath it, however far down.
+- A replacement only changes light if the two kinds differ in glow, or just one is opaque. Then it marks as if each chunk that held the old kind had been loaded again.
 
 A World from `World.new()` is unlit. Its rectangles carry 0 for both lights, and asking it for a cell's light panics.
 
@@ -93,10 +95,12 @@ bench/session.stet plays a game's session in one World, which takes about 1.9 s 
 | Walk 32 chunks, unloading and loading 512 columns | 15,808 | 0.5 s |
 | Make 30,000 edits, rebuilding after each | 31,837 | 0.4 s |
 | Dig 1,000 holes of radius 8, rebuilding after each | 1,600 | 0.18 s |
+| Replace the grass of 1,024 chunks, 620,000 blocks, with snow | 256 | 3 ms, and 0.04 s to rebuild |
+| Replace their leaves with air | 249 | 3 ms, and 0.04 s to rebuild |
 
-Mending pays when the edits since the last rebuild are few or close together. If they're spread over the whole chunk, it can take about eight times as long as meshing afresh.
+Mending pays when the edits since the last rebuild are few or close together. If they're spread over the whole chunk, it can take about eight times as long as meshing afresh. After a replacement, the chunks that it changed are meshed afresh.
 
-With the argument `lit`, it plays in a lit world, places 4,000 lamps after the walk, and ends by reading the light. That takes 110 MiB.
+With the argument `lit`, it plays in a lit world, places 4,000 lamps after the walk, and reads the light after the digging. That takes 110 MiB.
 
 | Part | Rebuilds | Time |
 |-|-:|-:|
@@ -107,12 +111,14 @@ With the argument `lit`, it plays in a lit world, places 4,000 lamps after the w
 | Dig 1,000 holes of radius 8, rebuilding after each | 3,719 | 1.6 s |
 | Read both lights on the ground or in the open sky | | 0.5 microseconds |
 | Read both lights in shade that has to be worked out | | 5 microseconds |
+| Replace the grass with snow | 256 | 3 ms, and 0.14 s to rebuild |
+| Replace the leaves with air, which changes the light | 512 | 10 ms, and 0.3 s to rebuild |
 
 A chunk with faces keeps its light from one rebuild to the next. Anywhere else, and near a change until its rebuild, a read works the light out from the blocks around it.
 
 Light adds 1 KiB to a chunk of sky or buried rock, and nothing where there's no chunk. A chunk with faces takes 512 bytes more for each bit of light that varies among a layer's open cells, which is 260 KiB at most. Its lamps take up to 2 KiB for each layer that has any. In the session, all that comes to about 180 KiB for each column of four chunks.
 
-If every block of a chunk is a different kind and the world has lamps, loading it takes about 50 ms.
+If every block of a chunk is a different kind and the world has lamps, loading it takes about 50 ms. A replacement that changes light does a load's work on light for each chunk that held the old kind. So it's slow where many shadows each fall past many chunks: 8 s for a tower of 20,000 chunks, with a block in each and a shadow in every column.
 
 bench/main.stet meshes single chunks afresh.
 
@@ -136,6 +142,8 @@ bench/main.stet meshes single chunks afresh.
 - A chunk reads back what was set in it, and its `set`, `copy_border` and `clear_border` change just the blocks that they should.
 - Two chunks are equal exactly when their blocks and borders are.
 - Just after a World's edit, `get` returns the block that was set. If that's a change, each loaded chunk that the block is in or touches, even only at a corner, has the new block and is marked. If it isn't a change, nothing is marked.
+- After a World's `replace`, each block that was of the old kind reads as the new kind, and every other block reads as it did. It returns the number of the loaded chunks' own blocks that now differ, and it loads and unloads nothing.
+- If its two kinds differ, `replace` marks each chunk that had the old kind, inside it or in its border. If they're the same, or no chunk or border had it, nothing is marked.
 - An opaque block's cell reads sunlight 0.
 - Loading or unloading a chunk marks its own place. A marked place is listed by `marked_chunks` until it's rebuilt.
 
@@ -143,11 +151,12 @@ The proofs about meshes stop at `mesher.mesh`, and at the code that `world.rebui
 
 **Only tested,** against fresh meshes and plain versions that work a block at a time, with materials that differ in many bits or in just one:
 - A mended mesh has the very rectangles of a fresh one, in the same order. That includes noting each change, and finding the rows that it makes stale.
-- After any edits, loads and unloads, a World reads back its blocks, and rebuilding the marked chunks leaves no stale mesh. That includes leaving the other blocks alone, and updating borders and marking neighbors when a chunk is loaded or unloaded.
-- After any edits, loads and unloads, both lights read as the rules say, before a rebuild and after it. Lit meshes carry that light, a chunk that isn't marked shows what it would in a new world, and no chunk is marked too far from a change.
+- After any edits, replacements, loads and unloads, a World reads back its blocks, and rebuilding the marked chunks leaves no stale mesh. That includes leaving the other blocks alone, and updating borders and marking neighbors when a chunk is loaded or unloaded.
+- In an unlit world, a replacement marks only the chunks that a changed block is in or touches. So if the world has none of the old kind, no border has any left to cause a mark.
+- After any edits, replacements, loads and unloads, both lights read as the rules say, before a rebuild and after it. Lit meshes carry that light, a chunk that isn't marked shows what it would in a new world, and no chunk is marked too far from an edit, a load or an unload.
 - The rectangles are those of the textbook greedy method. That isn't always the fewest possible.
 - `Chunk.filled_by` gives each position its closure's block.
 
 Examples also test the word's layout, the order of the vertices, and that distant chunks are left unmarked. Other tests check that a chunk gives back the memory that it no longer needs, and that light adds little to sky and rock.
 
-**Checked at run time:** `Block.opaque` and `Block.glass` panic on a material that's out of range, and so does any other way of making glass of material 0. So do a glow that's out of range, and air as a lamp. A position within a chunk that's out of range panics too. The code's own indexes and sums are checked where they aren't proved, and it's only tested that none of those checks fails.
+**Checked at run time:** `Block.opaque` and `Block.glass` panic on a material that's out of range, and so does any other way of making glass of material 0. So do a glow that's out of range, air as a lamp, and air as the kind to replace. A position within a chunk that's out of range panics too. The code's own indexes and sums are checked where they aren't proved, and it's only tested that none of those checks fails.
