@@ -136,18 +136,18 @@ bench/main.stet meshes single chunks afresh.
 - In the mesh that `mesher.mesh` returns for any chunk, every exposed face is covered by exactly one rectangle, and no hidden face or neighbor's face is covered.
 - Each face under one of those rectangles has that rectangle's block and corner shading, and no two of them could be joined into one.
 - That mesh depends only on the chunk, and not on what the mesher did before.
-- In a lit chunk that's meshed afresh, the faces are covered in the same way, and each also has its rectangle's lamplight and halved sunlight. No two rectangles that match in those too could be joined. That's for whatever light the mesher is given, and working out the light is only tested.
-- A rectangle's position, size, direction, block, shading and light read back from its word as they were packed. Its vertices are its four corners, each with its own darkness.
+- The same rules hold when the mesher is given a chunk's light, as it is inside a lit World. Then each face also has its rectangle's lamplight and halved sunlight, and rectangles whose light differs stay apart. Working out the light is only tested.
+- A rectangle's position, size, direction, block, shading and light read back from its word as they were packed. Its vertices are its four corners. That `darkness(corner)` and each vertex pick the right corner's darkness out of the shading is only tested.
 - Every block is air or has a material from 1 to 32,767, however it was made.
 - A chunk reads back what was set in it, and its `set`, `copy_border` and `clear_border` change just the blocks that they should.
 - Two chunks are equal exactly when their blocks and borders are.
 - Just after a World's edit, `get` returns the block that was set. If that's a change, each loaded chunk that the block is in or touches, even only at a corner, has the new block and is marked. If it isn't a change, nothing is marked.
 - After a World's `replace`, each block that was of the old kind reads as the new kind, and every other block reads as it did. It returns the number of the loaded chunks' own blocks that now differ, and it loads and unloads nothing.
-- If its two kinds differ, `replace` marks each chunk that had the old kind, inside it or in its border. If they're the same, or no chunk or border had it, nothing is marked.
+- `replace` marks each chunk that had the old kind, inside it or in its border. It marks nothing if the two kinds are the same, or if no chunk or border had the old one.
 - An opaque block's cell reads sunlight 0.
 - Loading or unloading a chunk marks its own place. A marked place is listed by `marked_chunks` until it's rebuilt.
 
-The proofs about meshes stop at `mesher.mesh`, and at the code that `world.rebuild` calls for a chunk's first mesh, lit or not. Keeping that mesh and mending it are only tested.
+**The rectangles that `world.rebuild` returns are only tested,** and that includes every lit mesh that a game gets. A World makes a chunk's first mesh with the proved mesher, but the code that stores it, mends it and hands it back isn't proved.
 
 **Only tested,** against fresh meshes and plain versions that work a block at a time, with materials that differ in many bits or in just one:
 - A mended mesh has the very rectangles of a fresh one, in the same order. That includes noting each change, and finding the rows that it makes stale.
