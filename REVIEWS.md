@@ -19,3 +19,21 @@ README.md or NOTES.md names each of these, so they aren't counted as bugs.
 
 ### What's called proved
 Two slips, made in a scratch copy, left the claims of `world.rebuild` and `quad.vertices` proved: `world.rebuild` returning no rectangles, and `quad.darkness` reading the opposite corner. Tests cover both, and README.md is to say that they're only tested.
+
+## 2027-01-07, of f767e48
+**No bug was found.** This second review looked where the first didn't, again from a separate program. It didn't go over what's called proved.
+
+### What was tried
+- 596 lit games of 80 steps in tall worlds with gaps, with roofs, walls and lamps from y = -1,000,000,000 to 1,000,000. They mixed edits, replacements, unloads, and loads of an unloaded chunk at its own place or another.
+  - Each was also played in a twin world that was shifted across the chunk borders, and often mirrored or turned. The twins agreed on the block, light and each vertex's darkness of 139 million faces.
+  - A separately written model agreed on which faces are exposed, on each replacement's count and on 350,000 reads of both lights. No edit, load or unload marked a chunk beyond README.md's 15 blocks.
+- Every single edit of every pattern of stone in a 4 by 4 patch, facing along each axis, at two opposite corners of an unlit chunk. All 13 million mended meshes were the fresh ones.
+- Other builds. Four of the games gave the same words in a plain, development, `--min`, `--no-avx512`, release and Wasm build. As JavaScript they hadn't finished after four minutes, where Wasm took 14 s, so only two small tests were checked there. Both passed.
+- `stet prove deps` in the caller, which proves all 229 claims though `stet add` leaves out proofs/.
+- Meshing on several threads, and editing copies of one lit world on several threads while reading the original. The answers were those of one thread.
+- README.md's limits on the memory of a chunk, a Mesher and light, which held for nine kinds of chunk. Memory stayed level over a lit walk of 20,000 chunks. Mending took at most about 7 times as long as meshing afresh, where README.md says about 8.
+- Filling and clearing a million blocks one at a time, upward and downward, with stone and with lamps. Each took under half a second in a lit world.
+
+### For the owner to decide
+README.md says that an edit marks chunks however far down, so this isn't counted as a bug.
+1. **May one edit above a deep, open world take more than a frame?** In a lit world of 4 by 4 columns, 64 chunks deep, put one stone in each chunk. Setting or clearing a stone above them all, where four columns meet, took 25 ms with its rebuilds, and 2 ms at 4 chunks deep. README.md only gives 0.3 ms, for hills. Sky islands or a deep shaft could meet this.
