@@ -90,16 +90,34 @@ internal fn Lighting.note_edit(
   @spoil(position, Span.at(x), ys, Span.at(z), bottom)
 }
 
-// Notes that some of a chunk's own blocks have changed from one kind to another.
+// Notes that some of a chunk's own blocks have changed from one kind to another. Returns whether
+// that may change any light, and then the chunk has to be given to `finish_replacement`.
 internal fn Lighting.note_replacement(
   edit self,
   position: ChunkPosition,
   chunk: Chunk,
   from: Block,
   to: Block,
-) -> List<ChunkPosition> {
+) -> Bool {
   is_alike = from.is_opaque() == to.is_opaque() and @lamps.glow_of(from) == @lamps.glow_of(to)
-  if is_alike { [] } else { @load(position, chunk) }
+  if is_alike { return false }
+  @put_glows(position, @lamps.glows_in(chunk))
+  @sky.replace_roof(position, roof_of(chunk))
+  true
+}
+
+// Casts the shadows of all of a replacement's chunks together, and returns the chunks to mark.
+internal fn Lighting.finish_replacement(
+  edit self,
+  take relit: List<ChunkPosition>,
+) -> Set<ChunkPosition> {
+  var spoiled = Set<ChunkPosition>()
+  shadows = @sky.cast_shadows(relit)
+  for (position, bottom) in shadows {
+    spoiled.extend(@spoil(position, all_inner, all_inner, all_inner, bottom))
+  }
+
+  spoiled
 }
 
 // Notes that the light may have changed anywhere within reach of a box, and returns the chunks that

@@ -272,6 +272,53 @@ test "a replacement opens or shuts a roof, however far above the ground it is" {
   }
 }
 
+// Patches of blocks in two tall stacks with gaps. There are few columns for them, on both sides of
+// the border, so that one often shades another.
+fn tall_world(edit rng: random.Rng) -> World {
+  var world = World.lit(glows())
+  for _ in 0..12 {
+    (x, y) = ([30, 58, 61][rng.below(3)], 62 * rng.below(12) + [0, 30, 61][rng.below(3)])
+    block = [stone, stone, glass, glass, lamp, glass_lamp, dim_lamp][rng.below(7)]
+    fill(edit world, (x, y, 30), (x + 2, y, 32), block)
+  }
+
+  world
+}
+
+test "a replacement that changes light marks and lights as loading its chunks again would" (
+  seed: u32,
+) {
+  set_time_limit(120s)
+
+  // Any two of these differ in light, and so does air from all of them but glass.
+  var rng = random.new(seed), kinds = [stone, glass, lamp, glass_lamp, dim_lamp]
+  rng.shuffle(edit kinds)
+  from = kinds[0]
+  to = if from != glass and rng.chance(0.2) { Block.air() } else { kinds[1] }
+
+  var world = tall_world(edit rng)
+  rebuild_all(edit world)
+  var reloaded = copy world
+  _ = world.replace(from, to)
+  for n in 0..24 {
+    position = place(n % 2, n / 2, 0)
+    if (reloaded.chunk(position) else air).count_of(from) > 0 {
+      reloaded.load(position, world.chunk(position) else panic("it's still loaded"))
+    }
+  }
+
+  expect Set.of(world.marked_chunks()) == Set.of(reloaded.marked_chunks())
+  for _ in 0..30 {
+    (x, y) = ([31, 59, 61, 62][rng.below(4)], rng.below(14 * 62) - 62)
+    expect world.sunlight(x, y, 31) == reloaded.sunlight(x, y, 31)
+    expect world.lamplight(x, y, 31) == reloaded.lamplight(x, y, 31)
+  }
+
+  for position in world.marked_chunks() {
+    expect world.rebuild(position) == reloaded.rebuild(position)
+  }
+}
+
 test "sky and solid rock take next to no memory, even where the rock is in the sun" {
   set_time_limit(120s)
 

@@ -34,7 +34,7 @@ internal simd fn roof_of(chunk: Chunk) -> Grid {
 // Returns the roof that was last put at a place.
 internal fn Sky.roof(self, position: ChunkPosition) -> read Grid {
   stack = @stacks.get((position.x, position.z)) else return no_roof
-  at = stack.partition_point(story => story.y < position.y)
+  at = story_at(stack, position.y)
   if at < stack.size and stack[at].y == position.y { stack[at].roof } else { no_roof }
 }
 
@@ -44,6 +44,9 @@ internal fn Sky.shade_over(self, position: ChunkPosition) -> read Grid {
   shade_from(stack, stack.partition_point(story => story.y <= position.y))
 }
 
+// Returns where the story at a y is in a stack, or where it would go.
+fn story_at(stack: Stack, y: Int) -> Int { stack.partition_point(story => story.y < y) }
+
 fn shade_from(stack: Stack, at: Int) -> read Grid {
   if at < stack.size { stack[at].shade } else { no_roof }
 }
@@ -51,12 +54,41 @@ fn shade_from(stack: Stack, at: Int) -> read Grid {
 // Adds a chunk or replaces its roof. Returns a chunk's y, below which no shade has changed.
 internal fn Sky.put(edit self, position: ChunkPosition, roof: Grid) -> Int {
   edit stack = @stacks.get_or_insert((position.x, position.z), [])
-  top = stack.partition_point(story => story.y < position.y)
+  top = story_at(stack, position.y)
   if top == stack.size or stack[top].y != position.y {
     stack.insert(top, Box.of(Story { y: position.y, roof, shade: shade_from(stack, top) }))
   }
 
   stack[top].roof = roof
+  cast_shadow(edit stack, top)
+}
+
+// Replaces the roof of a chunk that has been put, and leaves the shade for `cast_shadows`.
+internal fn Sky.replace_roof(edit self, position: ChunkPosition, roof: Grid) {
+  edit stack = @stacks[(position.x, position.z)]
+  stack[story_at(stack, position.y)].roof = roof
+}
+
+// Brings the shade up to date, given every chunk whose roof has been replaced. Returns each of them
+// with a chunk's y, and no shade has changed except from one of them down to its y.
+internal fn Sky.cast_shadows(
+  edit self,
+  take positions: List<ChunkPosition>,
+) -> List<(ChunkPosition, Int)> {
+  // With the highest going first, no shade changes twice. In another order, each chunk's shadow
+  // could fall through the whole stack.
+  positions.sort_by_int(position => position.y)
+  var shadows = List<(ChunkPosition, Int)>()
+  for position in reverse positions {
+    edit stack = @stacks[(position.x, position.z)]
+    shadows.push((position, cast_shadow(edit stack, story_at(stack, position.y))))
+  }
+
+  shadows
+}
+
+// Works out the shade from one story down, until it's what it was. Returns what `put` does.
+fn cast_shadow(edit stack: Stack, top: Int) -> Int {
   for at in reverse 0..top + 1 {
     var shade = copy shade_from(stack, at + 1)
     for z in 0..64 { shade[z] |= stack[at].roof[z] }
@@ -71,7 +103,7 @@ internal fn Sky.put(edit self, position: ChunkPosition, roof: Grid) -> Int {
 internal fn Sky.remove(edit self, position: ChunkPosition) -> Int {
   bottom = @put(position, no_roof)
   edit stack = @stacks[(position.x, position.z)]
-  stack.remove(stack.partition_point(story => story.y < position.y))
+  stack.remove(story_at(stack, position.y))
   if stack.is_empty() { @stacks.swap_remove((position.x, position.z)) }
   bottom
 }
@@ -84,7 +116,7 @@ internal inline fn Sky.each_down_from(
   visit: fn(ChunkPosition),
 ) {
   stack = @stacks.get((top.x, top.z)) else return
-  for story in stack[stack.partition_point(story => story.y < bottom)..] {
+  for story in stack[story_at(stack, bottom)..] {
     if story.y > top.y { break }
     visit(ChunkPosition { ..top, y: story.y })
   }

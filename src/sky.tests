@@ -65,3 +65,29 @@ test "a new shadow ends at the first chunk that stops it" {
   expect sky.put(place(5), [0b01; 64]) == 0
   expect sky.put(place(2), [0b01; 64]) == 2
 }
+
+test "roofs that are replaced together cast the shade that they would one by one" (
+  steps: List<(Height, u8, u8?)>,
+) {
+  var sky = Sky.new(), before = Map<Int, u64>(), replaced = Map<Int, u64>()
+  for (at, roof, next) in steps {
+    before[heights[at]] = roof
+    if next is some(other) { replaced[heights[at]] = other }
+    _ = sky.put(place(heights[at]), [u64(roof); 64])
+  }
+
+  var roofs = copy before
+  for y, roof in replaced {
+    roofs[y] = roof
+    sky.replace_roof(place(y), [roof; 64])
+  }
+
+  shadows = sky.cast_shadows(replaced.keys().map(y => place(y)))
+  expect shadows.map(((top, _)) => top.y).sorted() == replaced.keys().sorted()
+  for y in heights {
+    expect sky.roof(place(y)) == [roofs.get(y) else 0; 64]
+    expect sky.shade_over(place(y)) == [shade_by_rule(roofs, y); 64]
+    expect shade_by_rule(roofs, y) == shade_by_rule(before, y)
+      or shadows.any(((top, bottom)) => bottom <= y < top.y)
+  }
+}

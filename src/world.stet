@@ -230,7 +230,7 @@ pub fn World.replace(edit self, from: Block, to: Block) -> Int {
     return 0
   }
 
-  var total = 0
+  var total = 0, relit = List<ChunkPosition>()
   for slot in 0..@chunks.size {
     invariant total == tally(old @chunks, from, slot)
     invariant are_replaced(old @chunks, @chunks, from, to, slot)
@@ -244,9 +244,11 @@ pub fn World.replace(edit self, from: Block, to: Block) -> Int {
     if not entry.replace(from, to) { continue }
     @marked.add(position)
     if count > 0 and edit @lighting is some(lighting) {
-      @marked.extend(lighting.note_replacement(position, entry.chunk, from, to))
+      if lighting.note_replacement(position, entry.chunk, from, to) { relit.push(position) }
     }
   }
+
+  if edit @lighting is some(lighting) { @marked.add_all(lighting.finish_replacement(relit)) }
 
   proof replacement_differences(old @chunks, @chunks, from, to)
   prove every x: Int {
