@@ -3,8 +3,9 @@
 import random
 import runtime
 import ./block { Block }
+import ./chunk { Chunk }
 import ./lamps { Glow }
-import ./world { World }
+import ./world { ChunkPosition, World }
 
 fn steps_so_far() -> Int {
   runtime.read(:test_steps) else panic("a test counts its steps")
@@ -70,4 +71,53 @@ test "a replacement's work grows only in proportion to the chunks, in any shape 
   // Four times the chunks may take four times the work, and a tenth more for searching and sorting.
   expect 10 * work_of_replacing(edit large, from, to)
     <= 44 * work_of_replacing(edit small, from, to)
+}
+
+const torch = Block.glass(5)
+
+fn rebuild_all(edit world: World) {
+  for position in world.marked_chunks() { _ = world.rebuild(position) }
+}
+
+// 27 chunks, each of 5,000 kinds.
+fn mosaic(lamps: Map<Block, Glow>) -> World {
+  chunk = Chunk.filled_by((x, y, z) => Block.opaque(1 + (x + 62 * z + 3844 * y).floor_mod(5000)))
+  var world = World.lit(lamps)
+  for n in 0..27 {
+    world.load(ChunkPosition { x: n % 3, y: n / 9, z: n / 3 % 3 }, chunk)
+  }
+
+  world
+}
+
+// `unlamped` is the same mosaic in a lit world with no lamps.
+fn replace_in_mosaics(edit world: World, edit unlamped: World, from: Block, to: Block) {
+  rebuild_all(edit world)
+  rebuild_all(edit unlamped)
+  (start, count, middle) = (steps_so_far(), world.replace(from, to), steps_so_far())
+  expect count == 1296
+  expect middle - start <= 3 * work_of_replacing(edit unlamped, from, to)
+}
+
+test "a torch doesn't slow the replacements in a mosaic" {
+  set_time_limit(120s)
+
+  var world = mosaic(Map.of_pairs([(torch, 14)])), unlamped = mosaic(Map())
+  replace_in_mosaics(edit world, edit unlamped, Block.opaque(1), Block.air())
+  expect world.lamplight(0, 0, 0) == 0
+  replace_in_mosaics(edit world, edit unlamped, Block.opaque(2), torch)
+  expect [0, 1, 2].map(x => world.lamplight(x, 0, 0)) == [13, 14, 0]
+  replace_in_mosaics(edit world, edit unlamped, torch, Block.opaque(2))
+  expect [0, 1, 2].map(x => world.lamplight(x, 0, 0)) == [0, 0, 0]
+}
+
+test "nor do 4,000 kinds of lamp" {
+  set_time_limit(120s)
+
+  var lamps = Map<Block, Glow>()
+  for material in 1001..=5000 { lamps[Block.opaque(material)] = 3 }
+  var world = mosaic(lamps), unlamped = mosaic(Map())
+  expect world.lamplight(0, 0, 0) == 0
+  replace_in_mosaics(edit world, edit unlamped, Block.opaque(1), Block.air())
+  expect world.lamplight(0, 0, 0) == 2
 }
