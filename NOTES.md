@@ -17,6 +17,7 @@ None.
 11. After a replacement, each block that was of the old kind reads as the new kind, and every other block reads as it did.
 12. A replacement returns exactly the number of blocks that now read differently.
 13. A replacement's time grows only in proportion to the chunks that are loaded, however they're stacked and whatever order they came in. It leaves no extra work for the rebuilds and reads that follow.
+14. A replacement takes about as long in a world with lamps as in one without, however many kinds of block and of lamp it has.
 
 ## Other rules
 - A face is hidden by an opaque block or by the same glass. Where two kinds of glass meet, both faces are drawn.

@@ -17,6 +17,8 @@ fn work_of_replacing(edit world: World, from: Block, to: Block) -> Int {
   steps_so_far() - before
 }
 
+const torch = Block.glass(5)
+
 // These are opaque or not, and lamps or not.
 const solids = [Block.opaque(1), Block.glass(2), Block.opaque(3), Block.glass(4)]
 
@@ -73,7 +75,55 @@ test "a replacement's work grows only in proportion to the chunks, in any shape 
     <= 44 * work_of_replacing(edit small, from, to)
 }
 
-const torch = Block.glass(5)
+// Returns different kinds, with materials that are next to each other or far apart.
+fn drawn_kinds(edit rng: random.Rng) -> List<Block> {
+  (count, spacing) = ([1, 2, 10, 300, 5000][rng.below(5)], [1, 6][rng.below(2)])
+  glass_share = [0.0, 0.5, 1.0][rng.below(3)]
+  List.filled_by(count, n => {
+    if rng.chance(glass_share) {
+      Block.glass(1 + n * spacing)
+    } else {
+      Block.opaque(1 + n * spacing)
+    }
+  })
+}
+
+// The steps that it may take to make room for a chunk's glows, and to mark the chunks that they
+// reach. A step is about a nanosecond.
+const lamp_allowance = 100_000
+
+test "lamps add little to a replacement's work, however many kinds of block and lamp there are" (
+  seed: u32,
+) {
+  set_time_limit(120s)
+
+  var rng = random.new(seed)
+  (kinds, height) = (drawn_kinds(edit rng), [1, 8, 62][rng.below(3)])
+  var chunk = Chunk.filled_by((x, y, z) => {
+    if y < height { kinds[(x + 62 * z + 3844 * y).floor_mod(kinds.size)] } else { Block.air() }
+  })
+
+  // A rare kind is quick to replace, whatever fills the rest of its chunk.
+  rare = if rng.chance(0.5) { Block.opaque(0x7fff) } else { Block.glass(0x7fff) }
+  chunk.set(0, 0, 0, rare)
+
+  var lamps: Map<Block, Glow> = Map.of_pairs([(torch, 14)])
+  lamp_share = [0.0, 0.1, 1.0][rng.below(3)]
+  for kind in kinds {
+    if rng.chance(lamp_share) { lamps[kind] = 1 + rng.below(15) }
+  }
+
+  var world = World.lit(lamps), unlamped = World.lit(Map())
+  world.load(ChunkPosition { x: 0, y: 0, z: 0 }, chunk)
+  unlamped.load(ChunkPosition { x: 0, y: 0, z: 0 }, chunk)
+  for turn in 0..4 {
+    from = if turn == 0 { rare } else { world.get(rng.below(62), rng.below(height), rng.below(62)) }
+    to = [Block.air(), torch, kinds[rng.below(kinds.size)]][rng.below(3)]
+    if from.is_air() { continue }
+    expect work_of_replacing(edit world, from, to)
+      <= 3 * work_of_replacing(edit unlamped, from, to) + lamp_allowance
+  }
+}
 
 fn rebuild_all(edit world: World) {
   for position in world.marked_chunks() { _ = world.rebuild(position) }
