@@ -38,6 +38,32 @@ internal simd fn Lamps.glows_in(self, chunk: Chunk) -> Levels {
   glows
 }
 
+// Turns a chunk's glows into those that it will have once its blocks of one kind have become
+// another. Unlike `glows_in`, this takes no longer if the chunk has many kinds.
+internal simd fn Lamps.replace_glows(
+  self,
+  chunk: Chunk,
+  from: Block,
+  to: Block,
+  edit glows: Levels,
+) {
+  flipped = @glow_of(from) ^ @glow_of(to)
+  for y in 1..63 {
+    if not chunk.layers[y].may_hold(from) { continue }
+    cells = chunk.layers[y].cells_of(from)
+    if cells.all(row => row == 0) { continue }
+    for bit in 0..4 {
+      if (flipped >> bit) & 1 == 0 { continue }
+
+      // Glows that were left in the border would do no harm, but they'd slow each read of the
+      // light.
+      var grid = copy glows.grid(y, bit)
+      for z in 0..64 { grid[z] = (grid[z] ^ cells[z]) & ~border[z] }
+      glows.put_grid(y, bit, grid, border)
+    }
+  }
+}
+
 // Returns a grid for each bit of the glows. A layer seldom has many kinds of block, so this takes a
 // whole kind at a time, and it doesn't matter how many lamps there are.
 inline fn Lamps.glow_grids(self, layer: Layer) -> [Grid; 4] {

@@ -33,3 +33,28 @@ test "a chunk with no lamps of its own has no glows to keep" {
   chunk.set(5, 5, 62, block_of(:dirt))
   expect lamps.glows_in(chunk).is_dark()
 }
+
+test "replacements leave the glows that a chunk would be loaded with" (
+  palette: Palette,
+  stone: Glow,
+  water: Glow,
+  first: Kind,
+  edits: List<(Spot, Spot, Spot, Kind)>,
+  replacements: List<(Kind, Kind)>,
+) {
+  lamps = Lamps.new(Map.of_pairs([(palette.block(:stone), stone), (palette.block(:water), water)]))
+  filling = palette.block(first)
+  var chunk = Chunk.filled_by((_, _, _) => filling)
+  for (x, y, z, kind) in edits { chunk.set(spots[x], spots[y], spots[z], palette.block(kind)) }
+  var glows = lamps.glows_in(chunk)
+  for (from, to) in replacements {
+    lamps.replace_glows(chunk, palette.block(from), palette.block(to), edit glows)
+    _ = chunk.replace(palette.block(from), palette.block(to))
+    fresh = lamps.glows_in(chunk)
+    expect glows.is_dark() == fresh.is_dark()
+    for n in 0..62 * 4 {
+      (kept, expected) = (glows.grid(1 + n / 4, n % 4), fresh.grid(1 + n / 4, n % 4))
+      expect every z in 1..63 { kept[z] & inner_bits == expected[z] & inner_bits }
+    }
+  }
+}

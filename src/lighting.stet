@@ -90,8 +90,23 @@ internal fn Lighting.note_edit(
   @spoil(position, Span.at(x), ys, Span.at(z), bottom)
 }
 
-// Notes that some of a chunk's own blocks have changed from one kind to another. Returns whether
-// that may change any light, and then the chunk has to be given to `finish_replacement`.
+// Notes that some of a chunk's own blocks are about to change from one kind to another. Afterward,
+// nothing would tell them from those that were of the new kind already.
+internal fn Lighting.start_replacement(
+  edit self,
+  position: ChunkPosition,
+  chunk: Chunk,
+  from: Block,
+  to: Block,
+) {
+  if @lamps.glow_of(from) == @lamps.glow_of(to) { return }
+  var glows = @glows.swap_remove(position) else Levels.dark()
+  @lamps.replace_glows(chunk, from, to, edit glows)
+  @put_glows(position, glows)
+}
+
+// Notes that they have changed. Returns whether that may change any light, and then the chunk has
+// to be given to `finish_replacement`.
 internal fn Lighting.note_replacement(
   edit self,
   position: ChunkPosition,
@@ -99,9 +114,7 @@ internal fn Lighting.note_replacement(
   from: Block,
   to: Block,
 ) -> Bool {
-  is_alike = from.is_opaque() == to.is_opaque() and @lamps.glow_of(from) == @lamps.glow_of(to)
-  if is_alike { return false }
-  @put_glows(position, @lamps.glows_in(chunk))
+  if from.is_opaque() == to.is_opaque() { return @lamps.glow_of(from) != @lamps.glow_of(to) }
   @sky.replace_roof(position, roof_of(chunk))
   true
 }

@@ -239,6 +239,9 @@ pub fn World.replace(edit self, from: Block, to: Block) -> Int {
     edit entry = @chunks.value_at(slot)
     count = entry.chunk.count_of(from)
     total += count
+    if count > 0 and edit @lighting is some(lighting) {
+      lighting.start_replacement(position, entry.chunk, from, to)
+    }
 
     // A border is a copy of the neighbors' blocks, so the same replacement keeps it up to date.
     if not entry.replace(from, to) { continue }
