@@ -234,6 +234,7 @@ pub fn World.replace(edit self, from: Block, to: Block) -> Int {
   for slot in 0..@chunks.size {
     invariant total == tally(old @chunks, from, slot)
     invariant are_replaced(old @chunks, @chunks, from, to, slot)
+    invariant if every _, entry in old @chunks { not entry.chunk.holds(from) } { relit.is_empty() }
 
     position = @chunks.key_at(slot)
     edit entry = @chunks.value_at(slot)
@@ -251,7 +252,9 @@ pub fn World.replace(edit self, from: Block, to: Block) -> Int {
     }
   }
 
-  if edit @lighting is some(lighting) { @marked.add_all(lighting.finish_replacement(relit)) }
+  if not relit.is_empty() and edit @lighting is some(lighting) {
+    @marked.add_all(lighting.finish_replacement(relit))
+  }
 
   proof replacement_differences(old @chunks, @chunks, from, to)
   prove every x: Int {
