@@ -1,5 +1,5 @@
 # voxelmesh
-A binary greedy mesher for block worlds. It finds a chunk's exposed faces 64 blocks at a time, and merges those with the same material and corner shading into rectangles of one word each. A World mends a mesh only where it has changed, so rebuilding a chunk of hilly ground after an edit takes about 10 microseconds. A lit World adds sunlight and lamplight, for about 0.3 ms an edit.
+A binary greedy mesher for block worlds. It finds a chunk's exposed faces 64 blocks at a time, and merges those with the same material and corner shading into rectangles of one word each. A World mends a mesh only where it has changed, so rebuilding a chunk of hilly ground after an edit takes about 10 microseconds. A lit World adds sunlight and lamplight, for about 0.3 ms an edit on hills. An edit costs more where its shadow falls through many chunks.
 
 Add it with `stet add DIR local/voxelmesh`, where DIR is this folder.
 
@@ -66,7 +66,7 @@ Every cell has a sunlight and a lamplight, each from 0 to 15. They're kept apart
 - Each light spreads to the six cells beside it, losing 1 at each step, and a cell has the brightest that reaches it. It never enters an opaque block. It passes through glass, and through places with no chunk.
 - A face carries the lamplight of the cell in front of it, and that cell's sunlight halved and rounded down. Faces merge only if those match too.
 - An edit, a load or an unload also marks each loaded chunk whose light it may change. Those are within 15 blocks of it, or of the space beneath it, however far down.
-- A replacement only changes light if the two kinds differ in glow, or just one is opaque. Then it marks as if each chunk that held the old kind had been loaded again.
+- A replacement only changes light if the two kinds differ in glow, or just one is opaque. Then it marks as if each chunk that held the old kind had been loaded again, even for a single torch.
 
 A World from `World.new()` is unlit. Its rectangles carry 0 for both lights, and asking it for a cell's light panics.
 
@@ -112,13 +112,26 @@ With the argument `lit`, it plays in a lit world, places 4,000 lamps after the w
 | Read both lights on the ground or in the open sky | | 0.5 microseconds |
 | Read both lights in shade that has to be worked out | | 5 microseconds |
 | Replace the grass with snow | 256 | 3 ms, and 0.14 s to rebuild |
-| Replace the leaves with air, which changes the light | 512 | 10 ms, and 0.3 s to rebuild |
+| Replace the leaves with air, which changes the light | 512 | 4 ms, and 0.3 s to rebuild |
 
 A chunk with faces keeps its light from one rebuild to the next. Anywhere else, and near a change until its rebuild, a read works the light out from the blocks around it.
 
 Light adds 1 KiB to a chunk of sky or buried rock, and nothing where there's no chunk. A chunk with faces takes 512 bytes more for each bit of light that varies among a layer's open cells, which is 260 KiB at most. Its lamps take up to 2 KiB for each layer that has any. In the session, all that comes to about 180 KiB for each column of four chunks.
 
-If every block of a chunk is a different kind and the world has lamps, loading it takes about 50 ms. A replacement that changes light does a load's work on light for each chunk that held the old kind. So it's slow where many shadows each fall past many chunks: 8 s for a tower of 20,000 chunks, with a block in each and a shadow in every column.
+If every block of a chunk is a different kind and the world has lamps, loading it takes about 50 ms.
+
+A replacement's time grows in proportion to the loaded chunks, however they're stacked. Lamps add little to it, however many kinds of block and of lamp there are. bench/extremes.stet times it in two lit worlds. The tower is 20,000 chunks tall, with a block in each and a shadow in every column. The mosaic is 27 chunks, each of 5,000 kinds.
+
+| Replacement | Rebuilds | Time |
+|-|-:|-:|
+| The tower's glass with stone, or back, whatever order it was built in | 20,000 | 0.05 to 0.09 s, and 6.5 s to rebuild |
+| One of the mosaic's kinds with air, with no lamps, one kind of lamp or 4,000 | 27 | 1 ms, and 0.03 s to rebuild |
+| One of its kinds with torches, or back | 27 | 2 ms, and 0.03 s to rebuild |
+
+Three costs can still be large. The ranges are from a quicker run and a slower one.
+- A replacement that changes light marks as if its chunks had been loaded again. So replacing a single torch can call for rebuilding its chunk and all 26 around it.
+- An edit that changes a shadow marks the loaded chunks beside and beneath it, so its rebuilds grow with the depth that the shadow falls. Take 4 by 4 columns, 64 chunks deep, with one stone in the middle of each chunk. A stone above them all, where four columns meet, marks 256 chunks, which take 11 to 21 ms to rebuild.
+- The same goes for a load or an unload, and the call itself takes longer too. Unloading the stone tower from the top takes 0.2 to 0.45 ms a chunk, and so 4 to 9 s in all.
 
 bench/main.stet meshes single chunks afresh.
 
@@ -154,9 +167,10 @@ bench/main.stet meshes single chunks afresh.
 - After any edits, replacements, loads and unloads, a World reads back its blocks, and rebuilding the marked chunks leaves no stale mesh. That includes leaving the other blocks alone, and updating borders and marking neighbors when a chunk is loaded or unloaded.
 - In an unlit world, a replacement marks only the chunks that a changed block is in or touches. So if the world has none of the old kind, no border has any left to cause a mark.
 - After any edits, replacements, loads and unloads, both lights read as the rules say, before a rebuild and after it. Lit meshes carry that light, a chunk that isn't marked shows what it would in a new world, and no chunk is marked too far from an edit, a load or an unload.
+- A replacement that changes light marks the chunks that loading its chunks again would, and leaves the same light.
 - The rectangles are those of the textbook greedy method. That isn't always the fewest possible.
 - `Chunk.filled_by` gives each position its closure's block.
 
-Examples also test the word's layout, the order of the vertices, and that distant chunks are left unmarked. Other tests check that a chunk gives back the memory that it no longer needs, and that light adds little to sky and rock.
+Examples also test the word's layout, the order of the vertices, and that distant chunks are left unmarked. Other tests check that a chunk gives back the memory that it no longer needs, and that light adds little to sky and rock. A replacement's speed is only tested too: tests count its steps as a world grows, and with lamps and without, and test/tower.stet times it in the tower.
 
 **Checked at run time:** `Block.opaque` and `Block.glass` panic on a material that's out of range, and so does any other way of making glass of material 0. So do a glow that's out of range, air as a lamp, and air as the kind to replace. A position within a chunk that's out of range panics too. The code's own indexes and sums are checked where they aren't proved, and it's only tested that none of those checks fails.
