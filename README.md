@@ -125,6 +125,7 @@ A replacement's time grows in proportion to the loaded chunks, however they're s
 | Replacement | Rebuilds | Time |
 |-|-:|-:|
 | The tower's glass with stone, or back, whatever order it was built in | 20,000 | 0.05 to 0.09 s, and 6.5 s to rebuild |
+| Its glass with torches | 20,000 | 0.1 s, and 9 s to rebuild |
 | One of the mosaic's kinds with air, with no lamps, one kind of lamp or 4,000 | 27 | 1 ms, and 0.03 s to rebuild |
 | One of its kinds with torches, or back | 27 | 2 ms, and 0.03 s to rebuild |
 

@@ -232,8 +232,9 @@ pub fn World.replace(edit self, from: Block, to: Block) -> Int {
 
   var total = 0, relit = List<ChunkPosition>()
   for slot in 0..@chunks.size {
-    invariant total == tally(old @chunks, from, slot)
+    // The chunks before this slot are done, and the rest are as they were.
     invariant are_replaced(old @chunks, @chunks, from, to, slot)
+    invariant total == tally(old @chunks, from, slot)
     invariant if every _, entry in old @chunks { not entry.chunk.holds(from) } { relit.is_empty() }
 
     position = @chunks.key_at(slot)
