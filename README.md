@@ -172,6 +172,6 @@ bench/main.stet meshes single chunks afresh.
 - The rectangles are those of the textbook greedy method. That isn't always the fewest possible.
 - `Chunk.filled_by` gives each position its closure's block.
 
-Examples also test the word's layout, the order of the vertices, and that distant chunks are left unmarked. Other tests check that a chunk gives back the memory that it no longer needs, and that light adds little to sky and rock. A replacement's speed is only tested too: tests count its steps as a world grows, and with lamps and without, and test/tower.stet times it in the tower.
+Examples also test the word's layout, the order of the vertices, and that distant chunks are left unmarked. Other tests check that a chunk gives back the memory that it no longer needs, and that light adds little to sky and rock. A replacement's speed is only tested too: tests count its steps as a world grows, and with lamps and without, and slow/tower.stet, which is run by hand, times it in the tower.
 
 **Checked at run time:** `Block.opaque` and `Block.glass` panic on a material that's out of range, and so does any other way of making glass of material 0. So do a glow that's out of range, air as a lamp, and air as the kind to replace. A position within a chunk that's out of range panics too. The code's own indexes and sums are checked where they aren't proved, and it's only tested that none of those checks fails.

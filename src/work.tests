@@ -75,6 +75,24 @@ test "a replacement's work grows only in proportion to the chunks, in any shape 
     <= 44 * work_of_replacing(edit small, from, to)
 }
 
+// slow/tower.stet goes on to rebuild this tower, and times it.
+test "a tower of 20,000 chunks gains and loses its shadow at once" {
+  set_time_limit(120s)
+
+  (stone, glass, stride) = (solids[0], solids[1], each(1, 19_999, 7919))
+  var world = World.lit(Map())
+  for step in 0..20_000 {
+    n = stride * step % 20_000
+    world.set(n % 62, 62 * n + 5, n / 62 % 62, glass)
+  }
+
+  cells = [(0, 4, 0), (5, 4, 30), (30, 4, 30), (30, 1_240_000, 30)]
+  for (from, to, levels) in [(glass, stone, [14, 9, 0, 15]), (stone, glass, [15, 15, 15, 15])] {
+    expect world.replace(from, to) == 20_000
+    expect cells.map(((x, y, z)) => world.sunlight(x, y, z)) == levels
+  }
+}
+
 // Returns different kinds, with materials that are next to each other or far apart.
 fn drawn_kinds(edit rng: random.Rng) -> List<Block> {
   (count, spacing) = ([1, 2, 10, 300, 5000][rng.below(5)], [1, 6][rng.below(2)])

@@ -1,4 +1,5 @@
 // Replaces the blocks of a lit tower that's 20,000 chunks tall, and has a shadow in every column.
+// Its rebuilds take most of a minute: `stet build slow/tower.stet -o tmp/tower && tmp/tower`.
 import voxelmesh { Block, ChunkPosition, World }
 
 const stone = Block.opaque(1)
@@ -7,8 +8,7 @@ const glass = Block.glass(2)
 
 const height = 20_000
 
-// The aim is half a second. This leaves room for a slow machine that's running other scripts.
-const longest_pause = 2s
+const longest_pause = 500ms
 
 const cells = [(0, 4, 0), (5, 4, 30), (30, 4, 30), (30, 1_240_000, 30)]
 
