@@ -1,23 +1,19 @@
 // Replaces the blocks of a lit tower that's 20,000 chunks tall, and has a shadow in every column.
 // Its rebuilds take most of a minute: `stet build slow/tower.stet -o tmp/tower && tmp/tower`.
 import voxelmesh { Block, ChunkPosition, World }
+import ../bench/worlds { Order, rebuild_marked, tower_height, with_tower }
 
 const stone = Block.opaque(1)
 const grass = Block.opaque(3)
 const glass = Block.glass(2)
-
-const height = 20_000
 
 const longest_pause = 500ms
 
 const cells = [(0, 4, 0), (5, 4, 30), (30, 4, 30), (30, 1_240_000, 30)]
 
 fn main() {
-  upward = glass_tower(step => step)
-  check_tower(upward)
-  check_tower(glass_tower(step => height - 1 - step))
-  check_tower(glass_tower(step => 7919 * step % height))
-  check_ground(upward)
+  for order in Order.all { check_tower(glass_tower(order)) }
+  check_ground(glass_tower(:upward))
 }
 
 fn check(holds: Bool, problem: Str) {
@@ -26,19 +22,10 @@ fn check(holds: Bool, problem: Str) {
   panic("a check failed")
 }
 
-fn glass_tower(story_at: fn(Int) -> Int) -> World {
-  var world = World.lit(Map())
-  for step in 0..height {
-    n = story_at(step)
-    world.set(n % 62, 62 * n + 5, n / 62 % 62, glass)
-  }
-
+fn glass_tower(order: Order) -> World {
+  var world = with_tower(World.lit(Map()), glass, order)
   rebuild_marked(edit world)
   world
-}
-
-fn rebuild_marked(edit world: World) {
-  for position in world.marked_chunks() { _ = world.rebuild(position) }
 }
 
 fn replace_tower(edit world: World, from: Block, to: Block) {
@@ -46,7 +33,7 @@ fn replace_tower(edit world: World, from: Block, to: Block) {
   start = Clock.monotonic()
   count = world.replace(from, to)
   pause = Clock.monotonic() - start
-  check(count == height, "a replacement miscounted")
+  check(count == tower_height, "a replacement miscounted")
   check(pause < longest_pause, "a replacement took {pause}")
 }
 
@@ -55,13 +42,13 @@ fn sunlight_at_cells(world: World) -> List<Int> {
 }
 
 fn rectangles_of_stories(edit world: World) -> List<Int> {
-  List.filled_by(height, y => world.rebuild(ChunkPosition { x: 0, y, z: 0 }).size)
+  List.filled_by(tower_height, y => world.rebuild(ChunkPosition { x: 0, y, z: 0 }).size)
 }
 
 fn check_tower(take world: World) {
   replace_tower(edit world, glass, stone)
   check(sunlight_at_cells(world) == [14, 9, 0, 15], "the stone's shadow is wrong")
-  check(world.marked_chunks().size == height, "the wrong chunks are marked")
+  check(world.marked_chunks().size == tower_height, "the wrong chunks are marked")
   check(rectangles_of_stories(edit world).all(count => count == 6), "a stone isn't a cube")
   check(world.marked_chunks().is_empty(), "a chunk outside the tower is marked")
 

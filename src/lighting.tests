@@ -1,6 +1,8 @@
 import random
 import runtime
 import tasks
+import ../bench/worlds { Order, with_tower }
+import ./helpers { place, rebuild_all }
 import ./lamps { Glow }
 import ./mesher { Mesher }
 import ./plain { Point }
@@ -16,8 +18,6 @@ const dim_lamp = Block.opaque(3)
 
 fn glows() -> Map<Block, Glow> { Map.of_pairs([(lamp, 15), (glass_lamp, 4), (dim_lamp, 4)]) }
 
-fn place(x: Int, y: Int, z: Int) -> ChunkPosition { ChunkPosition { x, y, z } }
-
 // The box includes both of its corners.
 fn fill(edit world: World, low: Point, high: Point, block: Block) {
   for x in low.0..=high.0 {
@@ -25,10 +25,6 @@ fn fill(edit world: World, low: Point, high: Point, block: Block) {
       for z in low.2..=high.2 { world.set(x, y, z, block) }
     }
   }
-}
-
-fn rebuild_all(edit world: World) {
-  for position in world.marked_chunks() { _ = world.rebuild(position) }
 }
 
 // Rebuilds a block's chunk, and returns the rectangle that covers one of its faces.
@@ -172,7 +168,7 @@ test "a lamp that comes or goes marks the farthest face that it lights" {
   }
 }
 
-test "so does a chunk that comes or goes, even if it has nothing but a glass lamp" {
+test "a chunk of one glass lamp that comes or goes marks the farthest face that it lights" {
   direction = each(Direction.all)
   (far, near) = pair_across_border(direction, 14, 15)
   var world = World.lit(Map.of_pairs([(glass_lamp, 15)])), chunk = Chunk.new()
@@ -269,6 +265,19 @@ test "a replacement opens or shuts a roof, however far above the ground it is" {
     expect Set.of(world.marked_chunks()) == Set.of([place(0, 0, 0), place(0, 16_129, 0)])
     expect world.sunlight(5, 1, 5) == level
     expect face_of(edit world, (5, 0, 5), :plus_y).sunlight() == level / 2
+  }
+}
+
+// slow/tower.stet goes on to rebuild this tower, and times it.
+test "a tower of 20,000 chunks gains and loses its shadow at once" {
+  set_time_limit(120s)
+
+  pane = Block.glass(2)
+  var world = with_tower(World.lit(Map()), pane, each(Order.all))
+  cells = [(0, 4, 0), (5, 4, 30), (30, 4, 30), (30, 1_240_000, 30)]
+  for (from, to, levels) in [(pane, stone, [14, 9, 0, 15]), (stone, pane, [15, 15, 15, 15])] {
+    expect world.replace(from, to) == 20_000
+    expect cells.map(((x, y, z)) => world.sunlight(x, y, z)) == levels
   }
 }
 

@@ -20,7 +20,7 @@ const heights = [Int.min_value(), -1, 0, 1, 16_129, Int.max_value()]
 type Height = Int where 0 <= it < 6
 type Step = put(Height, u8) | remove(Height)
 
-fn place(y: Int) -> ChunkPosition { ChunkPosition { x: 3, y, z: -4 } }
+fn at_height(y: Int) -> ChunkPosition { ChunkPosition { x: 3, y, z: -4 } }
 
 fn shade_by_rule(roofs: Map<Int, u64>, over: Int) -> u64 {
   var shade: u64 = 0
@@ -38,22 +38,22 @@ test "the shade is that of the roofs that are above it now" (steps: List<Step>) 
     bottom = match step {
       :put(at, roof) => {
         roofs[heights[at]] = roof
-        sky.put(place(heights[at]), [u64(roof); 64])
+        sky.put(at_height(heights[at]), [u64(roof); 64])
       }
       :remove(at) => {
         roofs.swap_remove(heights[at])
-        sky.remove(place(heights[at]))
+        sky.remove(at_height(heights[at]))
       }
     }
 
     for y in heights {
-      expect sky.roof(place(y)) == [roofs.get(y) else 0; 64]
-      expect sky.shade_over(place(y)) == [shade_by_rule(roofs, y); 64]
+      expect sky.roof(at_height(y)) == [roofs.get(y) else 0; 64]
+      expect sky.shade_over(at_height(y)) == [shade_by_rule(roofs, y); 64]
       expect y >= bottom or shade_by_rule(roofs, y) == shade_by_rule(before, y)
     }
 
     var visited = List<Int>()
-    sky.each_down_from(place(1), -1, position => visited.push(position.y))
+    sky.each_down_from(at_height(1), -1, position => visited.push(position.y))
     expect visited == roofs.keys().filter(y => -1 <= y <= 1).sorted()
     expect sky.stacks.is_empty() == roofs.is_empty()
   }
@@ -61,9 +61,9 @@ test "the shade is that of the roofs that are above it now" (steps: List<Step>) 
 
 test "a new shadow ends at the first chunk that stops it" {
   var sky = Sky.new()
-  expect sky.put(place(0), [0b11; 64]) == bottomless
-  expect sky.put(place(5), [0b01; 64]) == 0
-  expect sky.put(place(2), [0b01; 64]) == 2
+  expect sky.put(at_height(0), [0b11; 64]) == bottomless
+  expect sky.put(at_height(5), [0b01; 64]) == 0
+  expect sky.put(at_height(2), [0b01; 64]) == 2
 }
 
 test "roofs that are replaced together cast the shade that they would one by one" (
@@ -73,20 +73,20 @@ test "roofs that are replaced together cast the shade that they would one by one
   for (at, roof, next) in steps {
     before[heights[at]] = roof
     if next is some(other) { replaced[heights[at]] = other }
-    _ = sky.put(place(heights[at]), [u64(roof); 64])
+    _ = sky.put(at_height(heights[at]), [u64(roof); 64])
   }
 
   var roofs = copy before
   for y, roof in replaced {
     roofs[y] = roof
-    sky.replace_roof(place(y), [roof; 64])
+    sky.replace_roof(at_height(y), [roof; 64])
   }
 
-  shadows = sky.cast_shadows(replaced.keys().map(y => place(y)))
+  shadows = sky.cast_shadows(replaced.keys().map(y => at_height(y)))
   expect shadows.map(((top, _)) => top.y).sorted() == replaced.keys().sorted()
   for y in heights {
-    expect sky.roof(place(y)) == [roofs.get(y) else 0; 64]
-    expect sky.shade_over(place(y)) == [shade_by_rule(roofs, y); 64]
+    expect sky.roof(at_height(y)) == [roofs.get(y) else 0; 64]
+    expect sky.shade_over(at_height(y)) == [shade_by_rule(roofs, y); 64]
     expect shade_by_rule(roofs, y) == shade_by_rule(before, y)
       or shadows.any(((top, bottom)) => bottom <= y < top.y)
   }

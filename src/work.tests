@@ -2,10 +2,12 @@
 // run as times do.
 import random
 import runtime
+import ../bench/worlds { Order, with_mosaic }
 import ./block { Block }
 import ./chunk { Chunk }
+import ./helpers { place, rebuild_all }
 import ./lamps { Glow }
-import ./world { ChunkPosition, World }
+import ./world { World }
 
 fn steps_so_far() -> Int {
   runtime.read(:test_steps) else panic("a test counts its steps")
@@ -17,19 +19,20 @@ fn work_of_replacing(edit world: World, from: Block, to: Block) -> Int {
   steps_so_far() - before
 }
 
+const stone = Block.opaque(1)
+const glass = Block.glass(2)
+const lamp = Block.opaque(3)
+const glass_lamp = Block.glass(4)
 const torch = Block.glass(5)
 
-// These are opaque or not, and lamps or not.
-const solids = [Block.opaque(1), Block.glass(2), Block.opaque(3), Block.glass(4)]
+const solids = [stone, glass, lamp, glass_lamp]
 
-fn glows() -> Map<Block, Glow> { Map.of_pairs([(solids[2], 15), (solids[3], 6)]) }
+fn glows() -> Map<Block, Glow> { Map.of_pairs([(lamp, 15), (glass_lamp, 6)]) }
 
 // Chunks with one block each, in stacks that stand side by side. A stack has a chunk at every
 // `spacing`, and its blocks go round a number of columns, so that they may or may not shade each
 // other. The kinds repeat in the same way.
 data Shape { stacks: Int, spacing: Int, columns: Int, kinds: List<Block> }
-
-type Order = upward | downward | shuffled
 
 fn Shape.drawn(edit rng: random.Rng, first_kind: Block) -> Shape {
   Shape {
@@ -75,24 +78,6 @@ test "a replacement's work grows only in proportion to the chunks, in any shape 
     <= 44 * work_of_replacing(edit small, from, to)
 }
 
-// slow/tower.stet goes on to rebuild this tower, and times it.
-test "a tower of 20,000 chunks gains and loses its shadow at once" {
-  set_time_limit(120s)
-
-  (stone, glass, stride) = (solids[0], solids[1], each(1, 19_999, 7919))
-  var world = World.lit(Map())
-  for step in 0..20_000 {
-    n = stride * step % 20_000
-    world.set(n % 62, 62 * n + 5, n / 62 % 62, glass)
-  }
-
-  cells = [(0, 4, 0), (5, 4, 30), (30, 4, 30), (30, 1_240_000, 30)]
-  for (from, to, levels) in [(glass, stone, [14, 9, 0, 15]), (stone, glass, [15, 15, 15, 15])] {
-    expect world.replace(from, to) == 20_000
-    expect cells.map(((x, y, z)) => world.sunlight(x, y, z)) == levels
-  }
-}
-
 // Returns different kinds, with materials that are next to each other or far apart.
 fn drawn_kinds(edit rng: random.Rng) -> List<Block> {
   (count, spacing) = ([1, 2, 10, 300, 5000][rng.below(5)], [1, 6][rng.below(2)])
@@ -132,8 +117,8 @@ test "lamps add little to a replacement's work, however many kinds of block and 
   }
 
   var world = World.lit(lamps), unlamped = World.lit(Map())
-  world.load(ChunkPosition { x: 0, y: 0, z: 0 }, chunk)
-  unlamped.load(ChunkPosition { x: 0, y: 0, z: 0 }, chunk)
+  world.load(place(0, 0, 0), chunk)
+  unlamped.load(place(0, 0, 0), chunk)
   for turn in 0..4 {
     from = if turn == 0 { rare } else { world.get(rng.below(62), rng.below(height), rng.below(62)) }
     to = [Block.air(), torch, kinds[rng.below(kinds.size)]][rng.below(3)]
@@ -143,20 +128,7 @@ test "lamps add little to a replacement's work, however many kinds of block and 
   }
 }
 
-fn rebuild_all(edit world: World) {
-  for position in world.marked_chunks() { _ = world.rebuild(position) }
-}
-
-// 27 chunks, each of 5,000 kinds.
-fn mosaic(lamps: Map<Block, Glow>) -> World {
-  chunk = Chunk.filled_by((x, y, z) => Block.opaque(1 + (x + 62 * z + 3844 * y).floor_mod(5000)))
-  var world = World.lit(lamps)
-  for n in 0..27 {
-    world.load(ChunkPosition { x: n % 3, y: n / 9, z: n / 3 % 3 }, chunk)
-  }
-
-  world
-}
+fn mosaic(lamps: Map<Block, Glow>) -> World { with_mosaic(World.lit(lamps)) }
 
 // `unlamped` is the same mosaic in a lit world with no lamps.
 fn replace_in_mosaics(edit world: World, edit unlamped: World, from: Block, to: Block) {
@@ -179,7 +151,7 @@ test "a torch doesn't slow the replacements in a mosaic" {
   expect [0, 1, 2].map(x => world.lamplight(x, 0, 0)) == [0, 0, 0]
 }
 
-test "nor do 4,000 kinds of lamp" {
+test "4,000 kinds of lamp don't slow a replacement in a mosaic" {
   set_time_limit(120s)
 
   var lamps = Map<Block, Glow>()

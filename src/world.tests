@@ -1,14 +1,9 @@
 import random
 import runtime
 import tasks
+import ./helpers { place, rebuild_all }
 import ./quad { Direction }
 import ./samples { Kind, Palette, block_of }
-
-fn place(x: Int, y: Int, z: Int) -> ChunkPosition { ChunkPosition { x, y, z } }
-
-fn rebuild_all(edit world: World) {
-  for position in world.marked_chunks() { _ = world.rebuild(position) }
-}
 
 // Changes a world of 27 clean chunks of air, and returns those that are marked.
 fn marked_by(change: fn(edit World)) -> List<(Int, Int, Int)> {

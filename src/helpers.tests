@@ -1,0 +1,8 @@
+// What the tests of a whole World share.
+import ./world { ChunkPosition, World }
+
+pub fn place(x: Int, y: Int, z: Int) -> ChunkPosition { ChunkPosition { x, y, z } }
+
+pub fn rebuild_all(edit world: World) {
+  for position in world.marked_chunks() { _ = world.rebuild(position) }
+}
