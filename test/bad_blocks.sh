@@ -1,11 +1,8 @@
 #!/bin/sh
 # A program that imports the package can't make a block that has no material.
-set -eu
-mkdir -p tmp
-dir=$(mktemp -d tmp/bad_blocks.XXXXXX)
-trap 'rm -rf "$dir"' EXIT
+. test/support/program.sh
 
-cat > "$dir/main.stet" <<'END'
+build_program <<'END'
 import voxelmesh { Block }
 
 fn main() {
@@ -24,21 +21,15 @@ fn main() {
   Console.print("{block.material()}")
 }
 END
-stet build "$dir/main.stet" --dev -o "$dir/make"
 
-makes() { [ "$("$dir/make" "$1" "$2")" = "$3" ] || { echo "$1 $2 isn't material $3"; exit 1; }; }
-panics() {
-  if "$dir/make" "$1" "$2" 2> "$dir/log"; then echo "$1 $2 made a block"; exit 1; fi
-  grep -q -E "not a valid (Block|Material)" "$dir/log"
-}
-
-makes bits 32767 32767
-panics bits 32768
-makes sum 32766 32767
-panics sum 32767
+prints 32767 bits 32767
+prints 32767 sum 32766
+refusal="not a valid (Block|Material)"
+panics "$refusal" bits 32768
+panics "$refusal" sum 32767
 for way in opaque glass; do
-  makes $way 1 1
-  makes $way 32767 32767
-  panics $way 0
-  panics $way 32768
+  prints 1 $way 1
+  prints 32767 $way 32767
+  panics "$refusal" $way 0
+  panics "$refusal" $way 32768
 done

@@ -1,11 +1,8 @@
 #!/bin/sh
 # A program that imports the package can't make a bad lamp, or read the light of an unlit world.
-set -eu
-mkdir -p tmp
-dir=$(mktemp -d tmp/bad_light.XXXXXX)
-trap 'rm -rf "$dir"' EXIT
+. test/support/program.sh
 
-cat > "$dir/main.stet" <<'END'
+build_program <<'END'
 import voxelmesh { Block, World }
 
 fn main() {
@@ -17,16 +14,9 @@ fn main() {
   Console.print("{world.lamplight(0, 0, 0)}")
 }
 END
-stet build "$dir/main.stet" --dev -o "$dir/light"
 
-glows() { [ "$("$dir/light" glass "$1")" = "$1" ] || { echo "a lamp doesn't glow $1"; exit 1; }; }
-panics() {
-  if "$dir/light" "$1" "$2" 2> "$dir/log"; then echo "$1 $2 didn't panic"; exit 1; fi
-  grep -q "$3" "$dir/log"
-}
-
-glows 1
-glows 15
-for glow in -1 0 16 257; do panics glass $glow "not a valid Glow"; done
-panics air 5 "air can't be a lamp"
-panics unlit 5 "an unlit world has no light"
+prints 1 glass 1
+prints 15 glass 15
+for glow in -1 0 16 257; do panics "not a valid Glow" glass $glow; done
+panics "air can't be a lamp" air 5
+panics "an unlit world has no light" unlit 5

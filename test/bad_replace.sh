@@ -1,11 +1,8 @@
 #!/bin/sh
 # A program that imports the package can't replace air, even with air or in an empty world.
-set -eu
-mkdir -p tmp
-dir=$(mktemp -d tmp/bad_replace.XXXXXX)
-trap 'rm -rf "$dir"' EXIT
+. test/support/program.sh
 
-cat > "$dir/main.stet" <<'END'
+build_program <<'END'
 import voxelmesh { Block, World }
 
 fn block_of(name: Str) -> Block { if name == "air" { Block.air() } else { Block.opaque(1) } }
@@ -17,17 +14,11 @@ fn main() {
   Console.print("{world.replace(block_of("{from}"), block_of("{to}"))}")
 }
 END
-stet build "$dir/main.stet" --dev -o "$dir/replace"
-
-panics() {
-  if "$dir/replace" "$@" 2> "$dir/log"; then echo "$* didn't panic"; exit 1; fi
-  grep -q "air can't be replaced" "$dir/log"
-}
 
 for light in lit unlit; do
-  [ "$("$dir/replace" $light stone stone air)" = 1 ] || { echo "stone wasn't replaced"; exit 1; }
+  prints 1 $light stone stone air
   for held in air stone; do
-    panics $light $held air stone
-    panics $light $held air air
+    panics "air can't be replaced" $light $held air stone
+    panics "air can't be replaced" $light $held air air
   done
 done
