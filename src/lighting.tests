@@ -268,6 +268,43 @@ test "a replacement opens or shuts a roof, however far above the ground it is" {
   }
 }
 
+const torch = Block.glass(5)
+const lantern = Block.opaque(6)
+
+fn torchlit_world() -> World { World.lit(Map.of_pairs([(torch, 14), (lantern, 9)])) }
+
+// Returns the lamplight beside two blocks, and the sunlight under them.
+fn light_near_pair(world: World) -> (List<Int>, List<Int>) {
+  ([11, 41].map(x => world.lamplight(x, 10, 10)), [10, 40].map(x => world.sunlight(x, 9, 10)))
+}
+
+test "light is right after each of several replacements, with no rebuild between them" {
+  var world = torchlit_world()
+  world.set(10, 10, 10, torch)
+  world.set(40, 10, 10, lantern)
+  rebuild_all(edit world)
+  expect light_near_pair(world) == ([13, 8], [15, 14])
+  expect world.replace(torch, lantern) == 1
+  expect light_near_pair(world) == ([8, 8], [14, 14])
+  expect world.replace(lantern, torch) == 2
+  expect light_near_pair(world) == ([13, 13], [15, 15])
+  expect world.replace(torch, Block.air()) == 2
+  expect light_near_pair(world) == ([0, 0], [15, 15])
+}
+
+test "loading air over a torch puts out its light in the next chunk at once" {
+  var world = torchlit_world()
+  world.set(60, 10, 10, torch)
+  world.set(64, 10, 10, stone)
+  rebuild_all(edit world)
+  expect world.lamplight(63, 10, 10) == 11
+  world.load(place(0, 0, 0), Chunk.new())
+  expect world.get(60, 10, 10).is_air() and world.lamplight(63, 10, 10) == 0
+  expect Set.of(world.marked_chunks()) == Set.of([place(0, 0, 0), place(1, 0, 0)])
+  expect world.rebuild(place(0, 0, 0)).is_empty()
+  expect world.rebuild(place(1, 0, 0)).map(quad => quad.lamplight()) == [0, 0, 0, 0, 0, 0]
+}
+
 // slow/tower.stet goes on to rebuild this tower, and times it.
 test "a tower of 20,000 chunks gains and loses its shadow at once" {
   set_time_limit(120s)

@@ -103,6 +103,37 @@ fn world_with(blocks: List<((Int, Int, Int), Block)>) -> World {
   world
 }
 
+test "unloading or rebuilding an empty place does nothing, and nor does a second rebuild" {
+  var world = World.new()
+  world.set(5, 5, 5, stone)
+  cube = world.rebuild(place(0, 0, 0))
+  expect cube.size == 6 and world.marked_chunks().is_empty()
+  expect world.unload(place(1, 0, 0)) is none and world.marked_chunks().is_empty()
+  expect world.rebuild(place(1, 0, 0)).is_empty() and world.marked_chunks().is_empty()
+  expect world.rebuild(place(0, 0, 0)) == cube and world.marked_chunks().is_empty()
+}
+
+test "an unloaded chunk keeps its border until it's loaded somewhere else" {
+  var world = world_with([((61, 5, 5), stone), ((62, 5, 5), stone)]), mesher = Mesher.new()
+  chunk = try world.unload(place(0, 0, 0))
+  expect chunk.get(62, 5, 5) == stone and mesher.mesh(chunk).size == 5
+  world.load(place(5, 0, 0), chunk)
+  expect world.get(371, 5, 5) == stone
+  places = [0, 1, 5].map(x => place(x, 0, 0))
+  expect Set.of(world.marked_chunks()) == Set.of(places)
+  expect places.map(position => world.rebuild(position).size) == [0, 6, 6]
+}
+
+test "stone darkens the corners of glass, and glass doesn't darken stone's" {
+  glass = Block.glass(2)
+  var world = world_with([((10, 10, 10), glass), ((11, 11, 10), stone)])
+  quads = world.rebuild(place(0, 0, 0))
+  top = try quads.first_where(quad => quad.block() == glass and quad.direction() is :plus_y)
+  under = try quads.first_where(quad => quad.block() == stone and quad.direction() is :minus_y)
+  expect [0, 1, 2, 3].map(corner => top.darkness(corner)) == [0, 1, 0, 1]
+  expect [0, 1, 2, 3].map(corner => under.darkness(corner)) == [0, 0, 0, 0]
+}
+
 test "a lawn turns to snow, and back again" {
   var world = world_with(List.filled_by(41 * 41, n => ((10 + n % 41, 30, 10 + n / 41), grass)))
   summer = world.rebuild(place(0, 0, 0))
