@@ -5,13 +5,13 @@ pub module
 
 import ./src/block
 import ./src/chunk
-import ./src/columns
 import ./src/lamps
 import ./src/mesher
+import ./src/positions
 import ./src/quad
 import ./src/world
 
-pub const chunk_size = quad.chunk_size
+pub const chunk_size = positions.chunk_size
 
 pub type Material = block.Material
 pub type Block = block.Block
@@ -22,9 +22,9 @@ pub type Level = quad.Level
 pub type Glow = lamps.Glow
 pub type Quad = quad.Quad
 pub type Vertex = quad.Vertex
-pub type Padded = chunk.Padded
-pub type Offset = columns.Offset
+pub type Padded = positions.Padded
+pub type Offset = positions.Offset
 pub type Chunk = chunk.Chunk
 pub type Mesher = mesher.Mesher
-pub type ChunkPosition = world.ChunkPosition
+pub type ChunkPosition = positions.ChunkPosition
 pub type World = world.World

@@ -1,6 +1,7 @@
 // Notes where a chunk has changed since it was last meshed, and works out which faces that could
 // have affected.
-import ./columns { Cell, Grid, Offset, each_bit, has, inner_bits, overlap, widened }
+import ./columns { Grid, each_bit, has, inner_bits, overlap, widened }
+import ./positions { Cell, Offset }
 import ./quad { Direction }
 import ./survey { RowSets }
 

@@ -2,12 +2,9 @@
 part proofs/chunk
 
 import ./block { Block, replaced }
-import ./columns { Offset, has, overlaps }
+import ./columns { has, overlaps }
 import ./layer { Layer, layer_area, layer_differences, one_form, same_layer }
-import ./quad { chunk_size }
-
-// A position along one axis of a chunk or its border. -1 and chunk_size are in the border.
-pub type Padded = Int where -1 <= it <= chunk_size
+import ./positions { Offset, Padded, to_cell, to_padded }
 
 // A cube of chunk_size blocks each way, inside a border one block thick. The border is never drawn,
 // but it hides faces and darkens corners.
@@ -43,7 +40,9 @@ pub simd fn Chunk.filled_by(block_at: fn(Padded, Padded, Padded) -> Block) -> Ch
   layers.reserve_exact(64)
   for y in 0..64 {
     for z in 0..64 {
-      for x in 0..64 { blocks[64 * z + x] = block_at(x - 1, y - 1, z - 1) }
+      for x in 0..64 {
+        blocks[64 * z + x] = block_at(to_padded(x), to_padded(y), to_padded(z))
+      }
     }
 
     layers.push(Layer.of(blocks))
@@ -55,7 +54,7 @@ pub simd fn Chunk.filled_by(block_at: fn(Padded, Padded, Padded) -> Block) -> Ch
 pub fn Chunk.get(self, x: Padded, y: Padded, z: Padded) -> Block {
   claim result.bits() == @cell(x + 1, y + 1, z + 1)
 
-  @layers[y + 1].get(x + 1, z + 1)
+  @layers[to_cell(y)].get(to_cell(x), to_cell(z))
 }
 
 // Returns how many of the chunk's own blocks are of one kind.
@@ -78,7 +77,7 @@ internal inline fn Chunk.change(edit self, x: Padded, y: Padded, z: Padded, bloc
   claim result == ((old self).cell(x + 1, y + 1, z + 1) != block.bits())
   claim @is_edit_of(old self, x + 1, y + 1, z + 1, block.bits())
 
-  @layers[y + 1].set(x + 1, z + 1, block)
+  @layers[to_cell(y)].set(to_cell(x), to_cell(z), block)
 }
 
 // Turns every block of one kind into another, in the border too. Returns whether there were any.

@@ -1,16 +1,9 @@
 // Work on columns of 64 blocks, each of which is one word with a bit for each block.
 part proofs/columns
 
-// A position along one axis of a chunk, counting from 0 in its border.
-internal type Cell = Int where 0 <= it < 64
-
-// A Cell that isn't in the border.
-internal type Inner = Int where 1 <= it <= 62
+import ./positions { Cell, Offset }
 
 internal const inner_bits: u64 = 0x7fff_ffff_ffff_fffe
-
-// Where a neighboring chunk lies along one axis.
-pub type Offset = Int where -1 <= it <= 1
 
 // Returns the cells along one axis that belong to the chunk at an offset.
 internal inline fn overlap(offset: Offset) -> u64 {

@@ -1,5 +1,6 @@
 // What the tests of a whole World share.
-import ./world { ChunkPosition, World }
+import ./positions { ChunkPosition }
+import ./world { World }
 
 pub fn place(x: Int, y: Int, z: Int) -> ChunkPosition { ChunkPosition { x, y, z } }
 

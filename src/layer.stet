@@ -8,9 +8,9 @@ part proofs/layer, proofs/masks, proofs/replace
 import masks
 import ./block { Block, replaced }
 import ./columns {
-  Cell, Grid, Offset, blend, each_bit, has, inner_bits, next_bit, overlap, overlaps, same_bits,
-  same_block_bits,
+  Grid, blend, each_bit, has, inner_bits, next_bit, overlap, overlaps, same_bits, same_block_bits,
 }
+import ./positions { Cell, Offset }
 
 internal const layer_area = 64 * 64
 

@@ -1,7 +1,8 @@
 // A level of light or glow for each cell of a chunk and its border.
 import ./block { Block }
-import ./columns { Cell, Grid }
+import ./columns { Grid }
 import ./layer { Layer }
+import ./positions { Cell }
 import ./quad { Level }
 
 // One of a level's bits, counting from the lowest.

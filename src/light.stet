@@ -1,6 +1,6 @@
 // The light in a chunk and its border, as the mesher reads it.
-import ./columns { Cell }
 import ./levels { Levels }
+import ./positions { Cell }
 import ./quad { FaceLight }
 
 // No face looks at an opaque cell, so the levels there mean nothing.

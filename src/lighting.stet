@@ -3,14 +3,15 @@
 import ./block { Block }
 import ./changes { Region }
 import ./chunk { Chunk, air }
-import ./columns { Grid, Inner }
+import ./columns { Grid }
 import ./lamps { Lamps }
 import ./levels { Levels }
 import ./light { Light }
-import ./quad { Level, chunk_size }
+import ./positions { ChunkPosition, Inner, chunk_size }
+import ./quad { Level }
 import ./sky { Sky, no_roof, roof_of }
 import ./window { Span, Window }
-import ./world { ChunkPosition, Chunks }
+import ./world { Chunks }
 
 // A chunk's light as it was when it was last rebuilt, and the cells in which it may have changed.
 type Kept { light: Light = Light {}, stale: Region = Region { xs: ~0, ys: ~0, zs: ~0 } }

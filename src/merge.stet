@@ -11,10 +11,9 @@ part proofs/merge
 import masks
 import ./block { Block }
 import ./chunk { Chunk }
-import ./columns {
-  Cell, Inner, bits_from, combined, each_bit, first_bit, has, next_bit, same_bits, visit_next,
-}
+import ./columns { combined, each_bit, first_bit, has, next_bit, same_bits, visit_next }
 import ./light { Light }
+import ./positions { Cell, Inner, to_coordinate }
 import ./quad { Direction, FaceLight, Length, Quad, shape_and_height, shape_ignores_height }
 import ./rules {
   Plane, count_grows, count_steps, found, has_owner, is_before, listed, owns, quad_fields,
@@ -106,7 +105,17 @@ inline fn Source.new_quad(self, run: Run) -> Quad {
   prove if @is_valid() { block.bits() == @chunk.cell(x, y, z) }
 
   light = @light_at(run.row, run.start)
-  Quad.new(x - 1, y - 1, z - 1, run.width, 1, @direction, block, run.shading, light)
+  Quad.new(
+    to_coordinate(x),
+    to_coordinate(y),
+    to_coordinate(z),
+    run.width,
+    1,
+    @direction,
+    block,
+    run.shading,
+    light,
+  )
 }
 
 // For each bit, the latest rectangle that started there. It's only scratch space, but it's too

@@ -1,5 +1,5 @@
 // A chunk's rectangles, kept in a form that lets a few planes be replaced cheaply.
-import ./columns { Inner }
+import ./positions { Inner }
 import ./quad { Quad }
 
 // The rectangles that have one direction. Those of plane p end at ends[p], which is where those of

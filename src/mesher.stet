@@ -5,13 +5,14 @@ import masks
 import ./block { Block }
 import ./changes { Changes, Region, whole_chunk }
 import ./chunk { Chunk }
-import ./columns { Grid, Inner, each_bit, has, widened }
+import ./columns { Grid, each_bit, has, widened }
 import ./light { Light }
 import ./merge { Openings, Source, bare_plane, is_bare, is_unpacked, mend_plane, merge_plane }
 import ./mesh { Ends, Mesh, Side }
+import ./positions { Inner, to_inner }
 import ./quad { Direction, Quad }
 import ./rules { Plane, chunk_mesh, planes_mesh, sides_mesh }
-import ./survey { RowSets, Survey, buried_shows_nothing, has_rows_of }
+import ./survey { RowSets, Survey, has_rows_of }
 
 // The working memory for meshing. Keep one for each thread, and use it for every chunk.
 pub type Mesher {
@@ -209,8 +210,8 @@ inline fn planes_of(rows: Grid) -> u64 { masks.bitmask_x64(plane => rows[plane] 
 // Returns a rectangle's first row, and its first bit in that row.
 inline fn place_of(quad: Quad, direction: Direction) -> (Inner, Inner) {
   match direction {
-    :plus_x | :minus_x => (quad.y() + 1, quad.z() + 1)
-    :plus_y | :minus_y => (quad.z() + 1, quad.x() + 1)
-    :plus_z | :minus_z => (quad.y() + 1, quad.x() + 1)
+    :plus_x | :minus_x => (to_inner(quad.y()), to_inner(quad.z()))
+    :plus_y | :minus_y => (to_inner(quad.z()), to_inner(quad.x()))
+    :plus_z | :minus_z => (to_inner(quad.y()), to_inner(quad.x()))
   }
 }

@@ -1,12 +1,6 @@
 // A rectangle of merged faces, packed into one word.
 import ./block { Block }
-
-// The number of blocks along each edge of a chunk. With a neighbor's block at each end, a column
-// fills a 64-bit word.
-pub const chunk_size = 62
-
-// A block's position along one axis of its chunk.
-pub type Coordinate = Int where 0 <= it < chunk_size
+import ./positions { Coordinate, chunk_size }
 
 // The number of faces along one edge of a rectangle.
 pub type Length = Int where 1 <= it <= chunk_size

@@ -4,7 +4,7 @@ part proofs/cover, proofs/greedy, proofs/splits
 
 import masks
 import ./chunk { Chunk }
-import ./columns { combined, has, inner_bits, same_bits }
+import ./columns { has, inner_bits, same_bits }
 import ./levels { Levels }
 import ./light { Light }
 import ./merge { faces_of_runs, runs_within }

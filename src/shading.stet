@@ -3,7 +3,8 @@
 // A corner is darkened by the three opaque blocks that can touch it in front of its face. The
 // fourth place there is straight in front of the face, and is never opaque if the face is exposed.
 // So the darkness depends only on the point, and all the faces that meet there can share it.
-import ./columns { Inner, has }
+import ./columns { has }
+import ./positions { Inner }
 import ./rules { by_rule }
 
 // The darkness of the points along one edge of a row, as its low and high bits. Bit i is the point

@@ -2,7 +2,7 @@
 // costs the same however far it falls.
 import ./chunk { Chunk }
 import ./columns { Grid, inner_bits }
-import ./world { ChunkPosition }
+import ./positions { ChunkPosition }
 
 // One loaded chunk. `roof` has each x and z at which it has an opaque block, and `shade` those at
 // which it or any chunk above it has one.

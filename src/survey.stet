@@ -8,14 +8,15 @@ part proofs/survey
 import ./changes { Region }
 import ./chunk { Chunk }
 import ./columns {
-  Cell, Grid, Inner, combined, bits_from, first_bit, visit_next, exposed, exposed_to_next,
-  exposed_to_previous, has, inner_bits, transpose, widened,
+  Grid, combined, first_bit, visit_next, exposed, exposed_to_next, exposed_to_previous, has,
+  inner_bits, transpose, widened,
 }
 import ./layer { Masks }
 import ./merge { Row }
+import ./positions { Cell, Inner }
 import ./quad { Direction }
 import ./rules { Plane, is_opaque, shows }
-import ./shading { Shading, shading_of_face }
+import ./shading { Shading }
 
 // The masks of one chunk's layers. They're only worked out when they're asked for, since an edit
 // needs few of them, and the rest are left over from earlier chunks. Each `has` word has a bit for

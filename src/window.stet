@@ -7,9 +7,10 @@
 // Positions are the Cells of one chunk, continued beyond it. The chunks beside it are at Offsets.
 import ./changes { Region }
 import ./chunk { Chunk }
-import ./columns { Cell, Grid, Offset, inner_bits }
+import ./columns { Grid, inner_bits }
 import ./levels { LevelBit, Levels }
-import ./quad { Level, chunk_size }
+import ./positions { Cell, Offset, chunk_size }
+import ./quad { Level }
 
 const reach = 14
 

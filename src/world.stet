@@ -3,27 +3,17 @@ part proofs/world
 
 import ./block { Block, replaced }
 import ./changes { Changes, Region }
-import ./chunk { Chunk, Padded, air, chunk_differences, same_chunk }
-import ./columns { Inner, Offset }
+import ./chunk { Chunk, air, chunk_differences, same_chunk }
 import ./lamps { Glow, Lamps }
 import ./lighting { Lighting }
 import ./mesh { Mesh }
 import ./mesher { Mesher }
-import ./quad { Coordinate, Level, Quad, chunk_size }
-import ./rules { is_opaque }
-
-// A chunk's place, counted in chunks. Its first block is at chunk_size times this.
-pub data ChunkPosition { x: Int, y: Int, z: Int }
-
-pub fn ChunkPosition.of_block(x: Int, y: Int, z: Int) -> ChunkPosition {
-  claim 0 <= x - 62 * result.x < 62 and 0 <= y - 62 * result.y < 62 and 0 <= z - 62 * result.z < 62
-
-  ChunkPosition {
-    x: x.floor_div(chunk_size),
-    y: y.floor_div(chunk_size),
-    z: z.floor_div(chunk_size),
-  }
+import ./positions {
+  ChunkPosition, Holder, Offset, Padded, holders, is_at_edge, local, local_inner, neighbor_offsets,
+  to_cell,
 }
+import ./quad { Level, Quad }
+import ./rules { is_opaque }
 
 // A loaded chunk, with its latest mesh and what has changed since then.
 internal type Entry {
@@ -37,7 +27,7 @@ internal type Chunks = Map<ChunkPosition, Entry>
 // Returns whether that changed anything.
 inline fn Entry.set(edit self, x: Padded, y: Padded, z: Padded, block: Block) -> Bool {
   has_changed = @chunk.change(x, y, z, block)
-  if has_changed { @changes.add_edit(x + 1, y + 1, z + 1) }
+  if has_changed { @changes.add_edit(to_cell(x), to_cell(y), to_cell(z)) }
   has_changed
 }
 
@@ -95,12 +85,24 @@ pub fn World.get(self, x: Int, y: Int, z: Int) -> Block {
 pub fn World.sunlight(self, x: Int, y: Int, z: Int) -> Level {
   claim if is_opaque(@block_at(x, y, z)) { result == 0 }
 
-  @light().sunlight(@chunks, ChunkPosition.of_block(x, y, z), inner(x), inner(y), inner(z))
+  @light().sunlight(
+    @chunks,
+    ChunkPosition.of_block(x, y, z),
+    local_inner(x),
+    local_inner(y),
+    local_inner(z),
+  )
 }
 
 // The same for its lamplight.
 pub fn World.lamplight(self, x: Int, y: Int, z: Int) -> Level {
-  @light().lamplight(@chunks, ChunkPosition.of_block(x, y, z), inner(x), inner(y), inner(z))
+  @light().lamplight(
+    @chunks,
+    ChunkPosition.of_block(x, y, z),
+    local_inner(x),
+    local_inner(y),
+    local_inner(z),
+  )
 }
 
 fn World.light(self) -> read Lighting { @lighting else panic("an unlit world has no light") }
@@ -117,7 +119,7 @@ pub simd fn World.set(edit self, x: Int, y: Int, z: Int, block: Block) {
   claim every position: ChunkPosition {
     if (old self).block_at(x, y, z) != block.bits()
         and @chunks.has(position)
-        and position.holds(x, y, z) {
+        and encloses(position, x, y, z) {
       @has_edit(position, x, y, z, block)
     }
   }
@@ -136,7 +138,9 @@ fn World.note_light_edit(edit self, x: Int, y: Int, z: Int, before: Block) {
   edit lighting = @lighting else return
   home = ChunkPosition.of_block(x, y, z)
   chunk = @chunks[home].chunk
-  @marked.extend(lighting.note_edit(home, chunk, inner(x), inner(y), inner(z), before))
+  @marked.extend(
+    lighting.note_edit(home, chunk, local_inner(x), local_inner(y), local_inner(z), before)
+  )
 }
 
 // Does all of `set` that isn't about light.
@@ -146,7 +150,7 @@ inline fn World.store(edit self, x: Int, y: Int, z: Int, block: Block) {
   claim every position: ChunkPosition {
     if (old self).block_at(x, y, z) != block.bits()
         and @chunks.has(position)
-        and position.holds(x, y, z) {
+        and encloses(position, x, y, z) {
       @has_edit(position, x, y, z, block)
     }
   }
@@ -168,12 +172,10 @@ inline fn World.store(edit self, x: Int, y: Int, z: Int, block: Block) {
   }
 }
 
-inline fn is_at_edge(at: Int) -> Bool { local(at) == 0 or local(at) == chunk_size - 1 }
-
 // Sets a block in every chunk that has it inside or in its border, and marks them.
 fn World.set_in_holders(edit self, x: Int, y: Int, z: Int, block: Block) {
   claim every position: ChunkPosition {
-    if @chunks.has(position) and position.holds(x, y, z) { @has_edit(position, x, y, z, block) }
+    if @chunks.has(position) and encloses(position, x, y, z) { @has_edit(position, x, y, z, block) }
   }
 
   claim every position: ChunkPosition { @chunks.has(position) == (old @chunks).has(position) }
@@ -336,50 +338,11 @@ pub fn World.rebuild(edit self, position: ChunkPosition) -> List<Quad> {
   entry.mesh.quads()
 }
 
-fn local(at: Int) -> Coordinate { at.floor_mod(chunk_size) }
-
-fn inner(at: Int) -> Inner { local(at) + 1 }
-
-// Along one axis, a chunk that has a block inside it or in its border, and the block's position
-// there.
-type Holder = (Int, Padded)
-
-fn holders(at: Int) -> List<Holder> {
-  claim every chunk: Int {
-    result.any(holder => holder.0 == chunk) == (-1 <= at - chunk * chunk_size <= chunk_size)
-  }
-
-  claim every holder in result { holder.0 * chunk_size + holder.1 == at }
-
-  home = at.floor_div(chunk_size)
-  if local(at) == 0 { return [(home, 0), (home - 1, chunk_size)] }
-  if local(at) == chunk_size - 1 { return [(home, chunk_size - 1), (home + 1, -1)] }
-  [(home, local(at))]
-}
-
-const neighbor_offsets: List<(Offset, Offset, Offset)> = all_neighbor_offsets()
-
-fn all_neighbor_offsets() -> List<(Offset, Offset, Offset)> {
-  var offsets = List<(Offset, Offset, Offset)>()
-  for dx in -1..=1 {
-    for dy in -1..=1 {
-      for dz in -1..=1 {
-        if (dx, dy, dz) != (0, 0, 0) { offsets.push((dx, dy, dz)) }
-      }
-    }
-  }
-
-  offsets
-}
-
-// This is none only beyond the largest or the smallest Int, where there can be no chunk.
-internal fn ChunkPosition.beside(self, dx: Offset, dy: Offset, dz: Offset) -> ChunkPosition? {
-  ChunkPosition { x: try @x.checked_add(dx), y: try @y.checked_add(dy), z: try @z.checked_add(dz) }
-}
-
 // Whether a block is in the chunk at this place, or touches it at a face, an edge or a corner.
-spec fn ChunkPosition.holds(self, x: Int, y: Int, z: Int) -> Bool {
-  -1 <= x - 62 * @x <= 62 and -1 <= y - 62 * @y <= 62 and -1 <= z - 62 * @z <= 62
+spec fn encloses(position: ChunkPosition, x: Int, y: Int, z: Int) -> Bool {
+  -1 <= x - 62 * position.x <= 62
+    and -1 <= y - 62 * position.y <= 62
+    and -1 <= z - 62 * position.z <= 62
 }
 
 // The bits that the chunk at a place has for a block of the world, inside it or in its border.

@@ -70,7 +70,7 @@ proof fn cell_is_replaced(
   y: Int,
   z: Int,
 ) {
-  require not from.is_air(), position.holds(x, y, z)
+  require not from.is_air(), encloses(position, x, y, z)
   require are_replaced(before.chunks, after.chunks, from, to, before.chunks.size)
   claim after.cell(position, x, y, z) == replaced(before.cell(position, x, y, z), from, to)
 }
