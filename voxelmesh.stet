@@ -5,6 +5,7 @@ pub module
 
 import ./src/block
 import ./src/chunk
+import ./src/directions
 import ./src/lamps
 import ./src/mesher
 import ./src/positions
@@ -15,7 +16,7 @@ pub const chunk_size = positions.chunk_size
 
 pub type Material = block.Material
 pub type Block = block.Block
-pub type Direction = quad.Direction
+pub type Direction = directions.Direction
 pub type Corner = quad.Corner
 pub type Darkness = quad.Darkness
 pub type Level = quad.Level

@@ -1,8 +1,8 @@
 // Notes where a chunk has changed since it was last meshed, and works out which faces that could
 // have affected.
 import ./columns { Grid, each_bit, has, inner_bits, overlap, widened }
+import ./directions { Direction }
 import ./positions { Cell, Offset }
-import ./quad { Direction }
 import ./survey { RowSets }
 
 // The cells whose x, y and z are each in a set, with a bit for each Cell. That can be more cells
@@ -85,16 +85,12 @@ inline fn add_planes(edit found: Grid, planes: u64, other: Grid) {
 
 // Returns the planes whose faces look straight at the cells of some others.
 inline fn behind(planes: u64, direction: Direction) -> u64 {
-  if direction is :plus_x | :plus_y | :plus_z { planes >> 1 } else { planes <<% 1 }
+  if direction.is_plus() { planes >> 1 } else { planes <<% 1 }
 }
 
 // Returns the planes that a region is in, their rows, and the bits of those rows.
 inline fn Region.seen_from(self, direction: Direction) -> (u64, u64, u64) {
-  match direction {
-    :plus_x | :minus_x => (@xs, @ys, @zs)
-    :plus_y | :minus_y => (@ys, @zs, @xs)
-    :plus_z | :minus_z => (@zs, @ys, @xs)
-  }
+  direction.from_xyz(@xs, @ys, @zs)
 }
 
 inline fn Region.widened(self) -> Region {

@@ -2,12 +2,13 @@ import random
 import runtime
 import tasks
 import ../bench/worlds { Order, with_tower }
+import ./directions { Direction }
 import ./helpers { place, rebuild_all }
 import ./lamps { Glow }
 import ./mesher { Mesher }
 import ./plain { Point }
-import ./quad { Direction, Quad }
 import ./plain_light { Lights }
+import ./quad { Quad }
 import ./world { World }
 
 const stone = Block.opaque(1)

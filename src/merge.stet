@@ -12,9 +12,10 @@ import masks
 import ./block { Block }
 import ./chunk { Chunk }
 import ./columns { combined, each_bit, first_bit, has, next_bit, same_bits, visit_next }
+import ./directions { Direction }
 import ./light { Light }
-import ./positions { Cell, Inner, to_coordinate }
-import ./quad { Direction, FaceLight, Length, Quad, shape_and_height, shape_ignores_height }
+import ./positions { Cell, Inner, to_coordinate, to_inner }
+import ./quad { FaceLight, Length, Quad, shape_and_height, shape_ignores_height }
 import ./rules {
   Plane, count_grows, count_steps, found, has_owner, is_before, listed, owns, quad_fields,
   run_is_uniform, same_look, split_at,
@@ -56,12 +57,8 @@ inline fn Source.light_at(self, row: Cell, bit: Cell) -> FaceLight {
   claim result == @faces().face_light(row, bit)
 
   light = @light else return 0
-  front = if @direction is :plus_x | :plus_y | :plus_z { @plane + 1 } else { @plane - 1 }
-  match @direction {
-    :plus_x | :minus_x => light.facing(front, row, bit)
-    :plus_y | :minus_y => light.facing(bit, front, row)
-    :plus_z | :minus_z => light.facing(bit, row, front)
-  }
+  (x, y, z) = @direction.to_xyz(@direction.front_of(@plane), row, bit)
+  light.facing(x, y, z)
 }
 
 // Returns a row in which faces also differ if their light does.
@@ -90,12 +87,7 @@ inline fn Source.new_quad(self, run: Run) -> Quad {
     result == @faces().rectangle(run.row, run.start, 1)
   }
 
-  (x, y, z) = match @direction {
-    :plus_x | :minus_x => (@plane, run.row, run.start)
-    :plus_y | :minus_y => (run.start, @plane, run.row)
-    :plus_z | :minus_z => (run.start, run.row, @plane)
-  }
-
+  (x, y, z) = @direction.to_xyz(@plane, run.row, run.start)
   block = if @unpacked.is_empty() {
     @chunk.layers[y].get(x, z)
   } else {
@@ -105,17 +97,14 @@ inline fn Source.new_quad(self, run: Run) -> Quad {
   prove if @is_valid() { block.bits() == @chunk.cell(x, y, z) }
 
   light = @light_at(run.row, run.start)
-  Quad.new(
-    to_coordinate(x),
-    to_coordinate(y),
-    to_coordinate(z),
-    run.width,
-    1,
-    @direction,
-    block,
-    run.shading,
-    light,
-  )
+  (low_x, low_y, low_z) = (to_coordinate(x), to_coordinate(y), to_coordinate(z))
+  Quad.new(low_x, low_y, low_z, run.width, 1, @direction, block, run.shading, light)
+}
+
+// Returns the first row of one of the plane's rectangles, and its first bit in that row.
+inline fn Source.start_of(self, quad: Quad) -> (Inner, Inner) {
+  (_, row, bit) = @direction.from_xyz(quad.x(), quad.y(), quad.z())
+  (to_inner(row), to_inner(bit))
 }
 
 // For each bit, the latest rectangle that started there. It's only scratch space, but it's too
@@ -175,7 +164,7 @@ internal inline fn merge_plane(
 }
 
 // Adds the same rectangles as `merge_plane`, given the plane's `earlier` ones, and the rows that
-// may have changed since then. `place_of` returns a rectangle's first row and bit.
+// may have changed since then.
 //
 // The sweep starts at a stale row, with the rectangles that reach the row before it. Once it has
 // split an unchanged row just as the earlier sweep did, it would go on just as that did, so the
@@ -187,7 +176,6 @@ internal inline fn mend_plane(
   edit quads: List<Quad>,
   row_at: fn(Inner) -> Row,
   source: Source,
-  place_of: fn(Quad) -> (Inner, Inner),
 ) {
   // For each bit, the row just after the latest of the earlier rectangles that started there.
   var ends = [u8(0); 64], next = 0, pending = stale
@@ -196,7 +184,7 @@ internal inline fn mend_plane(
 
     var at = pending.trailing_zeros()
     while next < earlier.size {
-      (row, start) = place_of(earlier[next])
+      (row, start) = source.start_of(earlier[next])
       if row >= at { break }
       ends[start] = u8(row + earlier[next].height())
       openings.index[start] = quads.size
@@ -212,7 +200,7 @@ internal inline fn mend_plane(
 
       sweep.add_row(at, row_at(at), edit openings, edit quads, source)
       while next < earlier.size {
-        (row, start) = place_of(earlier[next])
+        (row, start) = source.start_of(earlier[next])
         if row > at { break }
         ends[start] = u8(row + earlier[next].height())
         next += 1

@@ -6,11 +6,12 @@ import ./block { Block }
 import ./changes { Changes, Region, whole_chunk }
 import ./chunk { Chunk }
 import ./columns { Grid, each_bit, has, widened }
+import ./directions { Direction }
 import ./light { Light }
 import ./merge { Openings, Source, bare_plane, is_bare, is_unpacked, mend_plane, merge_plane }
 import ./mesh { Ends, Mesh, Side }
-import ./positions { Inner, to_inner }
-import ./quad { Direction, Quad }
+import ./positions { Inner }
+import ./quad { Quad }
 import ./rules { Plane, chunk_mesh, planes_mesh, sides_mesh }
 import ./survey { RowSets, Survey, has_rows_of }
 
@@ -195,7 +196,6 @@ inline fn Mesher.mend_side(
       edit @quads,
       at => source.lit_row(at, @survey.lone_row(chunk, direction, plane, at)),
       source,
-      quad => place_of(quad, direction),
     )
 
     ends[plane] = u32(@quads.size)
@@ -206,12 +206,3 @@ inline fn Mesher.mend_side(
 
 // Returns the planes that have any rows in a set.
 inline fn planes_of(rows: Grid) -> u64 { masks.bitmask_x64(plane => rows[plane] != 0) }
-
-// Returns a rectangle's first row, and its first bit in that row.
-inline fn place_of(quad: Quad, direction: Direction) -> (Inner, Inner) {
-  match direction {
-    :plus_x | :minus_x => (to_inner(quad.y()), to_inner(quad.z()))
-    :plus_y | :minus_y => (to_inner(quad.z()), to_inner(quad.x()))
-    :plus_z | :minus_z => (to_inner(quad.y()), to_inner(quad.x()))
-  }
-}

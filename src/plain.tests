@@ -2,7 +2,8 @@
 // its columns.
 import ./block { Block }
 import ./chunk { Chunk }
-import ./quad { Direction, Quad }
+import ./directions { Direction }
+import ./quad { Quad }
 
 pub type Point = (Int, Int, Int)
 

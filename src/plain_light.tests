@@ -1,8 +1,8 @@
 // The rules for light, a cell at a time.
 import ./block { Block }
+import ./directions { Direction }
 import ./lamps { Glow }
 import ./plain { Point, moved }
-import ./quad { Direction }
 
 // The light in the box from `low` to `high`, including both.
 pub type Lights { low: Point, high: Point, sun: List<u8> = [], lamp: List<u8> = [] }

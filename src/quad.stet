@@ -1,20 +1,10 @@
 // A rectangle of merged faces, packed into one word.
 import ./block { Block }
+import ./directions { Direction }
 import ./positions { Coordinate, chunk_size }
 
 // The number of faces along one edge of a rectangle.
 pub type Length = Int where 1 <= it <= chunk_size
-
-// The way that a face looks. Each has a step out of the face, and the steps along a rectangle's
-// width and height. If y is up, a wall's height is always upright.
-pub table Direction | normal: (Int, Int, Int) | across: (Int, Int, Int) | along: (Int, Int, Int) {
-  plus_x            | (1, 0, 0)               | (0, 0, 1)               | (0, 1, 0)
-  minus_x           | (-1, 0, 0)              | (0, 0, 1)               | (0, 1, 0)
-  plus_y            | (0, 1, 0)               | (1, 0, 0)               | (0, 0, 1)
-  minus_y           | (0, -1, 0)              | (1, 0, 0)               | (0, 0, 1)
-  plus_z            | (0, 0, 1)               | (1, 0, 0)               | (0, 1, 0)
-  minus_z           | (0, 0, -1)              | (1, 0, 0)               | (0, 1, 0)
-}
 
 // Bit 0 is set at the far end of a rectangle's width, and bit 1 at the far end of its height.
 pub type Corner = Int where 0 <= it < 4
@@ -107,7 +97,8 @@ pub data Vertex { x: Int, y: Int, z: Int, darkness: Darkness }
 pub fn Quad.vertices(self) -> [Vertex; 4] {
   claim every corner in 0..4 {
     any vertex in result {
-      (vertex.x, vertex.y, vertex.z) == @place_of(corner) and vertex.darkness == @darkness(corner)
+      (vertex.x, vertex.y, vertex.z) == @corner_point(corner)
+        and vertex.darkness == @darkness(corner)
     }
   }
 
@@ -131,7 +122,7 @@ fn Quad.vertex(self, corner: Corner) -> Vertex {
 }
 
 // Where a corner has to be drawn, if the rectangle is to lie on the outside of its blocks.
-spec fn Quad.place_of(self, corner: Int) -> (Int, Int, Int) {
+spec fn Quad.corner_point(self, corner: Int) -> (Int, Int, Int) {
   (x, y, z) = (@x(), @y(), @z())
   (width, height) =
     (if corner % 2 == 0 { 0 } else { @width() }, if corner < 2 { 0 } else { @height() })

@@ -5,10 +5,11 @@ part proofs/cover, proofs/greedy, proofs/splits
 import masks
 import ./chunk { Chunk }
 import ./columns { has, inner_bits, same_bits }
+import ./directions { Direction }
 import ./levels { Levels }
 import ./light { Light }
 import ./merge { faces_of_runs, runs_within }
-import ./quad { Direction, Quad }
+import ./quad { Quad }
 
 internal spec fn is_opaque(bits: u16) -> Bool { 0 < bits < 0x8000 }
 

@@ -11,10 +11,10 @@ import ./columns {
   Grid, combined, first_bit, visit_next, exposed, exposed_to_next, exposed_to_previous, has,
   inner_bits, transpose, widened,
 }
+import ./directions { Direction }
 import ./layer { Masks }
 import ./merge { Row }
 import ./positions { Cell, Inner }
-import ./quad { Direction }
 import ./rules { Plane, is_opaque, shows }
 import ./shading { Shading }
 
@@ -372,7 +372,7 @@ internal inline fn Survey.row(
   proved require @is_of(_chunk) and @is_ready(direction, plane, at)
   claim result.is_of(Plane { chunk: _chunk, direction, at: plane }, at)
 
-  front = if direction is :plus_x | :plus_y | :plus_z { plane + 1 } else { plane - 1 }
+  front = direction.front_of(plane)
   row = match direction {
     :plus_x | :minus_x => wall_row(@turned, at, plane, front)
     :plus_y | :minus_y => floor_row(@flat, plane, at, front)
@@ -407,7 +407,7 @@ internal inline fn Survey.lone_row(
   if direction is :plus_x | :minus_x and @rows_picked[at] < rows_per_turn {
     @rows_picked[at] += 1
     @prepare(chunk, :plus_z, plane, u64(1) << at)
-    row = picked_row(@flat, at, plane, direction is :plus_x)
+    row = picked_row(@flat, at, plane, direction.front_of(plane))
     proof picked_is_right(@flat, Plane { chunk, direction, at: plane }, at, row)
     return row
   }
@@ -418,12 +418,11 @@ internal inline fn Survey.lone_row(
 
 // Returns a row of faces that look along x from layers that aren't turned, by picking a bit out of
 // each of their columns.
-simd fn picked_row(layers: [Masks], y: Inner, x: Inner, is_plus: Bool) -> Row {
+simd fn picked_row(layers: [Masks], y: Inner, x: Inner, front: Cell) -> Row {
   require layers.size == 64
-  claim is_picked(layers, y, x, if is_plus { x + 1 } else { x - 1 }, result)
+  claim is_picked(layers, y, x, front, result)
 
   layer = layers[y]
-  front = if is_plus { x + 1 } else { x - 1 }
   middle = pick(layer.opaque, front)
   faces = exposed(pick(layer.filled, x), pick(layer.differs_x, min(x, front)), middle)
   if faces == 0 {

@@ -1,8 +1,8 @@
 import random
 import runtime
 import tasks
+import ./directions { Direction }
 import ./helpers { place, rebuild_all }
-import ./quad { Direction }
 import ./samples { Kind, Palette, block_of }
 
 // Changes a world of 27 clean chunks of air, and returns those that are marked.
