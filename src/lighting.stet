@@ -4,6 +4,7 @@ import ./block { Block }
 import ./changes { Region }
 import ./chunk { Chunk, air }
 import ./columns { Grid }
+import ./entry { Chunks }
 import ./lamps { Lamps }
 import ./levels { Levels }
 import ./light { Light }
@@ -11,7 +12,6 @@ import ./positions { ChunkPosition, Inner, chunk_size }
 import ./quad { Level }
 import ./sky { Sky, no_roof, roof_of }
 import ./window { Span, Window }
-import ./world { Chunks }
 
 // A chunk's light as it was when it was last rebuilt, and the cells in which it may have changed.
 type Kept { light: Light = Light {}, stale: Region = Region { xs: ~0, ys: ~0, zs: ~0 } }

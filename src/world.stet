@@ -2,52 +2,17 @@
 part proofs/world
 
 import ./block { Block, replaced }
-import ./changes { Changes, Region }
+import ./changes { Region }
 import ./chunk { Chunk, air, chunk_differences, same_chunk }
+import ./entry { Chunks, Entry }
 import ./lamps { Glow, Lamps }
 import ./lighting { Lighting }
-import ./mesh { Mesh }
 import ./mesher { Mesher }
 import ./positions {
-  ChunkPosition, Holder, Offset, Padded, holders, is_at_edge, local, local_inner, neighbor_offsets,
-  to_cell,
+  ChunkPosition, Holder, holders, is_at_edge, local, local_inner, neighbor_offsets,
 }
 import ./quad { Level, Quad }
 import ./rules { is_opaque }
-
-// A loaded chunk, with its latest mesh and what has changed since then.
-internal type Entry {
-  internal readonly chunk: Chunk,
-  mesh: Mesh = Mesh {},
-  changes: Changes = Changes {},
-}
-
-internal type Chunks = Map<ChunkPosition, Entry>
-
-// Returns whether that changed anything.
-inline fn Entry.set(edit self, x: Padded, y: Padded, z: Padded, block: Block) -> Bool {
-  has_changed = @chunk.change(x, y, z, block)
-  if has_changed { @changes.add_edit(to_cell(x), to_cell(y), to_cell(z)) }
-  has_changed
-}
-
-// Returns whether that changed anything.
-fn Entry.copy_border(edit self, neighbor: Chunk, dx: Offset, dy: Offset, dz: Offset) -> Bool {
-  layers = @chunk.fill_border(neighbor, dx, dy, dz)
-  if layers != 0 { @changes.add_border(dx, dz, layers) }
-  layers != 0
-}
-
-// Returns whether the chunk or its border had any of the old kind.
-fn Entry.replace(edit self, from: Block, to: Block) -> Bool {
-  claim @chunk.is_replacement_of(old @chunk, from, to) and result == (old @chunk).holds(from)
-
-  has_found = @chunk.replace(from, to)
-
-  // A kind is usually all over its chunk, and then it's quicker to mesh afresh than to mend.
-  if has_found { @mesh = Mesh {} }
-  has_found
-}
 
 // Wherever there's no chunk, the world is air.
 pub type World {
@@ -288,7 +253,7 @@ pub fn World.load(edit self, position: ChunkPosition, take chunk: Chunk) {
   }
 
   if edit @lighting is some(lighting) { @marked.extend(lighting.load(position, chunk)) }
-  @chunks[position] = Entry { chunk }
+  @chunks[position] = Entry.new(chunk)
   @marked.add(position)
 }
 
@@ -332,10 +297,7 @@ pub fn World.rebuild(edit self, position: ChunkPosition) -> List<Quad> {
     Region {}
   }
 
-  edit entry = @chunks.value_at(slot)
-  @mesher.update(edit entry.mesh, entry.chunk, entry.changes, @lighting?.light_of(position), relit)
-  entry.changes = Changes {}
-  entry.mesh.quads()
+  @chunks.value_at(slot).rebuild(edit @mesher, @lighting?.light_of(position), relit)
 }
 
 // Whether a block is in the chunk at this place, or touches it at a face, an edge or a corner.

@@ -1,6 +1,7 @@
 import random
 import runtime
 import tasks
+import ./changes { Changes }
 import ./directions { Direction }
 import ./helpers { place, rebuild_all }
 import ./samples { Kind, Palette, block_of }
