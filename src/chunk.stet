@@ -1,5 +1,5 @@
 // A chunk's blocks, with a border of its neighbors' blocks.
-part proofs/chunk
+part proofs/replace_chunk
 
 import ./block { Block, replaced }
 import ./columns { has, overlaps }

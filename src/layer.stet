@@ -3,7 +3,7 @@
 // A layer is stored a bit at a time: for each of a block's 16 bits, there's a grid that says which
 // blocks have it. A bit that's the same in every block needs no grid. So solid rock or sky takes no
 // room, and rock with caves takes one bit for each block.
-part proofs/layer, proofs/masks, proofs/replace
+part proofs/layer, proofs/masks, proofs/replace_layer
 
 import masks
 import ./block { Block, replaced }

@@ -1,5 +1,5 @@
 // Many chunks, with their borders kept up to date, and a note of which ones need rebuilding.
-part proofs/world
+part proofs/replace_world
 
 import ./block { Block, replaced }
 import ./changes { Region }
