@@ -1,5 +1,5 @@
 // Many chunks, with their borders kept up to date, and a note of which ones need rebuilding.
-part proofs/replace_world
+part world/terms, proofs/replace_world
 
 import ./block { Block, replaced }
 import ./changes { Region }
@@ -81,20 +81,14 @@ inline fn World.slot_of(self, position: ChunkPosition) -> Int? {
 // whose light it may change. If the block has no chunk, it gets one of air.
 pub simd fn World.set(edit self, x: Int, y: Int, z: Int, block: Block) {
   claim @block_at(x, y, z) == block.bits()
-  claim every position: ChunkPosition {
-    if (old self).block_at(x, y, z) != block.bits()
-        and @chunks.has(position)
-        and encloses(position, x, y, z) {
-      @has_edit(position, x, y, z, block)
-    }
-  }
-
+  claim if (old self).block_at(x, y, z) != block.bits() { @has_edit_in_holders(x, y, z, block) }
   claim @has_marks_of(old self)
   claim if (old self).block_at(x, y, z) == block.bits() { identical(@marked, old @marked) }
 
-  before = if @lighting is none { block } else { @get(x, y, z) }
+  // Only light needs the block that was there, and reading it would slow an unlit world's edits.
+  earlier: Block? = if @lighting is none { none } else { @get(x, y, z) }
   @store(x, y, z, block)
-  if before != block { @note_light_edit(x, y, z, before) }
+  if earlier is some(before) and before != block { @note_light_edit(x, y, z, before) }
 }
 
 fn World.note_light_edit(edit self, x: Int, y: Int, z: Int, before: Block) {
@@ -111,14 +105,8 @@ fn World.note_light_edit(edit self, x: Int, y: Int, z: Int, before: Block) {
 // Does all of `set` that isn't about light.
 inline fn World.store(edit self, x: Int, y: Int, z: Int, block: Block) {
   claim @block_at(x, y, z) == block.bits() and @has_marks_of(old self)
+  claim if (old self).block_at(x, y, z) != block.bits() { @has_edit_in_holders(x, y, z, block) }
   claim if (old self).block_at(x, y, z) == block.bits() { identical(@marked, old @marked) }
-  claim every position: ChunkPosition {
-    if (old self).block_at(x, y, z) != block.bits()
-        and @chunks.has(position)
-        and encloses(position, x, y, z) {
-      @has_edit(position, x, y, z, block)
-    }
-  }
 
   home = ChunkPosition.of_block(x, y, z)
   slot = @slot_of(home) else {
@@ -139,10 +127,7 @@ inline fn World.store(edit self, x: Int, y: Int, z: Int, block: Block) {
 
 // Sets a block in every chunk that has it inside or in its border, and marks them.
 fn World.set_in_holders(edit self, x: Int, y: Int, z: Int, block: Block) {
-  claim every position: ChunkPosition {
-    if @chunks.has(position) and encloses(position, x, y, z) { @has_edit(position, x, y, z, block) }
-  }
-
+  claim @has_edit_in_holders(x, y, z, block)
   claim every position: ChunkPosition { @chunks.has(position) == (old @chunks).has(position) }
   claim @has_marks_of(old self)
 
@@ -172,14 +157,7 @@ fn World.set_in_holders(edit self, x: Int, y: Int, z: Int, block: Block) {
 // chunk that had one inside it or in its border, and any chunk whose light that may change. It
 // panics if `from` is air.
 pub fn World.replace(edit self, from: Block, to: Block) -> Int {
-  claim every x: Int {
-    every y: Int {
-      every z: Int {
-        @block_at(x, y, z) == replaced((old self).block_at(x, y, z), from, to)
-      }
-    }
-  }
-
+  claim @is_replacement_of(old self, from, to)
   claim result == differences(old @chunks, @chunks)
   claim every position: ChunkPosition { @chunks.has(position) == (old @chunks).has(position) }
   claim every position, entry in old @chunks {
@@ -187,9 +165,7 @@ pub fn World.replace(edit self, from: Block, to: Block) -> Int {
   }
 
   claim @has_marks_of(old self)
-  claim if from == to or every _, entry in old @chunks { not entry.chunk.holds(from) } {
-    identical(@marked, old @marked)
-  }
+  claim if from == to or (old self).lacks(from) { identical(@marked, old @marked) }
 
   if from.is_air() { panic("air can't be replaced") }
   if from == to {
@@ -202,7 +178,7 @@ pub fn World.replace(edit self, from: Block, to: Block) -> Int {
     // The chunks before this slot are done, and the rest are as they were.
     invariant are_replaced(old @chunks, @chunks, from, to, slot)
     invariant total == tally(old @chunks, from, slot)
-    invariant if every _, entry in old @chunks { not entry.chunk.holds(from) } { relit.is_empty() }
+    invariant if (old self).lacks(from) { relit.is_empty() }
 
     position = @chunks.key_at(slot)
     edit entry = @chunks.value_at(slot)
@@ -225,16 +201,7 @@ pub fn World.replace(edit self, from: Block, to: Block) -> Int {
   }
 
   proof replacement_differences(old @chunks, @chunks, from, to)
-  prove every x: Int {
-    every y: Int {
-      every z: Int {
-        @block_at(x, y, z) == replaced((old self).block_at(x, y, z), from, to)
-      }
-    }
-  } by {
-    cell_is_replaced(old self, self, from, to, ChunkPosition.of_block(x, y, z), x, y, z)
-  }
-
+  proof blocks_are_replaced(old self, self, from, to)
   total
 }
 
@@ -298,62 +265,4 @@ pub fn World.rebuild(edit self, position: ChunkPosition) -> List<Quad> {
   }
 
   @chunks.value_at(slot).rebuild(edit @mesher, @lighting?.light_of(position), relit)
-}
-
-// Whether a block is in the chunk at this place, or touches it at a face, an edge or a corner.
-spec fn encloses(position: ChunkPosition, x: Int, y: Int, z: Int) -> Bool {
-  -1 <= x - 62 * position.x <= 62
-    and -1 <= y - 62 * position.y <= 62
-    and -1 <= z - 62 * position.z <= 62
-}
-
-// The bits that the chunk at a place has for a block of the world, inside it or in its border.
-spec fn World.cell(self, position: ChunkPosition, x: Int, y: Int, z: Int) -> u16 {
-  entry = @chunks.get(position) else return 0
-  entry.chunk.cell(x - 62 * position.x + 1, y - 62 * position.y + 1, z - 62 * position.z + 1)
-}
-
-// The bits that a block's own chunk has for it.
-spec fn World.block_at(self, x: Int, y: Int, z: Int) -> u16 {
-  @cell(ChunkPosition.of_block(x, y, z), x, y, z)
-}
-
-// Whether the chunk at a place has been given a block, and is marked.
-spec fn World.has_edit(
-  self,
-  position: ChunkPosition,
-  x: Int,
-  y: Int,
-  z: Int,
-  block: Block,
-) -> Bool {
-  @cell(position, x, y, z) == block.bits() and @marked.has(position)
-}
-
-// Whether that's so for each chunk that these holders name.
-spec fn World.has_edits(
-  self,
-  xs: [Holder],
-  ys: [Holder],
-  zs: [Holder],
-  x: Int,
-  y: Int,
-  z: Int,
-  block: Block,
-) -> Bool {
-  every position: ChunkPosition {
-    if @chunks.has(position)
-        and xs.any(holder => holder.0 == position.x)
-        and ys.any(holder => holder.0 == position.y)
-        and zs.any(holder => holder.0 == position.z) {
-      @has_edit(position, x, y, z, block)
-    }
-  }
-}
-
-// Whether every place that was marked still is.
-spec fn World.has_marks_of(self, before: World) -> Bool {
-  every position: ChunkPosition {
-    if before.marked.has(position) { @marked.has(position) }
-  }
 }

@@ -1,17 +1,6 @@
 // Why a replacement changes the blocks that it should, and counts them.
 part of world
 
-// How many of the loaded chunks' own blocks aren't what they were.
-spec fn differences(before: Chunks, after: Chunks) -> Int {
-  opaque
-
-  before.keys().sum(position => differences_at(before, after, position))
-}
-
-spec fn differences_at(before: Chunks, after: Chunks, position: ChunkPosition) -> Int {
-  (after.get(position)?.chunk else air).differences(before.get(position)?.chunk else air)
-}
-
 // How many blocks are of some kind, in the chunks up to a slot.
 spec fn tally(chunks: Chunks, block: Block, end: Int) -> Int {
   range_list(0, end).sum(slot => tally_at(chunks, block, slot))
@@ -57,6 +46,21 @@ proof fn first_differences(before: Chunks, after: Chunks, from: Block, to: Block
   if end > 0 {
     first_differences(before, after, from, to, end - 1)
     chunk_differences(before.value_at(end - 1).chunk, after.value_at(end - 1).chunk, from, to)
+  }
+}
+
+proof fn blocks_are_replaced(before: World, after: World, from: Block, to: Block) {
+  require not from.is_air(), are_replaced(before.chunks, after.chunks, from, to, before.chunks.size)
+  claim after.is_replacement_of(before, from, to)
+
+  prove every x: Int {
+    every y: Int {
+      every z: Int {
+        after.block_at(x, y, z) == replaced(before.block_at(x, y, z), from, to)
+      }
+    }
+  } by {
+    cell_is_replaced(before, after, from, to, ChunkPosition.of_block(x, y, z), x, y, z)
   }
 }
 
