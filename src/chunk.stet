@@ -80,17 +80,18 @@ internal inline fn Chunk.change(edit self, x: Padded, y: Padded, z: Padded, bloc
   @layers[to_cell(y)].set(to_cell(x), to_cell(z), block)
 }
 
-// Turns every block of one kind into another, in the border too. Returns whether there were any.
-internal simd fn Chunk.replace(edit self, from: Block, to: Block) -> Bool {
+// Turns every block of one kind into another, in the border too. Returns a bit for each layer that
+// had any.
+internal simd fn Chunk.replace(edit self, from: Block, to: Block) -> u64 {
   claim @is_replacement_of(old self, from, to)
-  claim result == (old self).holds(from)
+  claim (result != 0) == (old self).holds(from)
 
-  var has_found = false
+  var found: u64 = 0
   for y in 0..64 {
-    if @layers[y].replace(from, to) { has_found = true }
+    if @layers[y].replace(from, to) { found |= u64(1) << y }
   }
 
-  has_found
+  found
 }
 
 // Copies into the border those of a neighbor's blocks that touch this chunk, and returns whether

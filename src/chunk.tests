@@ -158,7 +158,11 @@ test "replacing a kind leaves the same chunk as building afresh" (
   }
 
   var chunk = Chunk.filled_by((x, y, z) => blocks[index_of(x, y, z)])
-  expect chunk.replace(from, to) == blocks.has(from)
+  layers = chunk.replace(from, to)
+  expect every y in 0..64 {
+    ((layers >> y) & 1 == 1) == blocks[4096 * y..4096 * (y + 1)].has(from)
+  }
+
   replaced = blocks.map(block => if block == from { to } else { block })
   expect chunk == Chunk.filled_by((x, y, z) => replaced[index_of(x, y, z)])
 }

@@ -40,15 +40,15 @@ internal fn Entry.copy_border(
   layers != 0
 }
 
-// Returns whether the chunk or its border had any of the old kind.
-internal fn Entry.replace(edit self, from: Block, to: Block) -> Bool {
-  claim @chunk.is_replacement_of(old @chunk, from, to) and result == (old @chunk).holds(from)
+// Returns a bit for each layer that had any of the old kind, even in the border.
+internal fn Entry.replace(edit self, from: Block, to: Block) -> u64 {
+  claim @chunk.is_replacement_of(old @chunk, from, to) and (result != 0) == (old @chunk).holds(from)
 
-  has_found = @chunk.replace(from, to)
+  layers = @chunk.replace(from, to)
 
   // A kind is usually all over its chunk, and then it's quicker to mesh afresh than to mend.
-  if has_found { @mesh = Mesh {} }
-  has_found
+  if layers != 0 { @mesh = Mesh {} }
+  layers
 }
 
 // Brings the mesh up to date, and returns its rectangles. `relit` has the cells whose light has

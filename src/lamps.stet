@@ -1,7 +1,7 @@
 // Which blocks give light, and how much.
 import ./block { Block }
 import ./chunk { Chunk }
-import ./columns { Grid, inner_bits }
+import ./columns { Grid, blend, each_bit, inner_bits }
 import ./layer { Layer }
 import ./levels { Levels }
 import ./quad { Level }
@@ -38,30 +38,32 @@ internal simd fn Lamps.glows_in(self, chunk: Chunk) -> Levels {
   glows
 }
 
-// Turns a chunk's glows into those that it will have once its blocks of one kind have become
-// another. Unlike `glows_in`, this takes no longer if the chunk has many kinds.
+// Brings a chunk's glows up to date after its blocks of one kind have become another, in some of
+// its layers. Unlike `glows_in`, this takes no longer if the chunk has many kinds.
 internal simd fn Lamps.replace_glows(
   self,
   chunk: Chunk,
+  layers: u64,
   from: Block,
   to: Block,
   edit glows: Levels,
 ) {
-  flipped = @glow_of(from) ^ @glow_of(to)
-  for y in 1..63 {
-    if not chunk.layers[y].may_hold(from) { continue }
-    cells = chunk.layers[y].cells_of(from)
-    if cells.all(row => row == 0) { continue }
+  glow = @glow_of(to)
+  flipped = @glow_of(from) ^ glow
+  each_bit(layers & inner_bits, y => {
+    // This includes the blocks that were of the new kind already, but they have its glow anyway.
+    cells = chunk.layers[y].cells_of(to)
     for bit in 0..4 {
       if (flipped >> bit) & 1 == 0 { continue }
+      wanted = if (glow >> bit) & 1 == 1 { u64.max_value() } else { 0 }
 
       // Glows that were left in the border would do no harm, but they'd slow each read of the
       // light.
       var grid = copy glows.grid(y, bit)
-      for z in 0..64 { grid[z] = (grid[z] ^ cells[z]) & ~border[z] }
+      for z in 0..64 { grid[z] = blend(cells[z], wanted, grid[z]) & ~border[z] }
       glows.put_grid(y, bit, grid, border)
     }
-  }
+  })
 }
 
 // Returns a grid for each bit of the glows. A layer seldom has many kinds of block, so this takes a

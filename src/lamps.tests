@@ -48,8 +48,8 @@ test "replacements leave the glows that a chunk would be loaded with" (
   for (x, y, z, kind) in edits { chunk.set(spots[x], spots[y], spots[z], palette.block(kind)) }
   var glows = lamps.glows_in(chunk)
   for (from, to) in replacements {
-    lamps.replace_glows(chunk, palette.block(from), palette.block(to), edit glows)
-    _ = chunk.replace(palette.block(from), palette.block(to))
+    layers = chunk.replace(palette.block(from), palette.block(to))
+    lamps.replace_glows(chunk, layers, palette.block(from), palette.block(to), edit glows)
     fresh = lamps.glows_in(chunk)
     expect glows.is_dark() == fresh.is_dark()
     for n in 0..62 * 4 {

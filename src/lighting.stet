@@ -10,7 +10,8 @@ import ./levels { Levels }
 import ./light { Light }
 import ./positions { ChunkPosition, Inner, chunk_size }
 import ./quad { Level }
-import ./sky { Sky, no_roof, roof_of }
+import ./replacement { Replacement, lacks, replace_blocks }
+import ./sky { NewRoof, Sky, no_roof, roof_of }
 import ./window { Span, Window }
 
 // A chunk's light as it was when it was last rebuilt, and the cells in which it may have changed.
@@ -37,7 +38,7 @@ internal fn Lighting.load(edit self, position: ChunkPosition, chunk: Chunk) -> L
   // An edit where there's no chunk loads one of air, and that mustn't mark chunks that are far
   // away.
   matters = @affects_light(position) or not glows.is_dark() or roof != no_roof
-  @put_glows(position, glows)
+  if glows.is_dark() { @glows.swap_remove(position) } else { @glows[position] = glows }
   bottom = @sky.put(position, roof)
   if matters { @spoil(position, all_inner, all_inner, all_inner, bottom) } else { [] }
 }
@@ -69,9 +70,7 @@ internal fn Lighting.note_edit(
   block = chunk.layers[y].get(x, z)
   glow = @lamps.glow_of(block)
   if glow != @lamps.glow_of(before) {
-    var glows = @glows.swap_remove(position) else Levels.dark()
-    glows.set(x, y, z, glow)
-    @put_glows(position, glows)
+    edit_glows(edit @glows, position, (edit glows) => glows.set(x, y, z, glow))
   } else if block.is_opaque() == before.is_opaque() {
     return []
   }
@@ -91,47 +90,42 @@ internal fn Lighting.note_edit(
   @spoil(position, Span.at(x), ys, Span.at(z), bottom)
 }
 
-// Notes that some of a chunk's own blocks are about to change from one kind to another. Afterward,
-// nothing would tell them from those that were of the new kind already.
-internal fn Lighting.start_replacement(
+// Makes a replacement, and adds the chunks whose light it may change to its marks. Unlike the other
+// changes, it isn't noted afterward, since reading the chunks again can take half as long again.
+internal fn Lighting.replace(
   edit self,
-  position: ChunkPosition,
-  chunk: Chunk,
+  edit chunks: Chunks,
   from: Block,
   to: Block,
-) {
-  if @lamps.glow_of(from) == @lamps.glow_of(to) { return }
-  var glows = @glows.swap_remove(position) else Levels.dark()
-  @lamps.replace_glows(chunk, from, to, edit glows)
-  @put_glows(position, glows)
-}
+) -> Replacement {
+  claim result.is_of(old chunks, chunks, from, to)
 
-// Notes that they have changed. Returns whether that may change any light, and then the chunk has
-// to be given to `finish_replacement`.
-internal fn Lighting.note_replacement(
-  edit self,
-  position: ChunkPosition,
-  chunk: Chunk,
-  from: Block,
-  to: Block,
-) -> Bool {
-  if from.is_opaque() == to.is_opaque() { return @lamps.glow_of(from) != @lamps.glow_of(to) }
-  @sky.replace_roof(position, roof_of(chunk))
-  true
-}
+  changes_glows = @lamps.glow_of(from) != @lamps.glow_of(to)
+  changes_roofs = from.is_opaque() != to.is_opaque()
+  var new_roofs = List<NewRoof>()
+  var replacement = replace_blocks(edit chunks, from, to, (position, chunk, layers) => {
+    invariant if lacks(old chunks, from) { new_roofs.is_empty() }
 
-// Casts the shadows of all of a replacement's chunks together, and returns the chunks to mark.
-internal fn Lighting.finish_replacement(
-  edit self,
-  take relit: List<ChunkPosition>,
-) -> Set<ChunkPosition> {
-  var spoiled = Set<ChunkPosition>()
-  shadows = @sky.cast_shadows(relit)
+    if changes_glows {
+      edit_glows(edit @glows, position, (edit glows) => {
+        @lamps.replace_glows(chunk, layers, from, to, edit glows)
+      })
+    }
+
+    if changes_roofs {
+      new_roofs.push(NewRoof { position, roof: Box.of(roof_of(chunk)) })
+    } else if changes_glows {
+      new_roofs.push(NewRoof { position, roof: none })
+    }
+  })
+
+  // The shadows are cast together, since one at a time each could fall through the whole stack.
+  shadows = @sky.put_all(new_roofs)
   for (position, bottom) in shadows {
-    spoiled.extend(@spoil(position, all_inner, all_inner, all_inner, bottom))
+    replacement.marks.extend(@spoil(position, all_inner, all_inner, all_inner, bottom))
   }
 
-  spoiled
+  replacement
 }
 
 // Notes that the light may have changed anywhere within reach of a box, and returns the chunks that
@@ -214,8 +208,15 @@ fn Lighting.light_around(
   kept.light
 }
 
-fn Lighting.put_glows(edit self, position: ChunkPosition, take glows: Levels) {
-  if glows.is_dark() { @glows.swap_remove(position) } else { @glows[position] = glows }
+// Changes a chunk's glows, and keeps them only if it's left with a lamp.
+inline fn edit_glows(
+  edit all_glows: Map<ChunkPosition, Levels>,
+  position: ChunkPosition,
+  change: fn(edit Levels),
+) {
+  var glows = all_glows.swap_remove(position) else Levels.dark()
+  change(edit glows)
+  if not glows.is_dark() { all_glows[position] = glows }
 }
 
 // Returns the y of the nearest of a chunk's own opaque blocks that's above a cell.

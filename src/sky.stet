@@ -24,6 +24,7 @@ internal fn Sky.new() -> Sky { Sky { stacks: Map() } }
 internal simd fn roof_of(chunk: Chunk) -> Grid {
   var roof = no_roof
   for y in 1..63 {
+    if chunk.layers[y].only_block() is some(block) and not block.is_opaque() { continue }
     opaque = chunk.layers[y].opaque()
     for z in 1..63 { roof[z] |= opaque[z] & inner_bits }
   }
@@ -63,23 +64,24 @@ internal fn Sky.put(edit self, position: ChunkPosition, roof: Grid) -> Int {
   cast_shadow(edit stack, top)
 }
 
-// Replaces the roof of a chunk that has been put, and leaves the shade for `cast_shadows`.
-internal fn Sky.replace_roof(edit self, position: ChunkPosition, roof: Grid) {
-  edit stack = @stacks[(position.x, position.z)]
-  stack[story_at(stack, position.y)].roof = roof
-}
+// A chunk that has been put, with its new roof, or none if it keeps the one that it has.
+internal data NewRoof { position: ChunkPosition, roof: Box<Grid>? }
 
-// Brings the shade up to date, given every chunk whose roof has been replaced. Returns each of them
-// with a chunk's y, and no shade has changed except from one of them down to its y.
-internal fn Sky.cast_shadows(
-  edit self,
-  take positions: List<ChunkPosition>,
-) -> List<(ChunkPosition, Int)> {
-  // With the highest going first, no shade changes twice. In another order, each chunk's shadow
-  // could fall through the whole stack.
-  positions.sort_by_int(position => position.y)
+// Replaces many roofs at once. Returns each of their chunks with a chunk's y, and no shade has
+// changed except from one of them down to its y.
+internal fn Sky.put_all(edit self, take new_roofs: List<NewRoof>) -> List<(ChunkPosition, Int)> {
+  claim result.size == (old new_roofs).size
+
+  for NewRoof { position, roof } in new_roofs {
+    some(grid) = roof else continue
+    edit stack = @stacks[(position.x, position.z)]
+    stack[story_at(stack, position.y)].roof = grid
+  }
+
+  // With every roof in place and the highest going first, no shade changes twice.
+  new_roofs.sort_by_int(new_roof => new_roof.position.y)
   var shadows = List<(ChunkPosition, Int)>()
-  for position in reverse positions {
+  for NewRoof { position, .. } in reverse new_roofs {
     edit stack = @stacks[(position.x, position.z)]
     shadows.push((position, cast_shadow(edit stack, story_at(stack, position.y))))
   }

@@ -77,12 +77,12 @@ test "roofs that are replaced together cast the shade that they would one by one
   }
 
   var roofs = copy before
-  for y, roof in replaced {
-    roofs[y] = roof
-    sky.replace_roof(at_height(y), [roof; 64])
-  }
+  for y, roof in replaced { roofs[y] = roof }
+  shadows = sky.put_all(replaced.map((y, roof) => NewRoof {
+    position: at_height(y),
+    roof: Box.of([roof; 64]),
+  }))
 
-  shadows = sky.cast_shadows(replaced.keys().map(y => at_height(y)))
   expect shadows.map(((top, _)) => top.y).sorted() == replaced.keys().sorted()
   for y in heights {
     expect sky.roof(at_height(y)) == [roofs.get(y) else 0; 64]

@@ -12,6 +12,7 @@ import ./positions {
   ChunkPosition, Holder, holders, is_at_edge, local, local_inner, neighbor_offsets,
 }
 import ./quad { Level, Quad }
+import ./replacement { are_replaced, lacks, replace_blocks, tally }
 import ./rules { is_opaque }
 
 // Wherever there's no chunk, the world is air.
@@ -165,7 +166,7 @@ pub fn World.replace(edit self, from: Block, to: Block) -> Int {
   }
 
   claim @has_marks_of(old self)
-  claim if from == to or (old self).lacks(from) { identical(@marked, old @marked) }
+  claim if from == to or lacks(old @chunks, from) { identical(@marked, old @marked) }
 
   if from.is_air() { panic("air can't be replaced") }
   if from == to {
@@ -173,36 +174,16 @@ pub fn World.replace(edit self, from: Block, to: Block) -> Int {
     return 0
   }
 
-  var total = 0, relit = List<ChunkPosition>()
-  for slot in 0..@chunks.size {
-    // The chunks before this slot are done, and the rest are as they were.
-    invariant are_replaced(old @chunks, @chunks, from, to, slot)
-    invariant total == tally(old @chunks, from, slot)
-    invariant if (old self).lacks(from) { relit.is_empty() }
-
-    position = @chunks.key_at(slot)
-    edit entry = @chunks.value_at(slot)
-    count = entry.chunk.count_of(from)
-    total += count
-    if count > 0 and edit @lighting is some(lighting) {
-      lighting.start_replacement(position, entry.chunk, from, to)
-    }
-
-    // A border is a copy of the neighbors' blocks, so the same replacement keeps it up to date.
-    if not entry.replace(from, to) { continue }
-    @marked.add(position)
-    if count > 0 and edit @lighting is some(lighting) {
-      if lighting.note_replacement(position, entry.chunk, from, to) { relit.push(position) }
-    }
+  replacement = if edit @lighting is some(lighting) {
+    lighting.replace(edit @chunks, from, to)
+  } else {
+    replace_blocks(edit @chunks, from, to, (_, _, _) => {})
   }
 
-  if not relit.is_empty() and edit @lighting is some(lighting) {
-    @marked.add_all(lighting.finish_replacement(relit))
-  }
-
+  @marked.extend(replacement.marks)
   proof replacement_differences(old @chunks, @chunks, from, to)
   proof blocks_are_replaced(old self, self, from, to)
-  total
+  replacement.count
 }
 
 // Puts a chunk in the world, in place of any that was there, and gives it its neighbors' borders.

@@ -1,27 +1,6 @@
 // Why a replacement changes the blocks that it should, and counts them.
 part of world
 
-// How many blocks are of some kind, in the chunks up to a slot.
-spec fn tally(chunks: Chunks, block: Block, end: Int) -> Int {
-  range_list(0, end).sum(slot => tally_at(chunks, block, slot))
-}
-
-spec fn tally_at(chunks: Chunks, block: Block, slot: Int) -> Int {
-  if 0 <= slot < chunks.size { chunks.value_at(slot).chunk.tally(block) } else { 0 }
-}
-
-// Whether the chunks up to a slot have had a replacement, and the rest are as they were.
-spec fn are_replaced(before: Chunks, after: Chunks, from: Block, to: Block, end: Int) -> Bool {
-  after.size == before.size and every slot in 0..before.size {
-    after.key_at(slot) == before.key_at(slot)
-      and if slot < end {
-        after.value_at(slot).chunk.is_replacement_of(before.value_at(slot).chunk, from, to)
-      } else {
-        identical(after.value_at(slot).chunk, before.value_at(slot).chunk)
-      }
-  }
-}
-
 proof fn no_differences(chunks: Chunks) {
   claim differences(chunks, chunks) == 0
 

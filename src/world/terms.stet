@@ -77,11 +77,6 @@ spec fn World.is_replacement_of(self, before: World, from: Block, to: Block) -> 
   }
 }
 
-// Whether no loaded chunk has a block of some kind, even in its border.
-spec fn World.lacks(self, block: Block) -> Bool {
-  every _, entry in @chunks { not entry.chunk.holds(block) }
-}
-
 // How many of the loaded chunks' own blocks aren't what they were.
 spec fn differences(before: Chunks, after: Chunks) -> Int {
   opaque
