@@ -31,6 +31,10 @@ internal inline fn Region.add(edit self, xs: u64, ys: u64, zs: u64) {
   @zs |= zs
 }
 
+internal inline fn Region.includes(self, x: Cell, y: Cell, z: Cell) -> Bool {
+  (@xs >> x) & (@ys >> y) & (@zs >> z) & 1 == 1
+}
+
 // Returns the rows in which a face could have come, gone or changed its look. A face depends on its
 // own block and the one in front of it, and its shading on the eight around that one. `relit` has
 // the cells whose light has changed.

@@ -4,7 +4,7 @@ part proofs/replace_chunk
 import ./block { Block, replaced }
 import ./columns { has, overlaps }
 import ./layer { Layer, layer_area, layer_differences, one_form, same_layer }
-import ./positions { Offset, Padded, to_cell, to_padded }
+import ./positions { Inner, Offset, Padded, to_cell, to_padded }
 
 // A cube of chunk_size blocks each way, inside a border one block thick. The border is never drawn,
 // but it hides faces and darkens corners.
@@ -158,6 +158,24 @@ internal fn Chunk.layers_with_faces(self) -> u64 {
   }
 
   found
+}
+
+// Returns the y of the nearest of the chunk's own opaque blocks that's above a cell.
+internal fn Chunk.opaque_above(self, x: Inner, y: Inner, z: Inner) -> Inner? {
+  for at in y + 1..63 {
+    if @layers[at].get(x, z).is_opaque() { return at }
+  }
+
+  none
+}
+
+// The same for the nearest that's below it.
+internal fn Chunk.opaque_below(self, x: Inner, y: Inner, z: Inner) -> Inner? {
+  for at in reverse 1..y {
+    if @layers[at].get(x, z).is_opaque() { return at }
+  }
+
+  none
 }
 
 // The bits of the block in a cell, counting from 0 in the border. Claims are worded in these, and

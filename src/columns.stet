@@ -19,6 +19,9 @@ internal spec fn overlaps(offset: Int, at: Int) -> Bool {
 // A square of 64 by 64 bits.
 internal type Grid = [u64; 64]
 
+// Returns bit x of word z.
+internal inline fn is_in(grid: Grid, x: Cell, z: Cell) -> Bool { (grid[z] >> x) & 1 == 1 }
+
 // Returns the blocks that show a face to the column in front of them. `differs` compares the two
 // columns. Blocks that are the same hide each other, which is all that glass needs.
 internal inline fn exposed(filled: u64, differs: u64, opaque_in_front: u64) -> u64 {

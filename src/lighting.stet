@@ -3,14 +3,15 @@
 import ./block { Block }
 import ./changes { Region }
 import ./chunk { Chunk, air }
-import ./columns { Grid }
+import ./columns { is_in }
 import ./entry { Chunks }
 import ./lamps { Lamps }
 import ./levels { Levels }
 import ./light { Light }
-import ./positions { ChunkPosition, Inner, chunk_size }
+import ./positions { ChunkPosition, Inner }
 import ./quad { Level }
 import ./replacement { Replacement, lacks, replace_blocks }
+import ./shaft { Shaft }
 import ./sky { NewRoof, Sky, no_roof, roof_of }
 import ./window { Span, Window }
 
@@ -40,7 +41,7 @@ internal fn Lighting.load(edit self, position: ChunkPosition, chunk: Chunk) -> L
   matters = @affects_light(position) or not glows.is_dark() or roof != no_roof
   if glows.is_dark() { @glows.swap_remove(position) } else { @glows[position] = glows }
   bottom = @sky.put(position, roof)
-  if matters { @spoil(position, all_inner, all_inner, all_inner, bottom) } else { [] }
+  if matters { @spoil(Shaft.of_chunk(position, bottom)) } else { [] }
 }
 
 internal fn Lighting.unload(edit self, position: ChunkPosition) -> List<ChunkPosition> {
@@ -48,10 +49,8 @@ internal fn Lighting.unload(edit self, position: ChunkPosition) -> List<ChunkPos
   @kept.swap_remove(position)
   @glows.swap_remove(position)
   bottom = @sky.remove(position)
-  if matters { @spoil(position, all_inner, all_inner, all_inner, bottom) } else { [] }
+  if matters { @spoil(Shaft.of_chunk(position, bottom)) } else { [] }
 }
-
-const all_inner = Span { start: 1, end: 63 }
 
 fn Lighting.affects_light(self, position: ChunkPosition) -> Bool {
   @glows.has(position) or @sky.roof(position) != no_roof
@@ -76,18 +75,18 @@ internal fn Lighting.note_edit(
   }
 
   // The highest opaque block of a column has a shadow, which goes down to the next one.
-  var ys = Span.at(y), bottom = position.y
-  if block.is_opaque() != before.is_opaque() and opaque_above(chunk, x, y, z) is none {
-    ground = opaque_below(chunk, x, y, z)
-    if not is_in(@sky.shade_over(position), x, z) { ys.start = (ground else 0) + 1 }
+  var shaft = Shaft.of_cell(position, x, y, z)
+  if block.is_opaque() != before.is_opaque() and chunk.opaque_above(x, y, z) is none {
+    ground = chunk.opaque_below(x, y, z)
+    if not is_in(@sky.shade_over(position), x, z) { shaft.bottom.y = (ground else 0) + 1 }
     if ground is none {
       var roof = copy @sky.roof(position)
       roof[z] ^= u64(1) << x
-      bottom = @sky.put(position, roof)
+      shaft.bottom.chunk_y = @sky.put(position, roof)
     }
   }
 
-  @spoil(position, Span.at(x), ys, Span.at(z), bottom)
+  @spoil(shaft)
 }
 
 // Makes a replacement, and adds the chunks whose light it may change to its marks. Unlike the other
@@ -122,39 +121,28 @@ internal fn Lighting.replace(
   // The shadows are cast together, since one at a time each could fall through the whole stack.
   shadows = @sky.put_all(new_roofs)
   for (position, bottom) in shadows {
-    replacement.marks.extend(@spoil(position, all_inner, all_inner, all_inner, bottom))
+    replacement.marks.extend(@spoil(Shaft.of_chunk(position, bottom)))
   }
 
   replacement
 }
 
-// Notes that the light may have changed anywhere within reach of a box, and returns the chunks that
-// could show it. The box is in the chunk at `home`, except that `ys` starts in the one whose y is
-// `bottom`.
-fn Lighting.spoil(
-  edit self,
-  home: ChunkPosition,
-  xs: Span,
-  ys: Span,
-  zs: Span,
-  bottom: Int,
-) -> List<ChunkPosition> {
+// Notes that the light may have changed anywhere within reach of a shaft, and returns the chunks
+// that could show it.
+fn Lighting.spoil(edit self, shaft: Shaft) -> List<ChunkPosition> {
   var spoiled = List<ChunkPosition>()
   for dx in -1..=1 {
     for dz in -1..=1 {
-      (near_xs, near_zs) = (xs.with_reach().cells_at(dx), zs.with_reach().cells_at(dz))
+      near_xs = shaft.xs.with_reach().cells_at(dx)
+      near_zs = shaft.zs.with_reach().cells_at(dz)
       if near_xs == 0 or near_zs == 0 { continue }
 
       // There's no chunk beyond the ends of an Int, so it loses nothing to stop there.
-      beside = home.beside(dx, 0, dz) else continue
-      top = ChunkPosition { ..beside, y: home.y.saturating_add(1) }
-      @sky.each_down_from(top, bottom.saturating_sub(1), position => {
+      beside = shaft.top_chunk().beside(dx, 0, dz) else continue
+      above = ChunkPosition { ..beside, y: beside.y.saturating_add(1) }
+      @sky.each_down_from(above, shaft.bottom.chunk_y.saturating_sub(1), position => {
         edit kept = @kept.get(position) else return
-        near_ys = Span {
-          start: ys.start + height_over(position.y, bottom),
-          end: ys.end + height_over(position.y, home.y),
-        }.with_reach().cells_at(0)
-
+        near_ys = shaft.ys_from(position.y).with_reach().cells_at(0)
         if near_ys == 0 { return }
         kept.stale.add(near_xs, near_ys, near_zs)
         spoiled.push(position)
@@ -164,10 +152,6 @@ fn Lighting.spoil(
 
   spoiled
 }
-
-// Returns how many cells the chunk at `y` is above the one at `base`, counting two chunks at most,
-// since those are out of reach already.
-fn height_over(base: Int, y: Int) -> Int { chunk_size * y.saturating_sub(base).clamp(-2, 2) }
 
 // Brings a loaded chunk's light up to date, and returns the cells in which it has changed.
 internal fn Lighting.refresh(edit self, chunks: Chunks, position: ChunkPosition) -> Region {
@@ -196,7 +180,7 @@ internal fn Lighting.light_of(self, position: ChunkPosition) -> read Light? {
 }
 
 // Returns a chunk's light, if it's kept and is up to date in a cell.
-fn Lighting.light_around(
+fn Lighting.up_to_date_light(
   self,
   position: ChunkPosition,
   x: Inner,
@@ -204,7 +188,7 @@ fn Lighting.light_around(
   z: Inner,
 ) -> read Light? {
   kept = try @kept.get(position)
-  if (kept.stale.xs >> x) & (kept.stale.ys >> y) & (kept.stale.zs >> z) & 1 == 1 { return none }
+  if kept.stale.includes(x, y, z) { return none }
   kept.light
 }
 
@@ -219,25 +203,6 @@ inline fn edit_glows(
   if not glows.is_dark() { all_glows[position] = glows }
 }
 
-// Returns the y of the nearest of a chunk's own opaque blocks that's above a cell.
-fn opaque_above(chunk: Chunk, x: Inner, y: Inner, z: Inner) -> Inner? {
-  for at in y + 1..63 {
-    if chunk.layers[at].get(x, z).is_opaque() { return at }
-  }
-
-  none
-}
-
-fn opaque_below(chunk: Chunk, x: Inner, y: Inner, z: Inner) -> Inner? {
-  for at in reverse 1..y {
-    if chunk.layers[at].get(x, z).is_opaque() { return at }
-  }
-
-  none
-}
-
-fn is_in(grid: Grid, x: Inner, z: Inner) -> Bool { (grid[z] >> x) & 1 == 1 }
-
 internal fn Lighting.sunlight(
   self,
   chunks: Chunks,
@@ -248,10 +213,10 @@ internal fn Lighting.sunlight(
 ) -> Level {
   chunk = chunks.get(position)?.chunk else air
   if chunk.layers[y].get(x, z).is_opaque() { return 0 }
-  if @light_around(position, x, y, z) is some(light) { return light.sun.get(x, y, z) }
+  if @up_to_date_light(position, x, y, z) is some(light) { return light.sun.get(x, y, z) }
 
   // Most other cells that a game asks about are under the open sky.
-  is_roofed = is_in(@sky.roof(position), x, z) and opaque_above(chunk, x, y, z) is not none
+  is_roofed = is_in(@sky.roof(position), x, z) and chunk.opaque_above(x, y, z) is not none
   if not is_roofed and not is_in(@sky.shade_over(position), x, z) { return 15 }
 
   var window = Window.around(Span.at(x), Span.at(y), Span.at(z))
@@ -269,7 +234,7 @@ internal fn Lighting.lamplight(
 ) -> Level {
   block = (chunks.get(position)?.chunk else air).layers[y].get(x, z)
   if block.is_opaque() { return @lamps.glow_of(block) }
-  if @light_around(position, x, y, z) is some(light) { return light.lamp.get(x, y, z) }
+  if @up_to_date_light(position, x, y, z) is some(light) { return light.lamp.get(x, y, z) }
 
   var window = Window.around(Span.at(x), Span.at(y), Span.at(z))
   @add_glows(position, edit window)
