@@ -3,7 +3,10 @@
 // A layer is stored a bit at a time: for each of a block's 16 bits, there's a grid that says which
 // blocks have it. A bit that's the same in every block needs no grid. So solid rock or sky takes no
 // room, and rock with caves takes one bit for each block.
-part proofs/layer, proofs/masks, proofs/replace_layer
+//
+// This file has the storage, and its parts have the jobs that work on whole grids.
+part layer/borders, layer/masks, layer/replace
+part proofs/layer, proofs/borders, proofs/masks, proofs/replace_layer
 
 import masks
 import ./block { Block, replaced }
@@ -22,17 +25,6 @@ internal type Layer { common: u16, varying: u16, grids: List<Grid> }
   claim @grids.size == @varying.count_ones()
 
 pub Layer is Equal
-
-// All that the mesher needs in order to find and merge the faces of one layer, so that it only has
-// to read one block for each rectangle. A `differs` bit says that the next block along that axis
-// isn't the same as this one, and means nothing where there's no next block.
-internal data Masks {
-  filled: Grid = [0; 64],
-  opaque: Grid = [0; 64],
-  differs_x: Grid = [0; 64],
-  differs_y: Grid = [0; 64],
-  differs_z: Grid = [0; 64],
-}
 
 // One of a block's bits, counting from the lowest.
 internal type Bit = Int where 0 <= it < 16
@@ -190,78 +182,6 @@ internal inline fn Layer.opaque(self) -> Grid {
   found
 }
 
-// Returns false if a bit that's the same throughout the layer rules a block out.
-internal inline fn Layer.may_hold(self, block: Block) -> Bool {
-  claim result == every bit in 0..16 {
-    has(@varying, bit) or has(block.bits(), bit) == has(@common, bit)
-  } by bits
-
-  block.bits() & ~@varying == @common
-}
-
-// Returns the cells that hold a block, which has to be one that this layer may hold.
-internal inline fn Layer.cells_of(self, block: Block) -> Grid {
-  claim if @may_hold(block) { @has_at(block.bits(), result) }
-
-  var found = [all_ones; 64]
-  each_bit(@varying, bit => {
-    invariant every z in 0..64 {
-      every x in 0..64 {
-        has(found[z], x) == every b in 0..min(bit, 16) {
-          not has(@varying, b) or has(@grid_of(b)[z], x) == has(block.bits(), b)
-        }
-      }
-    }
-
-    keep_matches(edit found, @grid(bit), block.bits() & flag_of(bit) != 0)
-  })
-
-  prove if @may_hold(block) {
-    every z in 0..64 {
-      every x in 0..64 { has(found[z], x) == (@bits_at(x, z) == block.bits()) }
-    }
-  } by {
-    prove every z in 0..64 {
-      every x in 0..64 { has(found[z], x) == (@bits_at(x, z) == block.bits()) }
-    } by {
-      same_block_bits(@bits_at(x, z), block.bits())
-    }
-  }
-
-  found
-}
-
-// Keeps the cells in which a grid's bit is the one that's wanted.
-inline fn keep_matches(edit found: Grid, grid: Grid, wanted: Bool) {
-  claim every z in 0..64 {
-    every x in 0..64 {
-      has(found[z], x) == (has((old found)[z], x) and has(grid[z], x) == wanted)
-    }
-  }
-
-  flipped = if wanted { 0 } else { all_ones }
-  for z in 0..64 { found[z] &= grid[z] ^ flipped }
-}
-
-// Returns how many blocks are of one kind, leaving out the border's.
-internal inline fn Layer.count_of(self, block: Block) -> Int {
-  claim result == @tally(block.bits())
-
-  if not @may_hold(block) {
-    proof none_to_tally(self, block.bits())
-    return 0
-  }
-
-  cells = @cells_of(block)
-  var count = 0
-  for z in 1..63 {
-    proof ones_are_tally(self, block.bits(), cells[z], z, 63)
-    count += (cells[z] & inner_bits).count_ones()
-  }
-
-  count
-}
-
 internal inline fn Layer.get(self, x: Cell, z: Cell) -> Block {
   claim result.bits() == @bits_at(x, z)
 
@@ -360,250 +280,6 @@ inline fn Layer.flip(edit self, x: Cell, z: Cell, bit: Bit) {
   }
 
   if column == 0 or column == all_ones { @drop_grid_if_uniform(bit) }
-}
-
-// Turns every block of one kind into another, and returns whether there were any.
-internal inline fn Layer.replace(edit self, from: Block, to: Block) -> Bool {
-  claim if (old self).is_compact() { @is_compact() }
-  claim result == (old self).holds(from.bits())
-  claim every z in 0..64 {
-    every x in 0..64 {
-      @bits_at(x, z) == replaced((old self).bits_at(x, z), from, to)
-    }
-  }
-
-  if not @may_hold(from) { return false }
-  cells = @cells_of(from)
-  if cells == uniform_grids[0] { return false }
-  flipped = from.bits() ^ to.bits()
-  each_bit(flipped, bit => {
-    invariant every b in 0..16 {
-      if b < bit and has(flipped, b) {
-        is_flip((old self).grid_of(b), cells, @grid_of(b))
-      } else {
-        @grid_of(b) == (old self).grid_of(b)
-      }
-    }
-
-    @flip_cells(cells, bit)
-  })
-
-  prove every z in 0..64 {
-    every x in 0..64 {
-      @bits_at(x, z) == replaced((old self).bits_at(x, z), from, to)
-    }
-  } by {
-    replaced_block(old self, self, cells, from, to, x, z)
-  }
-
-  proof some_cell(cells)
-  true
-}
-
-inline fn Layer.flip_cells(edit self, cells: Grid, bit: Bit) {
-  claim if (old self).is_compact() { @is_compact() }
-  claim is_flip((old self).grid_of(bit), cells, @grid_of(bit))
-  claim every b in 0..16 { b == bit or @grid_of(b) == (old self).grid_of(b) }
-
-  var grid = copy @grid(bit)
-  for z in 0..64 { grid[z] ^= cells[z] }
-  @put_grid(bit, grid)
-}
-
-// Copies the blocks that lie in this layer's square from a layer that's `dx` and `dz` chunks away,
-// leaving out that one's border. Returns whether that changed anything.
-internal inline fn Layer.copy_overlap(edit self, source: Layer, dx: Offset, dz: Offset) -> Bool {
-  claim result or identical(self, old self)
-  claim if (old self).is_compact() { @is_compact() }
-  claim every z in 0..64 {
-    every x in 0..64 {
-      @bits_at(x, z)
-        == if overlaps(dx, x) and overlaps(dz, z) {
-          source.bits_at(x - 62 * dx, z - 62 * dz)
-        } else {
-          (old self).bits_at(x, z)
-        }
-    }
-  }
-
-  var has_changed = false
-  spec differing = @may_differ_from(source)
-  each_bit(@may_differ_from(source), bit => {
-    invariant every b in 0..16 {
-      if b < bit and has(differing, b) {
-        is_copy((old self).grid_of(b), source.grid_of(b), @grid_of(b), dx, dz)
-      } else {
-        @grid_of(b) == (old self).grid_of(b)
-      }
-    }
-
-    if @copy_grid(source.grid(bit), bit, dx, dz) { has_changed = true }
-  })
-
-  prove every b in 0..16 {
-    is_copy((old self).grid_of(b), source.grid_of(b), @grid_of(b), dx, dz)
-  } by {
-    uniform_is_copy(@grid_of(b), dx, dz)
-  }
-
-  prove every z in 0..64 {
-    every x in 0..64 {
-      @bits_at(x, z)
-        == if overlaps(dx, x) and overlaps(dz, z) {
-          source.bits_at(x - 62 * dx, z - 62 * dz)
-        } else {
-          (old self).bits_at(x, z)
-        }
-    }
-  } by {
-    copied_block(old self, source, self, dx, dz, x, z)
-  }
-
-  has_changed
-}
-
-// Does that for one bit.
-inline fn Layer.copy_grid(edit self, from: Grid, bit: Bit, dx: Offset, dz: Offset) -> Bool {
-  claim result or identical(self, old self)
-  claim if (old self).is_compact() { @is_compact() }
-  claim is_copy((old self).grid_of(bit), from, @grid_of(bit), dx, dz)
-  claim every b in 0..16 { b == bit or @grid_of(b) == (old self).grid_of(b) }
-
-  if not overlap_differs(@grid(bit), from, dx, dz) { return false }
-  if @varying & flag_of(bit) == 0 { @add_grid(bit) }
-  copy_rows(edit @grids[@index_of(bit)], from, dx, dz)
-  @drop_grid_if_uniform(bit)
-  true
-}
-
-inline fn overlap_differs(own: Grid, from: Grid, dx: Offset, dz: Offset) -> Bool {
-  claim result or is_copy(own, from, own, dx, dz)
-
-  var changes: u64 = 0
-  each_overlapping_row(dz, z => {
-    invariant every row in 0..min(z, 64) {
-      every x in 0..64 {
-        if overlaps(dz, row) and overlaps(dx, x) and not has(changes, x) {
-          has(own[row], x) == has(from[row - 62 * dz], x - 62 * dx)
-        }
-      }
-    }
-
-    changes |= own[z] ^ aligned(from[z - 62 * dz], dx)
-  })
-
-  changes & overlap(dx) != 0
-}
-
-inline fn copy_rows(edit to: Grid, from: Grid, dx: Offset, dz: Offset) {
-  claim is_copy(old to, from, to, dx, dz)
-
-  each_overlapping_row(dz, z => {
-    to[z] = blend(overlap(dx), aligned(from[z - 62 * dz], dx), to[z])
-  })
-}
-
-// Moves a neighbor's column to where it lies in this chunk.
-inline fn aligned(column: u64, dx: Offset) -> u64 {
-  claim every x in 0..64 {
-    if overlaps(dx, x) { has(result, x) == has(column, x - 62 * dx) }
-  } by bits
-
-  column.rotate_left((62 * dx) & 63)
-}
-
-inline fn each_overlapping_row(dz: Offset, visit: fn(Int)) {
-  if dz < 0 {
-    visit(0)
-  } else if dz > 0 {
-    visit(63)
-  } else {
-    for z in 1..63 { visit(z) }
-  }
-}
-
-// Works out this layer's masks, which compare it with the layer above too.
-internal simd fn Layer.find_masks(self, above: Layer, edit out: Masks) {
-  claim out.describe(self, above)
-
-  (base, glass) = (if @common == 0 { u64(0) } else { all_ones }, @grid(15))
-
-  // A quarter of the columns at a time, so that the totals stay in registers.
-  for quarter in 0..4 {
-    invariant every z in 0..16 * quarter { out.has_totals(@grids, base, glass, z) }
-
-    at = 16 * quarter
-    var filled = [base; 16], differs_x = [u64(0); 16], differs_z = [u64(0); 16]
-    for done, grid in @grids {
-      invariant every k in 0..16 { filled[k] == union(@grids, done, base, :filled, at + k) }
-      invariant every k in 0..16 { differs_x[k] == union(@grids, done, 0, :differs_x, at + k) }
-      invariant every k in 0..16 { differs_z[k] == union(@grids, done, 0, :differs_z, at + k) }
-
-      for k in 0..16 { filled[k] |= grid[at + k] }
-      for k in 0..16 { differs_x[k] |= grid[at + k] ^ (grid[at + k] >> 1) }
-      for k in 0..16 { differs_z[k] |= grid[at + k] ^ grid[(at + k + 1) % 64] }
-    }
-
-    store_quarter(edit out.filled, at, k => filled[k])
-    store_quarter(edit out.opaque, at, k => filled[k] & ~glass[at + k])
-    store_quarter(edit out.differs_x, at, k => differs_x[k])
-    store_quarter(edit out.differs_z, at, k => differs_z[k])
-  }
-
-  @compare(above, edit out.differs_y)
-  prove every z in 0..64 {
-    every x in 0..64 { out.describe_cell(self, x, z) }
-  } by {
-    totals_describe(self, out, x, z)
-  }
-}
-
-inline fn store_quarter(edit grid: Grid, at: Int, word_at: fn(masks.Lane16) -> u64) {
-  require 0 <= at <= 48
-  claim every z in 0..64 {
-    grid[z] == if at <= z < at + 16 { word_at(z - at) } else { (old grid)[z] }
-  }
-
-  for k in 0..16 { grid[at + k] = word_at(k) }
-}
-
-// Finds the blocks that aren't the same in another layer.
-inline fn Layer.compare(self, other: Layer, edit differs: Grid) {
-  claim every z in 0..64 {
-    every x in 0..64 {
-      has(differs[z], x) == (@bits_at(x, z) != other.bits_at(x, z))
-    }
-  }
-
-  differs = [0; 64]
-  each_bit(@may_differ_from(other), bit => {
-    invariant every z in 0..64 {
-      every x in 0..64 {
-        has(differs[z], x)
-          == any b in 0..min(bit, 16) { has(@grid_of(b)[z], x) != has(other.grid_of(b)[z], x) }
-      }
-    }
-
-    add_differences(edit differs, @grid(bit), other.grid(bit))
-  })
-
-  prove every z in 0..64 {
-    every x in 0..64 {
-      has(differs[z], x) == (@bits_at(x, z) != other.bits_at(x, z))
-    }
-  } by {
-    blocks_differ(self, x, z, other, x, z)
-  }
-}
-
-inline fn add_differences(edit differs: Grid, own: Grid, other: Grid) {
-  claim every z in 0..64 {
-    every x in 0..64 {
-      has(differs[z], x) == (has((old differs)[z], x) or has(own[z], x) != has(other[z], x))
-    }
-  }
-
-  for z in 0..64 { differs[z] |= own[z] ^ other[z] }
 }
 
 // Returns the bits in which a block of this layer could differ from one of the other.

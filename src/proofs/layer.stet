@@ -1,4 +1,4 @@
-// What a layer's grids mean.
+// What a layer's grids mean, and why equal blocks make equal layers.
 part of layer
 
 // The 16 bits of the block at (x, z).
@@ -128,21 +128,6 @@ spec fn has_added(
   }
 }
 
-spec fn is_copy(before: Grid, from: Grid, after: Grid, dx: Offset, dz: Offset) -> Bool {
-  opaque
-
-  every z in 0..64 {
-    every x in 0..64 {
-      has(after[z], x)
-        == if overlaps(dx, x) and overlaps(dz, z) {
-          has(from[z - 62 * dz], x - 62 * dx)
-        } else {
-          has(before[z], x)
-        }
-    }
-  }
-}
-
 proof fn holds_blocks(layer: Layer, blocks: [Block; layer_area]) {
   require every bit in 0..16 {
     has(layer.common, bit) == every n in 0..layer_area { has(blocks[n].bits(), bit) }
@@ -176,30 +161,51 @@ proof fn holds_blocks(layer: Layer, blocks: [Block; layer_area]) {
   }
 }
 
-proof fn uniform_is_copy(grid: Grid, dx: Offset, dz: Offset) {
-  claim if is_uniform(grid) { is_copy(grid, grid, grid, dx, dz) }
+// There's only one compact layer that has the same blocks as another.
+internal proof fn one_form(a: Layer, b: Layer) {
+  require a.is_compact(), b.is_compact()
+  require every z in 0..64 {
+    every x in 0..64 { a.bits_at(x, z) == b.bits_at(x, z) }
+  }
+
+  claim a == b
+
+  prove every bit in 0..16 { a.grid_of(bit) == b.grid_of(bit) } by { same_grid(a, b, bit) }
+
+  same_block_bits(a.varying, b.varying)
+  prove every bit in 0..16 {
+    not (has(a.common, bit) and has(a.varying, bit))
+      and not (has(b.common, bit) and has(b.varying, bit))
+  }
+
+  same_grids(a, b, 16)
 }
 
-proof fn copied_block(
-  before: Layer,
-  source: Layer,
-  after: Layer,
-  dx: Offset,
-  dz: Offset,
-  x: Cell,
-  z: Cell,
-) {
-  spec wanted = if overlaps(dx, x) and overlaps(dz, z) {
-    source.bits_at(x - 62 * dx, z - 62 * dz)
-  } else {
-    before.bits_at(x, z)
+proof fn same_grid(a: Layer, b: Layer, bit: Bit) {
+  require every z in 0..64 {
+    every x in 0..64 { a.bits_at(x, z) == b.bits_at(x, z) }
   }
 
-  require every b in 0..16 {
-    is_copy(before.grid_of(b), source.grid_of(b), after.grid_of(b), dx, dz)
+  claim a.grid_of(bit) == b.grid_of(bit)
+
+  prove every z in 0..64 { a.grid_of(bit)[z] == b.grid_of(bit)[z] } by {
+    same_bits(a.grid_of(bit)[z], b.grid_of(bit)[z])
   }
+}
 
-  claim after.bits_at(x, z) == wanted
+proof fn same_grids(a: Layer, b: Layer, bits: Int) {
+  require 0 <= bits <= 16,
+    a.varying == b.varying,
+    every bit in 0..16 { a.grid_of(bit) == b.grid_of(bit) }
+  decreases bits
+  claim every at in 0..rank(a.varying, bits) { a.grids[at] == b.grids[at] }
 
-  same_block_bits(after.bits_at(x, z), wanted)
+  if bits > 0 {
+    same_grids(a, b, bits - 1)
+    rank_steps(a.varying, bits - 1)
+    prove if has(a.varying, bits - 1) {
+      a.grids[rank(a.varying, bits - 1)] == a.grid_of(bits - 1)
+        and b.grids[rank(a.varying, bits - 1)] == b.grid_of(bits - 1)
+    }
+  }
 }

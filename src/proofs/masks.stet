@@ -1,4 +1,4 @@
-// Why a layer's masks are right, and why equal blocks make equal layers.
+// Why a layer's masks are right.
 part of layer
 
 // Whether these are the masks of a layer, with another above it.
@@ -125,53 +125,4 @@ proof fn totals_describe(layer: Layer, out: Masks, x: Cell, z: Cell) {
   if x < 63 { union_finds_differences(layer, :differs_x, x, z, x + 1, z) }
   if z < 63 { union_finds_differences(layer, :differs_z, x, z, x, z + 1) }
   prove has(layer.bits_at(x, z), 15) == (layer.bits_at(x, z) >= 0x8000)
-}
-
-// There's only one compact layer that has the same blocks as another.
-internal proof fn one_form(a: Layer, b: Layer) {
-  require a.is_compact(), b.is_compact()
-  require every z in 0..64 {
-    every x in 0..64 { a.bits_at(x, z) == b.bits_at(x, z) }
-  }
-
-  claim a == b
-
-  prove every bit in 0..16 { a.grid_of(bit) == b.grid_of(bit) } by { same_grid(a, b, bit) }
-
-  same_block_bits(a.varying, b.varying)
-  prove every bit in 0..16 {
-    not (has(a.common, bit) and has(a.varying, bit))
-      and not (has(b.common, bit) and has(b.varying, bit))
-  }
-
-  same_grids(a, b, 16)
-}
-
-proof fn same_grid(a: Layer, b: Layer, bit: Bit) {
-  require every z in 0..64 {
-    every x in 0..64 { a.bits_at(x, z) == b.bits_at(x, z) }
-  }
-
-  claim a.grid_of(bit) == b.grid_of(bit)
-
-  prove every z in 0..64 { a.grid_of(bit)[z] == b.grid_of(bit)[z] } by {
-    same_bits(a.grid_of(bit)[z], b.grid_of(bit)[z])
-  }
-}
-
-proof fn same_grids(a: Layer, b: Layer, bits: Int) {
-  require 0 <= bits <= 16,
-    a.varying == b.varying,
-    every bit in 0..16 { a.grid_of(bit) == b.grid_of(bit) }
-  decreases bits
-  claim every at in 0..rank(a.varying, bits) { a.grids[at] == b.grids[at] }
-
-  if bits > 0 {
-    same_grids(a, b, bits - 1)
-    rank_steps(a.varying, bits - 1)
-    prove if has(a.varying, bits - 1) {
-      a.grids[rank(a.varying, bits - 1)] == a.grid_of(bits - 1)
-        and b.grids[rank(a.varying, bits - 1)] == b.grid_of(bits - 1)
-    }
-  }
 }
