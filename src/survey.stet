@@ -104,8 +104,7 @@ fn Survey.turn_layers(edit self, chunk: Chunk, ys: u64) {
   }
 
   @find_masks(chunk, widened(ys))
-  wanted = ys
-  var pending = wanted
+  var pending = ys
   while pending != 0 {
     invariant every at in 0..64 {
       if has(@has_turned, at) or (at < pending.trailing_zeros() and has(ys, at)) {
@@ -115,7 +114,7 @@ fn Survey.turn_layers(edit self, chunk: Chunk, ys: u64) {
 
     decreases pending
 
-    proof visit_next(wanted, pending)
+    proof visit_next(ys, pending)
     y = pending.trailing_zeros()
     turn_columns(@flat[y], edit @turned[y])
     proof turned_columns(@flat[y], @turned[y], chunk, y)
@@ -173,28 +172,15 @@ internal simd fn Survey.rows_with_faces(edit self, chunk: Chunk, within: Region)
   @find_masks(chunk, widened(ys))
 
   var rows = [[u64(0); 64]; 6]
-  wanted = ys
-  var pending = wanted
+  var pending = ys
   while pending != 0 {
     invariant every at in 1..min(pending.trailing_zeros(), 63) {
-      if has(ys, at) {
-        has_layer_rows(
-          rows[0][at],
-          rows[1][at],
-          rows[2][at],
-          rows[3][at],
-          rows[4][at],
-          rows[5][at],
-          chunk,
-          within,
-          at,
-        )
-      }
+      if has(ys, at) { has_rows_in_layer(rows, chunk, within, at) }
     }
 
     decreases pending
 
-    proof visit_next(wanted, pending)
+    proof visit_next(ys, pending)
     y = pending.trailing_zeros()
     found = layer_rows(@flat, chunk, within, y)
     for direction in 0..6 { rows[direction][y] = found[direction] }
@@ -202,19 +188,7 @@ internal simd fn Survey.rows_with_faces(edit self, chunk: Chunk, within: Region)
   }
 
   spec by_layer = rows
-  prove every y in 1..63 {
-    has_layer_rows(
-      rows[0][y],
-      rows[1][y],
-      rows[2][y],
-      rows[3][y],
-      rows[4][y],
-      rows[5][y],
-      chunk,
-      within,
-      y,
-    )
-  } by {
+  prove every y in 1..63 { has_rows_in_layer(rows, chunk, within, y) } by {
     if not has(ys, y) { skipped_layer(rows, chunk, within, y) }
   }
 
@@ -264,47 +238,7 @@ inline fn layer_rows(layers: [Masks], _chunk: Chunk, within: Region, y: Inner) -
   north = nonempty_columns(zs, z => xs & wall_faces(layer, z, z - 1))
   prove every z in 1..63 {
     every x in 1..63 {
-      if within.has(x, y, z) and shows(_chunk, :plus_x, x, y, z) { has(east, x) }
-    }
-  } by {
-    faces_of_cell(layers, _chunk, within, x, y, z)
-  }
-
-  prove every z in 1..63 {
-    every x in 1..63 {
-      if within.has(x, y, z) and shows(_chunk, :minus_x, x, y, z) { has(west, x) }
-    }
-  } by {
-    faces_of_cell(layers, _chunk, within, x, y, z)
-  }
-
-  prove every z in 1..63 {
-    every x in 1..63 {
-      if within.has(x, y, z) and shows(_chunk, :plus_y, x, y, z) { has(up, z) }
-    }
-  } by {
-    faces_of_cell(layers, _chunk, within, x, y, z)
-  }
-
-  prove every z in 1..63 {
-    every x in 1..63 {
-      if within.has(x, y, z) and shows(_chunk, :minus_y, x, y, z) { has(down, z) }
-    }
-  } by {
-    faces_of_cell(layers, _chunk, within, x, y, z)
-  }
-
-  prove every z in 1..63 {
-    every x in 1..63 {
-      if within.has(x, y, z) and shows(_chunk, :plus_z, x, y, z) { has(south, z) }
-    }
-  } by {
-    faces_of_cell(layers, _chunk, within, x, y, z)
-  }
-
-  prove every z in 1..63 {
-    every x in 1..63 {
-      if within.has(x, y, z) and shows(_chunk, :minus_z, x, y, z) { has(north, z) }
+      has_cell_rows(east, west, up, down, south, north, _chunk, within, x, y, z)
     }
   } by {
     faces_of_cell(layers, _chunk, within, x, y, z)

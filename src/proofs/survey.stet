@@ -318,6 +318,21 @@ spec fn has_layer_rows(
   }
 }
 
+// The same, of the sets as they are before the walls' are turned, with a word for each layer.
+inline spec fn has_rows_in_layer(rows: RowSets, chunk: Chunk, within: Region, y: Inner) -> Bool {
+  has_layer_rows(
+    rows[0][y],
+    rows[1][y],
+    rows[2][y],
+    rows[3][y],
+    rows[4][y],
+    rows[5][y],
+    chunk,
+    within,
+    y,
+  )
+}
+
 proof fn faces_of_cell(
   layers: [Masks],
   chunk: Chunk,
@@ -373,33 +388,11 @@ internal proof fn buried_shows_nothing(chunk: Chunk, y: Int) {
 
 proof fn skipped_layer(rows: RowSets, chunk: Chunk, within: Region, y: Inner) {
   require not has(within.ys, y) or chunk.is_buried(y)
-  claim has_layer_rows(
-    rows[0][y],
-    rows[1][y],
-    rows[2][y],
-    rows[3][y],
-    rows[4][y],
-    rows[5][y],
-    chunk,
-    within,
-    y,
-  )
+  claim has_rows_in_layer(rows, chunk, within, y)
 }
 
 proof fn rows_are_turned(flat: RowSets, rows: RowSets, chunk: Chunk, within: Region) {
-  require every y in 1..63 {
-    has_layer_rows(
-      flat[0][y],
-      flat[1][y],
-      flat[2][y],
-      flat[3][y],
-      flat[4][y],
-      flat[5][y],
-      chunk,
-      within,
-      y,
-    )
-  }
+  require every y in 1..63 { has_rows_in_layer(flat, chunk, within, y) }
 
   require is_transposed(flat[0], rows[0]),
     is_transposed(flat[1], rows[1]),
