@@ -51,24 +51,14 @@ pub fn World.get(self, x: Int, y: Int, z: Int) -> Block {
 pub fn World.sunlight(self, x: Int, y: Int, z: Int) -> Level {
   claim if is_opaque(@block_at(x, y, z)) { result == 0 }
 
-  @light().sunlight(
-    @chunks,
-    ChunkPosition.of_block(x, y, z),
-    local_inner(x),
-    local_inner(y),
-    local_inner(z),
-  )
+  home = ChunkPosition.of_block(x, y, z)
+  @light().sunlight(@chunks, home, local_inner(x), local_inner(y), local_inner(z))
 }
 
 // The same for its lamplight.
 pub fn World.lamplight(self, x: Int, y: Int, z: Int) -> Level {
-  @light().lamplight(
-    @chunks,
-    ChunkPosition.of_block(x, y, z),
-    local_inner(x),
-    local_inner(y),
-    local_inner(z),
-  )
+  home = ChunkPosition.of_block(x, y, z)
+  @light().lamplight(@chunks, home, local_inner(x), local_inner(y), local_inner(z))
 }
 
 fn World.light(self) -> read Lighting { @lighting else panic("an unlit world has no light") }

@@ -1,4 +1,4 @@
-# Lets a script try a small program that imports the package, since a panic would end a Stet test.
+# Lets a script try a small program that imports the package, as a user's would.
 set -eu
 mkdir -p tmp
 dir=$(mktemp -d tmp/program.XXXXXX)
