@@ -127,6 +127,7 @@ fn World.set_in_holders(edit self, x: Int, y: Int, z: Int, block: Block) {
     invariant @has_edits(xs[..i], ys, zs, x, y, z, block)
 
     for j, (chunk_y, at_y) in ys {
+      // The earlier xs are done, and so are this x's earlier ys.
       invariant @has_edits(xs[..i], ys, zs, x, y, z, block)
         and @has_edits([xs[i]], ys[..j], zs, x, y, z, block)
 

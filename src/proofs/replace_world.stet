@@ -31,29 +31,4 @@ proof fn first_differences(before: Chunks, after: Chunks, from: Block, to: Block
 proof fn blocks_are_replaced(before: World, after: World, from: Block, to: Block) {
   require not from.is_air(), are_replaced(before.chunks, after.chunks, from, to, before.chunks.size)
   claim after.is_replacement_of(before, from, to)
-
-  prove every x: Int {
-    every y: Int {
-      every z: Int {
-        after.block_at(x, y, z) == replaced(before.block_at(x, y, z), from, to)
-      }
-    }
-  } by {
-    cell_is_replaced(before, after, from, to, ChunkPosition.of_block(x, y, z), x, y, z)
-  }
-}
-
-proof fn cell_is_replaced(
-  before: World,
-  after: World,
-  from: Block,
-  to: Block,
-  position: ChunkPosition,
-  x: Int,
-  y: Int,
-  z: Int,
-) {
-  require not from.is_air(), encloses(position, x, y, z)
-  require are_replaced(before.chunks, after.chunks, from, to, before.chunks.size)
-  claim after.cell(position, x, y, z) == replaced(before.cell(position, x, y, z), from, to)
 }
