@@ -77,9 +77,10 @@ pub simd fn World.set(edit self, x: Int, y: Int, z: Int, block: Block) {
   claim if (old self).block_at(x, y, z) == block.bits() { identical(@marked, old @marked) }
 
   // Only light needs the block that was there, and reading it would slow an unlit world's edits.
-  earlier: Block? = if @lighting is none { none } else { @get(x, y, z) }
+  if @lighting is none { return @store(x, y, z, block) }
+  before = @get(x, y, z)
   @store(x, y, z, block)
-  if earlier is some(before) and before != block { @note_light_edit(x, y, z, before) }
+  if before != block { @note_light_edit(x, y, z, before) }
 }
 
 fn World.note_light_edit(edit self, x: Int, y: Int, z: Int, before: Block) {
